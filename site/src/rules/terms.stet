@@ -1,0 +1,92 @@
+// The quota, factors and limits that the skipper enters for one fishing year.
+import json { Json }
+import ./species { Species }
+import ./weights { Factor, Kg }
+
+pub type Percent = Decimal(1) where 0 <= it <= 100, "must be from 0 to 100"
+
+// How many kilograms of cod one kilogram of a species is worth in a swap.
+pub type Rate = Decimal(2) where 0.01 <= it <= 20, "must be from 0.01 to 20"
+
+// Krónur for one leased kilogram.
+pub type Price = Int where 0 <= it <= 100_000, "must be whole krónur, from 0 to 100,000"
+
+// One species' terms. Each of the caps is a share of `quota`, so leases and carry-over don't move
+// it.
+pub data Terms {
+  quota: Kg = 0,
+  leased_in: Kg = 0,
+  leased_out: Kg = 0,
+  price: Price = 0,
+  factor: Factor = 0.84,
+  rate: Rate = 1,
+  swap_out_cap: Percent = 30,
+  carry_cap: Percent = 15,
+  borrow_cap: Percent = 5,
+}
+
+pub Terms is Json
+
+// Spare quota of `from` covers a catch of `to`.
+pub data Direction { from: Species, to: Species }
+pub Direction is Json
+
+// The two caps here are shares of what all the year's quota is worth in cod.
+pub data YearTerms {
+  by_species: Map<Species, Terms> = Map(),
+  total_swap_cap: Percent = 5,
+  swap_in_cap: Percent = 1.5,
+  forbidden: List<Direction> = Species.all.map(from => Direction { from, to: :cod }),
+}
+
+pub YearTerms is Json
+
+pub fn YearTerms.of(self, species: Species) -> Terms { @by_species.get(species) else Terms {} }
+
+pub fn YearTerms.set(edit self, species: Species, terms: Terms) { @by_species[species] = terms }
+
+pub fn YearTerms.allows(self, from: Species, to: Species) -> Bool {
+  claim result == (from != to and not @forbidden.has(Direction { from, to }))
+
+  from != to and not @forbidden.any(it => it.from == from and it.to == to)
+}
+
+pub fn YearTerms.set_allowed(edit self, direction: Direction, is_allowed: Bool) {
+  claim @forbidden.has(direction) == not is_allowed
+  claim every other: Direction {
+    other == direction or @forbidden.has(other) == (old @forbidden).has(other)
+  }
+
+  @forbidden.retain(other => other != direction)
+  if not is_allowed { @forbidden.push(direction) }
+}
+
+// Values are counted in hundredths of a kilogram of cod, which keeps them exact.
+pub fn YearTerms.value_of(self, species: Species, kilograms: Int) -> Int {
+  kilograms * @of(species).rate.units
+}
+
+pub fn YearTerms.quota_value(self) -> Int {
+  claim result >= 0
+
+  Species.all.sum(species => @value_of(species, @of(species).quota))
+}
+
+// A new year begins with the same quota and limits. Leases last only for their own year.
+pub fn YearTerms.renewed(self) -> YearTerms {
+  var next = copy self
+  for species, terms in @by_species {
+    next.set(species, Terms { ..terms, leased_in: 0, leased_out: 0 })
+  }
+
+  next
+}
+
+// It rounds down, so that a cap is never overstated.
+pub fn share(amount: Int, percent: Percent) -> Int {
+  require amount >= 0
+  claim result * 1000 <= amount * percent.units < (result + 1) * 1000
+  claim 0 <= result <= amount
+
+  amount * percent.units / 1000
+}
