@@ -1,26 +1,13 @@
+import ./helpers { small_year, tally }
 import ./terms { Direction, Percent, Rate, Terms }
 
-// The quota is worth 10,000 + 1,600 + 600 + 400 = 12,600 kg of cod.
-fn roomy_year() -> YearTerms {
-  var year = YearTerms { total_swap_cap: 100, swap_in_cap: 100 }
-  year.set(:cod, Terms { quota: 10_000 })
-  year.set(:haddock, Terms { quota: 2000, rate: 0.8 })
-  year.set(:ling, Terms { quota: 1000, rate: 0.6 })
-  year.set(:tusk, Terms { quota: 1000, rate: 0.4 })
-  year
-}
-
-fn left(cod: Int = 0, haddock: Int = 0, ling: Int = 0, tusk: Int = 0) -> Tally {
-  Tally.by(species => [cod, haddock, ling, tusk].get(Int(species)) else 0)
-}
-
 test "an overrun is covered at the two species' rates, rounded against the giver" {
-  expect work_out(roomy_year(), left(ling: 500, tusk: -100))
+  expect work_out(small_year(), tally(ling: 500, tusk: -100))
     == [Swap { from: :ling, to: :tusk, given: 67, received: 100 }]
 }
 
 test "the most spare gives first and cod last, each up to its cap or its spare" {
-  expect work_out(roomy_year(), left(cod: 9000, haddock: 100, ling: 500, tusk: -1000)) == [
+  expect work_out(small_year(), tally(cod: 9000, haddock: 100, ling: 500, tusk: -1000)) == [
     Swap { from: :ling, to: :tusk, given: 300, received: 450 },
     Swap { from: :haddock, to: :tusk, given: 100, received: 200 },
     Swap { from: :cod, to: :tusk, given: 140, received: 350 },
@@ -28,24 +15,24 @@ test "the most spare gives first and cod last, each up to its cap or its spare" 
 }
 
 test "the cap on one species stops at 126 kg of cod, which is 315 kg of tusk" {
-  year = YearTerms { ..roomy_year(), swap_in_cap: 1 }
-  expect work_out(year, left(cod: 9000, tusk: -1000))
+  year = YearTerms { ..small_year(), swap_in_cap: 1 }
+  expect work_out(year, tally(cod: 9000, tusk: -1000))
     == [Swap { from: :cod, to: :tusk, given: 126, received: 315 }]
 }
 
 test "two overruns share the total cap of 252 kg of cod" {
-  year = YearTerms { ..roomy_year(), total_swap_cap: 2 }
-  expect work_out(year, left(cod: 9000, ling: -300, tusk: -1000)) == [
+  year = YearTerms { ..small_year(), total_swap_cap: 2 }
+  expect work_out(year, tally(cod: 9000, ling: -300, tusk: -1000)) == [
     Swap { from: :cod, to: :ling, given: 180, received: 300 },
     Swap { from: :cod, to: :tusk, given: 72, received: 180 },
   ]
 }
 
 test "a forbidden direction isn't taken, even by way of a third species" {
-  var year = roomy_year()
-  expect work_out(year, left(cod: -100, ling: 500)).is_empty()
+  var year = small_year()
+  expect work_out(year, tally(cod: -100, ling: 500)).is_empty()
   year.set_allowed(Direction { from: :ling, to: :tusk }, false)
-  expect work_out(year, left(haddock: 0, ling: 500, tusk: -100)).is_empty()
+  expect work_out(year, tally(haddock: 0, ling: 500, tusk: -100)).is_empty()
 }
 
 data Sample { quota: u16, balance: i16, rate: Rate, swap_out_cap: Percent }
