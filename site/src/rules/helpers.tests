@@ -1,6 +1,10 @@
 // What the tests of the rules share.
-import ./species { Tally }
+import time { Date }
+import ./book { Book }
+import ./species { Species, Tally }
 import ./terms { Terms, YearTerms }
+import ./trips { Trip }
+import ./weights { Kg, Landed }
 
 pub fn tally(cod: Int = 0, haddock: Int = 0, ling: Int = 0, tusk: Int = 0) -> Tally {
   Tally.by(species => [cod, haddock, ling, tusk].get(Int(species)) else 0)
@@ -14,4 +18,27 @@ pub fn small_year() -> YearTerms {
   year.set(:ling, Terms { quota: 1000, rate: 0.6, factor: 0.8 })
   year.set(:tusk, Terms { quota: 1000, rate: 0.4, factor: 0.9 })
   year
+}
+
+pub fn day(text: Str) -> Date { Date.parse(text) else panic("that isn't a date") }
+
+// A trip whose fish were all landed whole.
+pub fn trip(
+  date: Str,
+  ground: Str = "",
+  cod: Kg = 0,
+  haddock: Kg = 0,
+  ling: Kg = 0,
+  tusk: Kg = 0,
+) -> Trip {
+  var made = Trip { date: day(date), ground }
+  for i, whole in [cod, haddock, ling, tusk] { made.set_landed(Species.all[i], Landed { whole }) }
+  made
+}
+
+// A book for 2025/26 and 2026/27.
+pub fn two_years() -> Book {
+  var book = Book("Sæborg", 2025, small_year())
+  book.start_next_year()
+  book
 }

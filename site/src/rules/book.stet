@@ -1,0 +1,93 @@
+// All that the skipper has entered. It holds no balances: those are worked out from it afresh.
+import json { Json }
+import ./species { Species }
+import ./terms { YearTerms }
+import ./trips { Trip, fishing_year }
+
+pub type StartYear = Int where 1990 <= it <= 2200, "must be a year from 1990 to 2200"
+
+// What the year before the book began carried over, or as a negative number, what it borrowed.
+pub type Opening = Int
+  where -100_000_000 <= it <= 100_000_000, "must be whole kilograms, up to 100,000,000 either way"
+
+pub type Refusal = outside_years(Int) | no_such_trip
+
+pub type Book {
+  pub boat: Text,
+  pub readonly first_year: StartYear,
+  pub readonly years: List<YearTerms>,
+  pub openings: Map<Species, Opening> = Map(),
+  pub readonly trips: Map<Int, Trip> = Map(),
+  pub readonly next_id: Int = 1,
+}
+  claim @years.size > 0
+  // Every trip has a year to be charged to.
+  claim every _, trip in @trips { 0 <= fishing_year(trip.date) - @first_year < @years.size }
+  claim every id, _ in @trips { id < @next_id }
+
+pub Book is Json
+
+pub fn Book.new(boat: Str, first_year: StartYear, terms: YearTerms) -> Book {
+  Book { boat, first_year, years: [terms] }
+}
+
+pub fn Book.last_year(self) -> Int { @first_year + @years.size - 1 }
+
+pub fn Book.has_year(self, year: Int) -> Bool { @first_year <= year <= @last_year() }
+
+pub fn Book.terms(self, year: Int) -> read YearTerms {
+  require @has_year(year)
+
+  @years[year - @first_year]
+}
+
+// Returns the trip's id.
+pub fn Book.log(edit self, trip: Trip) -> ignorable Int {
+  claim succeeds == (old self).has_year(fishing_year(trip.date))
+  claim if fails { identical(self, old self) }
+  claim if succeeds { not (old @trips).has(result) and @trips.get(result) == trip }
+  claim if succeeds { @trips.values() == (old @trips).values() + [trip] }
+
+  @check_year_of(trip)
+  @trips[@next_id] = trip
+  @next_id += 1
+  @next_id - 1
+}
+
+pub fn Book.correct(edit self, id: Int, trip: Trip) {
+  claim succeeds == ((old @trips).has(id) and (old self).has_year(fishing_year(trip.date)))
+  claim if fails { identical(self, old self) } else { @trips.get(id) == trip }
+  claim every other: Int { other == id or @trips.get(other) == (old @trips).get(other) }
+
+  if not @trips.has(id) { fail Refusal.no_such_trip }
+  @check_year_of(trip)
+  @trips[id] = trip
+}
+
+pub fn Book.remove(edit self, id: Int) {
+  claim not @trips.has(id)
+  claim every other: Int { other == id or @trips.get(other) == (old @trips).get(other) }
+
+  @trips.retain((other, _) => other != id)
+}
+
+fn Book.check_year_of(self, trip: Trip) {
+  year = fishing_year(trip.date)
+  if not @has_year(year) { fail Refusal.outside_years(year) }
+}
+
+pub fn Book.set_terms(edit self, year: Int, terms: YearTerms) {
+  if not @has_year(year) { fail Refusal.outside_years(year) }
+  @years[year - @first_year] = terms
+}
+
+pub fn Book.start_next_year(edit self) { @years.push(@years[@years.size - 1].renewed()) }
+
+pub fn Book.can_drop_last_year(self) -> Bool {
+  @years.size > 1 and @trips.all((_, trip) => fishing_year(trip.date) != @last_year())
+}
+
+// It does nothing if that year has trips, or is the only one.
+pub fn Book.drop_last_year(edit self) {
+  if @can_drop_last_year() { @years.truncate(@years.size - 1) }
+}

@@ -1,0 +1,33 @@
+// A trip's landing, and the fishing year that it falls in.
+import json { Json }
+import time { Date }
+import ./species { Species }
+import ./weights { Landed }
+
+pub data Trip { date: Date, ground: Text = "", landings: Map<Species, Landed> = Map() }
+pub Trip is Json
+
+pub fn Trip.landed(self, species: Species) -> Landed { @landings.get(species) else Landed {} }
+
+pub fn Trip.set_landed(edit self, species: Species, landed: Landed) {
+  if landed.is_empty() {
+    @landings.retain((other, _) => other != species)
+  } else {
+    @landings[species] = landed
+  }
+}
+
+pub fn Trip.is_empty(self) -> Bool { @landings.all((_, landed) => landed.is_empty()) }
+
+// Iceland's fishing year runs from 1 September to 31 August, and is known by the year it starts in.
+pub fn fishing_year(date: Date) -> Int {
+  claim (Int(date.year) == result and date.month >= 9)
+    or (Int(date.year) == result + 1 and date.month <= 8)
+
+  if date.month >= 9 { date.year } else { Int(date.year) - 1 }
+}
+
+pub fn year_label(year: Int) -> Text { "{year}/{(year + 1).floor_mod(100).zero_pad(2)}" }
+
+expect year_label(2026) == "2026/27"
+expect year_label(2099) == "2099/00"
