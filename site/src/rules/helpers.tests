@@ -1,6 +1,8 @@
 // What the tests of the rules share.
 import time { Date }
+import ./accounts { settle }
 import ./book { Book }
+import ./forecast { Season }
 import ./species { Species, Tally }
 import ./terms { Terms, YearTerms }
 import ./trips { Trip }
@@ -41,4 +43,10 @@ pub fn two_years() -> Book {
   var book = Book("Sæborg", 2025, small_year())
   book.start_next_year()
   book
+}
+
+// Nothing can be swapped, so each species has its quota and the 5% that it may borrow.
+pub fn season_without_swaps(used: Tally) -> Season {
+  terms = YearTerms { ..small_year(), total_swap_cap: 0 }
+  Season { terms, now: settle(terms, tally(), used) }
 }
