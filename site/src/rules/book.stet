@@ -91,3 +91,17 @@ pub fn Book.can_drop_last_year(self) -> Bool {
 pub fn Book.drop_last_year(edit self) {
   if @can_drop_last_year() { @years.truncate(@years.size - 1) }
 }
+
+// Returns the species that have a column: cod, and any other with terms or figures in some year.
+pub fn Book.species(self) -> List<Species> {
+  claim every species: Species { result.has(species) or not @has_landed(species) }
+
+  Species.all.filter(species => {
+    has_terms = @years.any(year => year.by_species.has(species))
+    species == :cod or has_terms or @openings.has(species) or @has_landed(species)
+  })
+}
+
+pub fn Book.has_landed(self, species: Species) -> Bool {
+  @trips.any((_, trip) => not trip.landed(species).is_empty())
+}

@@ -1,0 +1,40 @@
+// A small book for the page's tests, whose figures can be worked out by hand.
+import json
+import test_tabs { BrowserTab, open_blank_tab }
+import ./rules/book { Book }
+import ./rules/helpers { trip }
+import ./rules/terms { Terms, YearTerms }
+import ./rules/weights { Landed }
+
+// The quota is worth 12,600 kg of cod, so 126 kg of that may be swapped into one species.
+//
+//                        Cod   Haddock    Ling   Tusk
+//   Quota             10,000     2,000   1,000  1,000
+//   Used in 2025/26    9,500     2,000   1,000  1,000
+//   2026/27, Deep      1,000         0     100    300
+//   2026/27, Bank      1,000       100       0     20
+pub fn small_book() -> Book {
+  var year = YearTerms { swap_in_cap: 1 }
+  year.set(:cod, Terms { quota: 10_000, price: 400 })
+  year.set(:haddock, Terms { quota: 2000, rate: 0.8, price: 200 })
+  year.set(:ling, Terms { quota: 1000, rate: 0.6, factor: 0.8, price: 100 })
+  year.set(:tusk, Terms { quota: 1000, rate: 0.4, factor: 0.9, price: 50 })
+
+  var deep = trip("2026-09-10", "Deep", tusk: 300)
+  deep.set_landed(:cod, Landed { gutted: 756, whole: 100 })
+  deep.set_landed(:ling, Landed { gutted: 80 })
+
+  var book = Book("Hafdís", 2025, year)
+  book.start_next_year()
+  book.log(trip("2026-03-01", "Edge", cod: 9500, haddock: 2000, ling: 1000, tusk: 1000))
+  book.log(deep)
+  book.log(trip("2026-09-20", "Bank", cod: 1000, haddock: 100, tusk: 20))
+  book
+}
+
+pub fn open_book(address: Str = "/", book: Book = small_book()) -> BrowserTab {
+  tab = open_blank_tab()
+  tab.store(:local, "landing-grid", "\{\"book\":{json.encode(book)},\"is_example\":false}")
+  tab.visit(address)
+  tab
+}

@@ -1,0 +1,80 @@
+// The grid of trips and species, whose cells are edited as in a spreadsheet.
+import extra/data_table
+import extra/data_table/grid
+import widgets/toasts
+import ../logbook
+import ../rules/ledger { charges }
+import ../rules/species { Species }
+import ../rules/trips { fishing_year, year_label }
+import ../rules/weights { whole_weight }
+import ../wording { conversion, explain, figure }
+import ./rows { Condition, TripRow }
+
+pub view TripGrid() {
+  live table = data_table.table(
+    rows.of_year(logbook.book, logbook.year),
+    row => "{row.id}",
+    columns(logbook.species),
+    is_paged: false,
+  )
+  live cursor =
+    grid.cursor(@table, can_edit: (_, field) => field != "total", on.edit: correct(value))
+
+  <grid.Grid table={@table} cursor={@cursor} label="Trips" class="trip-grid pin-first">
+    view cell(row, field) { <Cell row={row} field={field}/> }
+  </grid.Grid>
+}
+
+fn columns(shown: [Species]) -> List<data_table.Column> {
+  weights = shown.flat_map(species => Condition.all.map(it => weight_column(species, it)))
+  [
+    data_table.column("date", "Landed", width: 112),
+    data_table.column("ground", "Ground", width: 120),
+  ]
+    + weights
+    + [data_table.column("total", "Quota used", width: 96, numeric: true, has_data: false)]
+}
+
+fn weight_column(species: Species, condition: Condition) -> data_table.Column {
+  data_table.column(
+    rows.field_for(species, condition),
+    "{species.label}\n{condition.name}",
+    width: if condition == :gutted { 116 } else { 92 },
+    numeric: true,
+    cell_class: if condition == :gutted { "gutted" } else { "whole" },
+  )
+}
+
+// A paste changes several trips at once, and either all of them are corrected or none is.
+fn correct(edits: List<grid.Edit<TripRow>>) {
+  logbook.change(
+    book => for it in edits { book.correct(it.after.id, it.after.trip()) }
+  ) catch refusal {
+    return toasts.show(explain(refusal), kind: :error)
+  }
+
+  for it in edits {
+    year = fishing_year(it.after.date)
+    if year != fishing_year(it.before.date) {
+      toasts.show("The trip of {wording.day(it.after.date)} has moved to {year_label(year)}.")
+    }
+  }
+}
+
+view Cell(row: TripRow, field: Str) {
+  match rows.read_field(field) {
+    some((species, :whole)) => if row.landed(species).whole > 0 {
+      {figure(row.landed(species).whole)}
+    }
+    some((species, :gutted)) => if row.landed(species).gutted > 0 {
+      (gutted, factor) = (row.landed(species).gutted, logbook.terms.of(species).factor)
+      {figure(gutted)}
+      <small>"{conversion(factor)} = {figure(whole_weight(gutted, factor))}"</small>
+    }
+    none => match field {
+      "date" => "{wording.day(row.date)}"
+      "ground" => "{row.ground}"
+      else => <strong>{figure(charges(row.trip(), logbook.terms).total())}</strong>
+    }
+  }
+}

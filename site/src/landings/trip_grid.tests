@@ -1,0 +1,77 @@
+import test_tabs { BrowserTab, css, open_tab }
+import ../fixture { open_book }
+
+with test_tabs
+
+const bank = "20 Sep 2026 Bank 1,000 100 20 1,120"
+const deep = "10 Sep 2026 Deep 756 ÷ 0.84 = 900 100 80 ÷ 0.8 = 100 300 1,400"
+
+fn shown(tab: BrowserTab) -> List<Text> { tab.texts(css(".trip-grid tbody tr")) }
+
+// Rows and columns count from 1. The first row is the latest trip, and cod is in columns 3 and 4.
+fn cell(row: Int, column: Int) -> Text {
+  css(".trip-grid tr[aria-rowindex='{row + 1}'] > :nth-child({column})")
+}
+
+fn enter(tab: BrowserTab, row: Int, column: Int, text: Str) {
+  tab.double_click(cell(row, column))
+  tab.type(css(".trip-grid input"), text)
+  tab.press("enter")
+}
+
+test "each of the year's trips shows its weights, their conversion and the quota used" {
+  tab = open_book()
+  expect shown(tab) == [bank, deep]
+  tab.type("Fishing year", "2025/26")
+  expect shown(tab) == ["1 Mar 2026 Edge 9,500 2,000 1,000 1,000 13,500"]
+}
+
+test "a corrected cell is converted, saved, undone and redone" {
+  tab = open_book()
+  enter(tab, 1, 9, "90")
+  corrected = "20 Sep 2026 Bank 1,000 100 90 ÷ 0.9 = 100 20 1,220"
+  expect shown(tab) == [corrected, deep]
+  tab.press("ctrl+z")
+  expect shown(tab) == [bank, deep] and tab.is_disabled("Undo")
+  tab.click("Redo")
+  tab.reload()
+  expect shown(tab) == [corrected, deep]
+}
+
+test "a weight that isn't whole kilograms is turned down" {
+  for mistake in ["-5", "12.5", "lots", "100000001"] {
+    tab = open_book()
+    enter(tab, 1, 4, mistake)
+    tab.press("escape")
+    expect shown(tab) == [bank, deep]
+  }
+}
+
+test "a block from a spreadsheet is pasted as one step, and Delete clears a cell" {
+  tab = open_book()
+  tab.click(cell(1, 3))
+  tab.paste(css("[role=grid]"), "84\t1\n\t2")
+  expect tab.texts(css(".trip-grid td strong")) == ["221", "402"]
+  tab.click("Undo")
+  tab.click(cell(2, 10))
+  tab.press("delete")
+  expect tab.texts(css(".trip-grid td strong")) == ["1,120", "1,100"]
+}
+
+test "a new date moves a trip to its year, unless the book hasn't that year" {
+  tab = open_book()
+  enter(tab, 1, 1, "2019-09-20")
+  expect tab.is_visible("That's in the fishing year 2019/20, which this book doesn't have.")
+  expect shown(tab) == [bank, deep]
+  enter(tab, 1, 1, "2026-08-31")
+  expect shown(tab) == [deep]
+  expect tab.is_visible("The trip of 31 Aug 2026 has moved to 2025/26.")
+}
+
+test "two tabs keep each other's corrections, and neither can undo the other's" {
+  (first, second) = (open_book(), open_tab("/"))
+  enter(first, 1, 4, "2000")
+  enter(second, 2, 10, "1")
+  expect first.texts(css(".trip-grid td strong")) == ["2,120", "1,101"]
+  expect first.is_disabled("Undo") and second.is_enabled("Undo")
+}

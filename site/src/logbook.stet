@@ -1,0 +1,59 @@
+// The page's state: the saved book, its history for Undo, and the year that's being looked at.
+import json { Json }
+import locale
+import storage
+import extra/undo
+import ./example { example_book }
+import ./rules/book { Book }
+import ./rules/ledger
+import ./rules/trips { fishing_year }
+
+data Saved { book: Book, is_example: Bool }
+Saved is Json
+
+// Undo would erase what another tab has saved, so such a save ends the history.
+live store = storage.slot(
+  "landing-grid",
+  Saved { book: example_book(), is_example: true },
+  on.outside_change: @history.clear(),
+)
+
+var history = undo.History<Saved>.new(max_steps: 100)
+
+pub var today = locale.local_date(Clock.now()) else panic("the clock has no date")
+var chosen_year: Int? = none
+
+pub live book = @store.value.book
+pub live is_example = @store.value.is_example
+pub live is_unreadable = @store.is_unreadable
+pub live can_undo = @history.can_undo()
+pub live can_redo = @history.can_redo()
+
+pub live year = (@chosen_year else fishing_year(@today)).clamp(@book.first_year, @book.last_year())
+pub live terms = copy @book.terms(@year)
+pub live species = @book.species()
+live settlements = ledger.settle_all(@book)
+pub live settled = copy @settlements[@year - @book.first_year]
+
+pub fn show_year(year: Int) { @chosen_year = year }
+
+// Saves a change as one step of the history. If it fails, nothing is changed.
+pub fn change<E>(make_change: pure fn(edit Book) fails E) fails E {
+  before = @store.change(saved => {
+    unchanged = copy saved
+    make_change(edit saved.book)
+    unchanged
+  })
+
+  if before != @store.value { @history.record(before) }
+}
+
+pub fn step_back() {
+  var saved = copy @store.value
+  if @history.undo(edit saved) { @store.set(saved) }
+}
+
+pub fn step_forward() {
+  var saved = copy @store.value
+  if @history.redo(edit saved) { @store.set(saved) }
+}

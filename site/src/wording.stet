@@ -1,0 +1,41 @@
+// How figures and refusals are put into words. The page is in English, so figures are too.
+import time { Date }
+import ./rules/book { Refusal }
+import ./rules/trips { year_label }
+import ./rules/weights { Factor, divides }
+
+pub fn figure(number: Int) -> Text {
+  if number < 0 { "−{number.abs().with_commas()}" } else { number.with_commas() }
+}
+
+pub fn kg(kilograms: Int) -> Text { "{figure(kilograms)} kg" }
+
+// Writes a decimal without the zeros at its end.
+pub fn trimmed(decimal: Str) -> Text {
+  var text: Text = decimal
+  while text.has('.') and (text.ends_with("0") or text.ends_with(".")) {
+    text.truncate(text.size - 1)
+  }
+
+  text
+}
+
+pub fn conversion(factor: Factor) -> Text {
+  "{if divides(factor) { "÷" } else { "×" }} {trimmed(factor.text())}"
+}
+
+pub fn explain(refusal: Refusal) -> Text {
+  match refusal {
+    :outside_years(year) =>
+      "That's in the fishing year {year_label(year)}, which this book doesn't have."
+    :no_such_trip => "That trip has been deleted."
+  }
+}
+
+expect figure(-1234) == "−1,234"
+expect trimmed("100.0") == "100" and trimmed("0.840") == "0.84"
+expect conversion(0.8) == "÷ 0.8" and conversion(1.19) == "× 1.19"
+
+const months = ["Jan", "Feb", "Mar", "Apr", "May", "Jun", "Jul", "Aug", "Sep", "Oct", "Nov", "Dec"]
+
+pub fn day(date: Date) -> Text { "{date.day} {months[date.month - 1]} {date.year}" }
