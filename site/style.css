@@ -12,11 +12,15 @@ h1 { font-size: 1.9rem }
 h2 { font-size: 1.25rem }
 
 .shell > header { background: var(--sea) }
-main.flow { max-width: 80rem }
+main.flow { max-width: 80rem; gap: 1.5rem }
+main.flow section { border-top: 0; padding-top: 0; margin-top: 0; min-width: 0 }
 
 /* The grid's package draws these elements, so their rules can't be in the screen's own sheet. */
 .trip-grid {
   max-height: 75vh;
+  margin-inline: 0;
+  padding-inline: 0;
+  background: var(--card);
   border: 1px solid var(--border);
   border-radius: var(--radius);
 }
@@ -27,3 +31,38 @@ main.flow { max-width: 80rem }
 .trip-grid td { height: 2.9rem; line-height: 1.25 }
 .trip-grid td small { display: block; font-size: 0.72rem }
 .trip-grid :is(.gutted, tr > :last-child) { border-inline-start: 1px solid var(--border) }
+.trip-grid th * { text-align: inherit }
+.trip-grid th button:has(*) { text-align: end }
+.trip-grid .open-trip { position: absolute; inset-inline-end: 0.2rem; top: calc(50% - 0.9rem); color: var(--muted-foreground) }
+
+/* A press focuses the grid, and the browser would then scroll it out from under the pointer. */
+.trip-grid [role=grid]:is(:hover, :active) { scroll-margin-block: -100vh }
+
+[data-species=cod] { --species: light-dark(#1673a6, #5db4e6) }
+[data-species=haddock] { --species: light-dark(#12876f, #4cc9ac) }
+[data-species=ling] { --species: light-dark(#8256c4, #b595ea) }
+[data-species=tusk] { --species: light-dark(#c26a10, #f0a650) }
+[data-species=saithe] { --species: light-dark(#56677a, #9fb0c3) }
+[data-species=wolffish] { --species: light-dark(#b8418d, #ea8ac6) }
+[data-species=spotted_wolffish] { --species: light-dark(#8a7500, #d6c04a) }
+[data-species=redfish] { --species: light-dark(#c9503c, #f28f7e) }
+[data-species=blue_ling] { --species: light-dark(#4352c9, #8f9bf5) }
+[data-species=greenland_halibut] { --species: light-dark(#55851c, #9ccd5e) }
+[data-species=monkfish] { --species: light-dark(#80583c, #c9a184) }
+[data-species=plaice] { --species: light-dark(#008a9c, #4fd0e0) }
+
+.species-name { font-weight: 600 }
+
+.species-name::before {
+  content: "";
+  display: inline-block;
+  width: 0.65em;
+  height: 0.65em;
+  margin-inline-end: 0.45em;
+  border-radius: 50%;
+  background: var(--species);
+}
+
+input:invalid:not(:focus) { border-color: var(--destructive) }
+
+dialog.trip-dialog { width: 36rem; max-width: calc(100vw - 1.5rem) }

@@ -2,6 +2,7 @@
 import json { Json }
 import locale
 import storage
+import time { Date }
 import extra/undo
 import ./example { example_book }
 import ./rules/book { Book }
@@ -20,7 +21,7 @@ live store = storage.slot(
 
 var history = undo.History<Saved>.new(max_steps: 100)
 
-pub var today = locale.local_date(Clock.now()) else panic("the clock has no date")
+pub var today = local_today()
 var chosen_year: Int? = none
 
 pub live book = @store.value.book
@@ -34,6 +35,18 @@ pub live terms = copy @book.terms(@year)
 pub live species = @book.species()
 live settlements = ledger.settle_all(@book)
 pub live settled = copy @settlements[@year - @book.first_year]
+
+fn local_today() -> Date {
+  locale.local_date(Clock.now()) else panic("the clock has no date")
+}
+
+// A wheelhouse may keep the page open for weeks.
+task follow_the_date {
+  loop {
+    await sleep(1m)
+    @today = local_today()
+  }
+}
 
 pub fn show_year(year: Int) { @chosen_year = year }
 

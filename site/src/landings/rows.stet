@@ -60,9 +60,11 @@ pub fn row_for(id: Int, trip: Trip) -> TripRow {
   }
 }
 
-fn cells_for(landed: Landed) -> Cells {
+pub fn cells_for(landed: Landed) -> Cells {
   Cells { gutted: blank_if_zero(landed.gutted), whole: blank_if_zero(landed.whole) }
 }
+
+pub fn Cells.landed(self) -> Landed { Landed { gutted: @gutted else 0, whole: @whole else 0 } }
 
 fn blank_if_zero(weight: Kg) -> Kg? {
   if weight == 0 { none } else { weight }
@@ -84,7 +86,7 @@ pub fn TripRow.landed(self, species: Species) -> Landed {
     :plaice => @plaice
   }
 
-  Landed { gutted: cells.gutted else 0, whole: cells.whole else 0 }
+  cells.landed()
 }
 
 pub fn TripRow.trip(self) -> Trip {

@@ -1,15 +1,46 @@
 // The first screen: the year's trips, and what they have used.
+import icons { Icon }
 import ../logbook
-import ../rules/trips { year_label }
+import ../rules/trips { Trip, first_day, last_day, year_label }
+import ./rows
+import ./trip_dialog { Opened, TripDialog }
 import ./trip_grid { TripGrid }
 
 pub view Landings() {
+  var opened: Opened? = none
+  live trips = rows.of_year(logbook.book, logbook.year)
+
+  fn open_new_trip() {
+    date = min(max(logbook.today, first_day(logbook.year)), last_day(logbook.year))
+    @opened = Opened { id: none, trip: Trip { date } }
+  }
+
   <title>"Landings · Landing Grid"</title>
   <header>
     <hgroup>
       <h1>{logbook.book.boat}</h1>
       <p>"Fishing year {year_label(logbook.year)}, from 1 September to 31 August"</p>
     </hgroup>
+    <button class="primary" on.click={open_new_trip()}>
+      <Icon name={icons.plus}/>"Log a trip"
+    </button>
   </header>
-  <TripGrid/>
+  <section>
+    <hgroup>
+      <h2>{@trips.size.with_noun("trip", "trips")}</h2>
+      if not @trips.is_empty() {
+        <p>
+          "Weights are in kilograms. To correct one, pick its cell and type, or paste from a spreadsheet."
+        </p>
+      }
+    </hgroup>
+    if @trips.is_empty() {
+      <p class="empty">
+        "Nothing has been landed in {year_label(logbook.year)}. Log a trip to begin."
+      </p>
+    } else {
+      <TripGrid trips={@trips} on.open={@opened = Opened { id: value.id, trip: value.trip() }}/>
+    }
+  </section>
+  if @opened is some(opened) { <TripDialog opened={opened} on.close={@opened = none}/> }
 }

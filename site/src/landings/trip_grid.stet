@@ -1,4 +1,5 @@
 // The grid of trips and species, whose cells are edited as in a spreadsheet.
+import icons { Icon }
 import extra/data_table
 import extra/data_table/grid
 import widgets/toasts
@@ -10,25 +11,36 @@ import ../rules/weights { whole_weight }
 import ../wording { conversion, explain, figure }
 import ./rows { Condition, TripRow }
 
-pub view TripGrid() {
-  live table = data_table.table(
-    rows.of_year(logbook.book, logbook.year),
-    row => "{row.id}",
-    columns(logbook.species),
-    is_paged: false,
+pub view TripGrid(trips: List<TripRow>, on.open: TripRow) {
+  live table = data_table.table(trips, row => "{row.id}", columns(logbook.species), is_paged: false)
+  live cursor = grid.cursor(
+    @table,
+    can_edit: (_, field) => field != "total",
+    on.edit: correct(value),
+    on.open: on.open(value),
   )
-  live cursor =
-    grid.cursor(@table, can_edit: (_, field) => field != "total", on.edit: correct(value))
 
   <grid.Grid table={@table} cursor={@cursor} label="Trips" class="trip-grid pin-first">
-    view cell(row, field) { <Cell row={row} field={field}/> }
+    view cell(row, field) {
+      <Cell row={row} field={field}/>
+      if field == "date" {
+        <button
+          class="ghost icon small open-trip"
+          tabindex="-1"
+          aria-label="Open the trip of {wording.day(row.date)}"
+          on.click={on.open(row)}
+        >
+          <Icon name={icons.pencil}/>
+        </button>
+      }
+    }
   </grid.Grid>
 }
 
 fn columns(shown: [Species]) -> List<data_table.Column> {
   weights = shown.flat_map(species => Condition.all.map(it => weight_column(species, it)))
   [
-    data_table.column("date", "Landed", width: 112),
+    data_table.column("date", "Landed", width: 136),
     data_table.column("ground", "Ground", width: 120),
   ]
     + weights

@@ -75,3 +75,15 @@ test "two tabs keep each other's corrections, and neither can undo the other's" 
   expect first.texts(css(".trip-grid td strong")) == ["2,120", "1,101"]
   expect first.is_disabled("Undo") and second.is_enabled("Undo")
 }
+
+test "pressing a cell doesn't scroll it away, in a grid that runs off the screen" {
+  tab = open_tab("/")
+  tab.resize(1280, 600)
+  tab.click("Open the trip of 6 Jan 2027")
+  expect tab.value("Landed on") == "2027-01-06"
+  tab.click("Cancel")
+  tab.type("Fishing year", "2025/26")
+  tab.scroll_by(css(".trip-grid"), 0.0, 2000.0)
+  tab.click("Open the trip of 4 Sep 2025")
+  expect tab.value("Landed on") == "2025-09-04"
+}

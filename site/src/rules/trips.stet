@@ -27,6 +27,12 @@ pub fn fishing_year(date: Date) -> Int {
   if date.month >= 9 { date.year } else { Int(date.year) - 1 }
 }
 
+pub fn first_day(year: Int) -> Date { Date.of(year, 9, 1) else panic("no book has such a year") }
+
+pub fn last_day(year: Int) -> Date {
+  Date.of(year + 1, 8, 31) else panic("no book has such a year")
+}
+
 pub fn year_label(year: Int) -> Text { "{year}/{(year + 1).floor_mod(100).zero_pad(2)}" }
 
 expect year_label(2026) == "2026/27"

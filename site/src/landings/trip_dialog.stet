@@ -1,0 +1,131 @@
+// The form for logging a trip, or for correcting or deleting one.
+import text_search
+import time { Date }
+import widgets/combobox
+import widgets/dialog
+import widgets/toasts
+import ../logbook
+import ../parts { SpeciesName }
+import ../rules/grounds
+import ../rules/species { Species }
+import ../rules/trips { Trip, fishing_year }
+import ../rules/weights { Factor, Kg, Landed, whole_weight }
+import ../wording { conversion, explain, figure, kg }
+import ./rows { Cells, cells_for }
+
+// `id` is none for a trip that hasn't been logged yet.
+pub data Opened { id: Int?, trip: Trip }
+
+pub view TripDialog(opened: Opened, on.close) {
+  var date: Date? = opened.trip.date
+  var ground = opened.trip.ground
+  var cells = Species.all.map(species => cells_for(opened.trip.landed(species)))
+  var problem: Text? = none
+
+  // The conversions follow the date, since each year has its own factors.
+  live year = @date.map(it => fishing_year(it)) else logbook.year
+  live terms = if logbook.book.has_year(@year) { logbook.book.terms(@year) } else { logbook.terms }
+  live is_second_that_day = logbook.book.trips.any((id, it) => id != opened.id and it.date == @date)
+  live title = if opened.id is none { "Log a trip" } else { "Correct this trip" }
+
+  fn save() {
+    var trip = Trip { date: @date else return, ground: @ground.trim() }
+    for species in Species.all { trip.set_landed(species, @cells[Int(species)].landed()) }
+    if trip.is_empty() {
+      @problem = "Enter at least one weight."
+      return
+    }
+
+    id = opened.id
+    logbook.change(book => if id is some(known) {
+      book.correct(known, trip)
+    } else {
+      book.log(trip)
+    }) catch refusal {
+      @problem = explain(refusal)
+      return
+    }
+
+    logbook.show_year(fishing_year(trip.date))
+    on.close()
+  }
+
+  fn delete(id: Int) {
+    logbook.change(book => book.remove(id))
+    toasts.show("Deleted the trip of {wording.day(opened.trip.date)}. Undo brings it back.")
+    on.close()
+  }
+
+  <dialog.AlertDialog class="trip-dialog" aria-label={@title} on.close={on.close()}>
+    <form on.submit={save()} on.input={@problem = none}>
+      <h2>{@title}</h2>
+      <div class="pair">
+        <label>"Landed on" <input type="date" required value={edit @date}/></label>
+        <GroundField ground={edit @ground}/>
+      </div>
+      if @is_second_that_day {
+        <p class="alert warning">
+          "Another trip was landed that day. Check that this isn't the same one."
+        </p>
+      }
+      <div class="weights">
+        <div class="weight-line muted" aria-hidden="true">
+          <span></span><span>"Gutted kg"</span><span>"Whole kg"</span><span>"Quota used"</span>
+        </div>
+        for species in logbook.species {
+          <WeightLine
+            species={species}
+            factor={@terms.of(species).factor}
+            cells={edit @cells[Int(species)]}
+          />
+        }
+      </div>
+      if @problem is some(message) { <p class="alert danger" role="alert">{message}</p> }
+      <footer>
+        if opened.id is some(id) {
+          <button type="button" class="ghost danger delete" on.click={delete(id)}>
+            "Delete trip"
+          </button>
+        }
+        <button type="button" on.click={on.close()}>"Cancel"</button>
+        <button class="primary">"Save trip"</button>
+      </footer>
+    </form>
+  </dialog.AlertDialog>
+}
+
+view GroundField(edit ground: Text) {
+  live known = grounds.known_by(logbook.book, logbook.book.last_year()).filter(it => it.key != "")
+  live matches = @known.map(it => it.name).filter(name => text_search.contains(name, @ground))
+
+  <label>
+    "Ground"
+    <combobox.Combobox
+      text={@ground}
+      options={@matches}
+      on.input={@ground = value}
+      on.pick={@ground = value}
+    >
+      view row(name) { "{name}" }
+    </combobox.Combobox>
+  </label>
+}
+
+view WeightLine(species: Species, factor: Factor, edit cells: Cells) {
+  live landed = @cells.landed()
+
+  <div class="weight-line">
+    <SpeciesName species={species}/>
+    <input inputmode="numeric" aria-label="{species.label}, gutted" value={edit @cells.gutted}/>
+    <input inputmode="numeric" aria-label="{species.label}, whole" value={edit @cells.whole}/>
+    <output>
+      if not @landed.is_empty() { <strong>{kg(@landed.charge(factor))}</strong> }
+      if @landed.gutted > 0 {
+        <small>
+          "{figure(@landed.gutted)} {conversion(factor)}"
+          if @landed.whole > 0 { " + {figure(@landed.whole)}" }
+        </small>
+      }
+    </output>
+  </div>
+}

@@ -1,0 +1,91 @@
+import test_tabs { BrowserTab, css, open_tab, role, wait }
+import ../fixture { open_book }
+
+with test_tabs
+
+fn totals(tab: BrowserTab) -> List<Text> { tab.texts(css(".trip-grid td strong")) }
+
+test "a trip is converted as it's typed, and pressing Enter twice logs it once" {
+  tab = open_book()
+  tab.click("Log a trip")
+  expect tab.value("Landed on") == "2027-03-01"
+  tab.type("Ground", "de")
+  tab.click(role(:option, "Deep"))
+  tab.type("Cod, gutted", "4,200")
+  tab.type("Cod, whole", "30")
+  tab.type("Tusk, whole", "7")
+  expect tab.texts(css("output strong")) == ["5,030 kg", "7 kg"]
+  expect tab.texts(css("output small")) == ["4,200 ÷ 0.84 + 30"]
+  tab.press("enter")
+  tab.press("enter")
+  expect totals(tab) == ["5,037", "1,120", "1,400"]
+  expect tab.texts(css(".trip-grid tbody tr"))[0]
+    == "1 Mar 2027 Deep 4,200 ÷ 0.84 = 5,000 30 7 5,037"
+}
+
+test "a trip needs a weight and one of the book's years, and keeps what was typed meanwhile" {
+  tab = open_book()
+  tab.click("Log a trip")
+  tab.click("Save trip")
+  expect tab.is_visible("Enter at least one weight.")
+  tab.type("Ling, whole", "55")
+  tab.type("Landed on", "2027-09-01")
+  tab.click("Save trip")
+  expect tab.is_visible("That's in the fishing year 2027/28, which this book doesn't have.")
+  tab.type("Landed on", "2025-12-24")
+  tab.click("Save trip")
+  expect totals(tab) == ["13,500", "55"]
+}
+
+test "a weight that can't be read stops the form, and Cancel forgets it" {
+  tab = open_book()
+  tab.click("Log a trip")
+  tab.type("Cod, whole", "100")
+  tab.type("Ling, whole", "5o")
+  tab.click("Save trip")
+  expect tab.is_visible(css("dialog"))
+  tab.click("Cancel")
+  tab.click("Log a trip")
+  expect tab.value("Cod, whole") == "" and totals(tab) == ["1,120", "1,400"]
+}
+
+test "a second trip on one day gets a warning, but a trip doesn't clash with itself" {
+  tab = open_book()
+  tab.click("Open the trip of 20 Sep 2026")
+  expect not tab.is_visible(css("dialog .warning"))
+  tab.type("Landed on", "2026-09-10")
+  expect tab.is_visible(css("dialog .warning"))
+}
+
+test "a trip is corrected, deleted and brought back" {
+  tab = open_book()
+  tab.click("Open the trip of 10 Sep 2026")
+  expect tab.value("Cod, gutted") == "756" and tab.value("Ground") == "Deep"
+  tab.type("Tusk, whole", "")
+  tab.click("Save trip")
+  expect totals(tab) == ["1,120", "1,100"]
+  tab.click("Open the trip of 20 Sep 2026")
+  tab.click("Delete trip")
+  expect totals(tab) == ["1,100"]
+  tab.click("Undo")
+  expect totals(tab) == ["1,120", "1,100"]
+}
+
+test "a trip that another tab has deleted isn't brought back by saving it" {
+  (first, second) = (open_book(), open_tab("/"))
+  for tab in [first, second] { tab.click("Open the trip of 20 Sep 2026") }
+  second.click("Delete trip")
+  first.click("Save trip")
+  expect first.is_visible("That trip has been deleted.") and totals(second) == ["1,400"]
+}
+
+test "a new trip's date follows the calendar, and stays in the year that's shown" {
+  tab = open_book()
+  wait(24h)
+  tab.click("Log a trip")
+  expect tab.value("Landed on") == "2027-03-02"
+  tab.click("Cancel")
+  tab.type("Fishing year", "2025/26")
+  tab.click("Log a trip")
+  expect tab.value("Landed on") == "2026-08-31"
+}
