@@ -66,3 +66,17 @@ main.flow section { border-top: 0; padding-top: 0; margin-top: 0; min-width: 0 }
 input:invalid:not(:focus) { border-color: var(--destructive) }
 
 dialog.trip-dialog { width: 36rem; max-width: calc(100vw - 1.5rem) }
+
+.meter { display: flex; height: 0.55rem; overflow: hidden; border-radius: 1rem; background: var(--border) }
+.meter > * { transition: width 0.3s; print-color-adjust: exact }
+.meter .within { background: var(--species, var(--primary)) }
+.meter .excess { background: repeating-linear-gradient(135deg, var(--destructive) 0 3px, var(--card) 3px 5px) }
+
+.with-side { display: grid; grid-template-columns: minmax(0, 1fr) 23rem; gap: 1.5rem 2rem; align-items: start }
+@media (width < 60rem) { .with-side { grid-template-columns: minmax(0, 1fr) } }
+main.flow section.card { padding: 1.25rem; border: 1px solid var(--border) }
+
+.statement tr:has(.total) { --row-background: var(--muted); font-weight: 700 }
+.swaps small { display: block }
+.cap { display: grid; grid-template-columns: 1fr auto; gap: 0.25rem 0.75rem }
+.cap .meter { grid-column: 1 / -1 }

@@ -1,8 +1,11 @@
 import calls { CallError }
+import ./balances/balances { Balances }
 import ./frame { Frame }
-import ./landings/screen { Landings }
+import ./landings/landings { Landings }
 
 view LandingsScreen() at "/" in Frame { <Landings/> }
+
+view BalancesScreen() at "/balances" in Frame { <Balances/> }
 
 view NotFound(error: CallError) at else in Frame {
   <h1>{error.message}</h1>

@@ -57,10 +57,10 @@ const landings: List<(Str, Str, [Kg; 8])> = [
 
 pub fn example_book() -> Book {
   var year = YearTerms { swap_in_cap: 1 }
-  year.set(:cod, Terms { quota: 218_000, price: 420 })
-  year.set(:haddock, Terms { quota: 50_000, price: 210, rate: 0.75 })
+  year.set(:cod, Terms { quota: 224_000, price: 420 })
+  year.set(:haddock, Terms { quota: 54_000, leased_in: 3000, price: 210, rate: 0.75 })
   year.set(:ling, Terms { quota: 18_000, price: 130, factor: 0.8, rate: 0.6 })
-  year.set(:tusk, Terms { quota: 7000, price: 70, factor: 0.9, rate: 0.4 })
+  year.set(:tusk, Terms { quota: 7000, leased_in: 2500, price: 70, factor: 0.9, rate: 0.4 })
 
   var book = Book("Sæborg SH 88", 2025, year)
   book.start_next_year()

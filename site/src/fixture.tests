@@ -38,3 +38,11 @@ pub fn open_book(address: Str = "/", book: Book = small_book()) -> BrowserTab {
   tab.visit(address)
   tab
 }
+
+// The same, with a third trip that takes tusk 500 kg over. Haddock covers 315 kg of that by giving
+// 158 kg, 50 kg is borrowed, and 135 kg is left to lease.
+pub fn overfished_book() -> Book {
+  var book = small_book()
+  book.log(trip("2026-09-30", "Deep", tusk: 1180))
+  book
+}

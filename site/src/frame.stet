@@ -30,6 +30,9 @@ pub view Frame(children: view()) {
       </a>
       <nav>
         <a href="/" aria-current={current("")}><Icon name={icons.table}/>"Landings"</a>
+        <a href="/balances" aria-current={current("balances")}>
+          <Icon name={icons.scale}/>"Balances"
+        </a>
       </nav>
       <div class="row"><History/><YearChoice/></div>
     </header>

@@ -24,10 +24,12 @@ pub view TripGrid(trips: List<TripRow>, on.open: TripRow) {
     view cell(row, field) {
       <Cell row={row} field={field}/>
       if field == "date" {
+        // The grid mustn't hear the press, or it may scroll the button away before the release.
         <button
           class="ghost icon small open-trip"
           tabindex="-1"
           aria-label="Open the trip of {wording.day(row.date)}"
+          on.pointerdown={event.stop_propagation()}
           on.click={on.open(row)}
         >
           <Icon name={icons.pencil}/>

@@ -79,6 +79,9 @@ test "two tabs keep each other's corrections, and neither can undo the other's" 
 test "pressing a cell doesn't scroll it away, in a grid that runs off the screen" {
   tab = open_tab("/")
   tab.resize(1280, 600)
+  tab.double_click(cell(1, 4))
+  expect tab.value(css(".trip-grid input")) == "485"
+  tab.press("escape")
   tab.click("Open the trip of 6 Jan 2027")
   expect tab.value("Landed on") == "2027-01-06"
   tab.click("Cancel")

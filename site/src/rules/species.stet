@@ -19,6 +19,10 @@ pub table Species   | label: Str          | icelandic: Str {
 
 pub Species is Json
 
+pub fn Species.in_sentence(self) -> Text {
+  if self == :greenland_halibut { @label } else { @label.lower_ascii() }
+}
+
 const species_count = 12
 
 // Kilograms for every species, so that none can be left out of a sum.

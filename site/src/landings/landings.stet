@@ -2,6 +2,7 @@
 import icons { Icon }
 import ../logbook
 import ../rules/trips { Trip, first_day, last_day, year_label }
+import ./gauges { Gauges }
 import ./rows
 import ./trip_dialog { Opened, TripDialog }
 import ./trip_grid { TripGrid }
@@ -25,6 +26,7 @@ pub view Landings() {
       <Icon name={icons.plus}/>"Log a trip"
     </button>
   </header>
+  <Gauges/>
   <section>
     <hgroup>
       <h2>{@trips.size.with_noun("trip", "trips")}</h2>
