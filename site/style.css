@@ -80,3 +80,8 @@ main.flow section.card { padding: 1.25rem; border: 1px solid var(--border) }
 .swaps small { display: block }
 .cap { display: grid; grid-template-columns: 1fr auto; gap: 0.25rem 0.75rem }
 .cap .meter { grid-column: 1 / -1 }
+
+hgroup p { max-width: 52rem }
+.terms input { width: 7rem; text-align: end }
+.terms .worked-out { padding-inline: 0.7rem }
+.directions td > input { vertical-align: middle }

@@ -2,10 +2,13 @@ import calls { CallError }
 import ./balances/balances { Balances }
 import ./frame { Frame }
 import ./landings/landings { Landings }
+import ./limits/limits { Limits }
 
 view LandingsScreen() at "/" in Frame { <Landings/> }
 
 view BalancesScreen() at "/balances" in Frame { <Balances/> }
+
+view LimitsScreen() at "/limits" in Frame { <Limits/> }
 
 view NotFound(error: CallError) at else in Frame {
   <h1>{error.message}</h1>

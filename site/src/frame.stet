@@ -1,6 +1,7 @@
 // What's round every screen: the way between them, the choice of year, and Undo.
 import icons { Icon }
 import router
+import widgets/dialog
 import widgets/shortcuts
 import widgets/toasts
 import widgets/tooltips
@@ -33,10 +34,12 @@ pub view Frame(children: view()) {
         <a href="/balances" aria-current={current("balances")}>
           <Icon name={icons.scale}/>"Balances"
         </a>
+        <a href="/limits" aria-current={current("limits")}><Icon name={icons.sliders_horizontal}/>"Limits"</a>
       </nav>
       <div class="row"><History/><YearChoice/></div>
     </header>
     <main class="flow">children()</main>
+    <dialog.ConfirmDialog/>
     <toasts.ToastList/>
     <tooltips.Tooltips/>
   </div>

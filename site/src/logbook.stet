@@ -7,6 +7,8 @@ import extra/undo
 import ./example { example_book }
 import ./rules/book { Book }
 import ./rules/ledger
+import ./rules/species { Species }
+import ./rules/terms { Terms, YearTerms }
 import ./rules/trips { fishing_year }
 
 data Saved { book: Book, is_example: Bool }
@@ -59,6 +61,25 @@ pub fn change<E>(make_change: pure fn(edit Book) fails E) fails E {
   })
 
   if before != @store.value { @history.record(before) }
+}
+
+// Changes the terms of the year that's shown.
+pub fn change_year(make_change: pure fn(edit YearTerms)) {
+  shown = @year
+  change(book => {
+    if not book.has_year(shown) { return }
+    var changed = copy book.terms(shown)
+    make_change(edit changed)
+    book.set_terms(shown, changed)
+  })
+}
+
+pub fn change_terms(species: Species, make_change: pure fn(edit Terms)) {
+  change_year(year => {
+    var changed = copy year.of(species)
+    make_change(edit changed)
+    year.set(species, changed)
+  })
 }
 
 pub fn step_back() {

@@ -1,5 +1,6 @@
 // Small views that several screens share.
 import extra/data_table
+import fields
 import ./rules/species { Species }
 
 // The style sheet gives each species its color, as `--species`.
@@ -25,4 +26,33 @@ pub fn drawn_column(name: Str, label: Str, is_numeric: Bool = true) -> data_tabl
 
 pub fn species_columns(shown: [Species]) -> List<data_table.Column> {
   shown.map(species => drawn_column(species.name, species.label))
+}
+
+// A row of a table that has one for each species.
+pub data SpeciesRow { species: Species }
+pub SpeciesRow is fields.Fields
+
+// `content` draws all but the first column, which names the species.
+pub view SpeciesTable(
+  shown: [Species],
+  columns: [data_table.Column],
+  label: Str,
+  heading: Str = "Species",
+  cards: Bool = true,
+  content: view(Species, Text),
+  ...div
+) {
+  live table = data_table.table(
+    shown.map(species => SpeciesRow { species }),
+    row => row.species.name,
+    [drawn_column("name", heading, is_numeric: false)] + columns,
+  )
+
+  <div ...>
+    <data_table.Table table={@table} label={label} cards={cards}>
+      view cell(row, field) {
+        if field == "name" { <SpeciesName species={row.species}/> } else { content(row.species, field) }
+      }
+    </data_table.Table>
+  </div>
 }

@@ -77,7 +77,8 @@ fn Book.check_year_of(self, trip: Trip) {
 }
 
 pub fn Book.set_terms(edit self, year: Int, terms: YearTerms) {
-  if not @has_year(year) { fail Refusal.outside_years(year) }
+  require @has_year(year)
+
   @years[year - @first_year] = terms
 }
 
@@ -104,4 +105,17 @@ pub fn Book.species(self) -> List<Species> {
 
 pub fn Book.has_landed(self, species: Species) -> Bool {
   @trips.any((_, trip) => not trip.landed(species).is_empty())
+}
+
+pub fn Book.add_species(edit self, species: Species) {
+  for edit year in @years { year.set(species, copy year.of(species)) }
+}
+
+pub fn Book.can_drop(self, species: Species) -> Bool { species != :cod and not @has_landed(species) }
+
+// Forgets a species' terms in every year. It does nothing if any of it has been landed.
+pub fn Book.drop_species(edit self, species: Species) {
+  if not @can_drop(species) { return }
+  @openings.retain((other, _) => other != species)
+  for edit year in @years { year.by_species.retain((other, _) => other != species) }
 }

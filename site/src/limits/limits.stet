@@ -1,0 +1,84 @@
+// The screen for all that the skipper enters besides his trips.
+import icons { Icon }
+import widgets/dialog
+import widgets/menus
+import ../logbook
+import ../rules/species { Species }
+import ../rules/trips { year_label }
+import ./swap_limits { SwapLimits }
+import ./terms_tables { TermsTable }
+
+pub view Limits() {
+  <title>"Limits · Landing Grid"</title>
+  <header>
+    <hgroup>
+      <h1>"Quota and limits"</h1>
+      <p>
+        "These are for {year_label(logbook.year)} alone. The figures that the page starts with aren't official, so check them against this year's regulations."
+      </p>
+    </hgroup>
+  </header>
+  <section>
+    <hgroup>
+      <h2>"Allowances"</h2>
+      <p>
+        "All weights are of whole fish. "
+        if logbook.year == logbook.book.first_year {
+          "Enter what last year carried over, or with a minus sign, what it borrowed."
+        } else {
+          "What comes from last year is worked out from that year's trips."
+        }
+      </p>
+    </hgroup>
+    <TermsTable label="Allowances" entries={[:quota, :opening, :leased_in, :leased_out, :price]}/>
+    <SpeciesChoice/>
+  </section>
+  <section>
+    <hgroup>
+      <h2>"Factors and caps"</h2>
+      <p>
+        "A gutted weight is divided by a factor such as 0.84, or multiplied by one such as 1.19. The cod equivalent is what a kilogram is worth in a swap. Each cap is a share of that species' quota."
+      </p>
+    </hgroup>
+    <TermsTable
+      label="Factors and caps"
+      entries={[:factor, :rate, :swap_out_cap, :carry_cap, :borrow_cap]}
+    />
+  </section>
+  <SwapLimits/>
+}
+
+view SpeciesChoice() {
+  live others = Species.all.filter(it => not logbook.species.has(it))
+
+  <div class="row">
+    if not @others.is_empty() {
+      <menus.Menu>
+        view label() { <Icon name={icons.plus}/>"Add a species" }
+        for species in @others {
+          <menus.MenuItem on.click={logbook.change(book => book.add_species(species))}>
+            {species.label}
+          </menus.MenuItem>
+        }
+      </menus.Menu>
+    }
+    for species in logbook.species if logbook.book.can_drop(species) {
+      <button class="ghost" on.click={remove(species)}>
+        <Icon name={icons.x}/>"Remove {species.in_sentence()}"
+      </button>
+    }
+  </div>
+}
+
+action remove(species: Species) {
+  skip if running
+
+  if await dialog.confirm(
+    "Remove {species.in_sentence()}?",
+    detail: "Its quota and limits go from every year, along with any swaps that it has made.",
+    accept: "Remove",
+    is_destructive: true,
+  ) {
+    logbook.change(book => book.drop_species(species))
+  }
+}

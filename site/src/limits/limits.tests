@@ -1,0 +1,110 @@
+import json
+import test_tabs { BrowserTab, css }
+import ../fixture { open_book, overfished_book }
+import ../rules/book { Book }
+import ../rules/terms { Terms }
+
+with test_tabs
+
+fn enter(tab: BrowserTab, label: Str, text: Str) {
+  tab.type(label, text)
+  tab.press("enter")
+}
+
+fn saved_book(tab: BrowserTab) -> Book {
+  json.parse(tab.stored(:local, "landing-grid") else "").at("book").decode<Book>()
+}
+
+fn on_landings(tab: BrowserTab, selector: Str) -> List<Text> {
+  tab.click("Landings")
+  texts = tab.texts(css(selector))
+  tab.click("Limits")
+  texts
+}
+
+test "each field sets its own figure, for one species in one year" {
+  tab = open_book("/limits")
+  before = saved_book(tab)
+  enter(tab, "Ling: Quota (kg)", "1,100")
+  enter(tab, "Ling: Leased in (kg)", "20")
+  enter(tab, "Ling: Leased out (kg)", "30")
+  enter(tab, "Ling: Lease price (kr/kg)", "140")
+  enter(tab, "Ling: Gutting factor", "1.25")
+  enter(tab, "Ling: Cod equivalent", "0.66")
+  enter(tab, "Ling: Swap out (%)", "7")
+  enter(tab, "Ling: Carry over (%)", "8.5")
+  enter(tab, "Ling: Borrow (%)", "9")
+  after = saved_book(tab)
+  expect after.terms(2026).of(:ling) == Terms {
+    quota: 1100,
+    leased_in: 20,
+    leased_out: 30,
+    price: 140,
+    factor: 1.25,
+    rate: 0.66,
+    swap_out_cap: 7,
+    carry_cap: 8.5,
+    borrow_cap: 9,
+  }
+
+  expect after.terms(2025) == before.terms(2025)
+  expect after.terms(2026).of(:tusk) == before.terms(2026).of(:tusk)
+  expect on_landings(tab, ".gauge .used")[2] == "100 used of 1,090 kg"
+  expect on_landings(tab, ".trip-grid small") == ["÷ 0.84 = 900", "× 1.25 = 100"]
+}
+
+test "a factor with three decimals is read as a decimal" {
+  tab = open_book("/limits")
+  enter(tab, "Cod: Gutting factor", "1.125")
+  expect saved_book(tab).terms(2026).of(:cod).factor == 1.125
+}
+
+test "a figure that makes no sense isn't saved, and a blank weight is zero" {
+  tab = open_book("/limits")
+  before = saved_book(tab)
+  enter(tab, "Cod: Gutting factor", "0")
+  enter(tab, "Cod: Quota (kg)", "a lot")
+  enter(tab, "Cod: Cod equivalent", "")
+  enter(tab, "Cod: Carry over (%)", "101")
+  enter(tab, "Cod: Leased in (kg)", "-1")
+  expect saved_book(tab) == before
+  enter(tab, "Cod: Quota (kg)", "")
+  expect saved_book(tab).terms(2026).of(:cod).quota == 0
+}
+
+test "only the first year's opening balance is typed, and it runs on into the next" {
+  tab = open_book("/limits")
+  tab.type("Fishing year", "2025/26")
+  enter(tab, "Cod: From last year (kg)", "-200")
+  tab.type("Fishing year", "2026/27")
+  expect tab.texts(css(".worked-out")) == ["300", "0", "0", "0"]
+}
+
+test "the swaps follow the directions and the caps" {
+  tab = open_book("/limits", overfished_book())
+  expect not tab.is_checked("Tusk may cover cod")
+  tab.click("Haddock may cover tusk")
+  expect on_landings(tab, "[data-species=ling] .badge") == ["210 kg of it swapped out"]
+  enter(tab, "Into any one species (%)", "2")
+  expect tab.is_visible("At most 252 kg of cod.")
+  expect on_landings(tab, "[data-species=tusk] .badge") == ["500 kg swapped in"]
+  enter(tab, "All swaps together (%)", "0")
+  expect on_landings(tab, ".badge") == ["50 kg borrowed", "450 kg to lease"]
+}
+
+test "a species can be added, and removed until some of it is landed" {
+  tab = open_book("/limits")
+  tab.click("Add a species")
+  tab.click("Wolffish")
+  tab.click("Remove wolffish")
+  tab.click("Remove")
+  expect on_landings(tab, ".gauge .species-name") == ["Cod", "Haddock", "Ling", "Tusk"]
+  tab.click("Undo")
+  tab.click("Landings")
+  tab.click("Open the trip of 20 Sep 2026")
+  tab.type("Wolffish, gutted", "84")
+  tab.click("Save trip")
+  expect tab.texts(css(".gauge .left"))[4] == "100 kg over"
+  tab.click("Limits")
+  expect not tab.is_visible("Remove wolffish")
+}
