@@ -12,8 +12,9 @@ h1 { font-size: 1.9rem }
 h2 { font-size: 1.25rem }
 
 .shell > header { background: var(--sea) }
-main.flow { max-width: 80rem; gap: 1.5rem }
-main.flow section { border-top: 0; padding-top: 0; margin-top: 0; min-width: 0 }
+main.flow { max-width: 80rem }
+main.flow section { border-top: 0; padding-top: 0; margin-block: 0; min-width: 0 }
+main.flow > section { margin-top: 1.75rem }
 
 /* The grid's package draws these elements, so their rules can't be in the screen's own sheet. */
 .trip-grid {

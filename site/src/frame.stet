@@ -34,7 +34,9 @@ pub view Frame(children: view()) {
         <a href="/balances" aria-current={current("balances")}>
           <Icon name={icons.scale}/>"Balances"
         </a>
-        <a href="/limits" aria-current={current("limits")}><Icon name={icons.sliders_horizontal}/>"Limits"</a>
+        <a href="/limits" aria-current={current("limits")}>
+          <Icon name={icons.sliders_horizontal}/>"Limits"
+        </a>
       </nav>
       <div class="row"><History/><YearChoice/></div>
     </header>

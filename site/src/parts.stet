@@ -1,6 +1,6 @@
 // Small views that several screens share.
-import extra/data_table
 import fields
+import extra/data_table
 import ./rules/species { Species }
 
 // The style sheet gives each species its color, as `--species`.
@@ -40,7 +40,7 @@ pub view SpeciesTable(
   heading: Str = "Species",
   cards: Bool = true,
   content: view(Species, Text),
-  ...div
+  ...div,
 ) {
   live table = data_table.table(
     shown.map(species => SpeciesRow { species }),
@@ -51,7 +51,11 @@ pub view SpeciesTable(
   <div ...>
     <data_table.Table table={@table} label={label} cards={cards}>
       view cell(row, field) {
-        if field == "name" { <SpeciesName species={row.species}/> } else { content(row.species, field) }
+        if field == "name" {
+          <SpeciesName species={row.species}/>
+        } else {
+          content(row.species, field)
+        }
       }
     </data_table.Table>
   </div>

@@ -39,3 +39,14 @@ expect conversion(0.8) == "÷ 0.8" and conversion(1.19) == "× 1.19"
 const months = ["Jan", "Feb", "Mar", "Apr", "May", "Jun", "Jul", "Aug", "Sep", "Oct", "Nov", "Dec"]
 
 pub fn day(date: Date) -> Text { "{date.day} {months[date.month - 1]} {date.year}" }
+
+pub fn kronur(amount: Int) -> Text { "{figure(amount)} kr" }
+
+pub fn more_trips(count: Int) -> Text { count.with_noun("more trip", "more trips") }
+
+pub fn listed(items: [Text]) -> Text {
+  last = items.last() else return ""
+  if items.size == 1 { last } else { "{items[..items.size - 1].join(", ")} and {last}" }
+}
+
+expect listed(["a", "b", "c"]) == "a, b and c"

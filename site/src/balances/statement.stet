@@ -1,7 +1,6 @@
 // The lines of a year's statement, from the quota down to what's left at its end.
 import ../rules/accounts { Account }
 import ../rules/book { Book }
-import ../rules/trips { fishing_year }
 import ../rules/weights { whole_weight }
 
 pub table Line | label: Str                   | is_total: Bool {
@@ -26,9 +25,7 @@ pub table Line | label: Str                   | is_total: Bool {
 // three lines of landings come straight from the trips, so a reader can check the total by them.
 pub fn amount(line: Line, account: Account, book: Book, year: Int) -> Int {
   factor = book.terms(year).of(account.species).factor
-  landings = book.trips.values()
-    .filter(trip => fishing_year(trip.date) == year)
-    .map(trip => trip.landed(account.species))
+  landings = book.trips_in(year).map(trip => trip.landed(account.species))
   match line {
     :quota => account.quota
     :carried_in => account.carried_in

@@ -7,6 +7,8 @@
 }
 
 .gauge { display: flex; flex-direction: column; gap: 0.35rem; margin: 0; padding: 0.9rem 1rem }
+.gauge p { margin: 0 }
+small { color: var(--muted-foreground) }
 .title { display: flex; justify-content: space-between; align-items: baseline; gap: 0.5rem }
 .left strong { font-size: 1.55rem; letter-spacing: -0.02em }
 .badges { display: flex; flex-wrap: wrap; gap: 0.25rem }

@@ -1,6 +1,8 @@
 // The first screen: the year's trips, and what they have used.
 import icons { Icon }
+import ../forecast/banner { ClosedBanner, ForecastBanner }
 import ../logbook
+import ../outlook
 import ../rules/trips { Trip, first_day, last_day, year_label }
 import ./gauges { Gauges }
 import ./rows
@@ -26,6 +28,11 @@ pub view Landings() {
       <Icon name={icons.plus}/>"Log a trip"
     </button>
   </header>
+  if outlook.is_closed {
+    <ClosedBanner/>
+  } else if outlook.as_usual is some(ahead) {
+    <ForecastBanner premise="If you fish as you have been" ahead={ahead}></ForecastBanner>
+  }
   <Gauges/>
   <section>
     <hgroup>

@@ -9,17 +9,36 @@ pub view SwapLimits() {
   <section>
     <hgroup>
       <h2>"Swaps between species"</h2>
-      <p>"Tick where a row's spare quota may cover a column's overrun. All your quota is worth {kg(logbook.terms.quota_value() / 100)} of cod, and these two caps are shares of that."</p>
+      <p>
+        "Tick where a row's spare quota may cover a column's overrun. All your quota is worth {kg(logbook.terms.quota_value() / 100)} of cod, and these two caps are shares of that."
+      </p>
     </hgroup>
     <div class="with-side" key={logbook.year}>
-      <SpeciesTable class="directions" label="Directions" heading="From ↓ to →" cards={false} shown={logbook.species} columns={species_columns(logbook.species)}>
+      <SpeciesTable
+        class="directions"
+        label="Directions"
+        heading="From ↓ to →"
+        cards={false}
+        shown={logbook.species}
+        columns={species_columns(logbook.species)}
+      >
         view content(from, field) {
-          if Species.from_name(field) is some(to) and to != from { <Permission direction={Direction { from, to }}/> }
+          if Species.from_name(field) is some(to) and to != from {
+            <Permission direction={Direction { from, to }}/>
+          }
         }
       </SpeciesTable>
       <div class="stack">
-        <Cap label="All swaps together (%)" cap={logbook.terms.total_swap_cap} on.set={logbook.change_year(year => year.total_swap_cap = value)}/>
-        <Cap label="Into any one species (%)" cap={logbook.terms.swap_in_cap} on.set={logbook.change_year(year => year.swap_in_cap = value)}/>
+        <Cap
+          label="All swaps together (%)"
+          cap={logbook.terms.total_swap_cap}
+          on.set={logbook.change_year(year => year.total_swap_cap = value)}
+        />
+        <Cap
+          label="Into any one species (%)"
+          cap={logbook.terms.swap_in_cap}
+          on.set={logbook.change_year(year => year.swap_in_cap = value)}
+        />
       </div>
     </div>
   </section>

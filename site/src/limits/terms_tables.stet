@@ -1,23 +1,21 @@
 // The two tables in which each species' quota, factors and caps are entered.
 import ../logbook
 import ../parts { SpeciesTable, drawn_column }
-import ../rules/book { Opening }
 import ../rules/species { Species }
-import ../rules/terms { Price }
 import ../rules/weights { Kg }
 import ../wording { figure }
 
 pub table Entry | label: Str {
-  quota        | "Quota (kg)"
-  opening      | "From last year (kg)"
-  leased_in    | "Leased in (kg)"
-  leased_out   | "Leased out (kg)"
-  price        | "Lease price (kr/kg)"
-  factor       | "Gutting factor"
-  rate         | "Cod equivalent"
-  swap_out_cap | "Swap out (%)"
-  carry_cap    | "Carry over (%)"
-  borrow_cap   | "Borrow (%)"
+  quota         | "Quota (kg)"
+  opening       | "From last year (kg)"
+  leased_in     | "Leased in (kg)"
+  leased_out    | "Leased out (kg)"
+  price         | "Lease price (kr/kg)"
+  factor        | "Gutting factor"
+  rate          | "Cod equivalent"
+  swap_out_cap  | "Swap out (%)"
+  carry_cap     | "Carry over (%)"
+  borrow_cap    | "Borrow (%)"
 }
 
 pub view TermsTable(label: Str, entries: [Entry]) {
@@ -39,16 +37,58 @@ view Field(species: Species, entry: Entry) {
   live label = "{species.label}: {entry.label}"
 
   match entry {
-    :quota => <Amount aria-label={@label} amount={@terms.quota} on.set={logbook.change_terms(species, it => it.quota = value)}/>
+    :quota => <Amount
+      aria-label={@label}
+      amount={@terms.quota}
+      on.set={logbook.change_terms(species, it => it.quota = value)}
+    />
     :opening => <CarriedIn species={species} label={@label}/>
-    :leased_in => <Amount aria-label={@label} amount={@terms.leased_in} on.set={logbook.change_terms(species, it => it.leased_in = value)}/>
-    :leased_out => <Amount aria-label={@label} amount={@terms.leased_out} on.set={logbook.change_terms(species, it => it.leased_out = value)}/>
-    :price => <input inputmode="numeric" aria-label={@label} value={@terms.price} on.change={logbook.change_terms(species, it => it.price = value)}/>
-    :factor => <input inputmode="decimal" aria-label={@label} value={@terms.factor} on.change={logbook.change_terms(species, it => it.factor = value)}/>
-    :rate => <input inputmode="decimal" aria-label={@label} value={@terms.rate} on.change={logbook.change_terms(species, it => it.rate = value)}/>
-    :swap_out_cap => <input inputmode="decimal" aria-label={@label} value={@terms.swap_out_cap} on.change={logbook.change_terms(species, it => it.swap_out_cap = value)}/>
-    :carry_cap => <input inputmode="decimal" aria-label={@label} value={@terms.carry_cap} on.change={logbook.change_terms(species, it => it.carry_cap = value)}/>
-    :borrow_cap => <input inputmode="decimal" aria-label={@label} value={@terms.borrow_cap} on.change={logbook.change_terms(species, it => it.borrow_cap = value)}/>
+    :leased_in => <Amount
+      aria-label={@label}
+      amount={@terms.leased_in}
+      on.set={logbook.change_terms(species, it => it.leased_in = value)}
+    />
+    :leased_out => <Amount
+      aria-label={@label}
+      amount={@terms.leased_out}
+      on.set={logbook.change_terms(species, it => it.leased_out = value)}
+    />
+    :price => <input
+      inputmode="numeric"
+      aria-label={@label}
+      value={@terms.price}
+      on.change={logbook.change_terms(species, it => it.price = value)}
+    />
+    :factor => <input
+      inputmode="decimal"
+      aria-label={@label}
+      value={@terms.factor}
+      on.change={logbook.change_terms(species, it => it.factor = value)}
+    />
+    :rate => <input
+      inputmode="decimal"
+      aria-label={@label}
+      value={@terms.rate}
+      on.change={logbook.change_terms(species, it => it.rate = value)}
+    />
+    :swap_out_cap => <input
+      inputmode="decimal"
+      aria-label={@label}
+      value={@terms.swap_out_cap}
+      on.change={logbook.change_terms(species, it => it.swap_out_cap = value)}
+    />
+    :carry_cap => <input
+      inputmode="decimal"
+      aria-label={@label}
+      value={@terms.carry_cap}
+      on.change={logbook.change_terms(species, it => it.carry_cap = value)}
+    />
+    :borrow_cap => <input
+      inputmode="decimal"
+      aria-label={@label}
+      value={@terms.borrow_cap}
+      on.change={logbook.change_terms(species, it => it.borrow_cap = value)}
+    />
   }
 }
 

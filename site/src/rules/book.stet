@@ -41,6 +41,11 @@ pub fn Book.terms(self, year: Int) -> read YearTerms {
   @years[year - @first_year]
 }
 
+// Returns a year's trips, with the earliest first.
+pub fn Book.trips_in(self, year: Int) -> List<Trip> {
+  @trips.values().filter(trip => fishing_year(trip.date) == year).sorted_by(trip => trip.date)
+}
+
 // Returns the trip's id.
 pub fn Book.log(edit self, trip: Trip) -> ignorable Int {
   claim succeeds == (old self).has_year(fishing_year(trip.date))
@@ -111,7 +116,9 @@ pub fn Book.add_species(edit self, species: Species) {
   for edit year in @years { year.set(species, copy year.of(species)) }
 }
 
-pub fn Book.can_drop(self, species: Species) -> Bool { species != :cod and not @has_landed(species) }
+pub fn Book.can_drop(self, species: Species) -> Bool {
+  species != :cod and not @has_landed(species)
+}
 
 // Forgets a species' terms in every year. It does nothing if any of it has been landed.
 pub fn Book.drop_species(edit self, species: Species) {

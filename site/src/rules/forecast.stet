@@ -43,13 +43,20 @@ pub fn Season.forecast(self, mix: Mix, trips: Size) -> Forecast {
   Forecast { steps: List.filled_by(trips + 1, count => @after(mix.over(count))), mix }
 }
 
+pub fn Season.until_cod_is_gone(self, mix: Mix) -> Forecast { @forecast(mix, @trips_of_cod(mix)) }
+
 pub fn Forecast.trips(self) -> Size { @steps.size - 1 }
 
 pub fn Forecast.end(self) -> read Settlement { @steps[@trips()] }
 
+// Whether it ends with less cod than one more trip would take.
+pub fn Forecast.uses_up_cod(self) -> Bool { @end().of(:cod).left() < @mix.over(1).of(:cod) }
+
 // On trip number `trip`, `species` goes past all that can be swapped or borrowed. If that's 0, it
 // already has.
 pub data Choke { species: Species, trip: Size }
+
+pub fn Choke.safe_trips(self) -> Size { max(@trip - 1, 0) }
 
 // Returns what would stop the boat first, or none if every trip is covered.
 pub fn Forecast.choke(self) -> Choke? {
@@ -78,10 +85,12 @@ pub fn Forecast.runs_out_on(self, species: Species) -> Size? {
 
 // Returns the cod that would be left uncaught if the boat tied up before the choke's trip.
 pub fn Forecast.stranded_cod(self, choke: Choke) -> Int {
-  max(@steps[max(choke.trip - 1, 0)].of(:cod).left(), 0)
+  max(@steps[choke.safe_trips()].of(:cod).left(), 0)
 }
 
-// Returns what it costs to lease all that's uncovered, at the prices that were entered.
-pub fn lease_cost(settled: Settlement, terms: YearTerms) -> Int {
-  settled.accounts.sum(account => account.uncovered * terms.of(account.species).price)
+// Returns what it costs to lease all that's uncovered, or none if some of that has no price yet.
+pub fn lease_cost(settled: Settlement, terms: YearTerms) -> Int? {
+  short = settled.accounts.filter(account => account.uncovered > 0)
+  if short.any(account => terms.of(account.species).price == 0) { return none }
+  short.sum(account => account.uncovered * terms.of(account.species).price)
 }

@@ -5,13 +5,9 @@ fn each_trip(cod: Int = 0, haddock: Int = 0, ling: Int = 0, tusk: Int = 0) -> Mi
   Mix { trips: 1, caught: tally(cod, haddock, ling, tusk) }
 }
 
-fn until_cod_is_gone(season: Season, mix: Mix) -> Forecast {
-  season.forecast(mix, season.trips_of_cod(mix))
-}
-
 test "tusk stops the boat once borrowing is used up, and the rest of it is to lease" {
   season = season_without_swaps(tally(cod: 1500, tusk: 440))
-  ahead = until_cod_is_gone(season, each_trip(cod: 1000, ling: 50, tusk: 150))
+  ahead = season.until_cod_is_gone(each_trip(cod: 1000, ling: 50, tusk: 150))
   expect ahead.trips() == 8
   expect ahead.runs_out_on(:tusk) == 4 and ahead.runs_out_on(:ling) is none
   expect ahead.choke() == Choke { species: :tusk, trip: 5 }
@@ -22,28 +18,28 @@ test "tusk stops the boat once borrowing is used up, and the rest of it is to le
 test "swaps put the choke off" {
   terms = YearTerms { ..small_year(), swap_in_cap: 1 }
   season = Season { terms, now: settle(terms, tally(), tally(cod: 1500, tusk: 440)) }
-  expect until_cod_is_gone(season, each_trip(cod: 1000, tusk: 150)).choke()?.trip == 7
+  expect season.until_cod_is_gone(each_trip(cod: 1000, tusk: 150)).choke()?.trip == 7
 }
 
 test "of two that run out on one trip, the choke is the one that does so earlier in it" {
   season = season_without_swaps(tally(haddock: 1300, tusk: 1040))
-  ahead = until_cod_is_gone(season, each_trip(cod: 1000, haddock: 1000, tusk: 50))
+  ahead = season.until_cod_is_gone(each_trip(cod: 1000, haddock: 1000, tusk: 50))
   expect ahead.choke() == Choke { species: :tusk, trip: 1 }
 }
 
 test "a clean ground lasts as long as the cod, to the last kilogram" {
-  ahead = until_cod_is_gone(season_without_swaps(tally()), each_trip(cod: 2500, tusk: 10))
+  ahead = season_without_swaps(tally()).until_cod_is_gone(each_trip(cod: 2500, tusk: 10))
   expect ahead.trips() == 4 and ahead.choke() is none
 }
 
 test "a year that's already over its limits chokes now" {
   season = season_without_swaps(tally(cod: 10_001, ling: 1051))
-  ahead = until_cod_is_gone(season, each_trip(cod: 100))
+  ahead = season.until_cod_is_gone(each_trip(cod: 100))
   expect ahead.trips() == 0 and ahead.choke() == Choke { species: :ling, trip: 0 }
 }
 
 test "a ground without cod is followed for a year of trips" {
-  ahead = until_cod_is_gone(season_without_swaps(tally()), each_trip(ling: 100))
+  ahead = season_without_swaps(tally()).until_cod_is_gone(each_trip(ling: 100))
   expect ahead.trips() == 365 and ahead.choke() == Choke { species: :ling, trip: 11 }
 }
 
@@ -52,4 +48,5 @@ test "a lease is priced by species" {
   terms.set(:ling, Terms { price: 120 })
   terms.set(:tusk, Terms { price: 45 })
   expect lease_cost(settle(terms, tally(), tally(ling: 10, tusk: 100)), terms) == 5700
+  expect lease_cost(settle(terms, tally(), tally(haddock: 9000, ling: 10)), terms) is none
 }

@@ -1,0 +1,67 @@
+// Puts a forecast into a few sentences.
+import time { Date }
+import ../rules/accounts { Settlement }
+import ../rules/forecast { Choke, Forecast, lease_cost }
+import ../rules/pace { Pace }
+import ../rules/terms { YearTerms }
+import ../rules/trips { fishing_year }
+import ../wording { kg, kronur, listed, more_trips }
+
+pub fn headline(ahead: Forecast) -> Text {
+  match ahead.choke() {
+    some(Choke { species, trip: 0 }) => "{species.label} is already past its limits"
+    some(Choke { species, trip: 1 }) => "{species.label} runs out on the next trip"
+    some(choke) => "{choke.species.label} ends the season after {more_trips(choke.safe_trips())}"
+    none if ahead.trips() == 0 => "There isn't cod left for another full trip"
+    none if not ahead.uses_up_cod() => "Nothing stops you for {more_trips(ahead.trips())}"
+    none => "The cod lasts {more_trips(ahead.trips())}, and nothing stops you sooner"
+  }
+}
+
+pub fn advice(ahead: Forecast, terms: YearTerms) -> Text {
+  choke = ahead.choke() else return "There's nothing to lease."
+  now = ahead.steps[0]
+  var sentences = List<Text>()
+  if choke.trip == 0 {
+    sentences.push("To cover what's been landed, lease {leases(now, terms)}.")
+  } else if ahead.stranded_cod(choke) > 0 {
+    sentences.push("That would leave {kg(ahead.stranded_cod(choke))} of cod uncaught.")
+  }
+
+  if ahead.trips() > 0 and not ahead.end().is_covered() {
+    aim = if ahead.uses_up_cod() { "To fish out the cod in" } else { "To make" }
+    in_all = if choke.trip == 0 { " in all" } else { "" }
+    sentences.push("{aim} {more_trips(ahead.trips())}, lease {leases(ahead.end(), terms)}{in_all}.")
+  }
+
+  sentences.join(" ")
+}
+
+// The cost is left out unless every species that's short has a price.
+fn leases(settled: Settlement, terms: YearTerms) -> Text {
+  short = settled.accounts.filter(account => account.uncovered > 0)
+  amounts = listed(short.map(it => "{kg(it.uncovered)} of {it.species.in_sentence()}"))
+  cost = lease_cost(settled, terms) else return amounts
+  "{amounts} ({kronur(cost)})"
+}
+
+// Says when the headline's last trip would be, or nothing if it has no trips.
+pub fn timing(ahead: Forecast, pace: Pace, year: Int, today: Date) -> Text? {
+  count = ahead.choke()?.safe_trips() else ahead.trips()
+  if count == 0 { return none }
+  date = try pace.date_after(count, today)
+  rate = "At a trip every {pace.days_a_trip().with_noun("day", "days")}"
+  if fishing_year(date) > year {
+    "{rate}, the fishing year would end first."
+  } else {
+    "{rate}, {more_trips(count)} would take you to about {wording.day(date)}."
+  }
+}
+
+pub fn year_end(settled: Settlement, terms: YearTerms) -> Text {
+  if settled.is_covered() {
+    "Every kilogram was covered, by quota, swaps or borrowing."
+  } else {
+    "Nothing covers {leases(settled, terms)}."
+  }
+}

@@ -1,0 +1,20 @@
+// How often the boat has been landing, which turns a number of trips into a date.
+import time { Date }
+import ./trips { Trip }
+
+pub data Pace { days: Int, gaps: Int where it >= 1, latest: Date }
+
+// Returns none until there have been landings on two different days.
+pub fn of(trips: [Trip]) -> Pace? {
+  dates = trips.map(trip => trip.date)
+  (earliest, latest) = (try dates.min(), try dates.max())
+  if earliest == latest { return none }
+  Pace { days: time.days_between(earliest, latest), gaps: trips.size - 1, latest }
+}
+
+pub fn Pace.days_a_trip(self) -> Int { max((2 * @days + @gaps) / (2 * @gaps), 1) }
+
+// Returns the day on which `count` more trips would be over, if they start now.
+pub fn Pace.date_after(self, count: Size, today: Date) -> Date? {
+  max(@latest, today).plus_days((@days * count).ceil_div(@gaps))
+}
