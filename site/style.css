@@ -86,3 +86,7 @@ hgroup p { max-width: 52rem }
 .terms input { width: 7rem; text-align: end }
 .terms .worked-out { padding-inline: 0.7rem }
 .directions td > input { vertical-align: middle }
+
+.scenarios { max-width: 100%; flex-wrap: wrap; height: auto }
+.mix { display: inline-flex; gap: 1px; width: 10rem; height: 0.8rem; overflow: hidden; border-radius: 3px; vertical-align: middle }
+.mix > * { flex-basis: 0; background: var(--species); print-color-adjust: exact }

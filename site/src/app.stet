@@ -1,10 +1,13 @@
 import calls { CallError }
 import ./balances/balances { Balances }
+import ./forecast/forecast_screen { ForecastScreen }
 import ./frame { Frame }
 import ./landings/landings { Landings }
 import ./limits/limits { Limits }
 
 view LandingsScreen() at "/" in Frame { <Landings/> }
+
+view Forecast() at "/forecast" in Frame { <ForecastScreen/> }
 
 view BalancesScreen() at "/balances" in Frame { <Balances/> }
 

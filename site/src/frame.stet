@@ -31,6 +31,9 @@ pub view Frame(children: view()) {
       </a>
       <nav>
         <a href="/" aria-current={current("")}><Icon name={icons.table}/>"Landings"</a>
+        <a href="/forecast" aria-current={current("forecast")}>
+          <Icon name={icons.chart_line}/>"Forecast"
+        </a>
         <a href="/balances" aria-current={current("balances")}>
           <Icon name={icons.scale}/>"Balances"
         </a>

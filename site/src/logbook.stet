@@ -64,7 +64,7 @@ pub fn change<E>(make_change: pure fn(edit Book) fails E) fails E {
 }
 
 // Changes the terms of the year that's shown.
-pub fn change_year(make_change: pure fn(edit YearTerms)) {
+pub fn change_year<E>(make_change: pure fn(edit YearTerms) fails E) fails E {
   shown = @year
   change(book => {
     if not book.has_year(shown) { return }

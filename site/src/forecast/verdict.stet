@@ -38,7 +38,7 @@ pub fn advice(ahead: Forecast, terms: YearTerms) -> Text {
 }
 
 // The cost is left out unless every species that's short has a price.
-fn leases(settled: Settlement, terms: YearTerms) -> Text {
+pub fn leases(settled: Settlement, terms: YearTerms) -> Text {
   short = settled.accounts.filter(account => account.uncovered > 0)
   amounts = listed(short.map(it => "{kg(it.uncovered)} of {it.species.in_sentence()}"))
   cost = lease_cost(settled, terms) else return amounts

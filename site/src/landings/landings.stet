@@ -31,7 +31,9 @@ pub view Landings() {
   if outlook.is_closed {
     <ClosedBanner/>
   } else if outlook.as_usual is some(ahead) {
-    <ForecastBanner premise="If you fish as you have been" ahead={ahead}></ForecastBanner>
+    <ForecastBanner premise="If you fish as you have been" ahead={ahead}>
+      <a href="/forecast">"Compare the grounds →"</a>
+    </ForecastBanner>
   }
   <Gauges/>
   <section>

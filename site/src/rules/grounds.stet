@@ -22,7 +22,7 @@ pub fn Mix.over(self, count: Size) -> Tally {
 // Spellings that differ only in case or spacing share a key.
 pub data Ground { key key: Text, name: Text, mix: Mix }
 
-pub const unnamed = "No ground given"
+pub const unnamed = "Unnamed ground"
 
 // Returns the grounds that were fished up to the end of `year`, with the most visited first.
 pub fn known_by(book: Book, year: Int) -> List<Ground> {

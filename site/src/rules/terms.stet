@@ -27,6 +27,8 @@ pub data Terms {
 
 pub Terms is Json
 
+pub data TooMuch {}
+
 // Spare quota of `from` covers a catch of `to`.
 pub data Direction { from: Species, to: Species }
 pub Direction is Json
@@ -44,6 +46,13 @@ pub YearTerms is Json
 pub fn YearTerms.of(self, species: Species) -> Terms { @by_species.get(species) else Terms {} }
 
 pub fn YearTerms.set(edit self, species: Species, terms: Terms) { @by_species[species] = terms }
+
+// Fails if the total is more than can be entered.
+pub fn YearTerms.lease_in(edit self, species: Species, kilograms: Int) {
+  if kilograms == 0 { return }
+  leased_in = Kg.of(@of(species).leased_in + kilograms) else fail TooMuch {}
+  @set(species, Terms { ..@of(species), leased_in })
+}
 
 pub fn YearTerms.allows(self, from: Species, to: Species) -> Bool {
   claim result == (from != to and not @forbidden.has(Direction { from, to }))

@@ -1,0 +1,76 @@
+// Where each species stands at the end of a forecast, and a button to record the leases it needs.
+import widgets/dialog
+import widgets/toasts
+import ../logbook
+import ../parts { SpeciesTable, drawn_column }
+import ../rules/accounts { Settlement }
+import ../rules/forecast { Forecast }
+import ../rules/species { Species }
+import ../wording { figure, more_trips }
+import ./verdict
+
+const columns = [
+  drawn_column("each", "Each trip"),
+  drawn_column("lasts", "Own allowance"),
+  drawn_column("left", "Left at the end"),
+  drawn_column("swapped", "Swapped"),
+  drawn_column("borrowed", "Borrowed"),
+  drawn_column("lease", "To lease"),
+]
+
+pub view LeaseTable(ahead: Forecast) {
+  <section>
+    <header>
+      <hgroup>
+        <h2>"After {more_trips(ahead.trips())}"</h2>
+        <p>"How the year would settle, in kilograms."</p>
+      </hgroup>
+      if not ahead.end().is_covered() {
+        <button on.click={record_leases(ahead.end())}>"Record these leases"</button>
+      }
+    </header>
+    <SpeciesTable class="leases" label="Leases" shown={logbook.species} columns={columns}>
+      view content(species, field) { <Cell ahead={ahead} species={species} field={field}/> }
+    </SpeciesTable>
+  </section>
+}
+
+view Cell(ahead: Forecast, species: Species, field: Str) {
+  account = ahead.end().of(species)
+
+  match field {
+    "each" => "{figure(ahead.mix.over(1).of(species))}"
+    "lasts" => match ahead.runs_out_on(species) {
+      some(0) => "Gone already"
+      some(trip) => "Gone on trip {trip}"
+      none => "Lasts"
+    }
+    "left" => "{figure(account.left())}"
+    "swapped" => "{figure(account.swapped_in - account.swapped_out)}"
+    "borrowed" => "{figure(account.borrowed)}"
+    else => <strong class.danger={account.uncovered > 0}>{figure(account.uncovered)}</strong>
+  }
+}
+
+action record_leases(needed: Settlement) {
+  skip if running
+
+  seen = copy logbook.book
+  is_confirmed = await dialog.confirm(
+    "Have you leased {verdict.leases(needed, logbook.terms)}?",
+    detail: "That will be added to this year's allowances. You can change it under Limits.",
+    accept: "Record",
+  )
+  if not is_confirmed { return }
+
+  // Another tab may have recorded the same leases while the question was open.
+  if logbook.book != seen {
+    return toasts.show("The book changed meanwhile, so nothing was recorded.", kind: :warning)
+  }
+
+  logbook.change_year(year => {
+    for account in needed.accounts { year.lease_in(account.species, account.uncovered) }
+  }) catch _ {
+    toasts.show("That's more than can be entered as a lease.", kind: :error)
+  }
+}
