@@ -3,6 +3,7 @@ import ../logbook
 import ../outlook
 import ../rules/trips { year_label }
 import ./banner { ClosedBanner, ForecastBanner }
+import ./chart { Chart }
 import ./grounds_table { GroundsTable }
 import ./lease_table { LeaseTable }
 import ./scenario
@@ -20,6 +21,7 @@ pub view ForecastScreen() {
     <ClosedBanner/>
   } else if scenario.ahead is some(ahead) {
     <ForecastBanner premise={scenario.premise} ahead={ahead}></ForecastBanner>
+    <Chart ahead={ahead}/>
     <GroundsTable/>
     <LeaseTable ahead={ahead}/>
   } else {
