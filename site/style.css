@@ -90,3 +90,6 @@ hgroup p { max-width: 52rem }
 .scenarios { max-width: 100%; flex-wrap: wrap; height: auto }
 .mix { display: inline-flex; gap: 1px; width: 10rem; height: 0.8rem; overflow: hidden; border-radius: 3px; vertical-align: middle }
 .mix > * { flex-basis: 0; background: var(--species); print-color-adjust: exact }
+main.flow > section.plan { margin-block: 0 1rem }
+.plan .row { margin-top: 0.75rem }
+.plan input { width: 8rem }

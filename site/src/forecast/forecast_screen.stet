@@ -6,6 +6,7 @@ import ./banner { ClosedBanner, ForecastBanner }
 import ./chart { Chart }
 import ./grounds_table { GroundsTable }
 import ./lease_table { LeaseTable }
+import ./plan_editor { PlanEditor }
 import ./scenario
 
 pub view ForecastScreen() {
@@ -19,13 +20,16 @@ pub view ForecastScreen() {
   </header>
   if outlook.is_closed {
     <ClosedBanner/>
-  } else if scenario.ahead is some(ahead) {
-    <ForecastBanner premise={scenario.premise} ahead={ahead}></ForecastBanner>
-    <Chart ahead={ahead}/>
-    <GroundsTable/>
-    <LeaseTable ahead={ahead}/>
-  } else {
+  } else if outlook.as_usual is none {
     <p class="empty">"There's no catch to go by yet. " <a href="/">"Log a trip first."</a></p>
+  } else {
+    if scenario.shown == :plan { <PlanEditor/> }
+    if scenario.ahead is some(ahead) {
+      <ForecastBanner premise={scenario.premise} ahead={ahead}></ForecastBanner>
+      <Chart ahead={ahead}/>
+    }
+    <GroundsTable/>
+    if scenario.ahead is some(ahead) { <LeaseTable ahead={ahead}/> }
   }
 }
 
@@ -35,6 +39,7 @@ view ScenarioChoice() {
     for ground in outlook.known_grounds {
       <Choice choice={:ground(ground.key)}>{ground.name}</Choice>
     }
+    <Choice choice={:plan}>"My plan"</Choice>
   </div>
 }
 

@@ -19,7 +19,7 @@ pub fn headline(ahead: Forecast) -> Text {
 }
 
 pub fn advice(ahead: Forecast, terms: YearTerms) -> Text {
-  choke = ahead.choke() else return "There's nothing to lease."
+  choke = ahead.choke() else return without_lease(ahead.end())
   now = ahead.steps[0]
   var sentences = List<Text>()
   if choke.trip == 0 {
@@ -35,6 +35,13 @@ pub fn advice(ahead: Forecast, terms: YearTerms) -> Text {
   }
 
   sentences.join(" ")
+}
+
+fn without_lease(settled: Settlement) -> Text {
+  owing = settled.accounts.filter(account => account.borrowed > 0)
+  if owing.is_empty() { return "There's nothing to lease." }
+  amounts = listed(owing.map(it => "{kg(it.borrowed)} of {it.species.in_sentence()}"))
+  "There's nothing to lease, but that borrows {amounts} from next year."
 }
 
 // The cost is left out unless every species that's short has a price.

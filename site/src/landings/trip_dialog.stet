@@ -73,6 +73,7 @@ pub view TripDialog(opened: Opened, on.close) {
           <span></span><span>"Gutted kg"</span><span>"Whole kg"</span><span>"Quota used"</span>
         </div>
         for species in logbook.species {
+          // allow(old-index): there is a cell for every species, and they never move.
           <WeightLine
             species={species}
             factor={@terms.of(species).factor}

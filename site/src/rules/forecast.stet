@@ -49,8 +49,8 @@ pub fn Forecast.trips(self) -> Size { @steps.size - 1 }
 
 pub fn Forecast.end(self) -> read Settlement { @steps[@trips()] }
 
-// Whether it ends with less cod than one more trip would take.
-pub fn Forecast.uses_up_cod(self) -> Bool { @end().of(:cod).left() < @mix.over(1).of(:cod) }
+// Whether it ends within the cod allowance, but with less than one more trip would take.
+pub fn Forecast.uses_up_cod(self) -> Bool { 0 <= @end().of(:cod).left() < @mix.over(1).of(:cod) }
 
 // On trip number `trip`, `species` goes past all that can be swapped or borrowed. If that's 0, it
 // already has.

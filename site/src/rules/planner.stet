@@ -1,0 +1,83 @@
+// Shares the remaining trips among the grounds. `counts` has a number of trips for each of `mixes`.
+import ./forecast { Season, most_trips }
+import ./grounds { Mix, TripCount }
+import ./species { Tally }
+
+pub fn catch_of(mixes: [Mix], counts: [Size]) -> Tally {
+  require mixes.size == counts.size
+
+  each = List.filled_by(mixes.size, i => mixes[i].over(counts[i]))
+  Tally.by(species => each.sum(caught => caught.of(species)))
+}
+
+// Returns a plan's trips as one mix, as if they were evenly shuffled, or none if there are none.
+pub fn blend(mixes: [Mix], counts: [Size]) -> Mix? {
+  require mixes.size == counts.size
+
+  Mix { trips: try TripCount.of(counts.sum()), caught: catch_of(mixes, counts) }
+}
+
+// Returns the cod that a plan lands, or none if it needs a lease or goes over the cod allowance.
+fn cod_without_leasing(season: Season, mixes: [Mix], counts: [Size]) -> Int? {
+  require mixes.size == counts.size
+  claim if result is not none { season.after(catch_of(mixes, counts)).is_covered() }
+
+  if counts.sum() > most_trips { return none }
+  caught = catch_of(mixes, counts)
+  if caught.of(:cod) > season.now.of(:cod).left() { return none }
+  if season.after(caught).is_covered() { caught.of(:cod) } else { none }
+}
+
+// Returns a plan that lands much cod without a lease, or none if the year is already over its
+// limits. It climbs from one plan to a better one nearby, so there may be a better one further off.
+pub fn suggest(season: Season, mixes: [Mix]) -> List<Size>? {
+  claim if result is some(counts) {
+    counts.size == mixes.size and season.after(catch_of(mixes, counts)).is_covered()
+  }
+
+  var best = List.filled(mixes.size, Size(0))
+  var most_cod = try cod_without_leasing(season, mixes, best)
+  loop {
+    invariant best.size == mixes.size and season.after(catch_of(mixes, best)).is_covered()
+
+    (next, cod) = best_neighbor(season, mixes, best) else return best
+    if cod <= most_cod or cod_without_leasing(season, mixes, next) is none { return best }
+    (best, most_cod) = (next, cod)
+  }
+}
+
+// Giving up a few trips on one ground may make room for many on another.
+const most_given_up = 3
+
+fn best_neighbor(season: Season, mixes: [Mix], counts: [Size]) -> (List<Size>, Int)? {
+  var starts: List<List<Size>> = [counts]
+  for ground, count in counts {
+    for given_up in 1..=min(count, most_given_up) {
+      var fewer: List<Size> = counts
+      fewer[ground] = count - given_up
+      starts.push(fewer)
+    }
+  }
+
+  var neighbors = List<(List<Size>, Int)>()
+  for start in starts {
+    for ground in 0..mixes.size {
+      if filled(season, mixes, start, ground) is some(plan) { neighbors.push(plan) }
+    }
+  }
+
+  neighbors.max_by(((plan, cod)) => (cod, -plan.sum()))
+}
+
+// Adds trips to one ground for as long as they fit, and returns none if not even one does.
+fn filled(season: Season, mixes: [Mix], start: [Size], ground: Size) -> (List<Size>, Int)? {
+  if mixes[ground].caught.of(:cod) == 0 { return none }
+  var counts: List<Size> = start, most_cod: Int? = none
+  loop {
+    counts[ground] += 1
+    most_cod = cod_without_leasing(season, mixes, counts) else break
+  }
+
+  counts[ground] -= 1
+  (counts, try most_cod)
+}
