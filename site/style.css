@@ -93,3 +93,17 @@ hgroup p { max-width: 52rem }
 main.flow > section.plan { margin-block: 0 1rem }
 .plan .row { margin-top: 0.75rem }
 .plan input { width: 8rem }
+
+main.flow > .notice {
+  display: flex;
+  flex-wrap: wrap;
+  justify-content: space-between;
+  align-items: center;
+  gap: 0.5rem 1rem;
+  max-width: none;
+  margin-block: -1rem 1rem;
+  padding: 0.4rem 0.4rem 0.4rem 0.9rem;
+  border: 1px dashed var(--input);
+  border-radius: var(--radius);
+  color: var(--muted-foreground);
+}

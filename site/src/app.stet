@@ -2,6 +2,7 @@ import calls { CallError }
 import ./balances/balances { Balances }
 import ./forecast/forecast_screen { ForecastScreen }
 import ./frame { Frame }
+import ./keeping/book_screen { BookScreen }
 import ./landings/landings { Landings }
 import ./limits/limits { Limits }
 
@@ -12,6 +13,8 @@ view Forecast() at "/forecast" in Frame { <ForecastScreen/> }
 view BalancesScreen() at "/balances" in Frame { <Balances/> }
 
 view LimitsScreen() at "/limits" in Frame { <Limits/> }
+
+view Book() at "/book" in Frame { <BookScreen/> }
 
 view NotFound(error: CallError) at else in Frame {
   <h1>{error.message}</h1>

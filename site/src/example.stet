@@ -55,6 +55,17 @@ const landings: List<(Str, Str, [Kg; 8])> = [
   ("2027-01-06", kollual, [4685, 485, 385, 115, 0, 635, 0, 1255]),
 ]
 
+// A new book starts with the four usual species, and with factors and rates that are typical of
+// them.
+pub fn starting_terms() -> YearTerms {
+  var year = YearTerms {}
+  year.set(:cod, Terms {})
+  year.set(:haddock, Terms { rate: 0.75 })
+  year.set(:ling, Terms { factor: 0.8, rate: 0.6 })
+  year.set(:tusk, Terms { factor: 0.9, rate: 0.4 })
+  year
+}
+
 pub fn example_book() -> Book {
   var year = YearTerms { swap_in_cap: 1 }
   year.set(:cod, Terms { quota: 224_000, price: 420 })

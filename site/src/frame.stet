@@ -5,6 +5,7 @@ import widgets/dialog
 import widgets/shortcuts
 import widgets/toasts
 import widgets/tooltips
+import ./keeping/notices { Notices }
 import ./logbook
 import ./rules/trips { year_label }
 
@@ -40,10 +41,14 @@ pub view Frame(children: view()) {
         <a href="/limits" aria-current={current("limits")}>
           <Icon name={icons.sliders_horizontal}/>"Limits"
         </a>
+        <a href="/book" aria-current={current("book")}><Icon name={icons.book_open}/>"Book"</a>
       </nav>
       <div class="row"><History/><YearChoice/></div>
     </header>
-    <main class="flow">children()</main>
+    <main class="flow">
+      <Notices/>
+      children()
+    </main>
     <dialog.ConfirmDialog/>
     <toasts.ToastList/>
     <tooltips.Tooltips/>

@@ -82,6 +82,18 @@ pub fn change_terms(species: Species, make_change: pure fn(edit Terms)) {
   })
 }
 
+// Puts another book in this one's place, as a step that can be undone.
+pub fn replace_book(other: Book) {
+  @history.record(copy @store.value)
+  @store.set(Saved { book: other, is_example: false })
+  @chosen_year = none
+}
+
+pub fn start_next_year() {
+  change(book => book.start_next_year())
+  show_year(@book.last_year())
+}
+
 pub fn step_back() {
   var saved = copy @store.value
   if @history.undo(edit saved) { @store.set(saved) }

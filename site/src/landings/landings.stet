@@ -21,7 +21,9 @@ pub view Landings() {
   <title>"Landings · Landing Grid"</title>
   <header>
     <hgroup>
-      <h1>{logbook.book.boat}</h1>
+      <h1>
+        if logbook.book.boat.is_empty() { "Landings" } else { "{logbook.book.boat}" }
+      </h1>
       <p>"Fishing year {year_label(logbook.year)}, from 1 September to 31 August"</p>
     </hgroup>
     <button class="primary" on.click={open_new_trip()}>

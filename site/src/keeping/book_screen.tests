@@ -1,0 +1,65 @@
+import test_tabs { css, open_blank_tab, open_tab }
+import ../example { starting_terms }
+import ../fixture { open_book, overfished_book }
+import ../rules/book { Book }
+
+with test_tabs
+
+test "a skipper leaves the example, enters his quota and logs his first trip" {
+  tab = open_tab("/")
+  tab.click("Start my own book")
+  tab.type("Boat", " Von ")
+  tab.click("Start, and enter quota")
+  expect not tab.is_visible("Start my own book")
+  tab.type("Cod: Quota (kg)", "5000")
+  tab.click("Landings")
+  expect tab.texts(css("h1")) == ["Von"]
+  expect tab.is_visible("Nothing has been landed in 2026/27. Log a trip to begin.")
+  tab.click("Log a trip")
+  tab.type("Cod, gutted", "840")
+  tab.click("Save trip")
+  tab.reload()
+  expect tab.texts(css(".gauge .used"))[0] == "1,000 used of 5,000 kg"
+  expect tab.texts(css(".banner h2"))
+    == ["The cod lasts 4 more trips, and nothing stops you sooner"]
+}
+
+test "a new book warns that it replaces the old one, which Undo brings back" {
+  tab = open_book("/book")
+  tab.click("Start a new book")
+  expect tab.is_visible(css("dialog .warning"))
+  tab.type("First fishing year", "2024/25")
+  tab.click("Start, and enter quota")
+  tab.click("Book")
+  expect tab.texts(css(".years li")) == ["2024/25 0 trips"]
+  tab.click("Undo")
+  expect tab.texts(css(".years li")) == ["2025/26 1 trip", "2026/27 2 trips"]
+  expect tab.value("Name") == "Hafdís"
+}
+
+test "the next year opens with what was carried and borrowed, and can be removed while it's empty" {
+  tab = open_book("/book", overfished_book())
+  expect not tab.is_visible("Remove 2026/27")
+  tab.click("Start 2027/28")
+  tab.click("Limits")
+  expect tab.texts(css(".worked-out")) == ["1,500", "300", "150", "−50"]
+  tab.click("Book")
+  tab.click("Remove 2027/28")
+  expect tab.value("Fishing year") == "2026"
+}
+
+test "a book whose last year is over offers to carry it over" {
+  tab = open_book(book: Book("Von", 2025, starting_terms()))
+  tab.click("Carry over to 2026/27")
+  expect tab.value("Fishing year") == "2026" and not tab.is_visible(css(".notice"))
+}
+
+test "a saved book that can't be read is reported, and isn't erased" {
+  tab = open_blank_tab()
+  tab.store(:local, "landing-grid", "torn")
+  tab.visit("/book")
+  expect tab.has_text(css(".alert.danger"), "can't be read")
+  tab.type("Name", "Von")
+  tab.press("enter")
+  expect tab.stored(:local, "landing-grid.unread") == "torn"
+}
