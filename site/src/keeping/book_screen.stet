@@ -1,6 +1,7 @@
 // The screen for the book as a whole: its boat, its years and its files.
 import ../logbook
 import ../rules/trips { year_label }
+import ./backups { Backups }
 import ./new_book { NewBookDialog }
 
 pub view BookScreen() {
@@ -14,6 +15,7 @@ pub view BookScreen() {
   <div class="columns">
     <Boat/>
     <Years/>
+    <Backups/>
   </div>
 }
 

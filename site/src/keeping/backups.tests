@@ -1,0 +1,56 @@
+import test_tabs { BrowserTab, css, open_tab }
+import ../fixture { open_book }
+
+with test_tabs
+
+fn choose_file(tab: BrowserTab, contents: [u8]) {
+  tab.add_file("backup.json", "application/json", contents)
+  tab.type(css("input[type=file]"), "backup.json")
+}
+
+test "a backup moves the book to another browser" {
+  tab = open_book("/book")
+  tab.click("Save a backup")
+  backup = tab.downloads()[0]
+  expect backup.name == "landing-grid-2027-03-01.json"
+
+  phone = open_tab("/book", browser: "phone")
+  choose_file(phone, backup.body)
+  expect phone.is_visible("The backup has 3 trips, and your book has 40.")
+  phone.click("Cancel")
+  expect phone.value("Name") == "Sæborg SH 88"
+  choose_file(phone, backup.body)
+  phone.click("Replace")
+  expect phone.stored(:local, "landing-grid") == tab.stored(:local, "landing-grid")
+}
+
+test "a file that isn't a sound book changes nothing" {
+  tab = open_book("/book")
+  tab.click("Save a backup")
+  sound = tab.downloads()[0].text()
+  for damaged in [
+    "",
+    "\{}",
+    sound.replace("756", "-756"),
+    sound.replace("2026-09-10", "2036-09-10"),
+  ] {
+    choose_file(tab, damaged.bytes)
+    expect tab.is_visible("That file isn't a Landing Grid backup, or it's damaged.")
+    tab.click("Dismiss")
+  }
+
+  expect tab.is_disabled("Undo")
+}
+
+test "the CSV has each landing once, with its conversion" {
+  tab = open_book("/book")
+  tab.click("Landings as CSV")
+  lines = tab.downloads()[0].text().lines().map(line => Text(line))
+  expect lines.size == 11
+  expect lines[1] == "2025/26,2026-03-01,Edge,Cod,0,0.840,9500,9500"
+  expect lines[5..8] == [
+    "2026/27,2026-09-10,Deep,Cod,756,0.840,100,1000",
+    "2026/27,2026-09-10,Deep,Ling,80,0.800,0,100",
+    "2026/27,2026-09-10,Deep,Tusk,0,0.900,300,300",
+  ]
+}

@@ -1,0 +1,37 @@
+// Writes every landing as a row of CSV, with its conversion.
+import csv
+import ../rules/book { Book }
+import ../rules/species { Species }
+import ../rules/trips { year_label }
+
+const headings: List<Text> = [
+  "Fishing year", "Landed", "Ground", "Species", "Gutted kg", "Gutting factor", "Whole kg",
+  "Quota used kg",
+]
+
+pub fn landings_csv(book: Book) -> Text {
+  var sheet = csv.Writer.for_people(',')
+  sheet.write_row(headings)
+  for year in book.first_year..=book.last_year() {
+    for trip in book.trips_in(year) {
+      for species in Species.all {
+        landed = trip.landed(species)
+        if landed.is_empty() { continue }
+        factor = book.terms(year).of(species).factor
+        sheet.write_row([
+          year_label(year),
+          "{trip.date}",
+          trip.ground,
+          species.label,
+          "{landed.gutted}",
+          factor.text(),
+          "{landed.whole}",
+          "{landed.charge(factor)}",
+        ])
+      }
+    }
+  }
+
+  // Without the byte-order mark, Excel garbles Icelandic letters.
+  "\u{feff}{sheet.take_text()}"
+}
