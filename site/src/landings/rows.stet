@@ -4,10 +4,11 @@ import time { Date }
 import ../rules/book { Book }
 import ../rules/species { Species }
 import ../rules/trips { Trip, fishing_year }
-import ../rules/weights { Kg, Landed }
+import ../rules/weights { Landed }
+import ../typed_weight { TypedWeight, typed, weight_of }
 
 // A blank cell is none.
-pub data Cells { gutted: Kg?, whole: Kg? }
+pub data Cells { gutted: TypedWeight?, whole: TypedWeight? }
 pub Cells is fields.Fields { writes_null = true }
 
 // The grid edits only a record's named fields, so each species has one, under its own name.
@@ -61,13 +62,11 @@ pub fn row_for(id: Int, trip: Trip) -> TripRow {
 }
 
 pub fn cells_for(landed: Landed) -> Cells {
-  Cells { gutted: blank_if_zero(landed.gutted), whole: blank_if_zero(landed.whole) }
+  Cells { gutted: typed(landed.gutted), whole: typed(landed.whole) }
 }
 
-pub fn Cells.landed(self) -> Landed { Landed { gutted: @gutted else 0, whole: @whole else 0 } }
-
-fn blank_if_zero(weight: Kg) -> Kg? {
-  if weight == 0 { none } else { weight }
+pub fn Cells.landed(self) -> Landed {
+  Landed { gutted: weight_of(@gutted), whole: weight_of(@whole) }
 }
 
 pub fn TripRow.landed(self, species: Species) -> Landed {

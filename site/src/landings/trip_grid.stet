@@ -20,6 +20,15 @@ pub view TripGrid(trips: List<TripRow>, on.open: TripRow) {
     on.open: on.open(value),
   )
 
+  live problem = @cursor.editing?.problem
+
+  // The grid gives its reason under its last row, which may be off the screen.
+  task announce_problem {
+    restart on @problem
+
+    if @problem is some(reason) { toasts.show(reason, kind: :warning) }
+  }
+
   <grid.Grid table={@table} cursor={@cursor} label="Trips" class="trip-grid pin-first">
     view cell(row, field) {
       <Cell row={row} field={field}/>
@@ -53,6 +62,7 @@ fn weight_column(species: Species, condition: Condition) -> data_table.Column {
   data_table.column(
     rows.field_for(species, condition),
     "{species.label}\n{condition.name}",
+    sortable: false,  // A typed weight would sort as text.
     width: if condition == :gutted { 116 } else { 92 },
     numeric: true,
     cell_class: if condition == :gutted { "gutted" } else { "whole" },

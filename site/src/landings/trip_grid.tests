@@ -42,9 +42,17 @@ test "a weight that isn't whole kilograms is turned down" {
   for mistake in ["-5", "12.5", "lots", "100000001"] {
     tab = open_book()
     enter(tab, 1, 4, mistake)
+    expect tab.has_text(css(".toast"), "whole kilograms")
     tab.press("escape")
     expect shown(tab) == [bank, deep]
   }
+}
+
+test "thousands can be typed as the page shows them, or the Icelandic way" {
+  tab = open_book()
+  enter(tab, 1, 4, "4,000")
+  enter(tab, 2, 4, "2.100")
+  expect tab.texts(css(".trip-grid td strong")) == ["4,120", "3,400"]
 }
 
 test "a block from a spreadsheet is pasted as one step, and Delete clears a cell" {

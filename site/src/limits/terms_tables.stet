@@ -3,6 +3,7 @@ import ../logbook
 import ../parts { SpeciesTable, drawn_column }
 import ../rules/species { Species }
 import ../rules/weights { Kg }
+import ../typed_weight { typed, weight_of }
 import ../wording { figure }
 
 pub table Entry | label: Str {
@@ -94,8 +95,13 @@ view Field(species: Species, entry: Entry) {
 
 // A field for kilograms, in which a blank is zero.
 view Amount(amount: Kg, on.set: Kg, ...input) {
-  shown: Kg? = if amount == 0 { none } else { amount }
-  <input inputmode="numeric" placeholder="0" value={shown} on.change={on.set(value else 0)} .../>
+  <input
+    inputmode="numeric"
+    placeholder="0"
+    value={typed(amount)}
+    on.change={on.set(weight_of(value))}
+    ...
+  />
 }
 
 // Only the book's first year has this typed in. Each later one takes it from the year before.
