@@ -11,7 +11,9 @@
 h1 { font-size: 1.9rem }
 h2 { font-size: 1.25rem }
 
-.shell > header { background: var(--sea) }
+.shell > header { background: var(--sea); --muted-foreground: #b5cddb }
+.shell > header nav a[aria-current], .shell > header select { background-color: #ffffff1f }
+@media (width >= 60rem) { .shell > header { padding-inline: max(2.5rem, 50% - 37.5rem) } }
 main.flow { max-width: 80rem }
 main.flow section { border-top: 0; padding-top: 0; margin-block: 0; min-width: 0 }
 main.flow > section { margin-top: 1.75rem }
@@ -77,6 +79,14 @@ dialog.trip-dialog { width: 36rem; max-width: calc(100vw - 1.5rem) }
 @media (width < 60rem) { .with-side { grid-template-columns: minmax(0, 1fr) } }
 main.flow section.card { padding: 1.25rem; border: 1px solid var(--border) }
 
+.statement :is(th, td) { height: 2.25rem; padding-block: 0.3rem }
+
+@media (width < 40rem) {
+  .statement :is(th, td) { padding-inline: 0.25rem; font-size: 0.75rem }
+  .statement td:first-child, .statement tbody th { min-width: 5.5rem; white-space: normal; line-height: 1.15 }
+  .terms td { align-items: center }
+}
+
 .statement tr:has(.total) { --row-background: var(--muted); font-weight: 700 }
 .swaps small { display: block }
 .cap { display: grid; grid-template-columns: 1fr auto; gap: 0.25rem 0.75rem }
@@ -84,7 +94,7 @@ main.flow section.card { padding: 1.25rem; border: 1px solid var(--border) }
 
 hgroup p { max-width: 52rem }
 .terms input { width: 7rem; text-align: end }
-.terms .worked-out { padding-inline: 0.7rem }
+.terms .worked-out { display: inline-block; width: 7rem; padding-inline: 0.7rem; text-align: end }
 .directions td > input { vertical-align: middle }
 
 .scenarios { max-width: 100%; flex-wrap: wrap; height: auto }
@@ -101,9 +111,12 @@ main.flow > .notice {
   align-items: center;
   gap: 0.5rem 1rem;
   max-width: none;
-  margin-block: -1rem 1rem;
+  margin-block: -0.5rem 1rem;
   padding: 0.4rem 0.4rem 0.4rem 0.9rem;
   border: 1px dashed var(--input);
   border-radius: var(--radius);
   color: var(--muted-foreground);
 }
+
+.trips > hgroup { display: flex; flex-wrap: wrap; align-items: baseline; gap: 0.1rem 1rem }
+.cards { display: grid; grid-template-columns: repeat(auto-fit, minmax(min(18rem, 100%), 1fr)); gap: 1rem }

@@ -27,7 +27,7 @@ pub view Frame(children: view()) {
     }}
   >
     <header class="dark">
-      <a class="brand" href="/">
+      <a class="brand" href="/" aria-label="Landing Grid">
         <Icon name={icons.fish}/><span class="wide-only">"Landing Grid"</span>
       </a>
       <nav>

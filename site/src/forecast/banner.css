@@ -12,15 +12,17 @@
   --signal: #7fe0c3;
 }
 
-.banner > * { margin: 0 }
+.banner :is(p, h2) { margin: 0 }
+.last-line { display: flex; flex-wrap: wrap; align-items: baseline; gap: 0.25rem 0.75rem }
+.last-line :global(a) { color: inherit }
 .banner.is-warning { --signal: #ffc370 }
 .premise { color: var(--signal); font-size: 0.78rem; font-weight: 700; letter-spacing: 0.06em; text-transform: uppercase }
 h2 { font-family: var(--font-heading); font-size: clamp(1.4rem, 3vw, 1.9rem); line-height: 1.15; color: inherit }
-.advice, .timing { max-width: 50rem; font-size: 1rem }
+.advice, .timing { max-width: 56rem; font-size: 0.95rem }
 .timing { color: #b5d3e3; font-size: 0.9rem }
 
-svg { position: absolute; z-index: -1; inset-block: 0; inset-inline-end: 0; width: 24rem; height: 100% }
+svg { position: absolute; z-index: -1; inset-block: 0; inset-inline-end: 0; width: 19rem; height: 100% }
 .line { fill: none; stroke: #8fd0e8; stroke-width: 1; opacity: 0.5 }
 .fish { fill: #8fd0e8; opacity: 0.45 }
 .fish.bycatch { fill: var(--signal); opacity: 0.85 }
-@media (width < 70rem) { svg { display: none } }
+@media (width < 78rem) { svg { display: none } }

@@ -13,11 +13,13 @@ pub view ForecastBanner(premise: Str, ahead: Forecast, children: view()) {
     is_warning={ahead.choke() is not none}
   >
     <p class="advice">{verdict.advice(ahead, logbook.terms)}</p>
-    if outlook.recent_pace is some(pace)
-        and verdict.timing(ahead, pace, logbook.year, logbook.today) is some(timing) {
-      <p class="timing">{timing}</p>
-    }
-    children()
+    <div class="last-line">
+      if outlook.recent_pace is some(pace)
+          and verdict.timing(ahead, pace, logbook.year, logbook.today) is some(timing) {
+        <p class="timing">{timing}</p>
+      }
+      children()
+    </div>
   </Banner>
 }
 

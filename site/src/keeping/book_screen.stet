@@ -12,7 +12,7 @@ pub view BookScreen() {
       <p>"It's saved in this browser as you type, and is never sent anywhere."</p>
     </hgroup>
   </header>
-  <div class="columns">
+  <div class="cards">
     <Boat/>
     <Years/>
     <Backups/>

@@ -13,4 +13,5 @@ small { color: var(--muted-foreground) }
 .left strong { font-size: 1.55rem; letter-spacing: -0.02em }
 .badges { display: flex; flex-wrap: wrap; gap: 0.25rem }
 .badges:not(:has(*)) { display: none }
-.badge { white-space: normal; height: auto }
+.badge { max-width: 100%; height: auto; white-space: normal }
+@media (width < 40rem) { .gauge { padding: 0.7rem } small, .badge { font-size: 0.72rem } }

@@ -38,7 +38,7 @@ pub view Landings() {
     </ForecastBanner>
   }
   <Gauges/>
-  <section>
+  <section class="trips">
     <hgroup>
       <h2>{@trips.size.with_noun("trip", "trips")}</h2>
       if not @trips.is_empty() {

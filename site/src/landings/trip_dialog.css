@@ -13,3 +13,9 @@
 output { line-height: 1.2 }
 output small { display: block; font-size: 0.72rem }
 .delete { margin-inline-end: auto }
+
+@media (width < 30rem) {
+  .weight-line { grid-template-columns: 5.2rem 1fr 1fr 4.6rem; gap: 0.3rem; font-size: 0.85rem }
+  .weight-line input { padding-inline: 0.35rem }
+  .weight-line.muted { font-size: 0.72rem }
+}
