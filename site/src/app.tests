@@ -1,5 +1,5 @@
 import test_tabs { css, open_tab }
-import ./fixture { open_book, small_book }
+import ./fixture { large_book, open_book, small_book }
 import ./rules/helpers { trip }
 import ./rules/species { Species }
 import ./rules/terms { Terms, YearTerms }
@@ -67,4 +67,18 @@ test "random clicking and typing never breaks the page" {
     tab.run_random_steps(50)
     tab.close()
   }
+}
+
+test "a book of 850 trips can be corrected, forecast and planned" {
+  set_time_limit(120s)
+  tab = open_book(book: large_book())
+  expect tab.is_visible("50 trips")
+  tab.click(css(".trip-grid tr[aria-rowindex='2'] > :nth-child(4)"))
+  tab.press("7")
+  tab.press("enter")
+  expect tab.is_enabled("Undo")
+  tab.click("Forecast")
+  expect tab.count(css(".grounds tbody tr")) == 15
+  tab.click("My plan")
+  expect tab.texts(css(".banner .advice"))[0].starts_with("There's nothing to lease")
 }

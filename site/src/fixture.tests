@@ -3,7 +3,9 @@ import json
 import test_tabs { BrowserTab, open_blank_tab }
 import ./rules/book { Book }
 import ./rules/helpers { trip }
+import ./rules/species { Species }
 import ./rules/terms { Terms, YearTerms }
+import ./rules/trips { Trip, first_day }
 import ./rules/weights { Landed }
 
 // The quota is worth 12,600 kg of cod, so 126 kg of that may be swapped into one species.
@@ -44,5 +46,28 @@ pub fn open_book(address: Str = "/", book: Book = small_book()) -> BrowserTab {
 pub fn overfished_book() -> Book {
   var book = small_book()
   book.log(trip("2026-09-30", "Deep", tusk: 1180))
+  book
+}
+
+// A day boat's five years, with 200 trips in each, 15 grounds and 8 species.
+pub fn large_book() -> Book {
+  var year = YearTerms {}
+  for i, species in Species.all[..8] {
+    year.set(species, Terms { quota: if i == 0 { 700_000 } else { 30_000 }, price: 100 })
+  }
+
+  var book = Book("Dagur", 2022, year)
+  for _ in 0..4 { book.start_next_year() }
+  for number in 0..850 {
+    date = first_day(2022 + number / 200).plus_days(number % 200) else panic("that's a date")
+    var made = Trip { date, ground: "Ground {number % 15}" }
+    for i, species in Species.all[..8] {
+      gutted = if i == 0 { 2800 + number % 15 * 20 } else { (number % 15 * (i + 3) * 37) % 260 }
+      made.set_landed(species, Landed { gutted })
+    }
+
+    book.log(made)
+  }
+
   book
 }
