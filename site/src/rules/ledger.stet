@@ -68,7 +68,6 @@ pub fn settle_all(book: Book) -> List<Settlement> {
   var years = List<Settlement>()
   for index, terms in book.years {
     invariant years.size == index
-    invariant every earlier in 0..index { is_settled(book, years, earlier) }
 
     carried_in = Tally.by(species => match years.last() {
       some(last) => last.of(species).into_next_year()

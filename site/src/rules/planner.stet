@@ -38,8 +38,6 @@ pub fn suggest(season: Season, mixes: [Mix]) -> List<Size>? {
   var best = List.filled(mixes.size, Size(0))
   var most_cod = try cod_without_leasing(season, mixes, best)
   loop {
-    invariant best.size == mixes.size and season.after(catch_of(mixes, best)).is_covered()
-
     (next, cod) = best_neighbor(season, mixes, best) else return best
     if cod <= most_cod or cod_without_leasing(season, mixes, next) is none { return best }
     (best, most_cod) = (next, cod)

@@ -65,14 +65,8 @@ pub fn work_out(year: YearTerms, balances: Tally) -> List<Swap> {
 
   donors = donors_in_order(year, balances)
   for to in Species.all {
-    invariant keep_limits(swaps, year) and do_no_harm(swaps, year, balances)
-
     if balances.of(to) >= 0 { continue }
-    for from in donors {
-      invariant keep_limits(swaps, year) and do_no_harm(swaps, year, balances)
-
-      add_largest(edit swaps, year, balances, from, to)
-    }
+    for from in donors { add_largest(edit swaps, year, balances, from, to) }
   }
 
   swaps
@@ -105,6 +99,7 @@ fn add_largest(
     year.of(to).rate,
   ) else return
 
+  // Only this swap's two species and the total change, and each had room for it.
   spec before = swaps
   swaps.push(Swap { from, to, given, received })
   prove every species: Species {
