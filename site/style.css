@@ -98,6 +98,7 @@ hgroup p { max-width: 52rem }
 .directions td > input { vertical-align: middle }
 
 .scenarios { max-width: 100%; flex-wrap: wrap; height: auto }
+.scenarios > button { flex: none }
 .mix { display: inline-flex; gap: 1px; width: 10rem; height: 0.8rem; overflow: hidden; border-radius: 3px; vertical-align: middle }
 .mix > * { flex-basis: 0; background: var(--species); print-color-adjust: exact }
 main.flow > section.plan { margin-block: 0 1rem }

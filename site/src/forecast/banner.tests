@@ -50,6 +50,11 @@ test "the end of the cod, and a choke on the next trip, have their own words" {
     == "Ling runs out on the next trip"
 }
 
+test "a day boat's pace is a trip a day" {
+  expect banner_for(with_only([trip("2026-09-01", cod: 1000), trip("2026-09-02", cod: 1000)]))[2]
+    == "At a trip a day, 8 more trips would take you to about 9 Mar 2027."
+}
+
 test "a year that has ended has no forecast" {
   tab = open_book()
   tab.type("Fishing year", "2025/26")
