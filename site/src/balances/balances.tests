@@ -1,5 +1,6 @@
 import test_tabs { css }
-import ../fixture { open_book, overfished_book }
+import ../fixture { open_book, overfished_book, small_book }
+import ../rules/terms { Terms }
 
 with test_tabs
 
@@ -36,4 +37,12 @@ test "each swap shows its sum, and how much of each cap it uses" {
   ]
   tab.type("Fishing year", "2025/26")
   expect tab.count(css(".swaps li, .cap")) == 0
+}
+
+test "leases are netted into the allowance" {
+  var book = small_book(), year = copy book.terms(2026)
+  year.set(:ling, Terms { quota: 1000, leased_in: 70, leased_out: 20 })
+  book.set_terms(2026, year)
+  expect open_book("/balances", book).texts(css(".statement tr"))[3..5]
+    == ["Leased in, less out 0 0 50 0", "Allowance 10,500 2,000 1,050 1,000"]
 }

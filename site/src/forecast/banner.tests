@@ -61,3 +61,12 @@ test "a year that has ended has no forecast" {
   expect tab.texts(css(".banner :is(h2, .advice)"))
     == ["2025/26 is over", "Every kilogram was covered, by quota, swaps or borrowing."]
 }
+
+// The spare 500 kg of cod covers 210 kg of ling, and 50 kg is borrowed.
+test "a year that ended over its limits says by how much" {
+  var book = small_book()
+  book.log(trip("2026-04-01", ling: 300))
+  tab = open_book(book: book)
+  tab.type("Fishing year", "2025/26")
+  expect tab.texts(css(".banner .advice")) == ["Nothing covers 40 kg of ling (4,000 kr)."]
+}

@@ -57,7 +57,12 @@ pub fn timing(ahead: Forecast, pace: Pace, year: Int, today: Date) -> Text? {
   count = ahead.choke()?.safe_trips() else ahead.trips()
   if count == 0 { return none }
   date = try pace.date_after(count, today)
-  rate = if pace.days_a_trip() == 1 { "At a trip a day" } else { "At a trip every {pace.days_a_trip()} days" }
+  rate = if pace.days_a_trip() == 1 {
+    "At a trip a day"
+  } else {
+    "At a trip every {pace.days_a_trip()} days"
+  }
+
   if fishing_year(date) > year {
     "{rate}, the fishing year would end first."
   } else {

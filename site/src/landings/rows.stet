@@ -42,6 +42,8 @@ pub fn of_year(book: Book, year: Int) -> List<TripRow> {
 }
 
 pub fn row_for(id: Int, trip: Trip) -> TripRow {
+  claim every species: Species { result.landed(species) == trip.landed(species) }
+
   TripRow {
     id,
     date: trip.date,

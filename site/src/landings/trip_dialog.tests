@@ -1,5 +1,6 @@
 import test_tabs { BrowserTab, css, open_tab, role, wait }
-import ../fixture { open_book }
+import ../fixture { open_book, small_book }
+import ../rules/terms { Terms }
 
 with test_tabs
 
@@ -88,4 +89,15 @@ test "a new trip's date follows the calendar, and stays in the year that's shown
   tab.type("Fishing year", "2025/26")
   tab.click("Log a trip")
   expect tab.value("Landed on") == "2026-08-31"
+}
+
+test "the form converts at the factor of the year that its date is in" {
+  var book = small_book(), last_year = copy book.terms(2025)
+  last_year.set(:cod, Terms { factor: 0.5 })
+  book.set_terms(2025, last_year)
+  tab = open_book(book: book)
+  tab.click("Log a trip")
+  tab.type("Cod, gutted", "840")
+  tab.type("Landed on", "2026-08-31")
+  expect tab.texts(css("output strong")) == ["1,680 kg"]
 }

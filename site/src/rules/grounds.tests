@@ -1,4 +1,5 @@
 import ./helpers { tally, trip, two_years }
+import ./terms { YearTerms }
 import ./weights { Landed }
 
 fn fished() -> Book {
@@ -25,7 +26,8 @@ test "a mix counts gutted fish at its whole weight, and a trip needn't name its 
   var book = two_years(), gutted = trip("2026-01-01")
   gutted.set_landed(:ling, Landed { gutted: 80 })
   book.log(gutted)
-  expect known_by(book, 2025).map(it => (it.name, it.mix.caught)) == [(unnamed, tally(ling: 100))]
+  book.set_terms(2026, YearTerms {})  // Another year's factor has no say.
+  expect known_by(book, 2026).map(it => (it.name, it.mix.caught)) == [(unnamed, tally(ling: 100))]
 }
 
 test "the usual mix is this year's, or else the earlier years'" {

@@ -10,6 +10,11 @@ pub Trip is Json
 pub fn Trip.landed(self, species: Species) -> Landed { @landings.get(species) else Landed {} }
 
 pub fn Trip.set_landed(edit self, species: Species, landed: Landed) {
+  claim @landed(species) == landed
+  claim every other: Species {
+    other == species or @landed(other) == (old self).landed(other)
+  }
+
   if landed.is_empty() {
     @landings.retain((other, _) => other != species)
   } else {
