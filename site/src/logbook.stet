@@ -18,6 +18,7 @@ Saved is Json
 live store = storage.slot(
   "landing-grid",
   Saved { book: example_book(), is_example: true },
+  area: :unsent,  // This area outlasts a browser that's killed just after a save.
   on.outside_change: @history.clear(),
 )
 

@@ -21,7 +21,7 @@ test "a backup moves the book to another browser" {
   expect phone.value("Name") == "Sæborg SH 88"
   choose_file(phone, backup.body)
   phone.click("Replace")
-  expect phone.stored(:local, "landing-grid") == tab.stored(:local, "landing-grid")
+  expect phone.stored(:unsent, "landing-grid") == tab.stored(:unsent, "landing-grid")
 }
 
 test "a file that isn't a sound book changes nothing" {

@@ -1,4 +1,4 @@
-import test_tabs { css, open_blank_tab, open_tab }
+import test_tabs { css, open_tab }
 import ../example { starting_terms }
 import ../fixture { open_book, overfished_book }
 import ../rules/book { Book }
@@ -55,11 +55,11 @@ test "a book whose last year is over offers to carry it over" {
 }
 
 test "a saved book that can't be read is reported, and isn't erased" {
-  tab = open_blank_tab()
-  tab.store(:local, "landing-grid", "torn")
+  tab = open_tab("/book")
+  tab.store(:unsent, "landing-grid", "torn")
   tab.visit("/book")
   expect tab.has_text(css(".alert.danger"), "can't be read")
   tab.type("Name", "Von")
   tab.press("enter")
-  expect tab.stored(:local, "landing-grid.unread") == "torn"
+  expect tab.stored(:unsent, "landing-grid.unread") == "torn"
 }

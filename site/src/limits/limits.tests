@@ -12,7 +12,7 @@ fn enter(tab: BrowserTab, label: Str, text: Str) {
 }
 
 fn saved_book(tab: BrowserTab) -> Book {
-  json.parse(tab.stored(:local, "landing-grid") else "").at("book").decode<Book>()
+  json.parse(tab.stored(:unsent, "landing-grid") else "").at("book").decode<Book>()
 }
 
 fn on_landings(tab: BrowserTab, selector: Str) -> List<Text> {
