@@ -11,8 +11,11 @@ test "a skipper leaves the example, enters his quota and logs his first trip" {
   tab.type("Boat", " Von ")
   tab.click("Start, and enter quota")
   expect not tab.is_visible("Start my own book")
+  tab.click("Landings")
+  tab.click("Enter it under Limits.")
   tab.type("Cod: Quota (kg)", "5000")
   tab.click("Landings")
+  expect not tab.is_visible("Enter it under Limits.")
   expect tab.texts(css("h1")) == ["Von"]
   expect tab.is_visible("Nothing has been landed in 2026/27. Log a trip to begin.")
   tab.click("Log a trip")

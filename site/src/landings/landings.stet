@@ -37,6 +37,11 @@ pub view Landings() {
       <a href="/forecast">"Compare the grounds →"</a>
     </ForecastBanner>
   }
+  if logbook.terms.quota_value() == 0 {
+    <p class="alert">
+      <span>"This year has no quota yet. " <a href="/limits">"Enter it under Limits."</a></span>
+    </p>
+  }
   <Gauges/>
   <section class="trips">
     <hgroup>

@@ -52,7 +52,7 @@ fn columns(shown: [Species]) -> List<data_table.Column> {
   weights = shown.flat_map(species => Condition.all.map(it => weight_column(species, it)))
   [
     data_table.column("date", "Landed", width: 136),
-    data_table.column("ground", "Ground", width: 120),
+    data_table.column("ground", "Ground", width: 104),
   ]
     + weights
     + [data_table.column("total", "Quota used", width: 96, numeric: true, has_data: false)]
