@@ -3,7 +3,7 @@
 import test_tabs { BrowserTab, css, open_blank_tab, open_tab, wait }
 import ../fixture { open_book }
 import ../rules/book { Book }
-import ../rules/helpers { trip }
+import ../rules/helpers { day, trip }
 import ../rules/terms { Terms, YearTerms }
 import ../rules/weights { Kg }
 
@@ -130,4 +130,89 @@ test "the made-up boat has time for 16 of its 20 trips" {
     "That would leave 90,613 kg of cod uncaught. To fish out the cod in 20 more trips, lease 7,653 kg of tusk (535,710 kr).",
     "{ends_first} Only 16 trips fit by 31 August, not 20. For just those, lease 4,909 kg of tusk (343,630 kr).",
   ]
+}
+
+// Days are counted from 1 September 2026. Today may be after the year's end, or before a landing.
+type LandingDay = Int where 0 <= it <= 364
+type Today = Int where 181 <= it <= 370
+type Trips = Int where 1 <= it <= 40
+const august_31 = 364
+
+// The ticket's rule, a trip at a time. Each takes the average gap between landings.
+fn model_fitting(landings: [Int], today: Int, trips: Int) -> Int {
+  (first, latest) = (landings.min() else 0, landings.max() else 0)
+  if first == latest { return trips }
+  gaps = landings.size - 1
+  start = max(latest, today)
+  var fitting = 0
+  while fitting < trips and start * gaps + (fitting + 1) * (latest - first) <= august_31 * gaps {
+    fitting += 1
+  }
+
+  fitting
+}
+
+fn model_count(fitting: Int, trips: Int) -> List<Text> {
+  match fitting {
+    _ if fitting == trips => []
+    0 => ["No more trips fit by 31 August."]
+    1 => ["Only 1 trip fits by 31 August, not {trips}."]
+    else => ["Only {fitting} trips fit by 31 August, not {trips}."]
+  }
+}
+
+// `tusk_left` is what the allowance has now, and is negative if it's over.
+fn model_warning(fitting: Int, trips: Int, tusk_left: Int) -> List<Text> {
+  short = 200 * fitting - tusk_left
+  lease = "lease {short.with_commas()} kg of tusk ({(short * 50).with_commas()} kr)"
+    + (if tusk_left < 0 { " in all" } else { "" })
+  needs = match (fitting, short > 0) {
+    (0, _) => ""
+    (1, true) => " For just that one, {lease}."
+    (1, false) => " It needs no lease."
+    (_, true) => " For just those, {lease}."
+    (_, false) => " They need no lease."
+  }
+
+  model_count(fitting, trips).map(count => "{ends_first} {count}{needs}")
+}
+
+test "every place that advises a lease warns just when some of its trips don't fit" (
+  days: [LandingDay; 4],
+  has_four_landings: Bool,
+  today: Today,
+  trips: Trips,
+  planned: Trips,
+  tusk: u8,
+) {
+  set_time_limit(120s)
+  landings = days[..if has_four_landings { 4 } else { 2 }].map(it => Int(it))
+  dates = landings.map(it => "{day("2026-09-01").plus_days(it) else panic("that's a date")}")
+  book = deep_book(dates, cod: Kg(1000 * (landings.size + trips)), tusk: 10 * Kg(tusk))
+  tusk_left = 10 * Int(tusk) - 200 * landings.size
+  fitting = model_fitting(landings, today, trips)
+  expected = model_warning(fitting, trips, tusk_left)
+
+  let_days_pass(today - 181)
+  tab = open_book("/", book)
+  expect warning(tab) == expected
+  tab.click("Forecast")
+  expect warning(tab) == expected
+  expect tab.texts(css(".grounds .time-left")) == model_count(fitting, trips)
+  tab.click(css(".scenarios button", text: "Deep"))
+  expect warning(tab) == expected
+  expect_question(tab, 200 * trips > tusk_left, expected)
+
+  plan_trips(tab, planned)
+  for_plan = model_warning(model_fitting(landings, today, planned), planned, tusk_left)
+  expect warning(tab) == for_plan
+  expect_question(tab, 200 * planned > tusk_left, for_plan)
+}
+
+fn expect_question(tab: BrowserTab, needs_lease: Bool, expected: [Text]) {
+  expect tab.is_visible("Record these leases") == needs_lease
+  if not needs_lease { return }
+  tab.click("Record these leases")
+  expect tab.has_text(css("dialog"), expected.first() else ends_first) == not expected.is_empty()
+  tab.click("Cancel")
 }
