@@ -55,7 +55,14 @@ cod last. If some directions are forbidden, another order could sometimes cover 
 
 A ground's mix is its average trip, over this year and earlier ones. "As usual" is this year's average
 trip, or earlier years' until there is one. A forecast runs for as many whole trips as the cod has room
-for, up to 365. It warns if those would run past the year's end, but doesn't stop there.
+for, up to 365, even past the year's end.
+
+A trip fits if it would be over by 31 August, that day included. Each takes the average gap between the
+year's landings, counted from today, or from the latest landing if that's later. When a forecast has
+more trips than fit, its panel says how many do and what to lease for just those. So does the question
+that **Record these leases** asks, and a ground's row says how many fit. A plan's trips are taken as
+evenly mixed among its grounds, so the ones that fit have the plan's average catch. **Until the year has
+landings on two different days there's no pace, and so no warning.**
 
 ## What's proved
 

@@ -97,6 +97,7 @@ hgroup p { max-width: 52rem }
 .terms .worked-out { display: inline-block; width: 7rem; padding-inline: 0.7rem; text-align: end }
 .directions td > input { vertical-align: middle }
 
+.grounds .time-left { display: block; font-weight: 600 }
 .scenarios { max-width: 100%; flex-wrap: wrap; height: auto }
 .scenarios > button { flex: none }
 .mix { display: inline-flex; gap: 1px; width: 10rem; height: 0.8rem; overflow: hidden; border-radius: 3px; vertical-align: middle }

@@ -3,12 +3,16 @@ import ./logbook
 import ./rules/forecast { Season }
 import ./rules/grounds
 import ./rules/pace
-import ./rules/trips { fishing_year }
+import ./rules/trips { fishing_year, last_day }
 
 pub live season = Season { terms: logbook.terms, now: logbook.settled }
 pub live known_grounds = grounds.known_by(logbook.book, logbook.year)
 pub live trips = logbook.book.trips_in(logbook.year)
 pub live recent_pace = pace.of(@trips.filter(trip => not trip.is_empty()))
+
+// How many more trips fit in the year, which is none until there's a pace.
+pub live trips_that_fit =
+  @recent_pace.map(it => it.trips_by(last_day(logbook.year), logbook.today))
 
 // The forecast if the boat goes on as it has, which is none until it has landed something.
 pub live as_usual =

@@ -18,7 +18,8 @@
 .banner.is-warning { --signal: #ffc370 }
 .premise { color: var(--signal); font-size: 0.78rem; font-weight: 700; letter-spacing: 0.06em; text-transform: uppercase }
 h2 { font-family: var(--font-heading); font-size: clamp(1.4rem, 3vw, 1.9rem); line-height: 1.15; color: inherit }
-.advice, .timing { max-width: 56rem; font-size: 0.95rem }
+.advice, .time-left, .timing { max-width: 56rem; font-size: 0.95rem }
+.time-left { color: #ffc370; font-weight: 600 }
 .timing { color: #b5d3e3; font-size: 0.9rem }
 
 svg { position: absolute; z-index: -1; inset-block: 0; inset-inline-end: 0; width: 19rem; height: 100% }

@@ -13,6 +13,9 @@ pub view ForecastBanner(premise: Str, ahead: Forecast, children: view()) {
     is_warning={ahead.choke() is not none}
   >
     <p class="advice">{verdict.advice(ahead, logbook.terms)}</p>
+    if verdict.time_warning(ahead, outlook.trips_that_fit, logbook.terms) is some(warning) {
+      <p class="time-left">{warning}</p>
+    }
     <div class="last-line">
       if outlook.recent_pace is some(pace)
           and verdict.timing(ahead, pace, logbook.year, logbook.today) is some(timing) {

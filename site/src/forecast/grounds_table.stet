@@ -8,6 +8,7 @@ import ../rules/forecast { lease_cost }
 import ../rules/grounds { Ground, Mix }
 import ../rules/species { Species }
 import ../wording { figure, kg, kronur, listed }
+import ./verdict
 
 data GroundRow {
   key: Text,
@@ -17,6 +18,7 @@ data GroundRow {
   lasts: Int,
   stranded: Int,
   lease: Text,
+  time_left: Text?,
   cost: Int?,
 }
 
@@ -45,6 +47,7 @@ fn row_for(ground: Ground) -> GroundRow {
     lasts: choke?.safe_trips() else ahead.trips(),
     stranded: choke.map(it => ahead.stranded_cod(it)) else max(ahead.end().of(:cod).left(), 0),
     lease: listed(short.map(it => "{kg(it.uncovered)} {it.species.in_sentence()}")),
+    time_left: verdict.time_left(ahead, outlook.trips_that_fit),
     cost: lease_cost(ahead.end(), logbook.terms),
   }
 }
@@ -85,7 +88,10 @@ view Cell(row: GroundRow, field: Str) {
     }
     "lasts" => "{row.lasts}"
     "stranded" => "{kg(row.stranded)}"
-    "lease" => if row.lease.is_empty() { "Nothing" } else { "{row.lease}" }
+    "lease" => <div>
+      if row.lease.is_empty() { "Nothing" } else { "{row.lease}" }
+      if row.time_left is some(time_left) { <small class="time-left warning">{time_left}</small> }
+    </div>
     else => if row.cost is some(cost) {
       "{kronur(cost)}"
     } else {

@@ -2,8 +2,8 @@
 import widgets/dialog
 import widgets/toasts
 import ../logbook
+import ../outlook
 import ../parts { SpeciesTable, drawn_column }
-import ../rules/accounts { Settlement }
 import ../rules/forecast { Forecast }
 import ../rules/species { Species }
 import ../wording { figure, more_trips }
@@ -26,7 +26,7 @@ pub view LeaseTable(ahead: Forecast) {
         <p>"How the year would settle, in kilograms."</p>
       </hgroup>
       if not ahead.end().is_covered() {
-        <button on.click={record_leases(ahead.end())}>"Record these leases"</button>
+        <button on.click={record_leases(ahead)}>"Record these leases"</button>
       }
     </header>
     <SpeciesTable class="leases" label="Leases" shown={logbook.species} columns={columns}>
@@ -52,13 +52,19 @@ view Cell(ahead: Forecast, species: Species, field: Str) {
   }
 }
 
-action record_leases(needed: Settlement) {
+action record_leases(ahead: Forecast) {
   skip if running
 
   seen = copy logbook.book
+  needed = ahead.end()
+  effect = match verdict.time_warning(ahead, outlook.trips_that_fit, logbook.terms) {
+    some(warning) => "{warning} If you record it, the lease for {more_trips(ahead.trips())}"
+    none => "That"
+  }
+
   is_confirmed = await dialog.confirm(
     "Have you leased {verdict.leases(needed, logbook.terms)}?",
-    detail: "That will be added to this year's allowances. You can change it under Limits.",
+    detail: "{effect} will be added to this year's allowances. You can change it under Limits.",
     accept: "Record",
   )
   if not is_confirmed { return }

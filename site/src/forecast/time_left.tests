@@ -1,5 +1,6 @@
 // What the page says when a forecast has more trips than fit in the fishing year. A test's clock
 // starts on 1 March 2027.
+import random
 import test_tabs { BrowserTab, css, open_blank_tab, open_tab, wait }
 import ../fixture { open_book }
 import ../rules/book { Book }
@@ -9,7 +10,7 @@ import ../rules/weights { Kg }
 
 with test_tabs
 
-// Nothing is swapped or borrowed, and each trip lands 1,000 kg of cod and 200 kg of tusk.
+// Nothing is swapped and no tusk is borrowed. Each trip lands 1,000 kg of cod and 200 kg of tusk.
 fn deep_book(
   dates: [Text] = ["2027-01-01", "2027-01-31"],
   cod: Kg = 22_000,
@@ -132,10 +133,8 @@ test "the made-up boat has time for 16 of its 20 trips" {
   ]
 }
 
-// Days are counted from 1 September 2026. Today may be after the year's end, or before a landing.
-type LandingDay = Int where 0 <= it <= 364
-type Today = Int where 181 <= it <= 370
-type Trips = Int where 1 <= it <= 40
+// Days are counted from 1 September 2026.
+const march_1 = 181
 const august_31 = 364
 
 // The ticket's rule, a trip at a time. Each takes the average gap between landings.
@@ -161,39 +160,50 @@ fn model_count(fitting: Int, trips: Int) -> List<Text> {
   }
 }
 
-// `tusk_left` is what the allowance has now, and is negative if it's over.
-fn model_warning(fitting: Int, trips: Int, tusk_left: Int) -> List<Text> {
-  short = 200 * fitting - tusk_left
-  lease = "lease {short.with_commas()} kg of tusk ({(short * 50).with_commas()} kr)"
-    + (if tusk_left < 0 { " in all" } else { "" })
-  needs = match (fitting, short > 0) {
+// What each species can still land without a lease, which is negative if it's over.
+data Room { cod: Int, tusk: Int }
+
+// Cod has no price, so a lease that includes it has no cost.
+fn model_lease(trips: Int, room: Room) -> Text? {
+  (cod, tusk) = (1000 * trips - room.cod, 200 * trips - room.tusk)
+  match (cod > 0, tusk > 0) {
+    (true, true) => "{cod.with_commas()} kg of cod and {tusk.with_commas()} kg of tusk"
+    (true, false) => "{cod.with_commas()} kg of cod"
+    (false, true) => "{tusk.with_commas()} kg of tusk ({(tusk * 50).with_commas()} kr)"
+    (false, false) => none
+  }
+}
+
+fn model_warning(fitting: Int, trips: Int, room: Room) -> List<Text> {
+  in_all = if room.tusk < 0 { " in all" } else { "" }
+  needs = match (fitting, model_lease(fitting, room)) {
     (0, _) => ""
-    (1, true) => " For just that one, {lease}."
-    (1, false) => " It needs no lease."
-    (_, true) => " For just those, {lease}."
-    (_, false) => " They need no lease."
+    (1, some(lease)) => " For just that one, lease {lease}{in_all}."
+    (1, none) => " It needs no lease."
+    (_, some(lease)) => " For just those, lease {lease}{in_all}."
+    (_, none) => " They need no lease."
   }
 
   model_count(fitting, trips).map(count => "{ends_first} {count}{needs}")
 }
 
-test "every place that advises a lease warns just when some of its trips don't fit" (
-  days: [LandingDay; 4],
-  has_four_landings: Bool,
-  today: Today,
-  trips: Trips,
-  planned: Trips,
-  tusk: u8,
-) {
-  set_time_limit(120s)
-  landings = days[..if has_four_landings { 4 } else { 2 }].map(it => Int(it))
+// Each book takes a browser two seconds, so they're drawn from a few seeds. Today may be after the
+// year's end, or before a landing.
+test "every place that advises a lease warns just when some of its trips don't fit" {
+  var rng = random.new(each(0..40))
+  spread = [1, 20, 60, 120, 365][rng.below(5)]
+  earliest = rng.below(366 - spread)
+  landings = List.filled_by(2 + rng.below(3), _ => earliest + rng.below(spread))
+  today = march_1 + rng.below(200)
+  (trips, planned, tusk) = (1 + rng.below(40), 1 + rng.below(40), Kg(100 * rng.below(25)))
   dates = landings.map(it => "{day("2026-09-01").plus_days(it) else panic("that's a date")}")
-  book = deep_book(dates, cod: Kg(1000 * (landings.size + trips)), tusk: 10 * Kg(tusk))
-  tusk_left = 10 * Int(tusk) - 200 * landings.size
+  cod = Kg(1000 * (landings.size + trips))
+  book = deep_book(dates, cod, tusk)
+  room = Room { cod: 1000 * trips + cod * 5 / 100, tusk: Int(tusk) - 200 * landings.size }
   fitting = model_fitting(landings, today, trips)
-  expected = model_warning(fitting, trips, tusk_left)
+  expected = model_warning(fitting, trips, room)
 
-  let_days_pass(today - 181)
+  let_days_pass(today - march_1)
   tab = open_book("/", book)
   expect warning(tab) == expected
   tab.click("Forecast")
@@ -201,12 +211,12 @@ test "every place that advises a lease warns just when some of its trips don't f
   expect tab.texts(css(".grounds .time-left")) == model_count(fitting, trips)
   tab.click(css(".scenarios button", text: "Deep"))
   expect warning(tab) == expected
-  expect_question(tab, 200 * trips > tusk_left, expected)
+  expect_question(tab, model_lease(trips, room) is not none, expected)
 
   plan_trips(tab, planned)
-  for_plan = model_warning(model_fitting(landings, today, planned), planned, tusk_left)
+  for_plan = model_warning(model_fitting(landings, today, planned), planned, room)
   expect warning(tab) == for_plan
-  expect_question(tab, 200 * planned > tusk_left, for_plan)
+  expect_question(tab, model_lease(planned, room) is not none, for_plan)
 }
 
 fn expect_question(tab: BrowserTab, needs_lease: Bool, expected: [Text]) {

@@ -52,6 +52,29 @@ pub fn leases(settled: Settlement, terms: YearTerms) -> Text {
   "{amounts} ({kronur(cost)})"
 }
 
+// Says how many of a forecast's trips fit in the year, or nothing if all do or there's no pace.
+pub fn time_left(ahead: Forecast, trips_that_fit: Int?) -> Text? {
+  fitting = try trips_that_fit
+  if fitting >= ahead.trips() { return none }
+  if fitting == 0 { return "No more trips fit by 31 August." }
+  "Only {fitting.with_noun("trip fits", "trips fit")} by 31 August, not {ahead.trips()}."
+}
+
+// Says the same as `time_left`, and what to lease for just the trips that fit.
+pub fn time_warning(ahead: Forecast, trips_that_fit: Int?, terms: YearTerms) -> Text? {
+  fitting = try trips_that_fit
+  warning = "At your pace, the fishing year would end first. {try time_left(ahead, fitting)}"
+  if fitting == 0 { return warning }
+  needed = ahead.steps[fitting]
+  if needed.is_covered() {
+    return "{warning} {if fitting == 1 { "It needs" } else { "They need" }} no lease."
+  }
+
+  those = if fitting == 1 { "that one" } else { "those" }
+  in_all = if ahead.steps[0].is_covered() { "" } else { " in all" }
+  "{warning} For just {those}, lease {leases(needed, terms)}{in_all}."
+}
+
 // Says when the headline's last trip would be, or nothing if it has no trips.
 pub fn timing(ahead: Forecast, pace: Pace, year: Int, today: Date) -> Text? {
   count = ahead.choke()?.safe_trips() else ahead.trips()

@@ -1,8 +1,8 @@
-// How often the boat has been landing, which turns a number of trips into a date.
+// How often the boat has been landing, which turns a number of trips into a date, and back.
 import time { Date }
 import ./trips { Trip }
 
-pub data Pace { days: Int, gaps: Int where it >= 1, latest: Date }
+pub data Pace { days: Int where it >= 1, gaps: Int where it >= 1, latest: Date }
 
 // Returns none until there have been landings on two different days.
 pub fn of(trips: [Trip]) -> Pace? {
@@ -17,4 +17,15 @@ pub fn Pace.days_a_trip(self) -> Int { max((2 * @days + @gaps) / (2 * @gaps), 1)
 // Returns the day on which `count` more trips would be over, if they start now.
 pub fn Pace.date_after(self, count: Size, today: Date) -> Date? {
   max(@latest, today).plus_days((@days * count).ceil_div(@gaps))
+}
+
+// Returns how many more trips would be over by `deadline`, that day included, if they start now.
+pub fn Pace.trips_by(self, deadline: Date, today: Date) -> Int {
+  claim result >= 0
+  claim every count: Size {
+    count == 0
+      or (count <= result) == (@date_after(count, today) is some(over) and over <= deadline)
+  }
+
+  max(time.days_between(max(@latest, today), deadline), 0) * @gaps / @days
 }
