@@ -64,6 +64,10 @@ that **Record these leases** asks, and a ground's row says how many fit. A plan'
 evenly mixed among its grounds, so the ones that fit have the plan's average catch. **Until the year has
 landings on two different days there's no pace, and so no warning.**
 
+The lease for the trips that fit covers each of them on the way. A forecast's own lease is what its
+last trip leaves uncovered. The first can now and then be the larger, because the species with the most
+to spare changes as they're caught, and the swaps with it.
+
 ## What's proved
 
 These hold for every input on which the code returns. The claims are in site/src/rules.
@@ -81,11 +85,17 @@ These hold for every input on which the code returns. The claims are in site/src
 - The trip on which a forecast stops the boat is the first that leaves something uncovered, and the
   species that it names is uncovered then. A suggested plan ends with nothing to lease. Both take the
   grounds' mixes as given.
+- Given the pace and the last day, the trips that are counted as fitting are just those whose date
+  would be on or before that day.
+- The lease for the trips that fit is checked on every call: with it added to the allowances, none of
+  those trips leaves anything uncovered.
 
 ## What's only tested
 
 - That swaps are made wherever there's room, and their order.
-- That leasing the amount shown is enough, and that a kilogram less isn't.
+- That leasing the amount shown is enough once it's entered under Limits, and that a kilogram less than
+  a forecast's own lease isn't.
+- The pace itself, and that each panel, row and question warns when trips don't fit.
 - That deleting a trip and typing it again gives the same balances.
 - The grounds' mixes, how many trips the cod lasts, which of two species runs out first within a trip,
   dates and costs.

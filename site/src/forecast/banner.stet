@@ -13,7 +13,7 @@ pub view ForecastBanner(premise: Str, ahead: Forecast, children: view()) {
     is_warning={ahead.choke() is not none}
   >
     <p class="advice">{verdict.advice(ahead, logbook.terms)}</p>
-    if verdict.time_warning(ahead, outlook.trips_that_fit, logbook.terms) is some(warning) {
+    if verdict.time_warning(ahead, outlook.trips_that_fit, outlook.season) is some(warning) {
       <p class="time-left">{warning}</p>
     }
     <div class="last-line">

@@ -48,7 +48,7 @@ fn row_for(ground: Ground) -> GroundRow {
     stranded: choke.map(it => ahead.stranded_cod(it)) else max(ahead.end().of(:cod).left(), 0),
     lease: listed(short.map(it => "{kg(it.uncovered)} {it.species.in_sentence()}")),
     time_left: verdict.time_left(ahead, outlook.trips_that_fit),
-    cost: lease_cost(ahead.end(), logbook.terms),
+    cost: lease_cost(ahead.end().uncovered(), logbook.terms),
   }
 }
 

@@ -56,8 +56,8 @@ action record_leases(ahead: Forecast) {
   skip if running
 
   seen = copy logbook.book
-  needed = ahead.end()
-  effect = match verdict.time_warning(ahead, outlook.trips_that_fit, logbook.terms) {
+  needed = ahead.end().uncovered()
+  effect = match verdict.time_warning(ahead, outlook.trips_that_fit, outlook.season) {
     some(warning) => "{warning} If you record it, the lease for {more_trips(ahead.trips())}"
     none => "That"
   }
@@ -75,7 +75,7 @@ action record_leases(ahead: Forecast) {
   }
 
   logbook.change_year(year => {
-    for account in needed.accounts { year.lease_in(account.species, account.uncovered) }
+    for species in Species.all { year.lease_in(species, needed.of(species)) }
   }) catch _ {
     toasts.show("That's more than can be entered as a lease.", kind: :error)
   }

@@ -5,7 +5,7 @@ import test_tabs { BrowserTab, css, open_blank_tab, open_tab, wait }
 import ../fixture { open_book }
 import ../rules/book { Book }
 import ../rules/helpers { day, trip }
-import ../rules/terms { Terms, YearTerms }
+import ../rules/terms { Direction, Terms, YearTerms }
 import ../rules/weights { Kg }
 
 with test_tabs
@@ -131,6 +131,32 @@ test "the made-up boat has time for 16 of its 20 trips" {
     "That would leave 90,613 kg of cod uncaught. To fish out the cod in 20 more trips, lease 7,653 kg of tusk (535,710 kr).",
     "{ends_first} Only 16 trips fit by 31 August, not 20. For just those, lease 4,909 kg of tusk (343,630 kr).",
   ]
+}
+
+// Ling and tusk are each 200 kg over, and only haddock may cover tusk. Haddock has 300 kg to spare,
+// less 20 kg a trip, and ling takes from it until saithe has more. So tusk is 200 kg short after
+// the fifth trip, though only 20 kg short after the sixth.
+test "the lease for the trips that fit covers each of them, and not just the last" {
+  var year = YearTerms { total_swap_cap: 100, swap_in_cap: 100 }
+  year.set(:cod, Terms { quota: 22_000, swap_out_cap: 0 })
+  year.set(:haddock, Terms { quota: 340, swap_out_cap: 100 })
+  year.set(:ling, Terms { leased_out: 200 })
+  year.set(:tusk, Terms { leased_out: 200, price: 50 })
+  year.set(:saithe, Terms { quota: 200, swap_out_cap: 100 })
+  year.set_allowed(Direction { from: :saithe, to: :tusk }, false)
+  var book = Book("Djúpey", 2026, year)
+  for date in ["2027-01-01", "2027-01-31"] { book.log(trip(date, "Deep", cod: 1000, haddock: 20)) }
+
+  tab = open_book("/", book)
+  expect warning(tab) == [
+    "{ends_first} Only 6 trips fit by 31 August, not 20. For just those, lease 200 kg of tusk (10,000 kr) in all.",
+  ]
+  tab.click("Limits")
+  tab.type("Tusk: Leased in (kg)", "200")
+  tab.press("enter")
+  tab.click("Forecast")
+  plan_trips(tab, 6)
+  expect panel(tab)[0] == "Nothing stops you for 6 more trips"
 }
 
 // Days are counted from 1 September 2026.

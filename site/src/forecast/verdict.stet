@@ -1,8 +1,9 @@
 // Puts a forecast into a few sentences.
 import time { Date }
 import ../rules/accounts { Settlement }
-import ../rules/forecast { Choke, Forecast, lease_cost }
+import ../rules/forecast { Choke, Forecast, Season, lease_cost }
 import ../rules/pace { Pace }
+import ../rules/species { Species, Tally }
 import ../rules/terms { YearTerms }
 import ../rules/trips { fishing_year }
 import ../wording { kg, kronur, listed, more_trips }
@@ -20,7 +21,7 @@ pub fn headline(ahead: Forecast) -> Text {
 
 pub fn advice(ahead: Forecast, terms: YearTerms) -> Text {
   choke = ahead.choke() else return without_lease(ahead.end())
-  now = ahead.steps[0]
+  (now, at_end) = (ahead.steps[0].uncovered(), ahead.end().uncovered())
   var sentences = List<Text>()
   if choke.trip == 0 {
     sentences.push("To cover what's been landed, lease {leases(now, terms)}.")
@@ -31,7 +32,7 @@ pub fn advice(ahead: Forecast, terms: YearTerms) -> Text {
   if ahead.trips() > 0 and not ahead.end().is_covered() {
     aim = if ahead.uses_up_cod() { "To fish out the cod in" } else { "To make" }
     in_all = if choke.trip == 0 { " in all" } else { "" }
-    sentences.push("{aim} {more_trips(ahead.trips())}, lease {leases(ahead.end(), terms)}{in_all}.")
+    sentences.push("{aim} {more_trips(ahead.trips())}, lease {leases(at_end, terms)}{in_all}.")
   }
 
   sentences.join(" ")
@@ -45,10 +46,10 @@ fn without_lease(settled: Settlement) -> Text {
 }
 
 // The cost is left out unless every species that's short has a price.
-pub fn leases(settled: Settlement, terms: YearTerms) -> Text {
-  short = settled.accounts.filter(account => account.uncovered > 0)
-  amounts = listed(short.map(it => "{kg(it.uncovered)} of {it.species.in_sentence()}"))
-  cost = lease_cost(settled, terms) else return amounts
+pub fn leases(lease: Tally, terms: YearTerms) -> Text {
+  short = Species.all.filter(species => lease.of(species) > 0)
+  amounts = listed(short.map(species => "{kg(lease.of(species))} of {species.in_sentence()}"))
+  cost = lease_cost(lease, terms) else return amounts
   "{amounts} ({kronur(cost)})"
 }
 
@@ -61,18 +62,18 @@ pub fn time_left(ahead: Forecast, trips_that_fit: Int?) -> Text? {
 }
 
 // Says the same as `time_left`, and what to lease for just the trips that fit.
-pub fn time_warning(ahead: Forecast, trips_that_fit: Int?, terms: YearTerms) -> Text? {
+pub fn time_warning(ahead: Forecast, trips_that_fit: Int?, season: Season) -> Text? {
   fitting = try trips_that_fit
   warning = "At your pace, the fishing year would end first. {try time_left(ahead, fitting)}"
   if fitting == 0 { return warning }
-  needed = ahead.steps[fitting]
-  if needed.is_covered() {
+  needed = season.lease_for(ahead.mix, fitting)
+  if needed == Tally.zero() {
     return "{warning} {if fitting == 1 { "It needs" } else { "They need" }} no lease."
   }
 
   those = if fitting == 1 { "that one" } else { "those" }
   in_all = if ahead.steps[0].is_covered() { "" } else { " in all" }
-  "{warning} For just {those}, lease {leases(needed, terms)}{in_all}."
+  "{warning} For just {those}, lease {leases(needed, season.terms)}{in_all}."
 }
 
 // Says when the headline's last trip would be, or nothing if it has no trips.
@@ -97,6 +98,6 @@ pub fn year_end(settled: Settlement, terms: YearTerms) -> Text {
   if settled.is_covered() {
     "Every kilogram was covered, by quota, swaps or borrowing."
   } else {
-    "Nothing covers {leases(settled, terms)}."
+    "Nothing covers {leases(settled.uncovered(), terms)}."
   }
 }

@@ -53,6 +53,8 @@ pub fn Settlement.is_covered(self) -> Bool {
   Species.all.all(species => @of(species).uncovered == 0)
 }
 
+pub fn Settlement.uncovered(self) -> Tally { Tally.by(species => @of(species).uncovered) }
+
 // The swaps keep the year's limits, and each account is sound and shows just those swaps.
 pub spec fn Settlement.is_sound(self, year: YearTerms) -> Bool {
   swaps.keep_limits(@swaps, year) and every species: Species {

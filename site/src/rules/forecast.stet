@@ -88,9 +88,39 @@ pub fn Forecast.stranded_cod(self, choke: Choke) -> Int {
   max(@steps[choke.safe_trips()].of(:cod).left(), 0)
 }
 
-// Returns what it costs to lease all that's uncovered, or none if some of that has no price yet.
-pub fn lease_cost(settled: Settlement, terms: YearTerms) -> Int? {
-  short = settled.accounts.filter(account => account.uncovered > 0)
-  if short.any(account => terms.of(account.species).price == 0) { return none }
-  short.sum(account => account.uncovered * terms.of(account.species).price)
+// Returns what to lease so that nothing stops the boat on any of `trips` more trips. That's usually
+// what the last one leaves uncovered. But the order in which species give changes as they're
+// caught, so an earlier trip may be short of more.
+pub fn Season.lease_for(self, mix: Mix, trips: Size) -> Tally {
+  claim every step in @with_more(result).forecast(mix, trips).steps { step.is_covered() }
+
+  var lease = @after(mix.over(trips)).uncovered()
+
+  // Each round adds to a species that's over its allowance, so this ends.
+  loop {
+    ahead = @with_more(lease).forecast(mix, trips)
+    if ahead.choke() is none { return lease }
+    lease = Tally.by(species => lease.of(species) + ahead.most_uncovered(species))
+  }
+}
+
+// A lease adds to an allowance without moving a cap, just as carry-over does.
+fn Season.with_more(self, allowance: Tally) -> Season {
+  now = settle(
+    @terms,
+    Tally.by(species => @now.of(species).carried_in + allowance.of(species)),
+    Tally.by(species => @now.of(species).used),
+  )
+  Season { terms: @terms, now }
+}
+
+fn Forecast.most_uncovered(self, species: Species) -> Int {
+  @steps.map(step => step.of(species).uncovered).max() else panic("a forecast has a step for today")
+}
+
+// Returns what a lease costs, or none if some of it has no price yet.
+pub fn lease_cost(lease: Tally, terms: YearTerms) -> Int? {
+  short = Species.all.filter(species => lease.of(species) > 0)
+  if short.any(species => terms.of(species).price == 0) { return none }
+  short.sum(species => lease.of(species) * terms.of(species).price)
 }

@@ -1,5 +1,6 @@
+import random
 import ./helpers { season_without_swaps, small_year, tally }
-import ./terms { Terms }
+import ./terms { Direction, Terms }
 
 fn each_trip(cod: Int = 0, haddock: Int = 0, ling: Int = 0, tusk: Int = 0) -> Mix {
   Mix { trips: 1, caught: tally(cod, haddock, ling, tusk) }
@@ -47,6 +48,36 @@ test "a lease is priced by species" {
   var terms = season_without_swaps(tally()).terms
   terms.set(:ling, Terms { price: 120 })
   terms.set(:tusk, Terms { price: 45 })
-  expect lease_cost(settle(terms, tally(), tally(ling: 10, tusk: 100)), terms) == 5700
-  expect lease_cost(settle(terms, tally(), tally(haddock: 9000, ling: 10)), terms) is none
+  expect lease_cost(tally(ling: 10, tusk: 100), terms) == 5700
+  expect lease_cost(tally(haddock: 9000, ling: 10), terms) is none
+}
+
+// About one season in fifty needs more than its last trip leaves uncovered.
+test "the lease for some trips covers each of them, and is the last one's whenever that will do" {
+  var rng = random.new(each(0..500))
+  var terms = YearTerms { ..small_year(), total_swap_cap: 2, swap_in_cap: 2 }
+  terms.set(:saithe, Terms { quota: 1000, rate: 0.5 })
+  for _ in 0..rng.below(7) {
+    (from, to) = (Species.all[rng.below(5)], Species.all[rng.below(5)])
+    terms.set_allowed(Direction { from, to }, false)
+  }
+
+  landed = List.filled_by(5, _ => rng.below(2200))
+  caught = List.filled_by(5, _ => rng.below(2) * rng.below(600))
+  used = Tally.by(species => landed.get(Int(species)) else 0)
+  mix = Mix { trips: 3, caught: Tally.by(species => caught.get(Int(species)) else 0) }
+  trips = rng.below(12)
+
+  season = Season { terms, now: settle(terms, tally(), used) }
+  lease = season.lease_for(mix, trips)
+  expect is_enough(lease, terms, used, mix, trips)
+  at_the_end = season.forecast(mix, trips).end().uncovered()
+  expect lease == at_the_end or not is_enough(at_the_end, terms, used, mix, trips)
+}
+
+fn is_enough(lease: Tally, terms: YearTerms, used: Tally, mix: Mix, trips: Size) -> Bool {
+  var leased = copy terms
+  for species in Species.all { leased.lease_in(species, lease.of(species)) }
+  season = Season { terms: leased, now: settle(leased, tally(), used) }
+  season.forecast(mix, trips).choke() is none
 }
