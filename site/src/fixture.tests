@@ -1,6 +1,6 @@
 // A small book for the page's tests, whose figures can be worked out by hand.
 import json
-import test_tabs { BrowserTab, open_tab }
+import test_tabs { BrowserTab, open_blank_tab }
 import ./rules/book { Book }
 import ./rules/helpers { trip }
 import ./rules/species { Species }
@@ -34,9 +34,12 @@ pub fn small_book() -> Book {
   book
 }
 
-pub fn open_book(address: Str = "/", book: Book = small_book()) -> BrowserTab {
+pub fn open_book(address: Str = "/", book: Book = small_book(), language: Str = "en") -> BrowserTab {
+  tab = open_blank_tab()
+  tab.set_language(language)
+
   // Only an open page can reach this area of storage.
-  tab = open_tab("/book")
+  tab.visit("/book")
   tab.store(:unsent, "landing-grid", "\{\"book\":{json.encode(book)},\"is_example\":false}")
   tab.visit(address)
   tab

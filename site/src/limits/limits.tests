@@ -108,3 +108,75 @@ test "a species can be added, and removed until some of it is landed" {
   tab.click("Limits")
   expect not tab.is_visible("Remove wolffish")
 }
+
+// It shows the book's first year, in which From last year can be typed.
+fn open_limits(language: Str) -> BrowserTab {
+  tab = open_book("/limits", language: language)
+  tab.type("Fishing year", "2025/26")
+  tab
+}
+
+// Returns the messages that came of it, and dismisses them.
+fn messages_after(tab: BrowserTab, label: Str, text: Str) -> List<Text> {
+  enter(tab, label, text)
+  tab.press("tab")
+  messages = tab.texts(css("[data-kind]")).map(it => it.replace(" Dismiss", ""))
+  if not messages.is_empty() { tab.click("Dismiss") }
+  messages
+}
+
+fn expect_refusal(tab: BrowserTab, label: Str, text: Str, takes: Str) {
+  (before, shown) = (saved_book(tab), tab.value(label))
+  expect messages_after(tab, label, text) == ["{label} takes {takes}."]
+  expect saved_book(tab) == before and tab.value(label) == shown
+}
+
+const factor_takes = "a number from 0.25 to 4, with up to 3 decimals"
+const opening_takes = "whole kilograms, from −100,000,000 to 100,000,000"
+const price_takes = "whole krónur, from 0 to 100,000"
+
+test "a comma is a decimal mark, in any language" {
+  tab = open_limits(each("en", "is"))
+  enter(tab, "Cod: Cod equivalent", "0,75")
+  enter(tab, "Into any one species (%)", "1,5")
+  expect saved_book(tab).terms(2025).of(:cod).rate == 0.75
+  expect saved_book(tab).terms(2025).swap_in_cap == 1.5
+
+  tab.click("Landings")
+  tab.click("Open the trip of 1 Mar 2026")
+  tab.type("Cod, gutted", "850")
+  tab.click("Save trip")
+  tab.click("Limits")
+  enter(tab, "Cod: Gutting factor", "0,85")
+  expect on_landings(tab, ".trip-grid small") == ["÷ 0.85 = 1,000"]
+
+  tab.click("Landings")
+  tab.click("Open the trip of 1 Mar 2026")
+  tab.type("Cod, gutted", "1000")
+  tab.click("Save trip")
+  tab.click("Limits")
+  enter(tab, "Cod: Gutting factor", "1,190")
+  expect on_landings(tab, ".trip-grid small") == ["× 1.19 = 1,190"]
+  expect tab.value("Cod: Gutting factor") == "1.190"
+}
+
+test "a factor that's too large or too fine is turned down with a reason" {
+  tab = open_limits(each("en", "is"))
+  for text in ["84", "0,8555"] {
+    expect_refusal(tab, "Cod: Gutting factor", text, factor_takes)
+  }
+}
+
+test "From last year and Lease price take grouped thousands, and no fractions" {
+  tab = open_limits(each("en", "is"))
+  for (text, kilograms) in [("4.200", 4200), ("-4.200", -4200), ("4,200", 4200), ("4 200", 4200)] {
+    enter(tab, "Cod: From last year (kg)", "1")
+    enter(tab, "Cod: From last year (kg)", text)
+    expect saved_book(tab).openings.get(:cod) == kilograms
+  }
+
+  expect_refusal(tab, "Cod: From last year (kg)", "4.2", opening_takes)
+  enter(tab, "Cod: Lease price (kr/kg)", "1.200")
+  expect saved_book(tab).terms(2025).of(:cod).price == 1200
+  expect_refusal(tab, "Cod: Lease price (kr/kg)", "420,50", price_takes)
+}
