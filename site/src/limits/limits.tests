@@ -1,8 +1,10 @@
 import json
+import random
 import test_tabs { BrowserTab, css }
 import ../fixture { open_book, overfished_book }
 import ../rules/book { Book }
 import ../rules/terms { Terms }
+import ./terms_tables { Entry }
 
 with test_tabs
 
@@ -134,6 +136,9 @@ fn expect_refusal(tab: BrowserTab, label: Str, text: Str, takes: Str) {
 const factor_takes = "a number from 0.25 to 4, with up to 3 decimals"
 const opening_takes = "whole kilograms, from −100,000,000 to 100,000,000"
 const price_takes = "whole krónur, from 0 to 100,000"
+const weight_takes = "whole kilograms, from 0 to 100,000,000"
+const rate_takes = "a number from 0.01 to 20, with up to 2 decimals"
+const percent_takes = "a number from 0 to 100, with up to 1 decimal"
 
 test "a comma is a decimal mark, in any language" {
   tab = open_limits(each("en", "is"))
@@ -179,4 +184,99 @@ test "From last year and Lease price take grouped thousands, and no fractions" {
   enter(tab, "Cod: Lease price (kr/kg)", "1.200")
   expect saved_book(tab).terms(2025).of(:cod).price == 1200
   expect_refusal(tab, "Cod: Lease price (kr/kg)", "420,50", price_takes)
+}
+
+// Every field that a figure is typed in. Its range is counted in units of its last decimal.
+type Field = of_cod(Entry) | total_swap_cap | swap_in_cap
+data Range { low: Int, high: Int, decimals: Size, takes: Text }
+
+fn all_fields() -> List<Field> {
+  Entry.all.map(entry => Field.of_cod(entry)) + [Field.total_swap_cap, :swap_in_cap]
+}
+
+fn Field.label(self) -> Text {
+  match self {
+    :of_cod(entry) => "Cod: {entry.label}"
+    :total_swap_cap => "All swaps together (%)"
+    :swap_in_cap => "Into any one species (%)"
+  }
+}
+
+fn Field.range(self) -> Range {
+  match self {
+    :of_cod(:quota | :leased_in | :leased_out) => Range {
+      low: 0,
+      high: 100_000_000,
+      decimals: 0,
+      takes: weight_takes,
+    }
+    :of_cod(:opening) => Range {
+      low: -100_000_000,
+      high: 100_000_000,
+      decimals: 0,
+      takes: opening_takes,
+    }
+    :of_cod(:price) => Range { low: 0, high: 100_000, decimals: 0, takes: price_takes }
+    :of_cod(:factor) => Range { low: 250, high: 4000, decimals: 3, takes: factor_takes }
+    :of_cod(:rate) => Range { low: 1, high: 2000, decimals: 2, takes: rate_takes }
+    else => Range { low: 0, high: 1000, decimals: 1, takes: percent_takes }
+  }
+}
+
+fn Field.saved_in(self, book: Book) -> Int {
+  (year, cod) = (book.terms(2025), book.terms(2025).of(:cod))
+  match self {
+    :of_cod(:quota) => cod.quota
+    :of_cod(:opening) => book.openings.get(:cod) else 0
+    :of_cod(:leased_in) => cod.leased_in
+    :of_cod(:leased_out) => cod.leased_out
+    :of_cod(:price) => cod.price
+    :of_cod(:factor) => cod.factor.units
+    :of_cod(:rate) => cod.rate.units
+    :of_cod(:swap_out_cap) => cod.swap_out_cap.units
+    :of_cod(:carry_cap) => cod.carry_cap.units
+    :of_cod(:borrow_cap) => cod.borrow_cap.units
+    :total_swap_cap => year.total_swap_cap.units
+    :swap_in_cap => year.swap_in_cap.units
+  }
+}
+
+// Returns the ways in which a person might write a figure.
+fn spellings(units: Int, decimals: Size) -> List<Text> {
+  (sign, size, one) = (if units < 0 { "-" } else { "" }, units.abs(), Int(10).pow(decimals))
+  if decimals == 0 {
+    ["", ",", ".", " "].map(mark => sign + size.with_commas().replace(",", mark))
+  } else {
+    [",", "."].map(mark => "{sign}{size / one}{mark}{(size % one).zero_pad(decimals)}")
+  }
+}
+
+test "no field for a figure is left out of these tests" {
+  expect open_limits("en").count(css("main input:not([type=checkbox])"))
+    == 4 * Entry.all.size + all_fields().count(field => field is not :of_cod(_))
+}
+
+test "every field keeps a figure as it was written, or turns it down and says what it takes" {
+  set_time_limit(120s)
+  index = each(0..all_fields().size)
+  (field, tab) = (all_fields()[index], open_limits(each("en", "is")))
+  (label, Range { low, high, decimals, takes }) = (field.label(), field.range())
+  var rng = random.new(index)
+
+  // Each figure differs from the one before, so one that's ignored is noticed.
+  for way in 0..spellings(0, decimals).size {
+    for units in [low, rng.between(low + 1, high - 1), high] {
+      expect messages_after(tab, label, spellings(units, decimals)[way]).is_empty()
+      expect field.saved_in(saved_book(tab)) == units
+    }
+  }
+
+  too_fine = 10 * rng.between(max(low, 0), high - 1) + rng.between(1, 9)
+  for text in spellings(too_fine, decimals + 1) + ["1,2,3", "1.2,3", "1 2", "ten"] {
+    expect_refusal(tab, label, text, takes)
+  }
+
+  for units in [low - 1, high + 1] {
+    expect_refusal(tab, label, spellings(units, decimals)[1], takes)
+  }
 }
