@@ -68,6 +68,12 @@ The lease for the trips that fit covers each of them on the way. A forecast's ow
 last trip leaves uncovered. The first can now and then be the larger, because the species with the most
 to spare changes as they're caught, and the swaps with it.
 
+A figure that's typed under Limits is either kept as the number that was written, or turned down with a
+message that says what the field takes, and the old one stays. The browser's language makes no
+difference. In a gutting factor, a cod equivalent or a percentage, a comma or a point is the decimal
+mark. Kilograms and prices are whole, so there a comma, a point or a space groups thousands: 4,200,
+4.200 and 4 200 are the same. From last year takes a minus sign too.
+
 ## What's proved
 
 These hold for every input on which the code returns. The claims are in site/src/rules.
@@ -100,7 +106,8 @@ These hold for every input on which the code returns. The claims are in site/src
 - The grounds' mixes, how many trips the cod lasts, which of two species runs out first within a trip,
   dates and costs.
 - That a suggested plan is a good one. It isn't always the best.
-- All that the page reads, shows and saves: the grid, forms, chart, Undo, two tabs at once and backups.
+- All that the page reads, shows and saves: the grid, forms, the figures typed under Limits, the chart,
+  Undo, two tabs at once and backups.
 
 ## The code
 

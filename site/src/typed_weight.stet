@@ -11,10 +11,10 @@ pub TypedWeight is Shown {
 pub TypedWeight is FromText {
   misfit = "must be whole kilograms, such as 4200"
 
-  fn read(text: Str) -> TypedWeight? {
-    TypedWeight { kg: try Kg.of(try ungrouped(text.trim()).parse_digits(10)) }
-  }
+  fn read(text: Str) -> TypedWeight? { TypedWeight { kg: try Kg.of(try whole_number(text)) } }
 }
+
+pub fn whole_number(text: Str) -> Int? { ungrouped(text.trim()).parse_digits(10) }
 
 // Returns the text without its marks if they group it in threes, and otherwise as it is.
 fn ungrouped(text: Str) -> Text {

@@ -122,7 +122,7 @@ fn open_limits(language: Str) -> BrowserTab {
 fn messages_after(tab: BrowserTab, label: Str, text: Str) -> List<Text> {
   enter(tab, label, text)
   tab.press("tab")
-  messages = tab.texts(css("[data-kind]")).map(it => it.replace(" Dismiss", ""))
+  messages = tab.texts(css("[data-kind]")).map(it => it.replace(" ×", ""))
   if not messages.is_empty() { tab.click("Dismiss") }
   messages
 }
@@ -279,4 +279,15 @@ test "every field keeps a figure as it was written, or turns it down and says wh
   for units in [low - 1, high + 1] {
     expect_refusal(tab, label, spellings(units, decimals)[1], takes)
   }
+}
+
+test "leaving the screen keeps a figure that was being typed, or says why not" {
+  tab = open_limits("is")
+  tab.type("Cod: Gutting factor", "0,85")
+  tab.click("Landings")
+  tab.click("Limits")
+  tab.type("Cod: Gutting factor", "85")
+  tab.click("Landings")
+  expect tab.has_text(css("[data-kind]"), "Cod: Gutting factor takes {factor_takes}.")
+  expect saved_book(tab).terms(2025).of(:cod).factor == 0.85
 }

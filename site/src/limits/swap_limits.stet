@@ -4,6 +4,8 @@ import ../parts { SpeciesTable, species_columns }
 import ../rules/species { Species }
 import ../rules/terms { Direction, Percent, share }
 import ../wording { kg }
+import ./figure_field { FigureField }
+import ./figures
 
 pub view SwapLimits() {
   <section>
@@ -56,7 +58,13 @@ view Permission(direction: Direction) {
 view Cap(label: Str, cap: Percent, on.set: Percent) {
   <label>
     {label}
-    <input inputmode="decimal" aria-label={label} value={cap} on.change={on.set(value)}/>
+    <FigureField
+      inputmode="decimal"
+      label={label}
+      kind={figures.percent}
+      shown="{cap}"
+      on.set={on.set(value)}
+    />
     <small>"At most {kg(share(logbook.terms.quota_value(), cap) / 100)} of cod."</small>
   </label>
 }

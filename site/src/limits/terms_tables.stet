@@ -3,8 +3,9 @@ import ../logbook
 import ../parts { SpeciesTable, drawn_column }
 import ../rules/species { Species }
 import ../rules/weights { Kg }
-import ../typed_weight { typed, weight_of }
 import ../wording { figure }
+import ./figure_field { FigureField }
+import ./figures
 
 pub table Entry | label: Str {
   quota         | "Quota (kg)"
@@ -39,79 +40,87 @@ view Field(species: Species, entry: Entry) {
 
   match entry {
     :quota => <Amount
-      aria-label={@label}
+      label={@label}
       amount={@terms.quota}
       on.set={logbook.change_terms(species, it => it.quota = value)}
     />
     :opening => <CarriedIn species={species} label={@label}/>
     :leased_in => <Amount
-      aria-label={@label}
+      label={@label}
       amount={@terms.leased_in}
       on.set={logbook.change_terms(species, it => it.leased_in = value)}
     />
     :leased_out => <Amount
-      aria-label={@label}
+      label={@label}
       amount={@terms.leased_out}
       on.set={logbook.change_terms(species, it => it.leased_out = value)}
     />
-    :price => <input
+    :price => <FigureField
       inputmode="numeric"
-      aria-label={@label}
-      value={@terms.price}
-      on.change={logbook.change_terms(species, it => it.price = value)}
+      label={@label}
+      kind={figures.price}
+      shown="{@terms.price}"
+      on.set={logbook.change_terms(species, it => it.price = value)}
     />
-    :factor => <input
+    :factor => <FigureField
       inputmode="decimal"
-      aria-label={@label}
-      value={@terms.factor}
-      on.change={logbook.change_terms(species, it => it.factor = value)}
+      label={@label}
+      kind={figures.factor}
+      shown="{@terms.factor}"
+      on.set={logbook.change_terms(species, it => it.factor = value)}
     />
-    :rate => <input
+    :rate => <FigureField
       inputmode="decimal"
-      aria-label={@label}
-      value={@terms.rate}
-      on.change={logbook.change_terms(species, it => it.rate = value)}
+      label={@label}
+      kind={figures.rate}
+      shown="{@terms.rate}"
+      on.set={logbook.change_terms(species, it => it.rate = value)}
     />
-    :swap_out_cap => <input
+    :swap_out_cap => <FigureField
       inputmode="decimal"
-      aria-label={@label}
-      value={@terms.swap_out_cap}
-      on.change={logbook.change_terms(species, it => it.swap_out_cap = value)}
+      label={@label}
+      kind={figures.percent}
+      shown="{@terms.swap_out_cap}"
+      on.set={logbook.change_terms(species, it => it.swap_out_cap = value)}
     />
-    :carry_cap => <input
+    :carry_cap => <FigureField
       inputmode="decimal"
-      aria-label={@label}
-      value={@terms.carry_cap}
-      on.change={logbook.change_terms(species, it => it.carry_cap = value)}
+      label={@label}
+      kind={figures.percent}
+      shown="{@terms.carry_cap}"
+      on.set={logbook.change_terms(species, it => it.carry_cap = value)}
     />
-    :borrow_cap => <input
+    :borrow_cap => <FigureField
       inputmode="decimal"
-      aria-label={@label}
-      value={@terms.borrow_cap}
-      on.change={logbook.change_terms(species, it => it.borrow_cap = value)}
+      label={@label}
+      kind={figures.percent}
+      shown="{@terms.borrow_cap}"
+      on.set={logbook.change_terms(species, it => it.borrow_cap = value)}
     />
   }
 }
 
 // A field for kilograms, in which a blank is zero.
-view Amount(amount: Kg, on.set: Kg, ...input) {
-  <input
+view Amount(label: Str, amount: Kg, on.set: Kg) {
+  <FigureField
     inputmode="numeric"
     placeholder="0"
-    value={typed(amount)}
-    on.change={on.set(weight_of(value))}
-    ...
+    label={label}
+    kind={figures.weight}
+    shown={if amount == 0 { "" } else { "{amount}" }}
+    on.set={on.set(value)}
   />
 }
 
 // Only the book's first year has this typed in. Each later one takes it from the year before.
 view CarriedIn(species: Species, label: Str) {
   if logbook.year == logbook.book.first_year {
-    <input
-      aria-label={label}
+    <FigureField
       placeholder="0"
-      value={logbook.book.openings.get(species)}
-      on.change={logbook.change(book => book.openings[species] = value else 0)}
+      label={label}
+      kind={figures.opening}
+      shown={logbook.book.openings.get(species).map(it => "{it}") else ""}
+      on.set={logbook.change(book => book.openings[species] = value)}
     />
   } else {
     <span class="worked-out">{figure(logbook.settled.of(species).carried_in)}</span>
