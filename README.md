@@ -22,17 +22,9 @@ It opens on a made-up boat. Press **Start my own book**, enter your quota, and l
 - **Limits** has each year's quota, leases, factors, caps and allowed swap directions.
 - **Book** starts the next year, saves and restores backups, and exports CSV.
 
+The starting factors and caps are typical, and aren't official.
+
 The book is saved only in this browser. Your plan and the Undo history last until a reload.
-
-## Open questions
-
-The brief leaves these open. The starting factors and caps are typical, and aren't official.
-
-- **Quota is counted in whole fish.** If yours is issued in gutted weight, convert it as you enter it.
-- **The page makes the swaps,** and the skipper enters only their limits. That's what lets a correction
-  undo a swap that's no longer needed. Fiskistofa's own settlement may differ.
-- **A species "runs out" when its allowance, swaps and borrowing are all used.** The forecast also
-  shows when its own allowance goes. Set the caps to 0 to leave swaps or borrowing out.
 
 ## The rules that it keeps
 
@@ -45,6 +37,15 @@ The brief leaves these open. The starting factors and caps are typical, and aren
    so leases and carry-over don't move them. Swaps go by cod equivalents, rounded against the giver.
 3. **Correcting an old trip gives the same balances as typing it right at first,** in later years too.
    No balance is stored: all are worked out afresh from what was entered.
+4. **Quota is counted in whole fish.** If yours is issued in gutted weight, convert it as you enter it.
+5. **The page makes the swaps,** in the order given below, and the skipper enters only their limits.
+   That's what lets a correction undo a swap that's no longer needed. Fiskistofa's own settlement may
+   differ.
+6. **A species runs out when its allowance, swaps and borrowing are all used.** The forecast also
+   shows when its own allowance goes. Set the caps to 0 to leave swaps or borrowing out.
+7. **Species come from a fixed list of 12:** cod, haddock, ling, tusk, saithe, wolffish, spotted
+   wolffish, redfish, blue ling, Greenland halibut, monkfish and plaice.
+8. **Years before a book's first can't be added later.** A new book can start up to five years back.
 
 A year settles by swapping first. What's still over is borrowed from next year up to its cap, and the
 rest is to lease. What's still spare is carried over up to its cap, and the rest expires. An overrun
