@@ -1,5 +1,6 @@
 import test_tabs { css, open_tab }
 import ./fixture { large_book, open_book, small_book }
+import ./rules/book { Book }
 import ./rules/helpers { trip }
 import ./rules/species { Species }
 import ./rules/terms { Terms, YearTerms }
@@ -67,6 +68,23 @@ test "random clicking and typing never breaks the page" {
     tab.run_random_steps(50)
     tab.close()
   }
+}
+
+// Two trips a day leave time for 364 of the 365 that a forecast can have.
+test "the longest forecast finds the lease of every species for the trips that fit" {
+  set_time_limit(120s)
+  var year = YearTerms { total_swap_cap: 0 }
+  for species in Species.all[1..] { year.set(species, Terms { price: 1 }) }
+  var book = Book("Ör", 2026, year)
+  for date in ["2027-03-01", "2027-03-01", "2027-03-02"] {
+    var made = trip(date, "Near")
+    for species in Species.all[1..] { made.set_landed(species, Landed { whole: 1000 }) }
+    book.log(made)
+  }
+
+  warning = open_book("/forecast", book).texts(css(".banner .time-left"))[0]
+  expect warning.contains("Only 364 trips fit by 31 August, not 365.")
+  expect warning.ends_with("and 367,000 kg of plaice (4,037,000 kr) in all.")
 }
 
 test "a book of 850 trips can be corrected, forecast and planned" {

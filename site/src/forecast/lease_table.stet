@@ -58,7 +58,7 @@ action record_leases(ahead: Forecast) {
   seen = copy logbook.book
   needed = ahead.end().uncovered()
   effect = match verdict.time_warning(ahead, outlook.trips_that_fit, outlook.season) {
-    some(warning) => "{warning} If you record it, the lease for {more_trips(ahead.trips())}"
+    some(warning) => "{warning} It's the lease for {more_trips(ahead.trips())} that"
     none => "That"
   }
 

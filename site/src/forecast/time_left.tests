@@ -63,7 +63,10 @@ test "a lease for more trips than fit comes with the lease for those that do" {
 
   tab.click("Record these leases")
   expect tab.is_visible("Have you leased 3,400 kg of tusk (170,000 kr)?")
-  expect tab.has_text(css("dialog"), six_fit)
+  expect tab.has_text(
+    css("dialog"),
+    "{six_fit} It's the lease for 20 more trips that will be added",
+  )
   tab.click("Record")
   expect warning(tab) == ["{ends_first} Only 6 trips fit by 31 August, not 20. They need no lease."]
   tab.click("Limits")
@@ -117,6 +120,16 @@ test "on 20 August no more trips fit" {
   tab.visit("/forecast")
   expect warning(tab) == ["{ends_first} No more trips fit by 31 August."]
   expect tab.texts(css(".grounds .time-left")) == ["No more trips fit by 31 August."]
+}
+
+// On 9 July there are 53 days left, at 10 days a trip. The cod has no room for a trip to Edge.
+test "each ground's row goes by its own trips, whether or not they need a lease" {
+  let_days_pass(130)
+  expect open_book("/forecast").texts(css(".grounds tbody tr")) == [
+    "Bank 1 Cod 8 500 kg Nothing Only 5 trips fit by 31 August, not 8. 0 kr",
+    "Deep 1 Tusk 3 5,500 kg 1,355 kg tusk Only 5 trips fit by 31 August, not 8. 67,750 kr",
+    "Edge 1 Cod 0 8,500 kg Nothing 0 kr",
+  ]
 }
 
 test "one day's landings give no pace, and so no warning" {
