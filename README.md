@@ -65,9 +65,9 @@ that **Record these leases** asks, and a ground's row says how many fit. A plan'
 evenly mixed among its grounds, so the ones that fit have the plan's average catch. **Until the year has
 landings on two different days there's no pace, and so no warning.**
 
-The lease for the trips that fit covers each of them on the way. A forecast's own lease is what its
-last trip leaves uncovered. The first can now and then be the larger, because the species with the most
-to spare changes as they're caught, and the swaps with it.
+The lease for a whole forecast is what its last trip leaves uncovered. Now and then an earlier trip is
+short of more, because the species with the most to spare changes as they're caught, and the swaps with
+it. The lease for the trips that fit covers every one of them, so it can then be the larger of the two.
 
 A figure that's typed under Limits is either kept as the number that was written, or turned down with a
 message that says what the field takes, and the old one stays. The browser's language makes no
@@ -100,8 +100,8 @@ These hold for every input on which the code returns. The claims are in site/src
 ## What's only tested
 
 - That swaps are made wherever there's room, and their order.
-- That leasing the amount shown is enough once it's entered under Limits, and that a kilogram less than
-  a forecast's own lease isn't.
+- That a whole forecast's lease settles the year after its last trip, and that a kilogram less doesn't.
+- That the lease for the trips that fit still covers them once it's entered under Limits.
 - The pace itself, and that each panel, row and question warns when trips don't fit.
 - That deleting a trip and typing it again gives the same balances.
 - The grounds' mixes, how many trips the cod lasts, which of two species runs out first within a trip,

@@ -34,7 +34,11 @@ pub fn small_book() -> Book {
   book
 }
 
-pub fn open_book(address: Str = "/", book: Book = small_book(), language: Str = "en") -> BrowserTab {
+pub fn open_book(
+  address: Str = "/",
+  book: Book = small_book(),
+  language: Str = "en",
+) -> BrowserTab {
   tab = open_blank_tab()
   tab.set_language(language)
 

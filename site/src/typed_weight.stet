@@ -14,6 +14,7 @@ pub TypedWeight is FromText {
   fn read(text: Str) -> TypedWeight? { TypedWeight { kg: try Kg.of(try whole_number(text)) } }
 }
 
+// Reads digits whose thousands may be grouped, with no sign.
 pub fn whole_number(text: Str) -> Int? { ungrouped(text.trim()).parse_digits(10) }
 
 // Returns the text without its marks if they group it in threes, and otherwise as it is.
