@@ -32,10 +32,10 @@ pub spec fn keep_limits(swaps: [Swap], year: YearTerms) -> Bool {
 
   in_caps = every species: Species {
     into(swaps, species) * year.of(species).rate.units * 1000
-      <= year.quota_value() * year.swap_in_cap.units
+      <= year.issued_worth() * year.swap_in_cap.units
   }
 
-  total_cap = worth(swaps, year) * 1000 <= year.quota_value() * year.total_swap_cap.units
+  total_cap = worth(swaps, year) * 1000 <= year.issued_worth() * year.total_swap_cap.units
   directions and out_caps and in_caps and total_cap
 }
 
@@ -111,9 +111,9 @@ fn add_largest(
   }
 
   prove worth(swaps, year) == worth(before, year) + given * year.of(from).rate.units
-  prove worth(swaps, year) * 1000 <= year.quota_value() * year.total_swap_cap.units
+  prove worth(swaps, year) * 1000 <= year.issued_worth() * year.total_swap_cap.units
   prove into(swaps, to) * year.of(to).rate.units * 1000
-    <= year.quota_value() * year.swap_in_cap.units
+    <= year.issued_worth() * year.swap_in_cap.units
 }
 
 // Returns the kilograms given and received, or none if there isn't room to receive one.

@@ -43,9 +43,29 @@ pub data YearTerms {
 
 pub YearTerms is Json
 
-pub fn YearTerms.of(self, species: Species) -> Terms { @by_species.get(species) else Terms {} }
+// Nearly every claim reads a species' terms through this.
+pub fn YearTerms.of(self, species: Species) -> Terms {
+  claim if @by_species.has(species) { result == @by_species[species] }
+  claim if not @by_species.has(species) {
+    result.quota == 0 and result.leased_in == 0 and result.leased_out == 0
+  }
 
-pub fn YearTerms.set(edit self, species: Species, terms: Terms) { @by_species[species] = terms }
+  @by_species.get(species) else Terms {}
+}
+
+// Whether the limits that aren't any one species' own are the same.
+pub spec fn YearTerms.has_swap_rules_of(self, other: YearTerms) -> Bool {
+  @total_swap_cap == other.total_swap_cap
+    and @swap_in_cap == other.swap_in_cap
+    and @forbidden == other.forbidden
+}
+
+pub fn YearTerms.set(edit self, species: Species, terms: Terms) {
+  claim @of(species) == terms and @has_swap_rules_of(old self)
+  claim every other: Species { other == species or @of(other) == (old self).of(other) }
+
+  @by_species[species] = terms
+}
 
 // Fails if the total is more than can be entered.
 pub fn YearTerms.lease_in(edit self, species: Species, kilograms: Int) {
@@ -66,6 +86,8 @@ pub fn YearTerms.set_allowed(edit self, direction: Direction, is_allowed: Bool) 
     other == direction or @forbidden.has(other) == (old @forbidden).has(other)
   }
 
+  claim identical(self, YearTerms { ..old self, forbidden: @forbidden })
+
   @forbidden.retain(other => other != direction)
   if not is_allowed { @forbidden.push(direction) }
 }
@@ -75,7 +97,14 @@ pub fn YearTerms.value_of(self, species: Species, kilograms: Int) -> Int {
   kilograms * @of(species).rate.units
 }
 
+// What the issued quota is worth, which two of the caps are shares of. Leases don't count. The
+// claims go by this, and not by the code's own sum.
+pub spec fn YearTerms.issued_worth(self) -> Int {
+  Species.all.sum(species => @of(species).quota * @of(species).rate.units)
+}
+
 pub fn YearTerms.quota_value(self) -> Int {
+  claim result == @issued_worth()
   claim result >= 0
 
   Species.all.sum(species => @value_of(species, @of(species).quota))
@@ -83,8 +112,19 @@ pub fn YearTerms.quota_value(self) -> Int {
 
 // A new year begins with the same quota and limits. Leases last only for their own year.
 pub fn YearTerms.renewed(self) -> YearTerms {
+  claim result.has_swap_rules_of(self)
+  claim every species: Species {
+    result.of(species) == Terms { ..@of(species), leased_in: 0, leased_out: 0 }
+      and result.by_species.has(species) == @by_species.has(species)
+  }
+
   var next = copy self
   for species, terms in @by_species {
+    invariant every it: Species {
+      next.by_species.has(it) == @by_species.has(it)
+        and (_rest.has(it) or next.of(it) == Terms { ..@of(it), leased_in: 0, leased_out: 0 })
+    }
+
     next.set(species, Terms { ..terms, leased_in: 0, leased_out: 0 })
   }
 
