@@ -24,6 +24,16 @@ pub type Book {
   // Every trip has a year to be charged to.
   claim every _, trip in @trips { 0 <= fishing_year(trip.date) - @first_year < @years.size }
   claim every id, _ in @trips { id < @next_id }
+  // These three cover any method that's added later, too.
+  claim every method { @first_year == old @first_year and @next_id >= old @next_id }
+  claim every method except [log, correct, remove] { identical(@trips, old @trips) }
+  claim every method except [
+    set_terms,
+    start_next_year,
+    drop_last_year,
+    add_species,
+    drop_species,
+  ] { identical(@years, old @years) }
 
 pub Book is Json
 
@@ -37,12 +47,16 @@ pub fn Book.has_year(self, year: Int) -> Bool { @first_year <= year <= @last_yea
 
 pub fn Book.terms(self, year: Int) -> read YearTerms {
   require @has_year(year)
+  claim identical(result, @years[year - @first_year])
 
   @years[year - @first_year]
 }
 
 // Returns a year's trips, with the earliest first.
 pub fn Book.trips_in(self, year: Int) -> List<Trip> {
+  claim is_permutation(result, @trips.values().filter(trip => fishing_year(trip.date) == year))
+  claim every i in 1..result.size { result[i - 1].date <= result[i].date }
+
   @trips.values().filter(trip => fishing_year(trip.date) == year).sorted_by(trip => trip.date)
 }
 
@@ -52,6 +66,7 @@ pub fn Book.log(edit self, trip: Trip) -> ignorable Int {
   claim if fails { identical(self, old self) }
   claim if succeeds { not (old @trips).has(result) and @trips.get(result) == trip }
   claim if succeeds { @trips.values() == (old @trips).values() + [trip] }
+  claim identical(@openings, old @openings)
 
   @check_year_of(trip)
   @trips[@next_id] = trip
@@ -63,6 +78,7 @@ pub fn Book.correct(edit self, id: Int, trip: Trip) {
   claim succeeds == ((old @trips).has(id) and (old self).has_year(fishing_year(trip.date)))
   claim if fails { identical(self, old self) } else { @trips.get(id) == trip }
   claim every other: Int { other == id or @trips.get(other) == (old @trips).get(other) }
+  claim identical(@openings, old @openings)
 
   if not @trips.has(id) { fail Refusal.no_such_trip }
   @check_year_of(trip)
@@ -72,6 +88,7 @@ pub fn Book.correct(edit self, id: Int, trip: Trip) {
 pub fn Book.remove(edit self, id: Int) {
   claim not @trips.has(id)
   claim every other: Int { other == id or @trips.get(other) == (old @trips).get(other) }
+  claim identical(@openings, old @openings)
 
   @trips.retain((other, _) => other != id)
 }
@@ -83,11 +100,20 @@ fn Book.check_year_of(self, trip: Trip) {
 
 pub fn Book.set_terms(edit self, year: Int, terms: YearTerms) {
   require @has_year(year)
+  claim @years.size == (old @years).size and identical(@openings, old @openings)
+  claim every index, it in @years {
+    identical(it, if @first_year + index == year { terms } else { (old @years)[index] })
+  }
 
   @years[year - @first_year] = terms
 }
 
-pub fn Book.start_next_year(edit self) { @years.push(@years[@years.size - 1].renewed()) }
+pub fn Book.start_next_year(edit self) {
+  claim identical(@years, old @years + [(old @years)[(old @years).size - 1].renewed()])
+  claim identical(@openings, old @openings)
+
+  @years.push(@years[@years.size - 1].renewed())
+}
 
 pub fn Book.can_drop_last_year(self) -> Bool {
   @years.size > 1 and @trips.all((_, trip) => fishing_year(trip.date) != @last_year())
@@ -95,12 +121,26 @@ pub fn Book.can_drop_last_year(self) -> Bool {
 
 // It does nothing if that year has trips, or is the only one.
 pub fn Book.drop_last_year(edit self) {
+  spec last = (old @years).size - 1
+  spec has_trips = any _, trip in old @trips { fishing_year(trip.date) == old @first_year + last }
+  claim identical(@years, if last == 0 or has_trips { old @years } else { (old @years)[..last] })
+  claim identical(@openings, old @openings)
+
   if @can_drop_last_year() { @years.truncate(@years.size - 1) }
 }
 
 // Returns the species that have a column: cod, and any other with terms or figures in some year.
 pub fn Book.species(self) -> List<Species> {
   claim every species: Species { result.has(species) or not @has_landed(species) }
+
+  // Nor is any quota hidden, which could still be swapped or count toward the caps.
+  claim every species: Species {
+    result.has(species)
+      or (not @openings.has(species) and every year in @years {
+        terms = year.of(species)
+        terms.quota == 0 and terms.leased_in == 0 and terms.leased_out == 0
+      })
+  }
 
   Species.all.filter(species => {
     has_terms = @years.any(year => year.by_species.has(species))
@@ -109,10 +149,22 @@ pub fn Book.species(self) -> List<Species> {
 }
 
 pub fn Book.has_landed(self, species: Species) -> Bool {
+  claim result == any _, trip in @trips {
+    trip.landed(species).gutted > 0 or trip.landed(species).whole > 0
+  }
+
   @trips.any((_, trip) => not trip.landed(species).is_empty())
 }
 
+// Gives a species a column, and changes no figure.
 pub fn Book.add_species(edit self, species: Species) {
+  claim @years.size == (old @years).size and identical(@openings, old @openings)
+  claim every index, year in @years {
+    year.by_species.has(species)
+      and year.of(species) == (old @years)[index].of(species)
+      and year.differs_only_in(species, (old @years)[index])
+  }
+
   for edit year in @years { year.set(species, copy year.of(species)) }
 }
 
@@ -122,6 +174,18 @@ pub fn Book.can_drop(self, species: Species) -> Bool {
 
 // Forgets a species' terms in every year. It does nothing if any of it has been landed.
 pub fn Book.drop_species(edit self, species: Species) {
+  claim if species == :cod or (old self).has_landed(species) {
+    identical(self, old self)
+  } else {
+    not @openings.has(species) and every year in @years { not year.by_species.has(species) }
+  }
+
+  claim @years.size == (old @years).size
+  claim every index, year in @years { year.differs_only_in(species, (old @years)[index]) }
+  claim every other: Species {
+    other == species or @openings.get(other) == (old @openings).get(other)
+  }
+
   if not @can_drop(species) { return }
   @openings.retain((other, _) => other != species)
   for edit year in @years { year.by_species.retain((other, _) => other != species) }

@@ -60,9 +60,14 @@ pub spec fn YearTerms.has_swap_rules_of(self, other: YearTerms) -> Bool {
     and @forbidden == other.forbidden
 }
 
+pub spec fn YearTerms.differs_only_in(self, species: Species, before: YearTerms) -> Bool {
+  @has_swap_rules_of(before) and every other: Species {
+    other == species or @by_species.get(other) == before.by_species.get(other)
+  }
+}
+
 pub fn YearTerms.set(edit self, species: Species, terms: Terms) {
-  claim @of(species) == terms and @has_swap_rules_of(old self)
-  claim every other: Species { other == species or @of(other) == (old self).of(other) }
+  claim @of(species) == terms and @differs_only_in(species, old self)
 
   @by_species[species] = terms
 }

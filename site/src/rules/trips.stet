@@ -7,10 +7,16 @@ import ./weights { Landed }
 pub data Trip { date: Date, ground: Text = "", landings: Map<Species, Landed> = Map() }
 pub Trip is Json
 
-pub fn Trip.landed(self, species: Species) -> Landed { @landings.get(species) else Landed {} }
+// The claims about what's charged read a trip through this.
+pub fn Trip.landed(self, species: Species) -> Landed {
+  claim if @landings.has(species) { result == @landings[species] }
+  claim if not @landings.has(species) { result.gutted == 0 and result.whole == 0 }
+
+  @landings.get(species) else Landed {}
+}
 
 pub fn Trip.set_landed(edit self, species: Species, landed: Landed) {
-  claim @landed(species) == landed
+  claim @landed(species) == landed and @date == old @date and @ground == old @ground
   claim every other: Species {
     other == species or @landed(other) == (old self).landed(other)
   }
@@ -22,7 +28,12 @@ pub fn Trip.set_landed(edit self, species: Species, landed: Landed) {
   }
 }
 
-pub fn Trip.is_empty(self) -> Bool { @landings.all((_, landed) => landed.is_empty()) }
+pub fn Trip.is_empty(self) -> Bool {
+  claim result
+    == every species: Species { @landed(species).gutted == 0 and @landed(species).whole == 0 }
+
+  @landings.all((_, landed) => landed.is_empty())
+}
 
 // Iceland's fishing year runs from 1 September to 31 August, and is known by the year it starts in.
 pub fn fishing_year(date: Date) -> Int {
@@ -32,9 +43,15 @@ pub fn fishing_year(date: Date) -> Int {
   if date.month >= 9 { date.year } else { Int(date.year) - 1 }
 }
 
-pub fn first_day(year: Int) -> Date { Date.of(year, 9, 1) else panic("no book has such a year") }
+pub fn first_day(year: Int) -> Date {
+  claim every date: Date { (date >= result) == (fishing_year(date) >= year) }
+
+  Date.of(year, 9, 1) else panic("no book has such a year")
+}
 
 pub fn last_day(year: Int) -> Date {
+  claim every date: Date { (date <= result) == (fishing_year(date) <= year) }
+
   Date.of(year + 1, 8, 31) else panic("no book has such a year")
 }
 
