@@ -1,6 +1,7 @@
 // Settles a fishing year as if it ended now. Swaps come first. What's still over is then borrowed
 // from next year, and what's still spare is carried over, each up to its cap.
 import ./species { Species, Tally }
+import ./swap_order { are_all_made }
 import ./swaps { Swap }
 import ./terms { Terms, YearTerms, share }
 
@@ -42,7 +43,11 @@ pub spec fn Account.is_sound(self, terms: Terms) -> Bool {
   adds_up and is_as_entered and is_one_sided and keeps_caps and uses_caps
 }
 
-pub type Settlement { pub readonly accounts: List<Account>, pub readonly swaps: List<Swap> }
+pub type Settlement {
+  pub readonly accounts: List<Account>,
+  pub readonly swaps: List<Swap>,
+  pub readonly before_swaps: Tally,  // What each species had left, which the swaps were made from.
+}
   claim @accounts.size == Species.all.size
 
 pub fn Settlement.of(self, species: Species) -> Account { @accounts[Int(species)] }
@@ -55,11 +60,17 @@ pub fn Settlement.is_covered(self) -> Bool {
 
 pub fn Settlement.uncovered(self) -> Tally { Tally.by(species => @of(species).uncovered) }
 
-// The swaps keep the year's limits, and each account is sound and shows just those swaps.
+// The swaps keep the year's limits and are all that they allow. Each account is sound, and shows
+// just those swaps.
 pub spec fn Settlement.is_sound(self, year: YearTerms) -> Bool {
-  swaps.keep_limits(@swaps, year) and every species: Species {
+  are_right = swaps.keep_limits(@swaps, year)
+    and swaps.do_no_harm(@swaps, year, @before_swaps)
+    and are_all_made(@swaps, year, @before_swaps)
+  are_right and every species: Species {
     account = @of(species)
     account.species == species
+      and @before_swaps.of(species)
+        == account.quota + account.carried_in + account.leased - account.used
       and account.is_sound(year.of(species))
       and account.swapped_in == swaps.into(@swaps, species)
       and account.swapped_out == swaps.out_of(@swaps, species)
@@ -91,7 +102,7 @@ pub fn settle(year: YearTerms, carried_in: Tally, used: Tally) -> Settlement {
     close(species, year.of(species), carried_in.of(species), used.of(species), made)
   })
 
-  Settlement { accounts, swaps: made }
+  Settlement { accounts, swaps: made, before_swaps: balances }
 }
 
 fn close(species: Species, terms: Terms, carried_in: Int, used: Int, made: [Swap]) -> Account {
