@@ -74,9 +74,7 @@ action record_leases(ahead: Forecast) {
     return toasts.show("The book changed meanwhile, so nothing was recorded.", kind: :warning)
   }
 
-  logbook.change_year(year => {
-    for species in Species.all { year.lease_in(species, needed.of(species)) }
-  }) catch _ {
+  logbook.change_year(year => year.lease_in(needed)) catch _ {
     toasts.show("That's more than can be entered as a lease.", kind: :error)
   }
 }

@@ -58,7 +58,11 @@ pub fn Settlement.is_covered(self) -> Bool {
   Species.all.all(species => @of(species).uncovered == 0)
 }
 
-pub fn Settlement.uncovered(self) -> Tally { Tally.by(species => @of(species).uncovered) }
+pub fn Settlement.uncovered(self) -> Tally {
+  claim every species: Species { result.of(species) == @of(species).uncovered }
+
+  Tally.by(species => @of(species).uncovered)
+}
 
 // The swaps keep the year's limits and are all that they allow. Each account is sound, and shows
 // just those swaps.

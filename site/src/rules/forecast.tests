@@ -77,7 +77,7 @@ test "the lease for some trips covers each of them, and is the last one's whenev
 
 fn is_enough(lease: Tally, terms: YearTerms, used: Tally, mix: Mix, trips: Size) -> Bool {
   var leased = copy terms
-  for species in Species.all { leased.lease_in(species, lease.of(species)) }
+  leased.lease_in(lease)
   season = Season { terms: leased, now: settle(leased, tally(), used) }
   season.forecast(mix, trips).choke() is none
 }

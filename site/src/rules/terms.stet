@@ -1,6 +1,6 @@
 // The quota, factors and limits that the skipper enters for one fishing year.
 import json { Json }
-import ./species { Species }
+import ./species { Species, Tally }
 import ./weights { Factor, Kg }
 
 pub type Percent = Decimal(1) where 0 <= it <= 100, "must be from 0 to 100"
@@ -72,11 +72,41 @@ pub fn YearTerms.set(edit self, species: Species, terms: Terms) {
   @by_species[species] = terms
 }
 
-// Fails if the total is more than can be entered.
-pub fn YearTerms.lease_in(edit self, species: Species, kilograms: Int) {
-  if kilograms == 0 { return }
-  leased_in = Kg.of(@of(species).leased_in + kilograms) else fail TooMuch {}
-  @set(species, Terms { ..@of(species), leased_in })
+// Whether all but the leases is the same.
+pub spec fn YearTerms.has_limits_of(self, other: YearTerms) -> Bool {
+  @has_swap_rules_of(other) and every species: Species {
+    Terms { ..@of(species), leased_in: 0, leased_out: 0 }
+      == Terms { ..other.of(species), leased_in: 0, leased_out: 0 }
+  }
+}
+
+// Whether these are the terms `before`, with `lease` added to what's leased in.
+pub spec fn YearTerms.adds_lease(self, before: YearTerms, lease: Tally) -> Bool {
+  @has_limits_of(before) and every species: Species {
+    @of(species).leased_in == before.of(species).leased_in + lease.of(species)
+      and @of(species).leased_out == before.of(species).leased_out
+  }
+}
+
+// Fails, and may have added part of the lease, if a total is more than can be entered.
+pub fn YearTerms.lease_in(edit self, lease: Tally) {
+  claim succeeds == every species: Species {
+    0 <= (old self).of(species).leased_in + lease.of(species) <= 100_000_000
+  }
+
+  claim if succeeds { @adds_lease(old self, lease) }
+
+  for done, species in Species.all {
+    invariant @has_swap_rules_of(old self) and every it: Species {
+      before = (old self).of(it)
+      @of(it) == Terms { ..before, leased_in: @of(it).leased_in }
+        and @of(it).leased_in == before.leased_in + (if Int(it) < done { lease.of(it) } else { 0 })
+    }
+
+    if lease.of(species) == 0 { continue }
+    leased_in = Kg.of(@of(species).leased_in + lease.of(species)) else fail TooMuch {}
+    @set(species, Terms { ..@of(species), leased_in })
+  }
 }
 
 pub fn YearTerms.allows(self, from: Species, to: Species) -> Bool {
