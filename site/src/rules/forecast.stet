@@ -1,8 +1,11 @@
 // Plays the rest of a year forward, a trip at a time, and settles it after each.
 import ./accounts { Settlement, settle }
 import ./grounds { Mix }
+import ./same_swaps { only_the_uncovered_changes }
 import ./species { Species, Tally }
 import ./terms { YearTerms }
+
+part leases
 
 // No forecast looks further ahead than a trip on every day of a year.
 pub const most_trips = 365
@@ -32,13 +35,23 @@ pub fn Season.trips_of_cod(self, mix: Mix) -> Size {
   if caught <= 0 { most_trips } else { min(left * mix.trips / caught, most_trips) }
 }
 
+// Whether `step` is the year's accounts after `count` more trips, with the catch rounded up.
+pub spec fn Season.leads_to(self, step: Settlement, mix: Mix, count: Int) -> Bool {
+  step.is_sound(@terms) and every species: Species {
+    extra = step.of(species).used - @now.of(species).used
+    step.of(species).carried_in == @now.of(species).carried_in
+      and 0 <= extra * mix.trips - mix.caught.of(species) * count < mix.trips
+  }
+}
+
 // `steps` has the accounts as they are now, and then after each further trip.
 pub type Forecast { pub readonly steps: List<Settlement>, pub readonly mix: Mix }
   claim @steps.size > 0
 
 pub fn Season.forecast(self, mix: Mix, trips: Size) -> Forecast {
-  claim result.steps.size == trips + 1
+  claim result.steps.size == trips + 1 and identical(result.mix, mix)
   claim every count in 0..=trips { identical(result.steps[count], @after(mix.over(count))) }
+  claim every count in 0..=trips { @leads_to(result.steps[count], mix, count) }
 
   Forecast { steps: List.filled_by(trips + 1, count => @after(mix.over(count))), mix }
 }
@@ -92,20 +105,94 @@ pub fn Forecast.stranded_cod(self, choke: Choke) -> Int {
 // what the last one leaves uncovered. But the order in which species give changes as they're
 // caught, so an earlier trip may be short of more.
 pub fn Season.lease_for(self, mix: Mix, trips: Size) -> Tally {
-  claim every step in @with_more(result).forecast(mix, trips).steps { step.is_covered() }
+  spec last = @after(mix.over(trips))
+  claim @is_covered_by(result, mix, trips) and @is_covered_once_entered(result, mix, trips)
 
-  var lease = @after(mix.over(trips)).uncovered()
+  // Where the last trip's lease will do, it's just that, and no smaller one would cover that trip.
+  claim if @is_covered_by(last.uncovered(), mix, trips) { identical(result, last.uncovered()) }
 
-  // Each round adds to a species that's over its allowance, so this ends.
+  // Otherwise it's still no more than would be needed without any swaps.
+  claim is_in_bounds(result, last, @terms)
+  claim terminates
+
+  end = @after(mix.over(trips))
+  var lease = end.uncovered()
   loop {
-    ahead = @with_more(lease).forecast(mix, trips)
-    if ahead.choke() is none { return lease }
-    lease = Tally.by(species => lease.of(species) + ahead.most_uncovered(species))
+    invariant is_in_bounds(lease, end, @terms)
+    invariant identical(lease, end.uncovered()) or not @is_covered_by(end.uncovered(), mix, trips)
+    decreases room_to_grow(lease, end, @terms)
+
+    lease = @topped_up(lease, mix, trips, proof_only(end)) else return lease
   }
+}
+
+// Adds the most that any of the trips still leaves uncovered, or returns none if `lease` will do.
+fn Season.topped_up(
+  self,
+  lease: Tally,
+  mix: Mix,
+  trips: Size,
+  last: ProofOnly<Settlement>,
+) -> Tally? {
+  proved require @leads_to(last, mix, trips) and is_in_bounds(lease, last, @terms)
+  claim (result is none) == @is_covered_by(lease, mix, trips)
+  claim if result is none { @is_covered_once_entered(lease, mix, trips) }
+  claim if result is some(larger) {
+    is_in_bounds(larger, last, @terms)
+      and 0 <= room_to_grow(larger, last, @terms) < room_to_grow(lease, last, @terms)
+  }
+
+  supposed = @with_more(lease)
+  ahead = supposed.forecast(mix, trips)
+  choke = ahead.choke() else {
+    proof covers_once_entered(self, lease, supposed, ahead, mix, trips)
+    return none
+  }
+
+  prove every count in 0..=trips {
+    every it: Species {
+      0 <= ahead.steps[count].of(it).uncovered <= most_to_lease(last, @terms, it) - lease.of(it)
+    }
+  } by {
+    within_most_to_lease(self, lease, supposed, mix, ahead.steps[count], count, last, trips, it)
+  }
+
+  larger = Tally.by(species => lease.of(species) + ahead.most_uncovered(species))
+  proof less_room_to_grow(lease, larger, last, @terms, choke.species)
+  larger
+}
+
+spec fn Season.is_covered_by(self, lease: Tally, mix: Mix, trips: Size) -> Bool {
+  every step in @with_more(lease).forecast(mix, trips).steps { step.is_covered() }
+}
+
+// With `lease` entered under Limits, none of the trips leaves anything uncovered.
+spec fn Season.is_covered_once_entered(self, lease: Tally, mix: Mix, trips: Size) -> Bool {
+  every leased: Season {
+    every count in 0..=trips {
+      if leased.adds_lease(self, lease) and leased.after(mix.over(count)) returns step {
+        step.is_covered()
+      }
+    }
+  }
+}
+
+spec fn is_in_bounds(lease: Tally, last: Settlement, terms: YearTerms) -> Bool {
+  every species: Species {
+    0 <= last.of(species).uncovered <= lease.of(species) <= most_to_lease(last, terms, species)
+  }
+}
+
+// A species' overrun, less what it may borrow.
+spec fn most_to_lease(settled: Settlement, terms: YearTerms, species: Species) -> Int {
+  may_borrow = terms.of(species).quota * terms.of(species).borrow_cap.units / 1000
+  max(-settled.before_swaps.of(species) - may_borrow, 0)
 }
 
 // A lease adds to an allowance without moving a cap, just as carry-over does.
 fn Season.with_more(self, allowance: Tally) -> Season {
+  claim result.carries_more(self, allowance)
+
   now = settle(
     @terms,
     Tally.by(species => @now.of(species).carried_in + allowance.of(species)),
@@ -115,6 +202,9 @@ fn Season.with_more(self, allowance: Tally) -> Season {
 }
 
 fn Forecast.most_uncovered(self, species: Species) -> Int {
+  claim every step in @steps { step.of(species).uncovered <= result }
+  claim any step in @steps { step.of(species).uncovered == result }
+
   @steps.map(step => step.of(species).uncovered).max() else panic("a forecast has a step for today")
 }
 

@@ -9,6 +9,7 @@ pub type TripCount = Int where it >= 1
 
 // The quota that some trips used between them.
 pub data Mix { trips: TripCount, caught: Tally }
+  where Species.all.all(species => caught.of(species) >= 0)
 
 // Returns what `count` more trips like these would use. It rounds up, which errs on the safe side.
 pub fn Mix.over(self, count: Size) -> Tally {
