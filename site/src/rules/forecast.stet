@@ -30,6 +30,13 @@ pub fn Season.after(self, extra: Tally) -> Settlement {
 
 // Returns how many whole trips the cod has room for, up to `most_trips`.
 pub fn Season.trips_of_cod(self, mix: Mix) -> Size {
+  spec cod = @now.of(:cod)
+  spec room = cod.quota + cod.carried_in + cod.leased - cod.used
+  claim result <= 365
+  claim every count in 1..=365 {
+    (count <= result) == (mix.caught.of(:cod) * count <= room * mix.trips)
+  }
+
   (left, caught) = (@now.of(:cod).left(), mix.caught.of(:cod))
   if left < 0 { return 0 }
   if caught <= 0 { most_trips } else { min(left * mix.trips / caught, most_trips) }
@@ -56,11 +63,35 @@ pub fn Season.forecast(self, mix: Mix, trips: Size) -> Forecast {
   Forecast { steps: List.filled_by(trips + 1, count => @after(mix.over(count))), mix }
 }
 
-pub fn Season.until_cod_is_gone(self, mix: Mix) -> Forecast { @forecast(mix, @trips_of_cod(mix)) }
+pub fn Season.until_cod_is_gone(self, mix: Mix) -> Forecast {
+  claim result.steps.size == @trips_of_cod(mix) + 1
+  claim every count, step in result.steps { @leads_to(step, mix, count) }
+
+  // None of its trips goes past the cod allowance, so it never advises leasing cod for them.
+  claim if @now.is_sound(@terms) {
+    every count in 1..result.steps.size {
+      result.steps[count].before_swaps.of(:cod) >= 0 and result.steps[count].of(:cod).uncovered == 0
+    }
+  }
+
+  ahead = @forecast(mix, @trips_of_cod(mix))
+  prove every count in 1..ahead.steps.size {
+    ahead.steps[count].of(:cod).used
+      <= @now.of(:cod).quota + @now.of(:cod).carried_in + @now.of(:cod).leased
+  } by {
+    prove @leads_to(ahead.steps[count], mix, count)
+  }
+
+  ahead
+}
 
 pub fn Forecast.trips(self) -> Size { @steps.size - 1 }
 
-pub fn Forecast.end(self) -> read Settlement { @steps[@trips()] }
+pub fn Forecast.end(self) -> read Settlement {
+  claim identical(result, @steps[@steps.size - 1])
+
+  @steps[@trips()]
+}
 
 // Whether it ends within the cod allowance, but with less than one more trip would take.
 pub fn Forecast.uses_up_cod(self) -> Bool { 0 <= @end().of(:cod).left() < @mix.over(1).of(:cod) }
@@ -93,11 +124,24 @@ pub fn Forecast.choke(self) -> Choke? {
 
 // Returns the trip on which a species passes its own allowance, before any swap or borrowing.
 pub fn Forecast.runs_out_on(self, species: Species) -> Size? {
+  claim every count, step in @steps {
+    account = step.of(species)
+    is_over = account.used > account.quota + account.carried_in + account.leased
+    if count <= (result else @steps.size) { is_over == (result == count) }
+  }
+
+  claim (result else 0) < @steps.size
+
   @steps.find_where(step => step.of(species).left() < 0)
 }
 
 // Returns the cod that would be left uncaught if the boat tied up before the choke's trip.
 pub fn Forecast.stranded_cod(self, choke: Choke) -> Int {
+  require choke.trip < @steps.size
+
+  spec cod = @steps[if choke.trip == 0 { 0 } else { choke.trip - 1 }].of(:cod)
+  claim result >= 0 and cod.used + result == max(cod.quota + cod.carried_in + cod.leased, cod.used)
+
   max(@steps[choke.safe_trips()].of(:cod).left(), 0)
 }
 
@@ -210,7 +254,20 @@ fn Forecast.most_uncovered(self, species: Species) -> Int {
 
 // Returns what a lease costs, or none if some of it has no price yet.
 pub fn lease_cost(lease: Tally, terms: YearTerms) -> Int? {
-  short = Species.all.filter(species => lease.of(species) > 0)
-  if short.any(species => terms.of(species).price == 0) { return none }
-  short.sum(species => lease.of(species) * terms.of(species).price)
+  claim (result is none)
+    == any species: Species { lease.of(species) > 0 and terms.of(species).price == 0 }
+  claim if result is some(cost) {
+    cost == Species.all.sum(it => max(lease.of(it), 0) * terms.of(it).price)
+  }
+
+  var total = 0
+  for done, species in Species.all {
+    invariant total == Species.all[..done].sum(it => max(lease.of(it), 0) * terms.of(it).price)
+
+    if lease.of(species) <= 0 { continue }
+    if terms.of(species).price == 0 { return none }
+    total += lease.of(species) * terms.of(species).price
+  }
+
+  total
 }

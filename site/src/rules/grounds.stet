@@ -17,6 +17,10 @@ pub fn Mix.over(self, count: Size) -> Tally {
     0 <= result.of(species) * @trips - @caught.of(species) * count < @trips
   }
 
+  claim if count == @trips {
+    every species: Species { result.of(species) == @caught.of(species) }
+  }
+
   Tally.by(species => (@caught.of(species) * count).ceil_div(@trips))
 }
 

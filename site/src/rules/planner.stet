@@ -1,26 +1,57 @@
 // Shares the remaining trips among the grounds. `counts` has a number of trips for each of `mixes`.
 import ./forecast { Season, most_trips }
 import ./grounds { Mix, TripCount }
-import ./species { Tally }
+import ./species { Species, Tally }
 
 pub fn catch_of(mixes: [Mix], counts: [Size]) -> Tally {
   require mixes.size == counts.size
+  claim every species: Species { result.of(species) == planned(mixes, counts, species).sum() }
 
   each = List.filled_by(mixes.size, i => mixes[i].over(counts[i]))
+  prove every species: Species {
+    each.sum(caught => caught.of(species)) == planned(mixes, counts, species).sum()
+  } by {
+    prove every i in 0..mixes.size { each[i].of(species) == planned(mixes, counts, species)[i] }
+    prove each.map(caught => caught.of(species)) == planned(mixes, counts, species)
+  }
+
   Tally.by(species => each.sum(caught => caught.of(species)))
+}
+
+// What the plan catches on each ground, rounded up.
+spec fn planned(mixes: [Mix], counts: [Size], species: Species) -> [Int] {
+  require mixes.size == counts.size
+
+  range_list(0, mixes.size)
+    .map(i => (mixes[i].caught.of(species) * counts[i]).ceil_div(mixes[i].trips))
 }
 
 // Returns a plan's trips as one mix, as if they were evenly shuffled, or none if there are none.
 pub fn blend(mixes: [Mix], counts: [Size]) -> Mix? {
   require mixes.size == counts.size
+  claim (result is none) == (counts.sum() == 0)
+
+  // A plan's forecast ends with just the catch that `suggest` judged it by.
+  claim if result is some(mix) {
+    mix.trips == counts.sum() and identical(mix.caught, catch_of(mixes, counts))
+  }
 
   Mix { trips: try TripCount.of(counts.sum()), caught: catch_of(mixes, counts) }
+}
+
+// It has at most a year of trips, keeps within the cod allowance, and ends with nothing to lease.
+spec fn needs_no_lease(season: Season, mixes: [Mix], counts: [Size]) -> Bool {
+  require mixes.size == counts.size
+
+  counts.sum() <= 365
+    and catch_of(mixes, counts).of(:cod) <= season.now.of(:cod).left()
+    and season.after(catch_of(mixes, counts)).is_covered()
 }
 
 // Returns the cod that a plan lands, or none if it needs a lease or goes over the cod allowance.
 fn cod_without_leasing(season: Season, mixes: [Mix], counts: [Size]) -> Int? {
   require mixes.size == counts.size
-  claim if result is not none { season.after(catch_of(mixes, counts)).is_covered() }
+  claim (result is not none) == needs_no_lease(season, mixes, counts)
 
   if counts.sum() > most_trips { return none }
   caught = catch_of(mixes, counts)
@@ -32,8 +63,10 @@ fn cod_without_leasing(season: Season, mixes: [Mix], counts: [Size]) -> Int? {
 // limits. It climbs from one plan to a better one nearby, so there may be a better one further off.
 pub fn suggest(season: Season, mixes: [Mix]) -> List<Size>? {
   claim if result is some(counts) {
-    counts.size == mixes.size and season.after(catch_of(mixes, counts)).is_covered()
+    counts.size == mixes.size and needs_no_lease(season, mixes, counts)
   }
+
+  claim (result is none) == not needs_no_lease(season, mixes, List.filled(mixes.size, Size(0)))
 
   var best = List.filled(mixes.size, Size(0))
   var most_cod = try cod_without_leasing(season, mixes, best)
