@@ -1,7 +1,7 @@
 // What each fishing ground has yielded, from the trips that were logged there.
 import unicode
 import ./book { Book }
-import ./ledger { charges }
+import ./ledger { charges, cost }
 import ./species { Species, Tally }
 import ./trips { Trip, fishing_year }
 
@@ -24,6 +24,20 @@ pub fn Mix.over(self, count: Size) -> Tally {
   Tally.by(species => (@caught.of(species) * count).ceil_div(@trips))
 }
 
+// Whether this is the mix of just the book's trips that `is_in` picks, each at its own year's
+// factors.
+spec fn Mix.is_of(self, book: Book, is_in: fn(Trip) -> Bool) -> Bool {
+  @trips == book.trips.values().count(is_in) and every species: Species {
+    @caught.of(species)
+      == book.trips.values().sum(trip => if is_in(trip) { cost(book, trip, species) } else { 0 })
+  }
+}
+
+// A trip without weights hasn't been filled in yet, so it says nothing about its ground.
+spec fn is_known(trip: Trip, year: Int) -> Bool {
+  fishing_year(trip.date) <= year and not trip.is_empty()
+}
+
 // Spellings that differ only in case or spacing share a key.
 pub data Ground { key key: Text, name: Text, mix: Mix }
 
@@ -31,38 +45,158 @@ pub const unnamed = "Unnamed ground"
 
 // Returns the grounds that were fished up to the end of `year`, with the most visited first.
 pub fn known_by(book: Book, year: Int) -> List<Ground> {
-  var visits = Map<Text, List<Trip>>()
-  for trip in history(book, year) {
-    visits.get_or_insert(unicode.name_key(trip.ground), []).push(trip)
+  // Each trip is in just one ground's mix, which is the one that it names.
+  claim result.all_distinct(ground => ground.key)
+  claim every trip in book.trips.values() {
+    if is_known(trip, year) {
+      any ground in result { ground.key == unicode.name_key(trip.ground) }
+    }
   }
 
+  claim every ground in result { is_ground(ground, book, year) }
+
+  known = history(book, year)
+  visits = known.group_by(trip => unicode.name_key(trip.ground))
   var found = List<Ground>()
   for key, trips in visits {
+    invariant every ground in found { is_ground(ground, book, year) and not _rest.has(ground.key) }
+    invariant every other, _ in visits {
+      _rest.has(other) or any ground in found { ground.key == other }
+    }
+
     mix = mix_of(book, trips) else panic("a ground is known by its trips")
+    proof part_of_history(
+      book,
+      year,
+      known,
+      trip => unicode.name_key(trip.ground) == key,
+      trips,
+      mix,
+    )
     name = if key.is_empty() { unnamed } else { unicode.trim(trips[0].ground) }
     found.push(Ground { key, name, mix })
+  }
+
+  prove every trip in book.trips.values() {
+    if is_known(trip, year) {
+      known.has(trip) and visits.has(unicode.name_key(trip.ground))
+    }
   }
 
   found.sorted_by(ground => (-ground.mix.trips, ground.key))
 }
 
-// Returns the mix of the year's trips so far, or before the first of them, that of earlier years.
-pub fn usual_mix(book: Book, year: Int) -> Mix? {
-  trips = history(book, year)
-  mix_of(book, trips.filter(trip => fishing_year(trip.date) == year)) else mix_of(book, trips)
+spec fn is_ground(ground: Ground, book: Book, year: Int) -> Bool {
+  opaque
+
+  ground.mix.is_of(
+    book,
+    trip => is_known(trip, year) and unicode.name_key(trip.ground) == ground.key,
+  )
 }
 
-// A trip without weights hasn't been filled in yet, so it says nothing about its ground.
+// Returns the mix of the year's trips so far, or before the first of them, that of earlier years.
+pub fn usual_mix(book: Book, year: Int) -> Mix? {
+  spec has_fished = any trip in book.trips.values() {
+    is_known(trip, year) and fishing_year(trip.date) == year
+  }
+
+  claim (result is none) == every trip in book.trips.values() { not is_known(trip, year) }
+  claim if result is some(mix) {
+    mix.is_of(
+      book,
+      trip => is_known(trip, year) and (fishing_year(trip.date) == year or not has_fished),
+    )
+  }
+
+  trips = history(book, year)
+  this_year = trips.filter(trip => fishing_year(trip.date) == year)
+  if mix_of(book, this_year) is some(mix) {
+    proof part_of_history(
+      book,
+      year,
+      trips,
+      trip => fishing_year(trip.date) == year,
+      this_year,
+      mix,
+    )
+    prove has_fished
+    return mix
+  }
+
+  prove not has_fished
+  mix = try mix_of(book, trips)
+  proof part_of_history(book, year, trips, _ => true, trips, mix)
+  mix
+}
+
 fn history(book: Book, year: Int) -> List<Trip> {
+  claim is_permutation(result, book.trips.values().filter(trip => is_known(trip, year)))
+
   book.trips.values()
     .filter(trip => fishing_year(trip.date) <= year and not trip.is_empty())
     .sorted_by(trip => (trip.date, trip.ground))
 }
 
 fn mix_of(book: Book, trips: [Trip]) -> Mix? {
+  claim (result is none) == trips.is_empty()
+  claim if result is some(mix) {
+    mix.trips == trips.size and every species: Species {
+      mix.caught.of(species) == trips.sum(trip => cost(book, trip, species))
+    }
+  }
+
   each = trips.map(trip => charges(trip, book.terms(fishing_year(trip.date))))
+  prove every species: Species {
+    each.sum(charged => charged.of(species)) == trips.sum(trip => cost(book, trip, species))
+  } by {
+    prove every i in 0..trips.size { each[i].of(species) == cost(book, trips[i], species) }
+    prove each.map(charged => charged.of(species)) == trips.map(trip => cost(book, trip, species))
+  }
+
   Mix {
     trips: try TripCount.of(trips.size),
     caught: Tally.by(species => each.sum(charged => charged.of(species))),
+  }
+}
+
+// Sorting the trips first makes no difference to the mix of some of them.
+proof fn part_of_history(
+  book: Book,
+  year: Int,
+  known: [Trip],
+  picks: fn(Trip) -> Bool,
+  picked: [Trip],
+  mix: Mix,
+) {
+  all = book.trips.values()
+
+  require is_permutation(known, all.filter(trip => is_known(trip, year)))
+  require identical(picked, known.filter(picks)) and mix.trips == picked.size
+  require every species: Species {
+    mix.caught.of(species) == picked.sum(trip => cost(book, trip, species))
+  }
+
+  claim mix.is_of(book, trip => is_known(trip, year) and picks(trip))
+
+  prove every species: Species {
+    mix.caught.of(species) == all.sum(trip => if is_known(trip, year) and picks(trip) {
+      cost(book, trip, species)
+    } else {
+      0
+    })
+  } by {
+    filter_sum(known, picks, trip => cost(book, trip, species))
+    permutation_sum(known, all.filter(trip => is_known(trip, year)), trip => if picks(trip) {
+      cost(book, trip, species)
+    } else {
+      0
+    })
+
+    filter_sum(
+      all,
+      trip => is_known(trip, year),
+      trip => if picks(trip) { cost(book, trip, species) } else { 0 },
+    )
   }
 }

@@ -8,7 +8,7 @@ import ./weights { whole_weight }
 
 // The quota that a trip uses, at the factor of the year that it was landed in. A book has the year
 // of each of its own trips.
-spec fn cost(book: Book, trip: Trip, species: Species) -> Int {
+pub spec fn cost(book: Book, trip: Trip, species: Species) -> Int {
   terms = book.years.get(fishing_year(trip.date) - book.first_year) else return 0
   trip.landed(species).whole + whole_weight(trip.landed(species).gutted, terms.of(species).factor)
 }
