@@ -1,5 +1,5 @@
 // A small book for the page's tests, whose figures can be worked out by hand.
-import json
+import json { Json }
 import test_tabs { BrowserTab, open_blank_tab }
 import ./rules/book { Book }
 import ./rules/helpers { trip }
@@ -49,7 +49,15 @@ pub fn open_book(
   tab
 }
 
-// The same, with a third trip that takes tusk 500 kg over. Haddock covers 315 kg of that by giving
+data Stored { book: Book, is_example: Bool }
+Stored is Json
+
+pub fn saved_book(tab: BrowserTab) -> Book {
+  text = tab.stored(:unsent, "landing-grid") else panic("nothing is saved")
+  json.try_decode<Stored>(text)?.book else panic("the saved book can't be read")
+}
+
+// The small book, with a third trip that takes tusk 500 kg over. Haddock covers 315 kg of that by giving
 // 158 kg, 50 kg is borrowed, and 135 kg is left to lease.
 pub fn overfished_book() -> Book {
   var book = small_book()

@@ -34,15 +34,43 @@ pub TripRow is fields.Fields { writes_null = true }
 
 // Returns the year's trips, with the latest first.
 pub fn of_year(book: Book, year: Int) -> List<TripRow> {
-  book.trips
-    .filter((_, trip) => fishing_year(trip.date) == year)
-    .map((id, trip) => row_for(id, trip))
-    .sorted_by(row => (row.date, row.id))
-    .reversed()
+  // Each of the year's trips has one row, which shows that trip.
+  claim result.all_distinct(row => row.id)
+  claim every id, trip in book.trips {
+    (fishing_year(trip.date) == year) == any row in result { row.id == id }
+  }
+
+  claim every row in result { book.trips.get(row.id) is some(trip) and row.shows(trip) }
+
+  var rows = List<TripRow>()
+  for id, trip in book.trips {
+    invariant every row in rows {
+      book.trips.get(row.id) is some(it)
+        and row.shows(it)
+        and fishing_year(it.date) == year
+        and not _rest.has(row.id)
+    }
+
+    invariant every other, it in book.trips {
+      _rest.has(other) or fishing_year(it.date) != year or any row in rows { row.id == other }
+    }
+
+    if fishing_year(trip.date) == year { rows.push(row_for(id, trip)) }
+  }
+
+  rows.sorted_by(row => (row.date, row.id)).reversed()
+}
+
+spec fn TripRow.shows(self, trip: Trip) -> Bool {
+  opaque
+
+  @date == trip.date
+    and @ground == trip.ground
+    and every species: Species { @landed(species) == trip.landed(species) }
 }
 
 pub fn row_for(id: Int, trip: Trip) -> TripRow {
-  claim every species: Species { result.landed(species) == trip.landed(species) }
+  claim result.id == id and result.shows(trip)
 
   TripRow {
     id,
@@ -64,10 +92,14 @@ pub fn row_for(id: Int, trip: Trip) -> TripRow {
 }
 
 pub fn cells_for(landed: Landed) -> Cells {
+  claim result.landed() == landed
+
   Cells { gutted: typed(landed.gutted), whole: typed(landed.whole) }
 }
 
 pub fn Cells.landed(self) -> Landed {
+  claim result.gutted == (@gutted?.kg else 0) and result.whole == (@whole?.kg else 0)
+
   Landed { gutted: weight_of(@gutted), whole: weight_of(@whole) }
 }
 
@@ -91,9 +123,43 @@ pub fn TripRow.landed(self, species: Species) -> Landed {
 }
 
 pub fn TripRow.trip(self) -> Trip {
+  claim result.date == @date and result.ground == @ground.trim()
+  claim every species: Species { result.landed(species) == @landed(species) }
+
   var trip = Trip { date: @date, ground: @ground.trim() }
   for species in Species.all { trip.set_landed(species, @landed(species)) }
   trip
+}
+
+// Saves an edit to a row. `before` is the row as it was shown when the edit began.
+pub fn correct(edit book: Book, before: TripRow, after: TripRow) {
+  // A weight that was edited is saved as it was typed. Every other one stays as it was saved.
+  claim if succeeds {
+    every species: Species {
+      (saved, now) =
+        ((old book).trips[after.id].landed(species), book.trips[after.id].landed(species))
+      (seen, entered) = (before.landed(species), after.landed(species))
+      now.gutted == (if entered.gutted == seen.gutted { saved.gutted } else { entered.gutted })
+        and now.whole == (if entered.whole == seen.whole { saved.whole } else { entered.whole })
+    }
+  }
+
+  claim if succeeds {
+    (saved, now) = ((old book).trips[after.id], book.trips[after.id])
+    now.date == (if after.date == before.date { saved.date } else { after.date })
+      and now.ground
+        == (if after.ground.trim() == before.ground.trim() {
+          saved.ground[..]
+        } else {
+          after.ground.trim()
+        })
+  }
+
+  claim every other: Int {
+    other == after.id or book.trips.get(other) == (old book).trips.get(other)
+  }
+
+  book.amend(after.id, before.trip(), after.trip())
 }
 
 pub type Condition = gutted | whole

@@ -36,9 +36,9 @@ pub view TripDialog(opened: Opened, on.close) {
       return
     }
 
-    id = opened.id
+    (id, seen) = (opened.id, opened.trip)
     logbook.change(book => if id is some(known) {
-      book.correct(known, trip)
+      book.amend(known, seen, trip)
     } else {
       book.log(trip)
     }) catch refusal {

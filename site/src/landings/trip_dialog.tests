@@ -101,3 +101,13 @@ test "the form converts at the factor of the year that its date is in" {
   tab.type("Landed on", "2026-08-31")
   expect tab.texts(css("output strong")) == ["1,680 kg"]
 }
+
+test "saving the form doesn't undo another tab's correction of the same trip" {
+  (first, second) = (open_book(), open_tab("/"))
+  for tab in [first, second] { tab.click("Open the trip of 20 Sep 2026") }
+  first.type("Cod, whole", "2000")
+  second.type("Tusk, whole", "21")
+  second.click("Save trip")
+  first.click("Save trip")
+  expect totals(second) == ["2,121", "1,400"]
+}

@@ -72,7 +72,7 @@ fn weight_column(species: Species, condition: Condition) -> data_table.Column {
 // A paste changes several trips at once, and either all of them are corrected or none is.
 fn correct(edits: List<grid.Edit<TripRow>>) {
   logbook.change(
-    book => for it in edits { book.correct(it.after.id, it.after.trip()) }
+    book => for it in edits { rows.correct(edit book, it.before, it.after) }
   ) catch refusal {
     return toasts.show(explain(refusal), kind: :error)
   }

@@ -1,5 +1,9 @@
 import test_tabs { BrowserTab, css, open_tab }
-import ../fixture { open_book }
+import ../fixture { open_book, saved_book }
+import ../rules/book { Book }
+import ../rules/helpers { trip }
+import ../rules/terms { YearTerms }
+import ../rules/weights { Kg, Landed }
 
 with test_tabs
 
@@ -97,4 +101,36 @@ test "pressing a cell doesn't scroll it away, in a grid that runs off the screen
   tab.scroll_by(css(".trip-grid"), 0.0, 2000.0)
   tab.click("Open the trip of 4 Sep 2025")
   expect tab.value("Landed on") == "2025-09-04"
+}
+
+test "a cell that's being typed in doesn't undo another tab's correction of the same trip" {
+  (first, second) = (open_book(), open_tab("/"))
+  first.double_click(cell(1, 4))
+  first.type(css(".trip-grid input"), "2000")
+  enter(second, 1, 10, "21")
+  first.press("enter")
+  expect shown(second) == ["20 Sep 2026 Bank 2,000 100 21 2,121", deep]
+}
+
+// The grid sets a field by its name, which no claim can follow.
+test "each of a trip's 24 weights is corrected alone" {
+  set_time_limit(120s)
+  var book = Book("Dröfn", 2026, YearTerms {}), made = trip("2026-10-01", `null, "Deep"`)
+  var weights = List.filled_by(24, i => Kg(100 + i))
+  for i, species in Species.all {
+    made.set_landed(species, Landed { gutted: weights[2 * i], whole: weights[2 * i + 1] })
+  }
+
+  book.log(made)
+  book.log(trip("2026-09-01", "Bank", cod: 7))
+  tab = open_book(book: book)
+  for column in 0..24 {
+    enter(tab, 1, column + 3, "{200 + column}")
+    weights[column] = Kg(200 + column)
+    saved = saved_book(tab)
+    expect saved.trips.keys() == [1, 2] and saved.trips[2] == book.trips[2]
+    expect (saved.trips[1].date, saved.trips[1].ground) == (made.date, made.ground)
+    expect Species.all.map(it => saved.trips[1].landed(it)).flat_map(it => [it.gutted, it.whole])
+      == weights
+  }
 }

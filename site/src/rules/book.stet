@@ -26,7 +26,7 @@ pub type Book {
   claim every id, _ in @trips { id < @next_id }
   // These three cover any method that's added later, too.
   claim every method { @first_year == old @first_year and @next_id >= old @next_id }
-  claim every method except [log, correct, remove] { identical(@trips, old @trips) }
+  claim every method except [log, correct, amend, remove] { identical(@trips, old @trips) }
   claim every method except [
     set_terms,
     start_next_year,
@@ -83,6 +83,24 @@ pub fn Book.correct(edit self, id: Int, trip: Trip) {
   if not @trips.has(id) { fail Refusal.no_such_trip }
   @check_year_of(trip)
   @trips[id] = trip
+}
+
+// Corrects just the cells of a trip that differ between `seen` and `typed`.
+pub fn Book.amend(edit self, id: Int, seen: Trip, typed: Trip) {
+  claim succeeds
+    == ((old @trips).has(id)
+      and (typed.date == seen.date or (old self).has_year(fishing_year(typed.date))))
+  claim if fails {
+    identical(self, old self)
+  } else {
+    @trips[id].is_amended((old @trips)[id], seen, typed)
+  }
+
+  claim every other: Int { other == id or @trips.get(other) == (old @trips).get(other) }
+  claim identical(@openings, old @openings)
+
+  saved = @trips.get(id) else fail Refusal.no_such_trip
+  @correct(id, saved.amended(seen, typed))
 }
 
 pub fn Book.remove(edit self, id: Int) {

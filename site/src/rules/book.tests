@@ -39,3 +39,12 @@ test "a saved book reads back, unless it has a trip that no year would be charge
   expect json.try_decode<Book>(saved) == book
   expect json.try_decode<Book>(saved.replace("2026-01-05", "2019-01-05")) is none
 }
+
+test "an amendment takes just the cells that changed, and the later one wins a cell" {
+  var book = two_years()
+  seen = trip("2026-01-05", "Deep", cod: 900, ling: 50, tusk: 10)
+  id = book.log(seen)
+  book.amend(id, seen, trip("2026-09-05", "Deep", cod: 901, ling: 51, tusk: 10))
+  book.amend(id, seen, trip("2026-01-05", "Bank", cod: 900, ling: 52))
+  expect book.trips.values() == [trip("2026-09-05", "Bank", cod: 901, ling: 52)]
+}

@@ -35,6 +35,42 @@ pub fn Trip.is_empty(self) -> Bool {
   @landings.all((_, landed) => landed.is_empty())
 }
 
+// Returns this trip with just the cells changed that differ between `seen` and `typed`. Another tab
+// may have corrected the rest since it was seen.
+pub fn Trip.amended(self, seen: Trip, typed: Trip) -> Trip {
+  claim result.is_amended(self, seen, typed)
+
+  var trip = Trip {
+    date: if typed.date == seen.date { @date } else { typed.date },
+    ground: if typed.ground == seen.ground { @ground } else { typed.ground },
+  }
+
+  for species in Species.all {
+    (saved, was, now) = (@landed(species), seen.landed(species), typed.landed(species))
+    trip.set_landed(species, Landed {
+      gutted: if now.gutted == was.gutted { saved.gutted } else { now.gutted },
+      whole: if now.whole == was.whole { saved.whole } else { now.whole },
+    })
+  }
+
+  trip
+}
+
+pub spec fn Trip.is_amended(self, saved: Trip, seen: Trip, typed: Trip) -> Bool {
+  takes_change(@date, saved.date, seen.date, typed.date)
+    and takes_change(@ground, saved.ground, seen.ground, typed.ground)
+    and every it: Species {
+      (now, before, from, to) = (@landed(it), saved.landed(it), seen.landed(it), typed.landed(it))
+      takes_change(now.gutted, before.gutted, from.gutted, to.gutted)
+        and takes_change(now.whole, before.whole, from.whole, to.whole)
+    }
+}
+
+// A cell that was changed has what was typed, and any other stays as it was saved.
+spec fn takes_change<T: Equal>(now: T, saved: T, seen: T, typed: T) -> Bool {
+  if typed != seen { now == typed } else { now == saved }
+}
+
 // Iceland's fishing year runs from 1 September to 31 August, and is known by the year it starts in.
 pub fn fishing_year(date: Date) -> Int {
   claim (Int(date.year) == result and date.month >= 9)
