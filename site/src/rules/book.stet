@@ -74,10 +74,13 @@ pub fn Book.log(edit self, trip: Trip) -> ignorable Int {
   @next_id - 1
 }
 
-pub fn Book.correct(edit self, id: Int, trip: Trip) {
+fn Book.correct(edit self, id: Int, trip: Trip) {
   claim succeeds == ((old @trips).has(id) and (old self).has_year(fishing_year(trip.date)))
   claim if fails { identical(self, old self) } else { @trips.get(id) == trip }
-  claim every other: Int { other == id or @trips.get(other) == (old @trips).get(other) }
+  claim every other: Int {
+    other == id or identical(@trips.get(other), (old @trips).get(other))
+  }
+
   claim identical(@openings, old @openings)
 
   if not @trips.has(id) { fail Refusal.no_such_trip }
@@ -96,16 +99,23 @@ pub fn Book.amend(edit self, id: Int, seen: Trip, typed: Trip) {
     @trips[id].is_amended((old @trips)[id], seen, typed)
   }
 
-  claim every other: Int { other == id or @trips.get(other) == (old @trips).get(other) }
-  claim identical(@openings, old @openings)
+  claim every other: Int {
+    other == id or identical(@trips.get(other), (old @trips).get(other))
+  }
+
+  claim @trips.keys() == (old @trips).keys() and identical(@openings, old @openings)
+  claim if succeeds { identical(@trips[id], (old @trips)[id].amended(seen, typed)) }
 
   saved = @trips.get(id) else fail Refusal.no_such_trip
   @correct(id, saved.amended(seen, typed))
 }
 
 pub fn Book.remove(edit self, id: Int) {
-  claim not @trips.has(id)
-  claim every other: Int { other == id or @trips.get(other) == (old @trips).get(other) }
+  claim not @trips.has(id) and @trips.keys() == (old @trips).keys().filter(other => other != id)
+  claim every other: Int {
+    other == id or identical(@trips.get(other), (old @trips).get(other))
+  }
+
   claim identical(@openings, old @openings)
 
   @trips.retain((other, _) => other != id)
@@ -183,7 +193,22 @@ pub fn Book.add_species(edit self, species: Species) {
       and year.differs_only_in(species, (old @years)[index])
   }
 
-  for edit year in @years { year.set(species, copy year.of(species)) }
+  claim identical(@years, listing(old @years, species))
+
+  @years = listing(@years, species)
+}
+
+fn listing(years: [YearTerms], species: Species) -> List<YearTerms> {
+  claim result.size == years.size
+  claim every index, year in result {
+    year.by_species.has(species)
+      and year.of(species) == years[index].of(species)
+      and year.differs_only_in(species, years[index])
+  }
+
+  var changed: List<YearTerms> = years
+  for edit year in changed { year.set(species, copy year.of(species)) }
+  changed
 }
 
 pub fn Book.can_drop(self, species: Species) -> Bool {
@@ -204,7 +229,31 @@ pub fn Book.drop_species(edit self, species: Species) {
     other == species or @openings.get(other) == (old @openings).get(other)
   }
 
+  claim if (old self).can_drop(species) {
+    identical(
+      (@years, @openings),
+      (forgetting(old @years, species), without(old @openings, species)),
+    )
+  }
+
   if not @can_drop(species) { return }
-  @openings.retain((other, _) => other != species)
-  for edit year in @years { year.by_species.retain((other, _) => other != species) }
+  @openings = without(@openings, species)
+  @years = forgetting(@years, species)
+}
+
+fn forgetting(years: [YearTerms], species: Species) -> List<YearTerms> {
+  claim result.size == years.size
+  claim every index, year in result {
+    not year.by_species.has(species) and year.differs_only_in(species, years[index])
+  }
+
+  var changed: List<YearTerms> = years
+  for edit year in changed { year.by_species.retain((other, _) => other != species) }
+  changed
+}
+
+fn without(openings: Map<Species, Opening>, species: Species) -> Map<Species, Opening> {
+  var rest = copy openings
+  rest.retain((other, _) => other != species)
+  rest
 }

@@ -1,32 +1,136 @@
 // Proves that correcting an old trip leaves no trace of the mistake. The page doesn't run this.
-import ./book { Book }
-import ./trips { Trip }
+import ./book { Book, Opening }
+import ./species { Species }
+import ./terms { YearTerms }
+import ./trips { Trip, fishing_year }
 
-// One skipper types `wrong`, logs the `later` trips, and then corrects it. Another types `right` to
-// begin with. They end with the very same book. Every balance and forecast is a pure function of
-// the book, so those are the same too.
+// Every kind of change that the page makes to a book, short of replacing it.
+pub type Change =
+  | log(Trip)
+  | amend(id: Int, seen: Trip, typed: Trip)
+  | remove(id: Int)
+  | set_up(Setup)
+
+pub type Setup =
+  | set_terms(year: Int, terms: YearTerms)
+  | set_opening(species: Species, kilograms: Opening)
+  | start_next_year
+  | drop_last_year
+  | add_species(Species)
+  | drop_species(Species)
+  | rename(Text)
+
+// One skipper types `wrong`, makes the `later` changes, and then corrects the trip. Another types
+// `right` to begin with, and makes the same changes. They end with the very same book. Every
+// balance and forecast is a pure function of the book, so those are the same too.
 pub fn corrected_and_typed_right(
   book: Book,
   wrong: Trip,
   right: Trip,
-  later: [Trip],
+  later: [Change],
 ) -> (Book, Book) {
+  claim succeeds
+    == (book.has_year(fishing_year(wrong.date)) and book.has_year(fishing_year(right.date)))
   claim if succeeds { identical(result.0, result.1) }
 
-  proof maps_go_by_entries()
   var corrected = copy book, typed_right = copy book
   id = corrected.log(wrong)
   typed_right.log(right)
-  for trip in later {
+  for change in later {
     invariant differ_only_at(corrected, typed_right, id)
       and identical(typed_right.trips.get(id), some(right))
 
-    corrected.log(trip)
-    typed_right.log(trip)
+    change_both(edit corrected, edit typed_right, id, change)
   }
 
-  corrected.correct(id, right)
+  corrected.amend(id, copy corrected.trips[id], right)
+  proof maps_go_by_entries()
   (corrected, typed_right)
+}
+
+fn change_both(edit mistaken: Book, edit typed_right: Book, id: Int, change: Change) {
+  claim keep_step(old mistaken, old typed_right, mistaken, typed_right, id)
+
+  match change {
+    :log(trip) => log_in_both(edit mistaken, edit typed_right, id, trip)
+
+    // The first skipper may get the trip wrong again, but doesn't delete it.
+    :amend(other, seen, typed) =>
+      amend_in_both(edit mistaken, edit typed_right, id, other, seen, typed)
+    :remove(other) => remove_from_both(edit mistaken, edit typed_right, id, other)
+    :set_up(step) => set_up_both(edit mistaken, edit typed_right, id, step)
+  }
+}
+
+fn log_in_both(edit a: Book, edit b: Book, id: Int, trip: Trip) {
+  claim keep_step(old a, old b, a, b, id)
+
+  _ = a.log(trip) catch _ { 0 }
+  _ = b.log(trip) catch _ { 0 }
+}
+
+fn amend_in_both(edit a: Book, edit b: Book, id: Int, other: Int, seen: Trip, typed: Trip) {
+  claim keep_step(old a, old b, a, b, id)
+
+  _ = a.amend(other, seen, typed) catch _ {}
+  if other != id {
+    _ = b.amend(other, seen, typed) catch _ {}
+  }
+}
+
+fn remove_from_both(edit a: Book, edit b: Book, id: Int, other: Int) {
+  claim keep_step(old a, old b, a, b, id)
+
+  if other == id { return }
+  a.remove(other)
+  b.remove(other)
+}
+
+fn set_up_both(edit a: Book, edit b: Book, id: Int, step: Setup) {
+  claim keep_step(old a, old b, a, b, id)
+
+  match step {
+    :set_terms(year, terms) => if a.has_year(year) and b.has_year(year) {
+      a.set_terms(year, terms)
+      b.set_terms(year, terms)
+    }
+    :set_opening(species, kilograms) => {
+      a.openings[species] = kilograms
+      b.openings[species] = kilograms
+    }
+    :rename(boat) => {
+      a.boat = boat
+      b.boat = boat
+    }
+    :start_next_year => {
+      a.start_next_year()
+      b.start_next_year()
+    }
+    :add_species(species) => {
+      a.add_species(species)
+      b.add_species(species)
+    }
+
+    // The page offers to remove a year or a species only while no trip needs it. If just one
+    // version of this trip does, the two skippers can't both make that change.
+    :drop_last_year => if a.can_drop_last_year() and b.can_drop_last_year() {
+      a.drop_last_year()
+      b.drop_last_year()
+    }
+    :drop_species(species) => if a.can_drop(species) and b.can_drop(species) {
+      a.drop_species(species)
+      b.drop_species(species)
+    }
+  }
+}
+
+// Two books that differed only in one trip still do, and the second still has that trip as it was.
+spec fn keep_step(was_a: Book, was_b: Book, a: Book, b: Book, id: Int) -> Bool {
+  if differ_only_at(was_a, was_b, id) {
+    differ_only_at(a, b, id) and identical(b.trips.get(id), was_b.trips.get(id))
+  } else {
+    true
+  }
 }
 
 spec fn differ_only_at(a: Book, b: Book, id: Int) -> Bool {
@@ -34,6 +138,7 @@ spec fn differ_only_at(a: Book, b: Book, id: Int) -> Bool {
     (a.boat, a.first_year, a.years, a.openings, a.next_id),
     (b.boat, b.first_year, b.years, b.openings, b.next_id),
   )
+    and a.trips.has(id)
     and a.trips.keys() == b.trips.keys()
     and every other: Int {
       other == id or identical(a.trips.get(other), b.trips.get(other))

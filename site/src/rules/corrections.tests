@@ -1,6 +1,7 @@
-import ./helpers { day, trip, two_years }
+import ./helpers { day, small_year, trip, two_years }
 import ./ledger { settle_all }
 import ./species { Species }
+import ./terms { Terms }
 import ./weights { Landed }
 
 data Sample { days_in: Int where 0 <= it < 730, weights: [(u16, u8); 4] }
@@ -19,7 +20,7 @@ test "a correction to last year moves what this year starts with" {
     two_years(),
     trip("2026-05-01", cod: 950),
     trip("2026-05-01", cod: 9500),
-    [trip("2026-10-01", cod: 2000)],
+    [:log(trip("2026-10-01", cod: 2000))],
   )
   expect settle_all(corrected).map(year => year.of(:cod).left()) == [500, 8500]
 }
@@ -30,8 +31,12 @@ test "correcting a trip, typing it right and retyping it last all give the same 
   samples: List<Sample>,
 ) {
   later = samples.map(sample => sample.trip())
-  (corrected, typed_right) =
-    corrected_and_typed_right(two_years(), wrong.trip(), right.trip(), later)
+  (corrected, typed_right) = corrected_and_typed_right(
+    two_years(),
+    wrong.trip(),
+    right.trip(),
+    later.map(it => Change.log(it)),
+  )
 
   var retyped = two_years()
   id = retyped.log(wrong.trip())
@@ -41,4 +46,30 @@ test "correcting a trip, typing it right and retyping it last all give the same 
 
   expect settle_all(corrected) == settle_all(typed_right)
   expect settle_all(retyped) == settle_all(typed_right)
+}
+
+// The proof would hold if the changes were never made, so this shows that each of them is.
+test "a correction outlasts every other kind of change" {
+  (wrong, again) = (trip("2026-05-01", cod: 950), trip("2026-10-01", tusk: 95))
+  (right, other) = (trip("2026-05-01", cod: 9500), trip("2026-10-01", cod: 2000))
+  var smaller = small_year()
+  smaller.set(:cod, Terms { quota: 9000 })
+  (corrected, typed_right) = corrected_and_typed_right(two_years(), wrong, right, [
+    :log(other),
+    :log(trip("2026-10-02", cod: 1)),
+    :remove(3),
+    :amend(2, other, trip("2026-10-01", cod: 3000)),
+    :amend(1, wrong, again),
+    :set_up(:set_terms(2026, smaller)),
+    :set_up(:set_opening(:cod, 100)),
+    :set_up(:start_next_year),
+    :set_up(:start_next_year),
+    :set_up(:drop_last_year),
+    :set_up(:add_species(:plaice)),
+    :set_up(:drop_species(:ling)),
+    :set_up(:rename("Dröfn")),
+  ])
+  expect corrected == typed_right and corrected.boat == "Dröfn"
+  expect corrected.species() == [:cod, :haddock, :tusk, :plaice]
+  expect settle_all(corrected).map(year => year.of(:cod).left()) == [600, 6600, 10_350]
 }

@@ -39,7 +39,9 @@ pub fn Trip.is_empty(self) -> Bool {
 // may have corrected the rest since it was seen.
 pub fn Trip.amended(self, seen: Trip, typed: Trip) -> Trip {
   claim result.is_amended(self, seen, typed)
+  claim if self == seen { identical(result, typed) }
 
+  if self == seen { return typed }
   var trip = Trip {
     date: if typed.date == seen.date { @date } else { typed.date },
     ground: if typed.ground == seen.ground { @ground } else { typed.ground },
