@@ -1,10 +1,14 @@
 // Works out every year's accounts from the book. Each year starts from what the last one left.
 import ./accounts { Settlement, settle }
 import ./book { Book }
+import ./forecast { Season }
+import ./same_swaps { only_the_uncovered_changes }
 import ./species { Species, Tally }
 import ./terms { YearTerms }
 import ./trips { Trip, fishing_year }
 import ./weights { whole_weight }
+
+part same_balances
 
 // The quota that a trip uses, at the factor of the year that it was landed in. A book has the year
 // of each of its own trips.
