@@ -66,12 +66,15 @@ pub fn change<E>(make_change: pure fn(edit Book) fails E) fails E {
 
 // Changes the terms of the year that's shown.
 pub fn change_year<E>(make_change: pure fn(edit YearTerms) fails E) fails E {
-  shown = @year
+  change_given_year(@year, make_change)
+}
+
+pub fn change_given_year<E>(given: Int, make_change: pure fn(edit YearTerms) fails E) fails E {
   change(book => {
-    if not book.has_year(shown) { return }
-    var changed = copy book.terms(shown)
+    if not book.has_year(given) { return }
+    var changed = copy book.terms(given)
     make_change(edit changed)
-    book.set_terms(shown, changed)
+    book.set_terms(given, changed)
   })
 }
 

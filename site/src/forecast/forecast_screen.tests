@@ -1,5 +1,5 @@
-import test_tabs { BrowserTab, css, open_tab }
-import ../fixture { open_book }
+import test_tabs { BrowserTab, css, open_blank_tab, open_tab, wait }
+import ../fixture { open_book, saved_book, small_book }
 import ../rules/book { Book }
 import ../rules/terms { YearTerms }
 
@@ -60,6 +60,19 @@ test "two tabs can't record the same leases twice" {
   expect second.is_visible("The book changed meanwhile, so nothing was recorded.")
   second.click("Limits")
   expect second.value("Tusk: Leased in (kg)") == "235"
+}
+
+// A test's clock starts on 1 March, which is 183 days before the year's last.
+test "a lease isn't recorded in the next year if that begins while the question is open" {
+  var book = small_book()
+  book.start_next_year()
+  _ = open_blank_tab()
+  wait(24h * 183)
+  tab = open_book("/forecast", book)
+  tab.click("Record these leases")
+  wait(24h)
+  tab.click("Record")
+  expect saved_book(tab).years.map(year => year.of(:tusk).leased_in) == [0, 235, 0]
 }
 
 test "a picked ground that loses its last trip gives way to the usual mix" {

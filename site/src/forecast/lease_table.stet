@@ -56,6 +56,7 @@ action record_leases(ahead: Forecast) {
   skip if running
 
   seen = copy logbook.book
+  year = logbook.year  // The next one may begin while the question is open.
   needed = ahead.end().uncovered()
   effect = match verdict.time_warning(ahead, outlook.trips_that_fit, outlook.season) {
     some(warning) => "{warning} It's the lease for {more_trips(ahead.trips())} that"
@@ -74,7 +75,7 @@ action record_leases(ahead: Forecast) {
     return toasts.show("The book changed meanwhile, so nothing was recorded.", kind: :warning)
   }
 
-  logbook.change_year(year => year.lease_in(needed)) catch _ {
+  logbook.change_given_year(year, terms => terms.lease_in(needed)) catch _ {
     toasts.show("That's more than can be entered as a lease.", kind: :error)
   }
 }
