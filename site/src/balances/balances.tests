@@ -46,3 +46,14 @@ test "leases are netted into the allowance" {
   expect open_book("/balances", book).texts(css(".statement tr"))[3..5]
     == ["Leased in, less out 0 0 50 0", "Allowance 10,500 2,000 1,050 1,000"]
 }
+
+test "the caps that are shown don't move with leases or carry-over" {
+  var book = overfished_book(), year = copy book.terms(2026)
+  year.set(:haddock, Terms { ..year.of(:haddock), leased_in: 900 })
+  book.set_terms(2026, year)
+  expect open_book("/balances", book).texts(css(".cap")) == [
+    "All swaps, in kilograms of cod 126 of 630 kg",
+    "Out of haddock 158 of 600 kg",
+    "Into tusk 315 of 315 kg",
+  ]
+}

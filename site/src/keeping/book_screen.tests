@@ -31,6 +31,8 @@ test "a new book warns that it replaces the old one, which Undo brings back" {
   tab = open_book("/book")
   tab.click("Start a new book")
   expect tab.is_visible(css("dialog .warning"))
+  expect tab.texts(css("dialog option"))
+    == ["2026/27", "2025/26", "2024/25", "2023/24", "2022/23", "2021/22"]
   tab.type("First fishing year", "2024/25")
   tab.click("Start, and enter quota")
   tab.click("Book")

@@ -81,3 +81,9 @@ fn is_enough(lease: Tally, terms: YearTerms, used: Tally, mix: Mix, trips: Size)
   season = Season { terms: leased, now: settle(leased, tally(), used) }
   season.forecast(mix, trips).choke() is none
 }
+
+test "the cod is used up only when one more trip wouldn't fit" {
+  season = season_without_swaps(tally())
+  expect [3, 4, 5].map(trips => season.forecast(each_trip(cod: 2500), trips).uses_up_cod())
+    == [false, true, false]
+}

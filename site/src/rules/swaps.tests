@@ -78,3 +78,7 @@ fn fits_another_kilogram(
     and received * taker.rate.units * 1000 <= year.quota_value() * year.swap_in_cap.units
     and value * 1000 <= year.quota_value() * year.total_swap_cap.units
 }
+
+// The claims give the order in terms of this list, so reordering it would change old balances.
+expect Species.all.map(it => it.name).join(" ")
+  == "cod haddock ling tusk saithe wolffish spotted_wolffish redfish blue_ling greenland_halibut monkfish plaice"
