@@ -57,8 +57,8 @@ pub fn saved_book(tab: BrowserTab) -> Book {
   json.try_decode<Stored>(text)?.book else panic("the saved book can't be read")
 }
 
-// The small book, with a third trip that takes tusk 500 kg over. Haddock covers 315 kg of that by giving
-// 158 kg, 50 kg is borrowed, and 135 kg is left to lease.
+// The small book, with a third trip that takes tusk 500 kg over. Haddock covers 315 kg of that by
+// giving 158 kg, 50 kg is borrowed, and 135 kg is left to lease.
 pub fn overfished_book() -> Book {
   var book = small_book()
   book.log(trip("2026-09-30", "Deep", tusk: 1180))

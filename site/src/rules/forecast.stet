@@ -162,8 +162,8 @@ pub fn Season.lease_for(self, mix: Mix, trips: Size) -> Tally {
   end = @after(mix.over(trips))
   var lease = end.uncovered()
   loop {
+    // Each round adds at least a kilogram, and the lease never passes its upper bound.
     invariant is_in_bounds(lease, end, @terms)
-    invariant identical(lease, end.uncovered()) or not @is_covered_by(end.uncovered(), mix, trips)
     decreases room_to_grow(lease, end, @terms)
 
     lease = @topped_up(lease, mix, trips, proof_only(end)) else return lease

@@ -149,9 +149,6 @@ fn mix_of(book: Book, trips: [Trip]) -> Mix? {
   each = trips.map(trip => charges(trip, book.terms(fishing_year(trip.date))))
   prove every species: Species {
     each.sum(charged => charged.of(species)) == trips.sum(trip => cost(book, trip, species))
-  } by {
-    prove every i in 0..trips.size { each[i].of(species) == cost(book, trips[i], species) }
-    prove each.map(charged => charged.of(species)) == trips.map(trip => cost(book, trip, species))
   }
 
   Mix {

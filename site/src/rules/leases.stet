@@ -76,9 +76,7 @@ proof fn within_most_to_lease(
     <= step.of(species).uncovered
     <= most_to_lease(last, season.terms, species) - lease.of(species)
 
-  prove mix.caught.of(species) * count <= mix.caught.of(species) * trips
   prove step.of(species).used <= last.of(species).used
-  prove step.of(species).uncovered <= most_to_lease(step, season.terms, species)
 }
 
 proof fn covers_once_entered(

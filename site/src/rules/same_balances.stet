@@ -53,7 +53,6 @@ proof fn same_start(a: Book, first: [Settlement], b: Book, second: [Settlement],
       and first[index].of(species).used == second[index].of(species).used
   }
 
-  prove is_settled(a, first, index) and is_settled(b, second, index)
   prove every species: Species {
     first[index].of(species).used == second[index].of(species).used
   } by {
@@ -62,7 +61,6 @@ proof fn same_start(a: Book, first: [Settlement], b: Book, second: [Settlement],
 
   if index > 0 {
     same_start(a, first, b, second, index - 1)
-    prove is_settled(a, first, index - 1) and is_settled(b, second, index - 1)
     only_the_uncovered_changes(
       first[index - 1],
       a.years[index - 1],
@@ -83,5 +81,4 @@ proof fn same_use(a: Book, b: Book, species: Species, index: Int) {
     trip => cost_in_year(a, trip, species, index),
     trip => cost_in_year(b, trip, species, index),
   )
-  permutation_sum(a.trips.values(), b.trips.values(), trip => cost_in_year(b, trip, species, index))
 }

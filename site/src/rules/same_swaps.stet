@@ -71,15 +71,11 @@ proof fn agree_from(
   claim first == second
 
   earlier = first[..count]
-  prove every species: Species { max(eased.of(species), 0) == max(balances.of(species), 0) }
   if count == first.size {
     if count < second.size {
       swap = second[count]
-      prove is_next(earlier, leased_year, eased, swap)
       less_fits_too(earlier, leased_year, eased, swap.from, swap.to, 1, swap.received)
       same_room(earlier, year, balances, leased_year, eased, swap.from, swap.to, 1)
-      prove earlier == first
-      prove not has_room(earlier, year, balances, swap.from, swap.to, 1)
     }
 
     return
@@ -87,23 +83,12 @@ proof fn agree_from(
 
   swap = first[count]
   prove is_next(earlier, year, balances, swap)
-  part_of_all(first, count)
   is_still_next(earlier, year, balances, leased_year, eased, swap)
   less_fits_too(earlier, leased_year, eased, swap.from, swap.to, 1, swap.received)
   prove count < second.size by { prove count < second.size or earlier == second }
-  prove is_next(earlier, leased_year, eased, second[count])
   only_one_is_next(earlier, leased_year, eased, swap, second[count])
   prove swap == second[count]
   agree_from(count + 1, first, year, balances, second, leased_year, eased)
-}
-
-proof fn part_of_all(swaps: [Swap], count: Int) {
-  require 0 <= count < swaps.size and every swap in swaps { swap.received > 0 }
-  claim into(swaps[..count], swaps[count].to) + swaps[count].received
-    <= into(swaps, swaps[count].to)
-
-  prove swaps == swaps[..count] + [swaps[count]] + swaps[count + 1..]
-  prove into(swaps[count + 1..], swaps[count].to) >= 0
 }
 
 proof fn is_still_next(
@@ -178,10 +163,6 @@ proof fn only_one_is_next(earlier: [Swap], year: YearTerms, balances: Tally, a: 
   less_fits_too(earlier, year, balances, a.from, a.to, 1, a.received)
   less_fits_too(earlier, year, balances, b.from, b.to, 1, b.received)
   prove a.to == b.to
-  prove a.from == b.from
-    or gives_before(year, balances, a.from, b.from)
-    or gives_before(year, balances, b.from, a.from)
-  prove a.from == b.from
   if a.received < b.received {
     less_fits_too(earlier, year, balances, a.from, a.to, a.received + 1, b.received)
   } else if b.received < a.received {
@@ -200,11 +181,4 @@ proof fn less_fits_too(
 ) {
   require 0 < less <= more and has_room(earlier, year, balances, from, to, more)
   claim has_room(earlier, year, balances, from, to, less)
-
-  (from_rate, to_rate) = (year.of(from).rate.units, year.of(to).rate.units)
-  prove less * to_rate <= more * to_rate
-  (for_less, for_more) =
-    ((less * to_rate).ceil_div(from_rate), (more * to_rate).ceil_div(from_rate))
-  prove for_less <= for_more
-  prove for_less * from_rate <= for_more * from_rate
 }

@@ -110,7 +110,6 @@ pub proof fn largest_leaves_no_room(earlier: [Swap], swap: Swap, year: YearTerms
   (for_one, for_all) =
     (to_rate.ceil_div(from_rate), ((swap.received + 1) * to_rate).ceil_div(from_rate))
   prove for_all <= swap.given + for_one
-  prove for_all * from_rate <= swap.given * from_rate + for_one * from_rate
 }
 
 // The first `count` species can be covered no further.

@@ -65,10 +65,7 @@ pub fn work_out(year: YearTerms, balances: Tally) -> List<Swap> {
   claim are_all_made(result, year, balances)
 
   var swaps = List<Swap>()
-  if Species.all.all(species => balances.of(species) >= 0) {
-    proof swap_order.room_needs_spare_and_overrun(swaps, year, balances)
-    return swaps
-  }
+  if Species.all.all(species => balances.of(species) >= 0) { return swaps }
 
   donors = donors_in_order(year, balances)
   for done, to in Species.all {
@@ -91,7 +88,6 @@ fn cover(edit swaps: List<Swap>, year: YearTerms, balances: Tally, donors: [Spec
   claim are_in_order(swaps, year, balances) and are_full_up_to(swaps, year, balances, Int(to) + 1)
 
   for asked, from in donors {
-    invariant keep_limits(swaps, year) and do_no_harm(swaps, year, balances)
     invariant are_in_order(swaps, year, balances) and are_full_up_to(swaps, year, balances, Int(to))
     invariant every i in 0..asked { not has_room(swaps, year, balances, donors[i], to, 1) }
 
@@ -136,10 +132,6 @@ fn ranked_by(spare: Tally) -> List<Species> {
   spec before = unsorted
   prove before.all_distinct(it => it)
   donors = unsorted.sorted_by(species => (species == :cod, -spare.of(species), Int(species)))
-  proof permutation_distinct(donors, before, it => it)
-  prove every later in 0..donors.size {
-    every earlier in 0..later { donors[earlier] != donors[later] }
-  }
 
   prove every it in donors { spare.of(it) > 0 }
   donors
@@ -174,7 +166,6 @@ fn add_largest(
     largest_trade(can_give, year.of(from).rate, can_receive, year.of(to).rate) else return
   proof room_is_exact(swaps, year, balances, from, to, received)
   proof room_is_exact(swaps, year, balances, from, to, received + 1)
-  prove is_next(swaps, year, balances, Swap { from, to, given, received })
   proof swap_order.room_shrinks(swaps, Swap { from, to, given, received }, year, balances)
   proof swap_order.largest_leaves_no_room(swaps, Swap { from, to, given, received }, year, balances)
 
@@ -217,9 +208,6 @@ proof fn room_is_exact(
   prove given > 0 and (given <= can_give) == (received * to_rate <= can_give * from_rate)
   total_room = share(year.quota_value(), year.total_swap_cap) - worth(swaps, year)
   prove (given <= total_room / from_rate) == (given * from_rate <= total_room)
-  prove (given * from_rate <= total_room)
-    == ((worth(swaps, year) + given * from_rate) * 1000
-      <= year.issued_worth() * year.total_swap_cap.units)
   all_received = into(swaps, to) + received
   prove (all_received <= most_swapped_in(year, to))
     == (all_received * to_rate * 1000 <= year.issued_worth() * year.swap_in_cap.units)
