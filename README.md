@@ -36,7 +36,9 @@ The book is saved only in this browser. Your plan and the Undo history last unti
    species gives, on what any one receives, and on the total. Caps are shares of the issued quota,
    so leases and carry-over don't move them. Swaps go by cod equivalents, rounded against the giver.
 3. **Correcting an old trip gives the same balances as typing it right at first,** in later years too.
-   No balance is stored: all are worked out afresh from what was entered.
+   No balance is stored: all are worked out afresh from what was entered. A correction saves only the
+   cells that were changed, so it never undoes another tab's correction of the trip's other cells. It
+   doesn't bring back a species or a year that was removed while the mistake left it without trips.
 4. **Quota is counted in whole fish.** If yours is issued in gutted weight, convert it as you enter it.
 5. **The page makes the swaps,** in the order given below, and the skipper enters only their limits.
    That's what lets a correction undo a swap that's no longer needed. Fiskistofa's own settlement may
@@ -52,7 +54,8 @@ rest is to lease. What's still spare is carried over up to its cap, and the rest
 that's never leased stays in its own year.
 
 Overruns are covered in the order that species are listed, by whichever has the most to spare, with
-cod last. If some directions are forbidden, another order could sometimes cover more.
+cod last. Spare quota is compared by its worth in cod, and a tie goes by the list. If some directions
+are forbidden, another order could sometimes cover more.
 
 A ground's mix is its average trip, over this year and earlier ones. "As usual" is this year's average
 trip, or earlier years' until there is one. A forecast runs for as many whole trips as the cod has room
@@ -67,7 +70,9 @@ landings on two different days there's no pace, and so no warning.**
 
 The lease for a whole forecast is what its last trip leaves uncovered. Now and then an earlier trip is
 short of more, because the species with the most to spare changes as they're caught, and the swaps with
-it. The lease for the trips that fit covers every one of them, so it can then be the larger of the two.
+it. The lease for the trips that fit covers every one of them, so it can then be the larger of the two,
+and on rare occasions a little more than the least that would do. **Record these leases** adds the whole
+forecast's lease to the year that it asked about.
 
 A figure that's typed under Limits is either kept as the number that was written, or turned down with a
 message that says what the field takes, and the old one stays. The browser's language makes no
@@ -77,43 +82,91 @@ mark. Kilograms and prices are whole, so there a comma, a point or a space group
 
 ## What's proved
 
-These hold for every input on which the code returns. The claims are in site/src/rules.
+These hold for every input on which the code returns. The claims are in site/src/rules, and the grid's
+are in site/src/landings/rows.stet. `stet prove --list-claims` lists them. Every proof stops at the
+views: that a screen passes the right year to a rule and draws its answer is only tested.
+
+**Charging**
 
 - A gutted weight converts to the nearest kilogram, and never counts for less than it weighed.
 - Each year is charged for just its own trips. Over all years, a species is charged exactly what its
   landings convert to.
-- A year's swaps keep all three caps and the allowed directions. None gives less value than it covers,
-  or a kilogram more than it has to. A species that kept within its allowance is never left owing.
-  The quota's total value, which two of the caps are shares of, is only tested.
 - Each account adds up. Carry-over and borrowing keep their caps, are used in full before anything
   expires or is left to lease, and are what the next year starts with.
-- Typing a trip wrong, logging any others and then correcting it leaves the very same book as typing
-  it right. The balances depend on nothing but the book.
-- The trip on which a forecast stops the boat is the first that leaves something uncovered, and the
-  species that it names is uncovered then. A suggested plan ends with nothing to lease. Both take the
-  grounds' mixes as given.
-- Given the pace and the last day, the trips that are counted as fitting are just those whose date
-  would be on or before that day.
-- The lease for the trips that fit is checked on every call: with it added to the allowances, none of
-  those trips leaves anything uncovered.
+
+**Swaps**
+
+- A year's swaps keep all three caps and the allowed directions. The two caps on value are shares of
+  each species' issued quota times its cod equivalent, added up.
+- No swap gives less value than it covers, or a kilogram more than it has to. A species that kept
+  within its allowance is never left owing.
+- Swaps are made in the order given above, each as large as the limits allow, until not one more
+  kilogram could be swapped. These claims leave just one possible answer. That answer needn't cover
+  the most that any order could.
+
+**Corrections and the book**
+
+- Typing a trip wrong and correcting it later leaves the very same book as typing it right. In between,
+  the skipper may get it wrong again, log, correct or delete other trips, change any limit, and add or
+  remove years and species. The proof leaves out removing a year or a species that just one version of
+  the trip needs. Its list of changes is written by hand in corrections.stet, so a new kind of change
+  has to be added there.
+- The balances depend on nothing but the book, and not on the order of its trips. So deleting a trip and
+  typing it again changes none of them. Nor do a later year's limits.
+- The grid has one row for each of the year's trips, with that trip's figures. Saving an edited row
+  changes just the cells that differ from what was shown, and no other trip. The trip's form saves in
+  the same way. Which column or field is which species' is only tested.
+- Setting a year's terms changes no other year's. A new year has the last one's quota and limits, and
+  no leases. Adding a species changes no figure. Removing one changes no other species' terms, and is
+  refused for cod and for anything that's been landed. A year with trips can't be removed. None of
+  these touches a trip, and nothing changes a book's first year.
+- Every species that has a landing, a quota or a lease is among those that the screens list.
+
+**Forecasts**
+
+- Each trip that has weights, up to the year that's shown, is in just one ground's mix, at its own
+  year's factors. "As usual" has just this year's trips, or the earlier years' until there is one.
+  Which spellings name the same ground is only tested.
+- A forecast of a ground, or as usual, runs for just as many whole trips as the cod allowance has room
+  for, up to 365. After each trip it settles the year by the rules above, with the catch rounded up.
+- The trip on which it stops the boat is the first that leaves something uncovered, and the species that
+  it names is uncovered then. The cod left uncaught is what the allowance has left before that trip. A
+  species' own allowance goes on the first trip that passes it.
+- The pace is the days from the first of the given trips to the latest, over the gaps between them, and
+  there's none if they're all on one day. The trips that are counted as fitting are just those whose
+  date at that pace would be on or before the last day.
+- A suggested plan has at most 365 trips, keeps within the cod allowance, and ends with nothing to
+  lease. That says nothing of the trips before its last, and a plan of no trips would do.
+
+**Leases**
+
+- Entering a whole forecast's lease settles the year after its last trip, and each kilogram less leaves
+  one uncovered. That too says nothing of the earlier trips.
+- Once the lease for the trips that fit is entered, none of them leaves anything uncovered. It's just the
+  last trip's lease wherever that will do. Otherwise it's more, but no more than would be needed without
+  any swaps, and it isn't always the least. The search for it always ends.
+- A lease's cost is its kilograms times their prices, and there's none if a price is missing.
+
+## What's checked as it runs
+
+- The lease for the trips that fit is found by trying it on each of them, on every call. A suggested
+  plan is checked in the same way. The proofs above rest on those checks.
+- A saved book or a backup is refused if a figure is out of range or a trip is outside its years.
 
 ## What's only tested
 
-- That swaps are made wherever there's room, and their order.
-- That a whole forecast's lease settles the year after its last trip, and that a kilogram less doesn't.
-- That the lease for the trips that fit still covers them once it's entered under Limits.
-- The pace itself, and that each panel, row and question warns when trips don't fit.
-- That deleting a trip and typing it again gives the same balances.
-- The grounds' mixes, how many trips the cod lasts, which of two species runs out first within a trip,
-  dates and costs.
+- Which of two species runs out first within a trip, and the grounds' names and order.
 - That a suggested plan is a good one. It isn't always the best.
-- All that the page reads, shows and saves: the grid, forms, the figures typed under Limits, the chart,
-  Undo, two tabs at once and backups.
+- That the pace leaves out trips without weights, and that each panel, row and question warns when
+  trips don't fit.
+- All that the page reads, shows and saves: the grid's cells and the conversions in them, forms, the
+  figures typed under Limits, the statement's lines, the chart, Undo, two tabs at once, CSV and backups.
 
 ## The code
 
 site/src/rules has the rules, with no vars or views. logbook.stet holds the saved book, and each screen
-has a folder beside it.
+has a folder beside it. Five files of the rules are there only for the proofs: swap_order, same_swaps,
+same_balances, leases and corrections.
 
 The tables are extra/data_table, and the trips are its grid. Dialogs, menus, toasts, tooltips, the
 combobox, shortcuts, Undo and the file button are Stet's too. widgets/tabs was left out: the screens
