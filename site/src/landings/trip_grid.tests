@@ -134,3 +134,10 @@ test "each of a trip's 24 weights is corrected alone" {
       == weights
   }
 }
+
+test "a pasted 03/09/2026 is the third of September" {
+  tab = open_book(language: "is")
+  tab.click(cell(1, 1))
+  tab.paste(css("[role=grid]"), "03/09/2026")
+  expect "{saved_book(tab).trips[3].date}" == "2026-09-03"
+}
