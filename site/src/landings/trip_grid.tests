@@ -1,4 +1,6 @@
+import random
 import test_tabs { BrowserTab, css, open_tab }
+import time { Date }
 import ../fixture { open_book, saved_book }
 import ../rules/book { Book }
 import ../rules/helpers { trip }
@@ -140,4 +142,20 @@ test "a pasted 03/09/2026 is the third of September" {
   tab.click(cell(1, 1))
   tab.paste(css("[role=grid]"), "03/09/2026")
   expect "{saved_book(tab).trips[3].date}" == "2026-09-03"
+}
+
+// Each of these would be another of the book's days if its month came first.
+test "a date is saved as the day that was meant, in any spelling and language" {
+  set_time_limit(120s)
+  var rng = random.new(1)
+  tab = open_book(language: each("is", "en-US"))
+  for mark in ["/", ".", "-"] {
+    for width in 1..=2 {
+      (day, month) = (7 + rng.below(6), 1 + rng.below(6))
+      written = [day.zero_pad(width), month.zero_pad(width), ["26", "2026"][width - 1]]
+      enter(tab, 1, 1, written.join(mark))
+      expect saved_book(tab).trips[3].date == Date.of(2026, month, day)
+      tab.click("Undo")
+    }
+  }
 }
