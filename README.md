@@ -74,6 +74,9 @@ it. The lease for the trips that fit covers every one of them, so it can then be
 and on rare occasions a little more than the least that would do. **Record these leases** adds the whole
 forecast's lease to the year that it asked about.
 
+A date that's typed or pasted in the grid has its day first, whatever the browser's language: 6.1.2027
+and 06/01/2027 are 6 January. 2027-01-06 and 6 Jan 2027 will do too.
+
 A figure that's typed under Limits is either kept as the number that was written, or turned down with a
 message that says what the field takes, and the old one stays. The browser's language makes no
 difference. In a gutting factor, a cod equivalent or a percentage, a comma or a point is the decimal

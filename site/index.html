@@ -1,5 +1,6 @@
 <!doctype html>
-<html lang="en">
+<!-- The grid reads a date by this language, and plain "en" would put the month first. -->
+<html lang="en-GB">
 <head>
   <meta charset="utf-8">
   <meta name="viewport" content="width=device-width, initial-scale=1">
