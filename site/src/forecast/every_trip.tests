@@ -1,7 +1,8 @@
 // Advice has to hold on every trip of a forecast. An earlier trip can be short of more than the
 // last, because the species with the most to spare changes as they're caught.
+import random
 import test_tabs { BrowserTab, css }
-import ../fixture { open_book }
+import ../fixture { open_book, saved_book }
 import ../rules/book { Book }
 import ../rules/helpers { trip }
 import ../rules/terms { Direction, Terms, YearTerms }
@@ -60,4 +61,25 @@ test "a plan with no lease isn't one that stops the boat on the way" {
   tab = open_book("/forecast", book)
   tab.click("My plan")
   expect tab.texts(css(".banner .advice")) == ["There's nothing to lease."]
+}
+
+test "every place advises the same lease, and nothing stops the boat once it's recorded" {
+  set_time_limit(120s)
+  var rng = random.new(each(0..8))
+  (over, each_trip, trips) = (100 + rng.below(100), 10 + rng.below(20), 4 + rng.below(8))
+  haddock = over + each_trip * (2 + rng.below(trips))
+  year = contested_year(Kg(1000 * (trips + 1)), Kg(haddock), Kg(over - rng.below(20)))
+  tab = open_deep(contested_book(year, Kg(over), Kg(each_trip)))
+  advice = tab.texts(css(".banner .advice"))[0]
+  row = tab.texts(css(".grounds tbody tr")).first_where(it => it.starts_with("Deep")) else ""
+  column = tab.texts(css(".leases tbody strong"))
+  record_leases(tab)
+  expect tab.texts(css(".banner h2"))
+    == ["The cod lasts {trips} more trips, and nothing stops you sooner"]
+
+  leased = saved_book(tab).terms(2026).of(:tusk).leased_in
+  cost = "{(leased * 50).with_commas()} kr"
+  expect advice.ends_with("{trips} more trips, lease {leased} kg of tusk ({cost}) in all.")
+  expect row.ends_with(" {leased} kg tusk {cost}")
+  expect column == ["0", "0", "0", "{leased}", "0"]
 }

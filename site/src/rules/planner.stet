@@ -66,6 +66,11 @@ pub fn suggest(season: Season, mixes: [Mix]) -> List<Size>? {
     counts.size == mixes.size and needs_no_lease(season, mixes, counts)
   }
 
+  // The plan's own forecast never stops the boat.
+  claim if result is some(counts) and blend(mixes, counts) is some(mix) {
+    every step in season.forecast(mix, mix.trips).steps { step.is_covered() }
+  }
+
   claim (result is none) == not needs_no_lease(season, mixes, List.filled(mixes.size, Size(0)))
 
   var best = List.filled(mixes.size, Size(0))
