@@ -68,11 +68,11 @@ that **Record these leases** asks, and a ground's row says how many fit. A plan'
 evenly mixed among its grounds, so the ones that fit have the plan's average catch. **Until the year has
 landings on two different days there's no pace, and so no warning.**
 
-The lease for a whole forecast is what its last trip leaves uncovered. Now and then an earlier trip is
-short of more, because the species with the most to spare changes as they're caught, and the swaps with
-it. The lease for the trips that fit covers every one of them, so it can then be the larger of the two,
-and on rare occasions a little more than the least that would do. **Record these leases** adds the whole
-forecast's lease to the year that it asked about.
+A lease covers every trip that it's advised for. It's nearly always what the last of them leaves
+uncovered. Now and then an earlier trip is short of more, because the species with the most to spare
+changes as they're caught, and the swaps with it. The lease is then larger, and on rare occasions a little
+more than the least that would do. **Record these leases** adds the whole forecast's lease to the year
+that it asked about.
 
 A date that's typed or pasted in the grid has its day first, whatever the browser's language: 6.1.2027
 and 06/01/2027 are 6 January. 2027-01-06 and 6 Jan 2027 will do too.
@@ -138,22 +138,22 @@ views: that a screen passes the right year to a rule and draws its answer is onl
 - The pace is the days from the first of the given trips to the latest, over the gaps between them, and
   there's none if they're all on one day. The trips that are counted as fitting are just those whose
   date at that pace would be on or before the last day.
-- A suggested plan has at most 365 trips, keeps within the cod allowance, and ends with nothing to
-  lease. That says nothing of the trips before its last, and a plan of no trips would do.
+- A suggested plan has at most 365 trips, keeps within the cod allowance, and leaves nothing uncovered
+  after any of its trips, taken as evenly mixed. A plan of no trips would do.
 
 **Leases**
 
-- Entering a whole forecast's lease settles the year after its last trip, and each kilogram less leaves
-  one uncovered. That too says nothing of the earlier trips.
-- Once the lease for the trips that fit is entered, none of them leaves anything uncovered. It's just the
-  last trip's lease wherever that will do. Otherwise it's more, but no more than would be needed without
-  any swaps, and it isn't always the least. The search for it always ends.
+- Once the lease for some trips is entered, none of them leaves anything uncovered. That goes for a whole
+  forecast, and for the trips that fit. The search for it always ends.
+- It's just what the last trip leaves uncovered wherever that will do, and then each kilogram less leaves
+  one uncovered. Otherwise it's more, but no more than would be needed without any swaps, and it isn't
+  always the least.
 - A lease's cost is its kilograms times their prices, and there's none if a price is missing.
 
 ## What's checked as it runs
 
-- The lease for the trips that fit is found by trying it on each of them, on every call. A suggested
-  plan is checked in the same way. The proofs above rest on those checks.
+- A lease is found by trying it on each of its trips, on every call. A suggested plan is checked in the
+  same way. The proofs above rest on those checks.
 - A saved book or a backup is refused if a figure is out of range or a trip is outside its years.
 
 ## What's only tested

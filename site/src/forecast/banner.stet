@@ -12,7 +12,7 @@ pub view ForecastBanner(premise: Str, ahead: Forecast, children: view()) {
     headline={verdict.headline(ahead)}
     is_warning={ahead.choke() is not none}
   >
-    <p class="advice">{verdict.advice(ahead, logbook.terms)}</p>
+    <p class="advice">{verdict.advice(ahead, outlook.season)}</p>
     if verdict.time_warning(ahead, outlook.trips_that_fit, outlook.season) is some(warning) {
       <p class="time-left">{warning}</p>
     }

@@ -5,8 +5,10 @@ import test_tabs { BrowserTab, css }
 import ../fixture { open_book, saved_book }
 import ../rules/book { Book }
 import ../rules/helpers { trip }
+import ../rules/species { Species }
 import ../rules/terms { Direction, Terms, YearTerms }
 import ../rules/weights { Kg }
+import ../wording { listed }
 
 with test_tabs
 
@@ -14,7 +16,8 @@ with test_tabs
 fn contested_year(cod: Kg, haddock: Kg, saithe: Kg) -> YearTerms {
   var year = YearTerms { total_swap_cap: 100, swap_in_cap: 100 }
   year.set(:cod, Terms { quota: cod, swap_out_cap: 0 })
-  year.set(:haddock, Terms { quota: haddock, swap_out_cap: 100 })
+  year.set(:haddock, Terms { quota: haddock, swap_out_cap: 100, price: 50 })
+  year.set(:ling, Terms { price: 50 })
   year.set(:tusk, Terms { price: 50 })
   year.set(:saithe, Terms { quota: saithe, swap_out_cap: 100 })
   year.set_allowed(Direction { from: :saithe, to: :tusk }, false)
@@ -46,7 +49,9 @@ test "the lease that's advised for fishing out the cod lets the boat do so" {
   expect tab.texts(css(".banner .advice")) == [
     "To cover what's been landed, lease 100 kg of tusk (5,000 kr). To fish out the cod in 6 more trips, lease 200 kg of tusk (10,000 kr) in all.",
   ]
+  expect tab.has_text(css("main"), "An earlier trip is short of more than the last")
   record_leases(tab)
+  expect not tab.has_text(css("main"), "An earlier trip is short of more than the last")
   expect tab.texts(css(".banner h2"))
     == ["The cod lasts 6 more trips, and nothing stops you sooner"]
 }
@@ -77,9 +82,13 @@ test "every place advises the same lease, and nothing stops the boat once it's r
   expect tab.texts(css(".banner h2"))
     == ["The cod lasts {trips} more trips, and nothing stops you sooner"]
 
-  leased = saved_book(tab).terms(2026).of(:tusk).leased_in
-  cost = "{(leased * 50).with_commas()} kr"
-  expect advice.ends_with("{trips} more trips, lease {leased} kg of tusk ({cost}) in all.")
-  expect row.ends_with(" {leased} kg tusk {cost}")
-  expect column == ["0", "0", "0", "{leased}", "0"]
+  terms = copy saved_book(tab).terms(2026)
+  leases = Species.all[..5].map(species => (species.name, terms.of(species).leased_in))
+  short = leases.filter(((_, kg)) => kg > 0)
+  cost = "{(50 * leases.sum(((_, kg)) => Int(kg))).with_commas()} kr"
+  in_all = if advice.starts_with("To cover what's been landed") { " in all" } else { "" }
+  amounts = listed(short.map(((name, kg)) => "{kg} kg of {name}"))
+  expect advice.ends_with("{trips} more trips, lease {amounts} ({cost}){in_all}.")
+  expect row.ends_with(" {listed(short.map(((name, kg)) => "{kg} kg {name}"))} {cost}")
+  expect column == leases.map(((_, kg)) => "{kg}")
 }

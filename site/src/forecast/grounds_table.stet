@@ -38,7 +38,8 @@ const columns = [
 fn row_for(ground: Ground) -> GroundRow {
   ahead = outlook.season.until_cod_is_gone(ground.mix)
   choke = ahead.choke()
-  short = ahead.end().accounts.filter(account => account.uncovered > 0)
+  needed = outlook.season.lease_for(ground.mix, ahead.trips())
+  short = Species.all.filter(species => needed.of(species) > 0)
   GroundRow {
     key: ground.key,
     name: ground.name,
@@ -46,9 +47,9 @@ fn row_for(ground: Ground) -> GroundRow {
     first_out: if choke is none and ahead.uses_up_cod() { :cod } else { choke?.species },
     lasts: choke?.safe_trips() else ahead.trips(),
     stranded: choke.map(it => ahead.stranded_cod(it)) else max(ahead.end().of(:cod).left(), 0),
-    lease: listed(short.map(it => "{kg(it.uncovered)} {it.species.in_sentence()}")),
+    lease: listed(short.map(it => "{kg(needed.of(it))} {it.in_sentence()}")),
     time_left: verdict.time_left(ahead, outlook.trips_that_fit),
-    cost: lease_cost(ahead.end().uncovered(), logbook.terms),
+    cost: lease_cost(needed, logbook.terms),
   }
 }
 

@@ -5,7 +5,7 @@ import ../logbook
 import ../outlook
 import ../parts { SpeciesTable, drawn_column }
 import ../rules/forecast { Forecast }
-import ../rules/species { Species }
+import ../rules/species { Species, Tally }
 import ../wording { figure, more_trips }
 import ./verdict
 
@@ -19,23 +19,32 @@ const columns = [
 ]
 
 pub view LeaseTable(ahead: Forecast) {
+  live needed = outlook.season.lease_for(ahead.mix, ahead.trips())
+
   <section>
     <header>
       <hgroup>
         <h2>"After {more_trips(ahead.trips())}"</h2>
-        <p>"How the year would settle, in kilograms."</p>
+        <p>
+          "How the year would settle, in kilograms."
+          if @needed != ahead.end().uncovered() {
+            " An earlier trip is short of more than the last, so the lease covers that too."
+          }
+        </p>
       </hgroup>
-      if not ahead.end().is_covered() {
-        <button on.click={record_leases(ahead)}>"Record these leases"</button>
+      if @needed != Tally.zero() {
+        <button on.click={record_leases(ahead, @needed)}>"Record these leases"</button>
       }
     </header>
     <SpeciesTable class="leases" label="Leases" shown={logbook.species} columns={columns}>
-      view content(species, field) { <Cell ahead={ahead} species={species} field={field}/> }
+      view content(species, field) {
+        <Cell ahead={ahead} species={species} lease={@needed.of(species)} field={field}/>
+      }
     </SpeciesTable>
   </section>
 }
 
-view Cell(ahead: Forecast, species: Species, field: Str) {
+view Cell(ahead: Forecast, species: Species, lease: Int, field: Str) {
   account = ahead.end().of(species)
 
   match field {
@@ -48,16 +57,15 @@ view Cell(ahead: Forecast, species: Species, field: Str) {
     "left" => "{figure(account.left())}"
     "swapped" => "{figure(account.swapped_in - account.swapped_out)}"
     "borrowed" => "{figure(account.borrowed)}"
-    else => <strong class.danger={account.uncovered > 0}>{figure(account.uncovered)}</strong>
+    else => <strong class.danger={lease > 0}>{figure(lease)}</strong>
   }
 }
 
-action record_leases(ahead: Forecast) {
+action record_leases(ahead: Forecast, needed: Tally) {
   skip if running
 
   seen = copy logbook.book
   year = logbook.year  // The next one may begin while the question is open.
-  needed = ahead.end().uncovered()
   effect = match verdict.time_warning(ahead, outlook.trips_that_fit, outlook.season) {
     some(warning) => "{warning} It's the lease for {more_trips(ahead.trips())} that"
     none => "That"

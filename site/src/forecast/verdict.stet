@@ -19,9 +19,9 @@ pub fn headline(ahead: Forecast) -> Text {
   }
 }
 
-pub fn advice(ahead: Forecast, terms: YearTerms) -> Text {
+pub fn advice(ahead: Forecast, season: Season) -> Text {
   choke = ahead.choke() else return without_lease(ahead.end())
-  (now, at_end) = (ahead.steps[0].uncovered(), ahead.end().uncovered())
+  (terms, now) = (season.terms, ahead.steps[0].uncovered())
   var sentences = List<Text>()
   if choke.trip == 0 {
     sentences.push("To cover what's been landed, lease {leases(now, terms)}.")
@@ -29,10 +29,11 @@ pub fn advice(ahead: Forecast, terms: YearTerms) -> Text {
     sentences.push("That would leave {kg(ahead.stranded_cod(choke))} of cod uncaught.")
   }
 
-  if ahead.trips() > 0 and not ahead.end().is_covered() {
+  if ahead.trips() > 0 {
+    needed = season.lease_for(ahead.mix, ahead.trips())
     aim = if ahead.uses_up_cod() { "To fish out the cod in" } else { "To make" }
     in_all = if choke.trip == 0 { " in all" } else { "" }
-    sentences.push("{aim} {more_trips(ahead.trips())}, lease {leases(at_end, terms)}{in_all}.")
+    sentences.push("{aim} {more_trips(ahead.trips())}, lease {leases(needed, terms)}{in_all}.")
   }
 
   sentences.join(" ")

@@ -76,16 +76,27 @@ pub fn suggest(season: Season, mixes: [Mix]) -> List<Size>? {
   var best = List.filled(mixes.size, Size(0))
   var most_cod = try cod_without_leasing(season, mixes, best)
   loop {
-    (next, cod) = best_neighbor(season, mixes, best) else return best
-    if cod <= most_cod or cod_without_leasing(season, mixes, next) is none { return best }
-    (best, most_cod) = (next, cod)
+    (best, most_cod) = neighbors(season, mixes, best)
+        .first_where(((plan, cod)) => cod > most_cod and can_be_followed(season, mixes, plan))
+      else return best
   }
+}
+
+// A plan that ends with nothing to lease may still be short on the way, since the swaps change as
+// the fish are caught.
+fn can_be_followed(season: Season, mixes: [Mix], counts: [Size]) -> Bool {
+  require mixes.size == counts.size
+
+  if cod_without_leasing(season, mixes, counts) is none { return false }
+  mix = blend(mixes, counts) else return true
+  season.forecast(mix, mix.trips).choke() is none
 }
 
 // Giving up a few trips on one ground may make room for many on another.
 const most_given_up = 3
 
-fn best_neighbor(season: Season, mixes: [Mix], counts: [Size]) -> (List<Size>, Int)? {
+// Returns the plans nearby with the cod that each lands, and the best first.
+fn neighbors(season: Season, mixes: [Mix], counts: [Size]) -> List<(List<Size>, Int)> {
   var starts: List<List<Size>> = [counts]
   for ground, count in counts {
     for given_up in 1..=min(count, most_given_up) {
@@ -95,14 +106,14 @@ fn best_neighbor(season: Season, mixes: [Mix], counts: [Size]) -> (List<Size>, I
     }
   }
 
-  var neighbors = List<(List<Size>, Int)>()
+  var plans = List<(List<Size>, Int)>()
   for start in starts {
     for ground in 0..mixes.size {
-      if filled(season, mixes, start, ground) is some(plan) { neighbors.push(plan) }
+      if filled(season, mixes, start, ground) is some(plan) { plans.push(plan) }
     }
   }
 
-  neighbors.max_by(((plan, cod)) => (cod, -plan.sum()))
+  plans.sorted_by(((plan, cod)) => (-cod, plan.sum()))
 }
 
 // Adds trips to one ground for as long as they fit, and returns none if not even one does.
