@@ -111,3 +111,20 @@ test "saving the form doesn't undo another tab's correction of the same trip" {
   first.click("Save trip")
   expect totals(second) == ["2,121", "1,400"]
 }
+
+fn log_trip(tab: BrowserTab, date: Str, tusk: Int) {
+  tab.click("Log a trip")
+  tab.type("Landed on", date)
+  tab.type("Tusk, whole", "{tusk}")
+  tab.click("Save trip")
+}
+
+test "deleting a trip that another tab has undone doesn't delete the next one" {
+  (first, second) = (open_book(), open_tab("/"))
+  log_trip(second, "2027-02-01", 77)
+  first.click("Open the trip of 1 Feb 2027")
+  second.click("Undo")
+  log_trip(second, "2027-02-09", 500)
+  first.click("Delete trip")
+  expect totals(second) == ["500", "1,120", "1,400"]
+}
