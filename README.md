@@ -123,6 +123,8 @@ views: that a screen passes the right year to a rule and draws its answer is onl
   no leases. Adding a species changes no figure. Removing one changes no other species' terms, and is
   refused for cod and for anything that's been landed. A year with trips can't be removed. None of
   these touches a trip, and nothing changes a book's first year.
+- Restoring a backup keeps all its trips and limits. Neither that, a new book nor Undo gives one trip's
+  number to another. That an edit which is open in another tab then leaves the book alone is only tested.
 - Every species that has a landing, a quota or a lease is among those that the screens list.
 
 **Forecasts**

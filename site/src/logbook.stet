@@ -89,7 +89,7 @@ pub fn change_terms(species: Species, make_change: pure fn(edit Terms)) {
 // Puts another book in this one's place, as a step that can be undone.
 pub fn replace_book(other: Book) {
   @history.record(copy @store.value)
-  @store.set(Saved { book: other, is_example: false })
+  @store.set(Saved { book: @book.replaced_by(other), is_example: false })
   @chosen_year = none
 }
 
@@ -100,10 +100,14 @@ pub fn start_next_year() {
 
 pub fn step_back() {
   var saved = copy @store.value
-  if @history.undo(edit saved) { @store.set(saved) }
+  if @history.undo(edit saved) { return_to(saved) }
 }
 
 pub fn step_forward() {
   var saved = copy @store.value
-  if @history.redo(edit saved) { @store.set(saved) }
+  if @history.redo(edit saved) { return_to(saved) }
+}
+
+fn return_to(saved: Saved) {
+  @store.set(Saved { ..saved, book: @book.undone_to(saved.book) })
 }

@@ -1,5 +1,5 @@
 import test_tabs { BrowserTab, css, open_tab }
-import ../fixture { open_book }
+import ../fixture { open_book, saved_book }
 
 with test_tabs
 
@@ -18,10 +18,14 @@ test "a backup moves the book to another browser" {
   choose_file(phone, backup.body)
   expect phone.is_visible("The backup has 3 trips, and your book has 40.")
   phone.click("Cancel")
-  expect phone.value("Name") == "Sæborg SH 88"
+  expect phone.value("Name") == "Sæborg SH 88" and phone.is_visible("Start my own book")
   choose_file(phone, backup.body)
   phone.click("Replace")
-  expect phone.stored(:unsent, "landing-grid") == tab.stored(:unsent, "landing-grid")
+  (moved, original) = (saved_book(phone), saved_book(tab))
+  expect (moved.boat, moved.first_year) == (original.boat, original.first_year)
+  expect moved.years == original.years and moved.openings == original.openings
+  expect moved.trips.values() == original.trips.values()
+  expect not phone.is_visible("Start my own book")
 }
 
 test "a file that isn't a sound book changes nothing" {

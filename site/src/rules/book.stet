@@ -41,6 +41,38 @@ pub fn Book.new(boat: Str, first_year: StartYear, terms: YearTerms) -> Book {
   Book { boat, first_year, years: [terms] }
 }
 
+// Another tab may still be editing one of this book's trips, which it knows by its id. So a book that
+// takes this one's place never gives that id to a different trip. These two see to that.
+pub fn Book.undone_to(self, version: Book) -> Book {
+  claim result.next_id >= @next_id
+  claim identical(result.trips, version.trips) and result.has_setup_of(version)
+
+  Book { ..version, next_id: max(@next_id, version.next_id) }
+}
+
+pub fn Book.replaced_by(self, other: Book) -> Book {
+  claim result.next_id >= @next_id and every id, _ in result.trips { id >= @next_id }
+  claim result.trips.values() == other.trips.values() and result.has_setup_of(other)
+
+  var book = Book { ..other, trips: Map(), next_id: @next_id }
+  trips = other.trips.values()
+  for done, trip in trips {
+    invariant book.trips.values() == trips[..done] and book.has_setup_of(other)
+    invariant book.next_id >= @next_id and every id, _ in book.trips { id >= @next_id }
+
+    book.log(trip) catch _ { panic("a book has the year of each of its trips") }
+  }
+
+  book
+}
+
+spec fn Book.has_setup_of(self, other: Book) -> Bool {
+  identical(
+    (@boat, @first_year, @years, @openings),
+    (other.boat, other.first_year, other.years, other.openings),
+  )
+}
+
 pub fn Book.last_year(self) -> Int { @first_year + @years.size - 1 }
 
 pub fn Book.has_year(self, year: Int) -> Bool { @first_year <= year <= @last_year() }
