@@ -1,5 +1,5 @@
-import test_tabs { BrowserTab, css, open_tab, role, wait }
-import ../fixture { open_book, small_book }
+import test_tabs { BrowserTab, css, open_blank_tab, open_tab, role, wait }
+import ../fixture { open_book, saved_book, small_book }
 import ../rules/terms { Terms }
 
 with test_tabs
@@ -127,4 +127,15 @@ test "deleting a trip that another tab has undone doesn't delete the next one" {
   log_trip(second, "2027-02-09", 500)
   first.click("Delete trip")
   expect totals(second) == ["500", "1,120", "1,400"]
+}
+
+// A test's clock starts on 1 March, which is 186 days before 3 September.
+test "a trip that's logged on 3 September isn't slipped into the old year" {
+  _ = open_blank_tab()
+  wait(24h * 186)
+  tab = open_book()
+  tab.click("Log a trip")
+  tab.type("Cod, whole", "5000")
+  tab.click("Save trip")
+  expect saved_book(tab) == small_book()
 }
