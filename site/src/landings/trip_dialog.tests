@@ -139,3 +139,24 @@ test "a trip that's logged on 3 September isn't slipped into the old year" {
   tab.click("Save trip")
   expect saved_book(tab) == small_book()
 }
+
+// The days are 31 August, 1 September and 3 September.
+test "the form opens on today's date or on none, whichever year is shown" {
+  set_time_limit(120s)
+  var book = small_book()
+  book.start_next_year()
+  (days, today, its_year) = each(
+    (183, "2027-08-31", "2026/27"),
+    (184, "2027-09-01", "2027/28"),
+    (186, "2027-09-03", "2027/28"),
+  )
+  _ = open_blank_tab()
+  wait(24h * days)
+  tab = open_book(book: book)
+  for year in ["2025/26", "2026/27", "2027/28"] {
+    tab.type("Fishing year", year)
+    tab.click("Log a trip")
+    expect tab.value("Landed on") == (if year == its_year { today } else { "" })
+    tab.click("Cancel")
+  }
+}
