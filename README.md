@@ -74,6 +74,7 @@ changes as they're caught, and the swaps with it. The lease is then larger, and 
 more than the least that would do. **Record these leases** adds the whole forecast's lease to the year
 that it asked about.
 
+**Log a trip** opens on today's date, or with none if today isn't in the year that's shown.
 A date that's typed or pasted in the grid has its day first, whatever the browser's language: 6.1.2027
 and 06/01/2027 are 6 January. 2027-01-06 and 6 Jan 2027 will do too.
 

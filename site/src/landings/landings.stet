@@ -3,7 +3,7 @@ import icons { Icon }
 import ../forecast/banner { ClosedBanner, ForecastBanner }
 import ../logbook
 import ../outlook
-import ../rules/trips { Trip, first_day, last_day, year_label }
+import ../rules/trips { Trip, year_label }
 import ./gauges { Gauges }
 import ./rows
 import ./trip_dialog { Opened, TripDialog }
@@ -13,10 +13,7 @@ pub view Landings() {
   var opened: Opened? = none
   live trips = rows.of_year(logbook.book, logbook.year)
 
-  fn open_new_trip() {
-    date = min(max(logbook.today, first_day(logbook.year)), last_day(logbook.year))
-    @opened = Opened { id: none, trip: Trip { date } }
-  }
+  fn open_new_trip() { @opened = Opened { id: none, trip: Trip { date: logbook.today } } }
 
   <title>"Landings · Landing Grid"</title>
   <header>

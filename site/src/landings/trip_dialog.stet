@@ -17,7 +17,13 @@ import ./rows { Cells, cells_for }
 pub data Opened { id: Int?, trip: Trip }
 
 pub view TripDialog(opened: Opened, on.close) {
-  var date: Date? = opened.trip.date
+  // A new trip in any year but today's has no date that could be taken for granted.
+  var date: Date? = if fishing_year(opened.trip.date) == logbook.year {
+    opened.trip.date
+  } else {
+    none
+  }
+
   var ground = opened.trip.ground
   var cells = Species.all.map(species => cells_for(opened.trip.landed(species)))
   var problem: Text? = none

@@ -80,7 +80,7 @@ test "a trip that another tab has deleted isn't brought back by saving it" {
   expect first.is_visible("That trip has been deleted.") and totals(second) == ["1,400"]
 }
 
-test "a new trip's date follows the calendar, and stays in the year that's shown" {
+test "a new trip's date follows the calendar, and is left to be typed in a past year" {
   tab = open_book()
   wait(24h)
   tab.click("Log a trip")
@@ -88,7 +88,7 @@ test "a new trip's date follows the calendar, and stays in the year that's shown
   tab.click("Cancel")
   tab.type("Fishing year", "2025/26")
   tab.click("Log a trip")
-  expect tab.value("Landed on") == "2026-08-31"
+  expect tab.value("Landed on") == ""
 }
 
 test "the form converts at the factor of the year that its date is in" {
@@ -137,7 +137,7 @@ test "a trip that's logged on 3 September isn't slipped into the old year" {
   tab.click("Log a trip")
   tab.type("Cod, whole", "5000")
   tab.click("Save trip")
-  expect saved_book(tab) == small_book()
+  expect saved_book(tab) == small_book() and tab.is_visible(css("dialog"))
 }
 
 // The days are 31 August, 1 September and 3 September.
