@@ -159,3 +159,19 @@ test "a date is saved as the day that was meant, in any spelling and language" {
     }
   }
 }
+
+// Whether `words` are in the window, where the skipper is looking, and not somewhere below it.
+fn is_in_sight(tab: BrowserTab, words: Str, window_height: F64) -> Bool {
+  messages = css(":is(.toast, [role=status]):not(:empty)")
+  boxes = tab.bounding_boxes(messages)
+  tab.texts(messages).find_where(it => it.contains(words)) is some(at)
+    and 0.0 <= boxes[at].y <= window_height - boxes[at].height
+}
+
+test "a paste that's turned down says so where it can be seen" {
+  tab = open_tab("/")
+  tab.resize(1280, 720)
+  tab.click(cell(1, 3))
+  tab.paste(css("[role=grid]"), "5000\t12.5\n6000\t7")
+  expect tab.is_disabled("Undo") and is_in_sight(tab, "must be whole kilograms", 720.0)
+}
