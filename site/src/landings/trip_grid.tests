@@ -175,3 +175,31 @@ test "a paste that's turned down says so where it can be seen" {
   tab.paste(css("[role=grid]"), "5000\t12.5\n6000\t7")
   expect tab.is_disabled("Undo") and is_in_sight(tab, "must be whole kilograms", 720.0)
 }
+
+// An empty block stands for the Delete key. Each is tried twice, since the words are the same then.
+test "whatever the grid turns down, it gives its reason in sight each time" {
+  set_time_limit(120s)
+  (column, block, reason) = each(
+    (3, "1\t2.5", "must be whole kilograms"),
+    (3, "1\n".repeat(13), "doesn't fit"),
+    (10, "1\t2\t3", "doesn't fit"),
+    (11, "1", "Nothing was"),
+    (1, "soon", "isn't in the right format"),
+    (1, "", "can't be blank"),
+    (1, "2019-01-01", "which this book doesn't have"),
+  )
+
+  tab = open_tab("/")
+  tab.resize(1280, 720)
+  for _ in 0..2 {
+    tab.click(cell(1, column))
+    if block.is_empty() { tab.press("delete") } else { tab.paste(css("[role=grid]"), block) }
+    expect tab.is_disabled("Undo") and is_in_sight(tab, reason, 720.0)
+    expect not tab.has_text(css("main"), "Changed ")
+    tab.click("Dismiss")
+  }
+
+  tab.click(cell(1, 3))
+  tab.paste(css("[role=grid]"), "1")
+  expect tab.has_text(css("main"), "Changed 1 cell") and tab.count(css(".toast")) == 0
+}
