@@ -38,6 +38,8 @@ main.flow > section { margin-top: 1.75rem }
 .trip-grid th button:has(*) { text-align: end }
 .trip-grid .open-trip { position: absolute; inset-inline-end: 0.2rem; top: calc(50% - 0.9rem); color: var(--muted-foreground) }
 
+.trip-grid.hides-news ~ [role=status] { visibility: hidden }
+
 /* A press focuses the grid, and the browser would then scroll it out from under the pointer. */
 .trip-grid [role=grid]:is(:hover, :active) { scroll-margin-block: -100vh }
 

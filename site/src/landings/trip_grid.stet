@@ -12,15 +12,19 @@ import ../wording { conversion, explain, figure }
 import ./rows { Condition, TripRow }
 
 pub view TripGrid(trips: List<TripRow>, on.open: TripRow) {
+  var was_refused = false
   live table = data_table.table(trips, row => "{row.id}", columns(logbook.species), is_paged: false)
   live cursor = grid.cursor(
     @table,
     can_edit: (_, field) => field != "total",
-    on.edit: correct(value),
+    on.edit: @was_refused = not correct(value),
     on.open: on.open(value),
   )
 
   live problem = @cursor.editing?.problem
+
+  // The grid takes every edit for saved, even one that the book turns down.
+  live is_news_false = @was_refused and @cursor.news.starts_with("Changed")
 
   // The grid gives its reason under its last row, which may be off the screen.
   task announce_problem {
@@ -29,7 +33,22 @@ pub view TripGrid(trips: List<TripRow>, on.open: TripRow) {
     if @problem is some(reason) { toasts.show(reason, kind: :warning) }
   }
 
-  <grid.Grid table={@table} cursor={@cursor} label="Trips" class="trip-grid pin-first">
+  // The same goes for a paste or a Delete. This runs just after the grid has dealt with one.
+  fn announce_refusal() {
+    news = @cursor.news
+    is_refusal = news.starts_with("Nothing was") or news.ends_with("can't be edited.")
+    if is_refusal and @cursor.editing is none { toasts.show(news, kind: :warning, duration: 10s) }
+  }
+
+  <grid.Grid
+    table={@table}
+    cursor={@cursor}
+    label="Trips"
+    class="trip-grid pin-first"
+    class.hides-news={@is_news_false}
+    on.paste={announce_refusal()}
+    on.keyup={if event.key is "Delete" | "Backspace" { announce_refusal() }}
+  >
     view cell(row, field) {
       <Cell row={row} field={field}/>
       if field == "date" {
@@ -70,11 +89,13 @@ fn weight_column(species: Species, condition: Condition) -> data_table.Column {
 }
 
 // A paste changes several trips at once, and either all of them are corrected or none is.
-fn correct(edits: List<grid.Edit<TripRow>>) {
+// Returns whether they are.
+fn correct(edits: List<grid.Edit<TripRow>>) -> Bool {
   logbook.change(
     book => for it in edits { rows.correct(edit book, it.before, it.after) }
   ) catch refusal {
-    return toasts.show(explain(refusal), kind: :error)
+    toasts.show(explain(refusal), kind: :error)
+    return false
   }
 
   for it in edits {
@@ -83,6 +104,8 @@ fn correct(edits: List<grid.Edit<TripRow>>) {
       toasts.show("The trip of {wording.day(it.after.date)} has moved to {year_label(year)}.")
     }
   }
+
+  true
 }
 
 view Cell(row: TripRow, field: Str) {

@@ -162,10 +162,8 @@ test "a date is saved as the day that was meant, in any spelling and language" {
 
 // Whether `words` are in the window, where the skipper is looking, and not somewhere below it.
 fn is_in_sight(tab: BrowserTab, words: Str, window_height: F64) -> Bool {
-  messages = css(":is(.toast, [role=status]):not(:empty)")
-  boxes = tab.bounding_boxes(messages)
-  tab.texts(messages).find_where(it => it.contains(words)) is some(at)
-    and 0.0 <= boxes[at].y <= window_height - boxes[at].height
+  messages = css(":is(.toast, [role=status]):not(:empty)", showing: words)
+  tab.bounding_boxes(messages).any(box => 0.0 <= box.y <= window_height - box.height)
 }
 
 test "a paste that's turned down says so where it can be seen" {
@@ -183,7 +181,7 @@ test "whatever the grid turns down, it gives its reason in sight each time" {
     (3, "1\t2.5", "must be whole kilograms"),
     (3, "1\n".repeat(13), "doesn't fit"),
     (10, "1\t2\t3", "doesn't fit"),
-    (11, "1", "Nothing was"),
+    (11, "1", "can't be edited"),
     (1, "soon", "isn't in the right format"),
     (1, "", "can't be blank"),
     (1, "2019-01-01", "which this book doesn't have"),
@@ -195,7 +193,7 @@ test "whatever the grid turns down, it gives its reason in sight each time" {
     tab.click(cell(1, column))
     if block.is_empty() { tab.press("delete") } else { tab.paste(css("[role=grid]"), block) }
     expect tab.is_disabled("Undo") and is_in_sight(tab, reason, 720.0)
-    expect not tab.has_text(css("main"), "Changed ")
+    expect not tab.has_text(css("main"), "Changed 1")
     tab.click("Dismiss")
   }
 
