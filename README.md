@@ -24,7 +24,8 @@ It opens on a made-up boat. Press **Start my own book**, enter your quota, and l
 
 The starting factors and caps are typical, and aren't official.
 
-The book is saved only in this browser. Your plan and the Undo history last until a reload.
+The book is saved only in this browser. A field is saved at Enter or when you leave it, and the page asks
+before Back or a reload drops what you're typing. Your plan and the Undo history last until a reload.
 
 ## The rules that it keeps
 

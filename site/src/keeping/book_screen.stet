@@ -1,4 +1,5 @@
 // The screen for the book as a whole: its boat, its years and its files.
+import ../leaving { EntryField }
 import ../logbook
 import ../rules/trips { year_label }
 import ./backups { Backups }
@@ -9,7 +10,7 @@ pub view BookScreen() {
   <header>
     <hgroup>
       <h1>"Your book"</h1>
-      <p>"It's saved in this browser as you type, and is never sent anywhere."</p>
+      <p>"It's saved in this browser as you go, and is never sent anywhere."</p>
     </hgroup>
   </header>
   <div class="cards">
@@ -26,9 +27,9 @@ view Boat() {
     <h2>"Boat"</h2>
     <label>
       "Name"
-      <input
-        value={logbook.book.boat}
-        on.change={logbook.change(book => book.boat = value.trim())}
+      <EntryField
+        shown={logbook.book.boat}
+        on.enter={logbook.change(book => book.boat = value.trim())}
       />
     </label>
     <div class="row"><button on.click={@is_starting = true}>"Start a new book"</button></div>

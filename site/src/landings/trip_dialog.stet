@@ -4,6 +4,7 @@ import time { Date }
 import widgets/combobox
 import widgets/dialog
 import widgets/toasts
+import ../leaving { AskBeforeLeaving }
 import ../logbook
 import ../parts { SpeciesName }
 import ../rules/grounds
@@ -27,6 +28,7 @@ pub view TripDialog(opened: Opened, on.close) {
   var ground = opened.trip.ground
   var cells = Species.all.map(species => cells_for(opened.trip.landed(species)))
   var problem: Text? = none
+  var is_typed_in = false
 
   // The conversions follow the date, since each year has its own factors.
   live year = @date.map(it => fishing_year(it)) else logbook.year
@@ -63,7 +65,7 @@ pub view TripDialog(opened: Opened, on.close) {
   }
 
   <dialog.AlertDialog class="trip-dialog" aria-label={@title} on.close={on.close()}>
-    <form on.submit={save()} on.input={@problem = none}>
+    <form on.submit={save()} on.input={(@problem, @is_typed_in) = (none, true)}>
       <h2>{@title}</h2>
       <div class="pair">
         <label>"Landed on" <input type="date" required value={edit @date}/></label>
@@ -99,6 +101,7 @@ pub view TripDialog(opened: Opened, on.close) {
       </footer>
     </form>
   </dialog.AlertDialog>
+  if @is_typed_in { <AskBeforeLeaving/> }
 }
 
 view GroundField(edit ground: Text) {

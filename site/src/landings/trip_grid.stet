@@ -3,6 +3,7 @@ import icons { Icon }
 import extra/data_table
 import extra/data_table/grid
 import widgets/toasts
+import ../leaving { AskBeforeLeaving }
 import ../logbook
 import ../rules/ledger { charges }
 import ../rules/species { Species }
@@ -65,6 +66,7 @@ pub view TripGrid(trips: List<TripRow>, on.open: TripRow) {
       }
     }
   </grid.Grid>
+  if @cursor.editing is not none { <AskBeforeLeaving/> }
 }
 
 fn columns(shown: [Species]) -> List<data_table.Column> {
