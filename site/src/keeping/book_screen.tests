@@ -68,3 +68,12 @@ test "a saved book that can't be read is reported, and isn't erased" {
   tab.press("enter")
   expect tab.stored(:unsent, "landing-grid.unread") == "torn"
 }
+
+test "a new book warns of trips that were logged in the made-up boat's" {
+  tab = open_tab("/")
+  tab.click("Log a trip")
+  tab.type("Cod, whole", "77")
+  tab.click("Save trip")
+  tab.click("Start my own book")
+  expect tab.is_visible(css("dialog .warning"))
+}
