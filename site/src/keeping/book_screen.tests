@@ -77,3 +77,19 @@ test "a new book warns of trips that were logged in the made-up boat's" {
   tab.click("Start my own book")
   expect tab.is_visible(css("dialog .warning"))
 }
+
+test "a new book warns just when something has been entered, of whatever kind" {
+  (screen, field) =
+    each(("Book", "Name"), ("Limits", "Cod: Quota (kg)"), ("Limits", "All swaps together (%)"))
+
+  tab = open_tab("/book")
+  tab.click("Start a new book")
+  expect not tab.is_visible(css("dialog .warning"))
+  tab.click("Cancel")
+  tab.click(screen)
+  tab.type(field, "7")
+  tab.press("enter")
+  tab.reload()
+  tab.click("Start my own book")
+  expect tab.is_visible(css("dialog .warning"))
+}
