@@ -1,7 +1,7 @@
 // The form that starts an empty book.
 import router
 import widgets/dialog
-import ../example { starting_terms }
+import ../example { example_book, starting_terms }
 import ../logbook
 import ../rules/book { Book, StartYear }
 import ../rules/trips { fishing_year, year_label }
@@ -21,7 +21,7 @@ pub view NewBookDialog(on.close) {
   <dialog.AlertDialog aria-label="Start a new book" on.close={on.close()}>
     <form on.submit={start()}>
       <h2>"Start a new book"</h2>
-      if not logbook.is_example {
+      if logbook.book != example_book() {
         <p class="alert warning">
           "This replaces the book that you have now. Save a backup first if you want to keep it."
         </p>
