@@ -1,6 +1,7 @@
 import test_tabs { BrowserTab, css, open_blank_tab, open_tab, wait }
 import ../fixture { open_book, saved_book, small_book }
 import ../rules/book { Book }
+import ../rules/helpers { trip }
 import ../rules/terms { YearTerms }
 
 with test_tabs
@@ -89,4 +90,11 @@ test "a picked ground that loses its last trip gives way to the usual mix" {
 test "a book without trips has nothing to forecast" {
   tab = open_book("/forecast", Book("Nýr", 2026, YearTerms {}))
   expect tab.is_visible("Log a trip first.") and headline(tab).is_empty()
+}
+
+// The cod is 100 kg over its allowance, which is borrowed.
+test "a boat that's past its cod isn't told that nothing runs out" {
+  var book = small_book()
+  book.log(trip("2026-10-01", "Bank", cod: 8600))
+  expect open_book("/forecast", book).texts(css(".grounds .species-name")) == ["Cod", "Cod", "Cod"]
 }
