@@ -3,6 +3,7 @@ import ../fixture { open_book, saved_book, small_book }
 import ../rules/book { Book }
 import ../rules/helpers { trip }
 import ../rules/terms { YearTerms }
+import ../rules/weights { Kg }
 
 with test_tabs
 
@@ -97,4 +98,13 @@ test "a boat that's past its cod isn't told that nothing runs out" {
   var book = small_book()
   book.log(trip("2026-10-01", "Bank", cod: 8600))
   expect open_book("/forecast", book).texts(css(".grounds .species-name")) == ["Cod", "Cod", "Cod"]
+}
+
+// There's 8,500 kg of cod left, and 500 kg more can be borrowed.
+test "cod runs out first on every ground, on each side of its allowance and its borrowing" {
+  set_time_limit(120s)
+  var book = small_book()
+  book.log(trip("2026-10-01", "Edge", cod: Kg(each(7501, 8500, 8501, 9000, 9001))))
+  tab = open_book("/forecast", book)
+  expect tab.texts(css(".grounds .species-name")) == ["Cod", "Cod", "Cod"]
 }
