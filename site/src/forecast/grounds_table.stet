@@ -40,11 +40,12 @@ fn row_for(ground: Ground) -> GroundRow {
   choke = ahead.choke()
   needed = outlook.season.lease_for(ground.mix, ahead.trips())
   short = Species.all.filter(species => needed.of(species) > 0)
+  is_cod_gone = ahead.end().of(:cod).left() < ground.mix.over(1).of(:cod)
   GroundRow {
     key: ground.key,
     name: ground.name,
     logged: ground.mix.trips,
-    first_out: if choke is none and ahead.uses_up_cod() { :cod } else { choke?.species },
+    first_out: if choke is none and is_cod_gone { :cod } else { choke?.species },
     lasts: choke?.safe_trips() else ahead.trips(),
     stranded: choke.map(it => ahead.stranded_cod(it)) else max(ahead.end().of(:cod).left(), 0),
     lease: listed(short.map(it => "{kg(needed.of(it))} {it.in_sentence()}")),
