@@ -39,3 +39,10 @@ test "the usual mix is this year's, or else the earlier years'" {
 }
 
 expect Mix { trips: 2, caught: tally(cod: 1500, tusk: 111) }.over(3) == tally(cod: 2250, tusk: 167)
+
+test "a doubled space doesn't make another ground" {
+  var book = two_years()
+  book.log(trip("2026-10-01", "Eldey bank", cod: 500))
+  book.log(trip("2026-10-05", "Eldey  bank", cod: 700))
+  expect known_by(book, 2026).map(it => (it.name, it.mix.trips)) == [("Eldey bank", 2)]
+}
