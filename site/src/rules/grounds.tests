@@ -46,3 +46,16 @@ test "a doubled space doesn't make another ground" {
   book.log(trip("2026-10-05", "Eldey  bank", cod: 700))
   expect known_by(book, 2026).map(it => (it.name, it.mix.trips)) == [("Eldey bank", 2)]
 }
+
+// A spreadsheet's cell may have a space that doesn't break.
+const blanks: List<Text> = [" ", "  ", "\u{a0}", " \u{a0}", "\t"]
+
+test "names that look alike are one ground, and other words are another" {
+  (before, between, after) = (each(blanks), each(blanks), each(blanks))
+  var book = two_years()
+  for name in ["Út af Horni", "{before}út{between}AF Horni{after}", "Útaf Horni"] {
+    book.log(trip("2026-10-01", name, cod: 500))
+  }
+
+  expect known_by(book, 2026).map(it => it.mix.trips) == [2, 1]
+}
