@@ -58,7 +58,8 @@ Overruns are covered in the order that species are listed, by whichever has the 
 cod last. Spare quota is compared by its worth in cod, and a tie goes by the list. If some directions
 are forbidden, another order could sometimes cover more.
 
-A ground's mix is its average trip, over this year and earlier ones. "As usual" is this year's average
+A ground's mix is its average trip, over this year and earlier ones. Capitals and extra spaces in its
+name make no difference, but accents do. "As usual" is this year's average
 trip, or earlier years' until there is one. A forecast runs for as many whole trips as the cod has room
 for, up to 365, even past the year's end.
 

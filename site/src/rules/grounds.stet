@@ -38,8 +38,13 @@ spec fn is_known(trip: Trip, year: Int) -> Bool {
   fishing_year(trip.date) <= year and not trip.is_empty()
 }
 
-// Spellings that differ only in case or spacing share a key.
 pub data Ground { key key: Text, name: Text, mix: Mix }
+
+// Spellings that differ only in case or in the blanks round their words share a key.
+fn key_of(name: Str) -> Text {
+  spaced = name.replace("\u{a0}", " ").replace("\t", " ")
+  unicode.name_key(spaced.split(' ').list().filter(word => not word.is_empty()).join(" "))
+}
 
 pub const unnamed = "Unnamed ground"
 
@@ -49,14 +54,14 @@ pub fn known_by(book: Book, year: Int) -> List<Ground> {
   claim result.all_distinct(ground => ground.key)
   claim every trip in book.trips.values() {
     if is_known(trip, year) {
-      any ground in result { ground.key == unicode.name_key(trip.ground) }
+      any ground in result { ground.key == key_of(trip.ground) }
     }
   }
 
   claim every ground in result { is_ground(ground, book, year) }
 
   known = history(book, year)
-  visits = known.group_by(trip => unicode.name_key(trip.ground))
+  visits = known.group_by(trip => key_of(trip.ground))
   var found = List<Ground>()
   for key, trips in visits {
     invariant every ground in found { is_ground(ground, book, year) and not _rest.has(ground.key) }
@@ -65,22 +70,13 @@ pub fn known_by(book: Book, year: Int) -> List<Ground> {
     }
 
     mix = mix_of(book, trips) else panic("a ground is known by its trips")
-    proof part_of_history(
-      book,
-      year,
-      known,
-      trip => unicode.name_key(trip.ground) == key,
-      trips,
-      mix,
-    )
+    proof part_of_history(book, year, known, trip => key_of(trip.ground) == key, trips, mix)
     name = if key.is_empty() { unnamed } else { unicode.trim(trips[0].ground) }
     found.push(Ground { key, name, mix })
   }
 
   prove every trip in book.trips.values() {
-    if is_known(trip, year) {
-      known.has(trip) and visits.has(unicode.name_key(trip.ground))
-    }
+    if is_known(trip, year) { known.has(trip) and visits.has(key_of(trip.ground)) }
   }
 
   found.sorted_by(ground => (-ground.mix.trips, ground.key))
@@ -89,10 +85,7 @@ pub fn known_by(book: Book, year: Int) -> List<Ground> {
 spec fn is_ground(ground: Ground, book: Book, year: Int) -> Bool {
   opaque
 
-  ground.mix.is_of(
-    book,
-    trip => is_known(trip, year) and unicode.name_key(trip.ground) == ground.key,
-  )
+  ground.mix.is_of(book, trip => is_known(trip, year) and key_of(trip.ground) == ground.key)
 }
 
 // Returns the mix of the year's trips so far, or before the first of them, that of earlier years.
