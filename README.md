@@ -10,6 +10,29 @@ only in Chromium.
     stet prove          # proves the claims
     stet release        # writes the site to site/dist
 
+## Questions for the owner
+
+The spec doesn't settle these. Each says what the page does today.
+
+1. **Should a later year's From last year be open to typing?** It's always worked out. So a book that
+   starts early, with just a few old trips to teach the forecast, carries over the full 15% of quota that
+   was really fished, and the forecast is too hopeful.
+2. **Should an added species ask for its factor and cod equivalent?** It starts with cod's, 0.84 and 1,
+   and so does one that's removed and added again. Its swaps are wrong until they're entered.
+3. **Should a landing date in the future be questioned?** It's taken without a word, and the pace then
+   counts from it. One slip of 2 August for 8 February says "No more trips fit by 31 August".
+4. **Should leasing out more than the allowance be refused?** Swaps and borrowing cover it, as they would
+   a catch.
+5. **Should the page look for the swaps that cover most?** It keeps the order below. With a forbidden
+   direction, that can ask for a lease which another order wouldn't need, and a lease can be a little
+   more than the least that would do.
+6. **Should a year without a pace get a warning of its own?** With landings on only one day, the page
+   advises a lease for all the cod even when the year is nearly over, or is over.
+7. **Should Remove ask before it takes a year?** A year without trips goes at once, with its quota and
+   leases. Undo brings it back until a reload.
+8. **Should My plan be saved, and belong to one year?** It's lost at a reload, follows you to another
+   year, and doesn't count down as trips are logged.
+
 ## Using it
 
 It opens on a made-up boat. Press **Start my own book**, enter your quota, and log a trip.
@@ -22,10 +45,11 @@ It opens on a made-up boat. Press **Start my own book**, enter your quota, and l
 - **Limits** has each year's quota, leases, factors, caps and allowed swap directions.
 - **Book** starts the next year, saves and restores backups, and exports CSV.
 
-The starting factors and caps are typical, and aren't official.
+The starting factors and caps are typical of the first four species, and aren't official.
 
-The book is saved only in this browser. A field is saved at Enter or when you leave it, and the page asks
-before Back or a reload drops what you're typing. Your plan and the Undo history last until a reload.
+The book is saved only in this browser. A field is saved at Enter or when you leave it, and the page
+asks before Back or a reload drops what you're typing. Your plan and the Undo history last until a
+reload.
 
 ## The rules that it keeps
 
@@ -126,8 +150,9 @@ views: that a screen passes the right year to a rule and draws its answer is onl
   no leases. Adding a species changes no figure. Removing one changes no other species' terms, and is
   refused for cod and for anything that's been landed. A year with trips can't be removed. None of
   these touches a trip, and nothing changes a book's first year.
-- Restoring a backup keeps all its trips and limits. Neither that, a new book nor Undo gives one trip's
-  number to another. That an edit which is open in another tab then leaves the book alone is only tested.
+- Restoring a backup keeps all its trips and limits. Its trips, or a new book's, are numbered after the
+  old book's, and Undo never takes the numbering back. That this keeps another tab's open edit from
+  landing on the wrong trip is only tested.
 - Every species that has a landing, a quota or a lease is among those that the screens list.
 
 **Forecasts**
@@ -164,11 +189,13 @@ views: that a screen passes the right year to a rule and draws its answer is onl
 ## What's only tested
 
 - Which of two species runs out first within a trip, and the grounds' names and order.
+- That each panel, row, table and question gives the lease that's proved above.
 - That a suggested plan is a good one. It isn't always the best.
 - That the pace leaves out trips without weights, and that each panel, row and question warns when
   trips don't fit.
-- All that the page reads, shows and saves: the grid's cells and the conversions in them, forms, the
-  figures typed under Limits, the statement's lines, the chart, Undo, two tabs at once, CSV and backups.
+- All that the page reads, shows and saves: the grid's cells and the conversions in them, dates, pastes,
+  forms, the figures typed under Limits, the statement's lines, the chart, Undo, two tabs at once, the
+  question before leaving, CSV and backups.
 
 ## The code
 

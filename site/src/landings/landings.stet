@@ -13,7 +13,9 @@ pub view Landings() {
   var opened: Opened? = none
   live trips = rows.of_year(logbook.book, logbook.year)
 
-  fn open_new_trip() { @opened = Opened { id: none, trip: Trip { date: logbook.today } } }
+  fn open_new_trip() {
+    @opened = Opened { id: none, trip: Trip { date: logbook.today } }
+  }
 
   <title>"Landings · Landing Grid"</title>
   <header>

@@ -41,8 +41,8 @@ pub fn Book.new(boat: Str, first_year: StartYear, terms: YearTerms) -> Book {
   Book { boat, first_year, years: [terms] }
 }
 
-// Another tab may still be editing one of this book's trips, which it knows by its id. So a book that
-// takes this one's place never gives that id to a different trip. These two see to that.
+// Returns another version of this book from its history. Another tab may still be editing a trip,
+// which it knows by its id, so no id that has been given is ever free again.
 pub fn Book.undone_to(self, version: Book) -> Book {
   claim result.next_id >= @next_id
   claim identical(result.trips, version.trips) and result.has_setup_of(version)
@@ -50,6 +50,7 @@ pub fn Book.undone_to(self, version: Book) -> Book {
   Book { ..version, next_id: max(@next_id, version.next_id) }
 }
 
+// Returns `other`, with ids for its trips that this book has never given.
 pub fn Book.replaced_by(self, other: Book) -> Book {
   claim result.next_id >= @next_id and every id, _ in result.trips { id >= @next_id }
   claim result.trips.values() == other.trips.values() and result.has_setup_of(other)

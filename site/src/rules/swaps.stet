@@ -43,7 +43,7 @@ pub spec fn keep_limits(swaps: [Swap], year: YearTerms) -> Bool {
 }
 
 // No swap makes quota out of nothing or costs a kilogram more than it has to, none puts a species
-// over its allowance, and none covers fish that weren't caught.
+// over its allowance, and none covers more than the overrun.
 pub spec fn do_no_harm(swaps: [Swap], year: YearTerms, balances: Tally) -> Bool {
   are_fair = every swap in swaps {
     (from_rate, to_rate) = (year.of(swap.from).rate.units, year.of(swap.to).rate.units)
