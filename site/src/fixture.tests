@@ -50,7 +50,7 @@ pub fn open_book(
 }
 
 data Stored { book: Book, is_example: Bool }
-Stored is Json
+Stored is Json { is_saved = true }
 
 pub fn saved_book(tab: BrowserTab) -> Book {
   text = tab.stored(:unsent, "landing-grid") else panic("nothing is saved")

@@ -12,7 +12,7 @@ import ./rules/terms { Terms, YearTerms }
 import ./rules/trips { fishing_year }
 
 data Saved { book: Book, is_example: Bool }
-Saved is Json
+Saved is Json { is_saved = true }
 
 // Undo would erase what another tab has saved, so such a save ends the history.
 live store = storage.slot(

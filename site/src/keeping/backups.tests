@@ -23,7 +23,7 @@ test "a backup moves the book to another browser" {
   phone.click("Replace")
   (moved, original) = (saved_book(phone), saved_book(tab))
   expect (moved.boat, moved.first_year) == (original.boat, original.first_year)
-  expect moved.years == original.years and moved.openings == original.openings
+  expect moved.years == original.years
   expect moved.trips.values() == original.trips.values()
   expect not phone.is_visible("Start my own book")
 }

@@ -2,8 +2,7 @@
 // A figure is either whole, when a mark can only group thousands, or too small to have thousands,
 // when a mark can only be the decimal one. So no text could be two numbers.
 import json { Json }
-import ../rules/book { Opening }
-import ../rules/terms { Percent, Price, Rate }
+import ../rules/terms { Opening, Percent, Price, Rate }
 import ../rules/weights { Factor, Kg }
 import ../typed_weight { whole_number }
 

@@ -1,7 +1,6 @@
-import json
 import random
 import test_tabs { BrowserTab, css }
-import ../fixture { open_book, overfished_book }
+import ../fixture { open_book, overfished_book, saved_book }
 import ../rules/book { Book }
 import ../rules/terms { Terms }
 import ./terms_tables { Entry }
@@ -11,10 +10,6 @@ with test_tabs
 fn enter(tab: BrowserTab, label: Str, text: Str) {
   tab.type(label, text)
   tab.press("enter")
-}
-
-fn saved_book(tab: BrowserTab) -> Book {
-  json.parse(tab.stored(:unsent, "landing-grid") else "").at("book").decode<Book>()
 }
 
 fn on_landings(tab: BrowserTab, selector: Str) -> List<Text> {
@@ -177,7 +172,7 @@ test "From last year and Lease price take grouped thousands, and no fractions" {
   for (text, kilograms) in [("4.200", 4200), ("-4.200", -4200), ("4,200", 4200), ("4 200", 4200)] {
     enter(tab, "Cod: From last year (kg)", "1")
     enter(tab, "Cod: From last year (kg)", text)
-    expect saved_book(tab).openings.get(:cod) == kilograms
+    expect saved_book(tab).terms(2025).of(:cod).opening == kilograms
   }
 
   expect_refusal(tab, "Cod: From last year (kg)", "4.2", opening_takes)
@@ -227,7 +222,7 @@ fn Field.saved_in(self, book: Book) -> Int {
   (year, cod) = (book.terms(2025), book.terms(2025).of(:cod))
   match self {
     :of_cod(:quota) => cod.quota
-    :of_cod(:opening) => book.openings.get(:cod) else 0
+    :of_cod(:opening) => cod.opening else 0
     :of_cod(:leased_in) => cod.leased_in
     :of_cod(:leased_out) => cod.leased_out
     :of_cod(:price) => cod.price

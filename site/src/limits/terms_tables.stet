@@ -119,8 +119,8 @@ view CarriedIn(species: Species, label: Str) {
       placeholder="0"
       label={label}
       kind={figures.opening}
-      shown={logbook.book.openings.get(species).map(it => "{it}") else ""}
-      on.set={logbook.change(book => book.openings[species] = value)}
+      shown={logbook.terms.of(species).opening.map(it => "{it}") else ""}
+      on.set={logbook.change_terms(species, it => it.opening = value)}
     />
   } else {
     <span class="worked-out">{figure(logbook.settled.of(species).carried_in)}</span>

@@ -1,14 +1,10 @@
 // All that the skipper has entered. It holds no balances: those are worked out from it afresh.
 import json { Json }
 import ./species { Species }
-import ./terms { YearTerms }
+import ./terms { Opening, Terms, YearTerms }
 import ./trips { Trip, fishing_year }
 
 pub type StartYear = Int where 1990 <= it <= 2200, "must be a year from 1990 to 2200"
-
-// What the year before the book began carried over, or as a negative number, what it borrowed.
-pub type Opening = Int
-  where -100_000_000 <= it <= 100_000_000, "must be whole kilograms, up to 100,000,000 either way"
 
 pub type Refusal = outside_years(Int) | no_such_trip
 
@@ -16,7 +12,6 @@ pub type Book {
   pub boat: Text,
   pub readonly first_year: StartYear,
   pub readonly years: List<YearTerms>,
-  pub openings: Map<Species, Opening> = Map(),
   pub readonly trips: Map<Int, Trip> = Map(),
   pub readonly next_id: Int = 1,
 }
@@ -35,7 +30,43 @@ pub type Book {
     drop_species,
   ] { identical(@years, old @years) }
 
-pub Book is Json
+// A backup is a Book by itself, so this is marked as saved even though the page's slot holds one.
+pub Book is Json {
+  is_saved = true
+  version = 2
+
+  fn upgrade(take old: BookV1) -> Book {
+    var years = copy old.years
+    for species, opening in old.openings {
+      invariant years.size == old.years.size
+
+      years[0].set(species, Terms { ..years[0].of(species), opening })
+    }
+
+    Book {
+      boat: old.boat,
+      first_year: old.first_year,
+      years,
+      trips: old.trips,
+      next_id: old.next_id,
+    }
+  }
+}
+
+// Older books and backups keep the first year's From last year apart from its terms.
+type BookV1 {
+  boat: Text,
+  first_year: StartYear,
+  years: List<YearTerms>,
+  openings: Map<Species, Opening> = Map(),
+  trips: Map<Int, Trip> = Map(),
+  next_id: Int = 1,
+}
+  claim @years.size > 0
+  claim every _, trip in @trips { 0 <= fishing_year(trip.date) - @first_year < @years.size }
+  claim every id, _ in @trips { id < @next_id }
+
+pub BookV1 is Json
 
 pub fn Book.new(boat: Str, first_year: StartYear, terms: YearTerms) -> Book {
   Book { boat, first_year, years: [terms] }
@@ -68,10 +99,7 @@ pub fn Book.replaced_by(self, other: Book) -> Book {
 }
 
 spec fn Book.has_setup_of(self, other: Book) -> Bool {
-  identical(
-    (@boat, @first_year, @years, @openings),
-    (other.boat, other.first_year, other.years, other.openings),
-  )
+  identical((@boat, @first_year, @years), (other.boat, other.first_year, other.years))
 }
 
 pub fn Book.last_year(self) -> Int { @first_year + @years.size - 1 }
@@ -99,7 +127,6 @@ pub fn Book.log(edit self, trip: Trip) -> ignorable Int {
   claim if fails { identical(self, old self) }
   claim if succeeds { not (old @trips).has(result) and @trips.get(result) == trip }
   claim if succeeds { @trips.values() == (old @trips).values() + [trip] }
-  claim identical(@openings, old @openings)
 
   @check_year_of(trip)
   @trips[@next_id] = trip
@@ -113,8 +140,6 @@ fn Book.correct(edit self, id: Int, trip: Trip) {
   claim every other: Int {
     other == id or identical(@trips.get(other), (old @trips).get(other))
   }
-
-  claim identical(@openings, old @openings)
 
   if not @trips.has(id) { fail Refusal.no_such_trip }
   @check_year_of(trip)
@@ -136,7 +161,7 @@ pub fn Book.amend(edit self, id: Int, seen: Trip, typed: Trip) {
     other == id or identical(@trips.get(other), (old @trips).get(other))
   }
 
-  claim @trips.keys() == (old @trips).keys() and identical(@openings, old @openings)
+  claim @trips.keys() == (old @trips).keys()
   claim if succeeds { identical(@trips[id], (old @trips)[id].amended(seen, typed)) }
 
   saved = @trips.get(id) else fail Refusal.no_such_trip
@@ -149,8 +174,6 @@ pub fn Book.remove(edit self, id: Int) {
     other == id or identical(@trips.get(other), (old @trips).get(other))
   }
 
-  claim identical(@openings, old @openings)
-
   @trips.retain((other, _) => other != id)
 }
 
@@ -161,7 +184,7 @@ fn Book.check_year_of(self, trip: Trip) {
 
 pub fn Book.set_terms(edit self, year: Int, terms: YearTerms) {
   require @has_year(year)
-  claim @years.size == (old @years).size and identical(@openings, old @openings)
+  claim @years.size == (old @years).size
   claim every index, it in @years {
     identical(it, if @first_year + index == year { terms } else { (old @years)[index] })
   }
@@ -171,7 +194,6 @@ pub fn Book.set_terms(edit self, year: Int, terms: YearTerms) {
 
 pub fn Book.start_next_year(edit self) {
   claim identical(@years, old @years + [(old @years)[(old @years).size - 1].renewed()])
-  claim identical(@openings, old @openings)
 
   @years.push(@years[@years.size - 1].renewed())
 }
@@ -185,7 +207,6 @@ pub fn Book.drop_last_year(edit self) {
   spec last = (old @years).size - 1
   spec has_trips = any _, trip in old @trips { fishing_year(trip.date) == old @first_year + last }
   claim identical(@years, if last == 0 or has_trips { old @years } else { (old @years)[..last] })
-  claim identical(@openings, old @openings)
 
   if @can_drop_last_year() { @years.truncate(@years.size - 1) }
 }
@@ -196,16 +217,15 @@ pub fn Book.species(self) -> List<Species> {
 
   // Nor is any quota hidden, which could still be swapped or count toward the caps.
   claim every species: Species {
-    result.has(species)
-      or (not @openings.has(species) and every year in @years {
-        terms = year.of(species)
-        terms.quota == 0 and terms.leased_in == 0 and terms.leased_out == 0
-      })
+    result.has(species) or every year in @years {
+      terms = year.of(species)
+      terms.quota == 0 and terms.leased_in == 0 and terms.leased_out == 0 and terms.opening is none
+    }
   }
 
   Species.all.filter(species => {
     has_terms = @years.any(year => year.by_species.has(species))
-    species == :cod or has_terms or @openings.has(species) or @has_landed(species)
+    species == :cod or has_terms or @has_landed(species)
   })
 }
 
@@ -219,7 +239,7 @@ pub fn Book.has_landed(self, species: Species) -> Bool {
 
 // Gives a species a column, and changes no figure.
 pub fn Book.add_species(edit self, species: Species) {
-  claim @years.size == (old @years).size and identical(@openings, old @openings)
+  claim @years.size == (old @years).size
   claim every index, year in @years {
     year.by_species.has(species)
       and year.of(species) == (old @years)[index].of(species)
@@ -253,24 +273,14 @@ pub fn Book.drop_species(edit self, species: Species) {
   claim if species == :cod or (old self).has_landed(species) {
     identical(self, old self)
   } else {
-    not @openings.has(species) and every year in @years { not year.by_species.has(species) }
+    every year in @years { not year.by_species.has(species) }
   }
 
   claim @years.size == (old @years).size
   claim every index, year in @years { year.differs_only_in(species, (old @years)[index]) }
-  claim every other: Species {
-    other == species or @openings.get(other) == (old @openings).get(other)
-  }
-
-  claim if (old self).can_drop(species) {
-    identical(
-      (@years, @openings),
-      (forgetting(old @years, species), without(old @openings, species)),
-    )
-  }
+  claim if (old self).can_drop(species) { identical(@years, forgetting(old @years, species)) }
 
   if not @can_drop(species) { return }
-  @openings = without(@openings, species)
   @years = forgetting(@years, species)
 }
 
@@ -283,10 +293,4 @@ fn forgetting(years: [YearTerms], species: Species) -> List<YearTerms> {
   var changed: List<YearTerms> = years
   for edit year in changed { year.by_species.retain((other, _) => other != species) }
   changed
-}
-
-fn without(openings: Map<Species, Opening>, species: Species) -> Map<Species, Opening> {
-  var rest = copy openings
-  rest.retain((other, _) => other != species)
-  rest
 }

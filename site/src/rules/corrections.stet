@@ -1,5 +1,5 @@
 // Proves that correcting an old trip leaves no trace of the mistake. The page doesn't run this.
-import ./book { Book, Opening }
+import ./book { Book }
 import ./species { Species }
 import ./terms { YearTerms }
 import ./trips { Trip, fishing_year }
@@ -13,7 +13,6 @@ pub type Change =
 
 pub type Setup =
   | set_terms(year: Int, terms: YearTerms)
-  | set_opening(species: Species, kilograms: Opening)
   | start_next_year
   | drop_last_year
   | add_species(Species)
@@ -94,10 +93,6 @@ fn set_up_both(edit a: Book, edit b: Book, id: Int, step: Setup) {
       a.set_terms(year, terms)
       b.set_terms(year, terms)
     }
-    :set_opening(species, kilograms) => {
-      a.openings[species] = kilograms
-      b.openings[species] = kilograms
-    }
     :rename(boat) => {
       a.boat = boat
       b.boat = boat
@@ -134,10 +129,7 @@ spec fn keep_step(was_a: Book, was_b: Book, a: Book, b: Book, id: Int) -> Bool {
 }
 
 spec fn differ_only_at(a: Book, b: Book, id: Int) -> Bool {
-  identical(
-    (a.boat, a.first_year, a.years, a.openings, a.next_id),
-    (b.boat, b.first_year, b.years, b.openings, b.next_id),
-  )
+  identical((a.boat, a.first_year, a.years, a.next_id), (b.boat, b.first_year, b.years, b.next_id))
     and a.trips.has(id)
     and a.trips.keys() == b.trips.keys()
     and every other: Int {

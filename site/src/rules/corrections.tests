@@ -52,7 +52,8 @@ test "correcting a trip, typing it right and retyping it last all give the same 
 test "a correction outlasts every other kind of change" {
   (wrong, again) = (trip("2026-05-01", cod: 950), trip("2026-10-01", tusk: 95))
   (right, other) = (trip("2026-05-01", cod: 9500), trip("2026-10-01", cod: 2000))
-  var smaller = small_year()
+  var smaller = small_year(), opened = small_year()
+  opened.set(:cod, Terms { quota: 10_000, opening: 100 })
   smaller.set(:cod, Terms { quota: 9000 })
   (corrected, typed_right) = corrected_and_typed_right(two_years(), wrong, right, [
     :log(other),
@@ -61,7 +62,7 @@ test "a correction outlasts every other kind of change" {
     :amend(2, other, trip("2026-10-01", cod: 3000)),
     :amend(1, wrong, again),
     :set_up(:set_terms(2026, smaller)),
-    :set_up(:set_opening(:cod, 100)),
+    :set_up(:set_terms(2025, opened)),
     :set_up(:start_next_year),
     :set_up(:start_next_year),
     :set_up(:drop_last_year),

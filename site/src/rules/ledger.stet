@@ -54,7 +54,7 @@ spec fn is_settled(book: Book, years: [Settlement], index: Int) -> Bool {
   years[index].is_sound(book.years[index]) and every species: Species {
     account = years[index].of(species)
     carried = if index == 0 {
-      book.openings.get(species) else 0
+      book.years[0].of(species).opening else 0
     } else {
       years[index - 1].of(species).carried_out - years[index - 1].of(species).borrowed
     }
@@ -75,7 +75,7 @@ pub fn settle_all(book: Book) -> List<Settlement> {
 
     carried_in = Tally.by(species => match years.last() {
       some(last) => last.of(species).into_next_year()
-      none => book.openings.get(species) else 0
+      none => terms.of(species).opening else 0
     })
 
     used = Tally.by(species => used_in_year(book, index, species))

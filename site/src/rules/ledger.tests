@@ -19,8 +19,9 @@ test "each trip is charged to its own year, at that year's factor" {
 }
 
 test "what's carried over or borrowed opens the next year" {
-  var book = two_years()
-  book.openings[:ling] = -100
+  var book = two_years(), terms = copy book.terms(2025)
+  terms.set(:ling, Terms { ..terms.of(:ling), opening: -100 })
+  book.set_terms(2025, terms)
   book.log(trip("2026-03-01", cod: 10_300, ling: 850))
   years = settle_all(book)
   expect years[0].of(:ling).carried_in == -100

@@ -1,13 +1,10 @@
 // Proves what a year's balances don't depend on.
 part of ledger
 
-// Whether the books have the same trips, in any order and under any ids, and start out the same.
+// Whether the books have the same trips, in any order and under any ids, and start in the same
+// year.
 spec fn have_same_landings(a: Book, b: Book) -> Bool {
-  a.first_year == b.first_year
-    and is_permutation(a.trips.values(), b.trips.values())
-    and every species: Species {
-      (a.openings.get(species) else 0) == (b.openings.get(species) else 0)
-    }
+  a.first_year == b.first_year and is_permutation(a.trips.values(), b.trips.values())
 }
 
 // So deleting a trip and typing it again changes nothing. Nor do a later year's limits.

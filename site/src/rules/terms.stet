@@ -11,10 +11,15 @@ pub type Rate = Decimal(2) where 0.01 <= it <= 20, "must be from 0.01 to 20"
 // Krónur for one leased kilogram.
 pub type Price = Int where 0 <= it <= 100_000, "must be whole krónur, from 0 to 100,000"
 
+// What the year before carried over, or as a negative number, what it borrowed.
+pub type Opening = Int
+  where -100_000_000 <= it <= 100_000_000, "must be whole kilograms, up to 100,000,000 either way"
+
 // One species' terms. Each of the caps is a share of `quota`, so leases and carry-over don't move
 // it.
 pub data Terms {
   quota: Kg = 0,
+  opening: Opening? = none,  // From last year, if the skipper has typed it.
   leased_in: Kg = 0,
   leased_out: Kg = 0,
   price: Price = 0,
@@ -47,7 +52,10 @@ pub YearTerms is Json
 pub fn YearTerms.of(self, species: Species) -> Terms {
   claim if @by_species.has(species) { result == @by_species[species] }
   claim if not @by_species.has(species) {
-    result.quota == 0 and result.leased_in == 0 and result.leased_out == 0
+    result.quota == 0
+      and result.leased_in == 0
+      and result.leased_out == 0
+      and result.opening is none
   }
 
   @by_species.get(species) else Terms {}
@@ -145,11 +153,12 @@ pub fn YearTerms.quota_value(self) -> Int {
   Species.all.sum(species => @value_of(species, @of(species).quota))
 }
 
-// A new year begins with the same quota and limits. Leases last only for their own year.
+// A new year begins with the same quota and limits. Leases and a typed From last year
+// belong to their own year alone.
 pub fn YearTerms.renewed(self) -> YearTerms {
   claim result.has_swap_rules_of(self)
   claim every species: Species {
-    result.of(species) == Terms { ..@of(species), leased_in: 0, leased_out: 0 }
+    result.of(species) == Terms { ..@of(species), opening: none, leased_in: 0, leased_out: 0 }
       and result.by_species.has(species) == @by_species.has(species)
   }
 
@@ -157,10 +166,11 @@ pub fn YearTerms.renewed(self) -> YearTerms {
   for species, terms in @by_species {
     invariant every it: Species {
       next.by_species.has(it) == @by_species.has(it)
-        and (_rest.has(it) or next.of(it) == Terms { ..@of(it), leased_in: 0, leased_out: 0 })
+        and (_rest.has(it)
+          or next.of(it) == Terms { ..@of(it), opening: none, leased_in: 0, leased_out: 0 })
     }
 
-    next.set(species, Terms { ..terms, leased_in: 0, leased_out: 0 })
+    next.set(species, Terms { ..terms, opening: none, leased_in: 0, leased_out: 0 })
   }
 
   next

@@ -17,9 +17,9 @@ test "the quota's value weighs each species by its rate" {
   expect year.quota_value() == 1200_00
 }
 
-test "a new year keeps the quota and drops the leases" {
+test "a new year keeps the quota and drops the leases and a typed From last year" {
   var year = YearTerms { total_swap_cap: 4 }
-  year.set(:ling, Terms { quota: 700, leased_in: 50, leased_out: 20, factor: 0.8 })
+  year.set(:ling, Terms { quota: 700, opening: 9, leased_in: 50, leased_out: 20, factor: 0.8 })
   expect year.renewed().of(:ling) == Terms { quota: 700, factor: 0.8 }
   expect year.renewed().total_swap_cap == 4
 }
