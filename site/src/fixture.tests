@@ -65,6 +65,19 @@ pub fn overfished_book() -> Book {
   book
 }
 
+// A book that was started a year early, with one old trip to teach the forecast. That leaves 3,300 kg
+// of cod and 150 kg of tusk to carry over. Nothing is swapped, and no tusk is borrowed.
+pub fn early_book(dates: [Text] = ["2027-01-01", "2027-01-31"]) -> Book {
+  var year = YearTerms { total_swap_cap: 0 }
+  year.set(:cod, Terms { quota: 22_000 })
+  year.set(:tusk, Terms { quota: 1000, price: 50, borrow_cap: 0 })
+  var book = Book("Djúpey", 2025, year)
+  book.start_next_year()
+  book.log(trip("2026-03-01", "Deep", cod: 1000, tusk: 50))
+  for date in dates { book.log(trip(date, "Deep", cod: 1000, tusk: 200)) }
+  book
+}
+
 // A day boat's five years, with 200 trips in each, 15 grounds and 8 species.
 pub fn large_book() -> Book {
   var year = YearTerms {}
