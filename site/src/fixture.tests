@@ -65,8 +65,8 @@ pub fn overfished_book() -> Book {
   book
 }
 
-// A book that was started a year early, with one old trip to teach the forecast. That leaves 3,300 kg
-// of cod and 150 kg of tusk to carry over. Nothing is swapped, and no tusk is borrowed.
+// A book that was started a year early, with one old trip to teach the forecast. That leaves 3,300
+// kg of cod and 150 kg of tusk to carry over. Nothing is swapped, and no tusk is borrowed.
 pub fn early_book(dates: [Text] = ["2027-01-01", "2027-01-31"]) -> Book {
   var year = YearTerms { total_swap_cap: 0 }
   year.set(:cod, Terms { quota: 22_000 })

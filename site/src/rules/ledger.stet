@@ -53,13 +53,13 @@ spec fn is_settled(book: Book, years: [Settlement], index: Int) -> Bool {
 
   years[index].is_sound(book.years[index]) and every species: Species {
     account = years[index].of(species)
-    carried = if index == 0 {
-      book.years[0].of(species).opening else 0
+    left = if index == 0 {
+      0
     } else {
       years[index - 1].of(species).carried_out - years[index - 1].of(species).borrowed
     }
 
-    account.carried_in == carried
+    account.carried_in == (book.years[index].of(species).opening else left)
       and account.used == book.trips.values().sum(trip => cost_in_year(book, trip, species, index))
   }
 }
@@ -68,6 +68,17 @@ spec fn is_settled(book: Book, years: [Settlement], index: Int) -> Bool {
 pub fn settle_all(book: Book) -> List<Settlement> {
   claim result.size == book.years.size
   claim every index in 0..result.size { is_settled(book, result, index) }
+
+  // Once the skipper has typed From last year, no earlier year can give him quota or take it away.
+  claim every index, year in book.years {
+    every species: Species {
+      terms = year.of(species)
+      if terms.opening is some(typed) {
+        result[index].of(species).allowance()
+          == terms.quota + typed + terms.leased_in - terms.leased_out
+      }
+    }
+  }
 
   var years = List<Settlement>()
   for index, terms in book.years {
