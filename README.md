@@ -14,23 +14,20 @@ only in Chromium.
 
 The spec doesn't settle these. Each says what the page does today.
 
-1. **Should a later year's From last year be open to typing?** It's always worked out. So a book that
-   starts early, with just a few old trips to teach the forecast, carries over the full 15% of quota that
-   was really fished, and the forecast is too hopeful.
-2. **Should an added species ask for its factor and cod equivalent?** It starts with cod's, 0.84 and 1,
+1. **Should an added species ask for its factor and cod equivalent?** It starts with cod's, 0.84 and 1,
    and so does one that's removed and added again. Its swaps are wrong until they're entered.
-3. **Should a landing date in the future be questioned?** It's taken without a word, and the pace then
+2. **Should a landing date in the future be questioned?** It's taken without a word, and the pace then
    counts from it. One slip of 2 August for 8 February says "No more trips fit by 31 August".
-4. **Should leasing out more than the allowance be refused?** Swaps and borrowing cover it, as they would
+3. **Should leasing out more than the allowance be refused?** Swaps and borrowing cover it, as they would
    a catch.
-5. **Should the page look for the swaps that cover most?** It keeps the order below. With a forbidden
+4. **Should the page look for the swaps that cover most?** It keeps the order below. With a forbidden
    direction, that can ask for a lease which another order wouldn't need, and a lease can be a little
    more than the least that would do.
-6. **Should a year without a pace get a warning of its own?** With landings on only one day, the page
+5. **Should a year without a pace get a warning of its own?** With landings on only one day, the page
    advises a lease for all the cod even when the year is nearly over, or is over.
-7. **Should Remove ask before it takes a year?** A year without trips goes at once, with its quota and
+6. **Should Remove ask before it takes a year?** A year without trips goes at once, with its quota and
    leases. Undo brings it back until a reload.
-8. **Should My plan be saved, and belong to one year?** It's lost at a reload, follows you to another
+7. **Should My plan be saved, and belong to one year?** It's lost at a reload, follows you to another
    year, and doesn't count down as trips are logged.
 
 ## Using it
@@ -73,6 +70,12 @@ reload.
 7. **Species come from a fixed list of 12:** cod, haddock, ling, tusk, saithe, wolffish, spotted
    wolffish, redfish, blue ling, Greenland halibut, monkfish and plaice.
 8. **Years before a book's first can't be added later.** A new book can start up to five years back.
+9. **A year starts with the From last year that's typed, and otherwise with what the year before left,**
+   which is nothing in a book's first year. It can be typed in any year. A typed figure, 0 included,
+   isn't held to the caps on carry-over and borrowing, and clearing it brings the worked-out one back.
+   Limits and Balances mark it as typed, and give the worked-out one too. It changes no earlier year, and
+   later ones follow from it. A new year has nothing typed, and removing a species or a year removes
+   what was typed for it.
 
 A year settles by swapping first. What's still over is borrowed from next year up to its cap, and the
 rest is to lease. What's still spare is carried over up to its cap, and the rest expires. An overrun
@@ -122,7 +125,9 @@ views: that a screen passes the right year to a rule and draws its answer is onl
 - Each year is charged for just its own trips. Over all years, a species is charged exactly what its
   landings convert to.
 - Each account adds up. Carry-over and borrowing keep their caps, are used in full before anything
-  expires or is left to lease, and are what the next year starts with.
+  expires or is left to lease.
+- A year starts with the From last year that's typed for it, and otherwise with what the year before
+  carried over or borrowed.
 
 **Swaps**
 
@@ -142,18 +147,18 @@ views: that a screen passes the right year to a rule and draws its answer is onl
   the trip needs. Its list of changes is written by hand in corrections.stet, so a new kind of change
   has to be added there.
 - The balances depend on nothing but the book, and not on the order of its trips. So deleting a trip and
-  typing it again changes none of them. Nor do a later year's limits.
+  typing it again changes none of them. Nor do a later year's limits, or its From last year.
 - The grid has one row for each of the year's trips, with that trip's figures. Saving an edited row
   changes just the cells that differ from what was shown, and no other trip. The trip's form saves in
   the same way. Which column or field is which species' is only tested.
-- Setting a year's terms changes no other year's. A new year has the last one's quota and limits, and
-  no leases. Adding a species changes no figure. Removing one changes no other species' terms, and is
+- Setting a year's terms changes no other year's. A new year has the last one's quota and limits, with
+  no leases and no typed From last year. Adding a species changes no figure. Removing one changes no other species' terms, and is
   refused for cod and for anything that's been landed. A year with trips can't be removed. None of
   these touches a trip, and nothing changes a book's first year.
 - Restoring a backup keeps all its trips and limits. Its trips, or a new book's, are numbered after the
   old book's, and Undo never takes the numbering back. That this keeps another tab's open edit from
   landing on the wrong trip is only tested.
-- Every species that has a landing, a quota or a lease is among those that the screens list.
+- Every species that has a landing, a quota, a lease or a typed From last year is among those that the screens list.
 
 **Forecasts**
 
@@ -193,6 +198,8 @@ views: that a screen passes the right year to a rule and draws its answer is onl
 - That a suggested plan is a good one. It isn't always the best.
 - That the pace leaves out trips without weights, and that each panel, row and question warns when
   trips don't fit.
+- That Limits and Balances mark a typed From last year and give the worked-out one, and that an older
+  book or backup keeps its balances.
 - All that the page reads, shows and saves: the grid's cells and the conversions in them, dates, pastes,
   forms, the figures typed under Limits, the statement's lines, the chart, Undo, two tabs at once, the
   question before leaving, CSV and backups.

@@ -96,7 +96,9 @@ main.flow section.card { padding: 1.25rem; border: 1px solid var(--border) }
 
 hgroup p { max-width: 52rem }
 .terms input { width: 7rem; text-align: end }
-.terms .worked-out { display: inline-block; width: 7rem; padding-inline: 0.7rem; text-align: end }
+.worked-out { display: block; font-size: 0.72rem; white-space: normal }
+tr:has(.worked-out) > * { vertical-align: baseline }
+.worked-out strong { color: var(--foreground) }
 .directions td > input { vertical-align: middle }
 
 .grounds .time-left { display: block; font-weight: 600 }

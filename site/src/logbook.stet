@@ -39,6 +39,9 @@ pub live species = @book.species()
 live settlements = ledger.settle_all(@book)
 pub live settled = copy @settlements[@year - @book.first_year]
 
+// From last year as it's worked out, even where a typed figure takes its place.
+pub live worked_out = ledger.left_by(@settlements[..@year - @book.first_year])
+
 fn local_today() -> Date {
   locale.local_date(Clock.now()) else panic("the clock has no date")
 }

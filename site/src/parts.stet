@@ -1,11 +1,21 @@
 // Small views that several screens share.
 import fields
 import extra/data_table
+import ./logbook
 import ./rules/species { Species }
+import ./wording { figure }
 
 // The style sheet gives each species its color, as `--species`.
 pub view SpeciesName(species: Species) {
   <span class="species-name" data-species={species}>{species.label}</span>
+}
+
+// Goes under a species' From last year, in the year that's shown.
+pub view WorkedOut(species: Species) {
+  <small class="worked-out">
+    if logbook.terms.of(species).opening is not none { <strong>"Typed."</strong>" " }
+    "Worked out: {figure(logbook.worked_out.of(species))}"
+  </small>
 }
 
 // A bar that fills up to `limit`. Past that it's rescaled, and the excess is striped.

@@ -2,7 +2,7 @@
 import fields
 import extra/data_table
 import ../logbook
-import ../parts { Meter, SpeciesName, drawn_column, species_columns }
+import ../parts { Meter, SpeciesName, WorkedOut, drawn_column, species_columns }
 import ../rules/species { Species }
 import ../rules/swaps { Swap }
 import ../rules/terms { share }
@@ -43,6 +43,9 @@ view Statement() {
         <span class.muted={amount == 0} class.danger={row.line == :uncovered and amount > 0}>
           {figure(amount)}
         </span>
+        if row.line == :carried_in and logbook.terms.of(species).opening is not none {
+          <WorkedOut species={species}/>
+        }
       } else {
         <span class.total={row.line.is_total}>{row.line.label}</span>
       }

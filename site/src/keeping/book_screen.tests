@@ -47,7 +47,8 @@ test "the next year opens with what was carried and borrowed, and can be removed
   expect not tab.is_visible("Remove 2026/27")
   tab.click("Start 2027/28")
   tab.click("Limits")
-  expect tab.texts(css(".worked-out")) == ["1,500", "300", "150", "−50"]
+  expect tab.texts(css(".worked-out"))
+    == ["1,500", "300", "150", "−50"].map(it => "Worked out: {it}")
   tab.click("Book")
   tab.click("Remove 2027/28")
   expect tab.value("Fishing year") == "2026"

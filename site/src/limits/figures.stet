@@ -11,7 +11,7 @@ pub data Kind<T> { read: fn(Str) -> T?, takes: Text }
 
 pub const weight = Kind<Kg> { read: read_weight, takes: "whole kilograms, from 0 to 100,000,000" }
 
-pub const opening = Kind<Opening> {
+pub const opening = Kind<Opening?> {
   read: read_opening,
   takes: "whole kilograms, from −100,000,000 to 100,000,000",
 }
@@ -37,8 +37,9 @@ fn read_weight(text: Str) -> Kg? {
   if text.is_empty() { 0 } else { Kg.of(try whole_number(text)) }
 }
 
-fn read_opening(text: Str) -> Opening? {
-  if text.is_empty() { 0 } else { Opening.of(try signed_whole(text)) }
+// A blank is taken, and means that no figure is typed.
+fn read_opening(text: Str) -> Opening?? {
+  if text.is_empty() { some(none) } else { some(try Opening.of(try signed_whole(text))) }
 }
 
 fn read_price(text: Str) -> Price? { Price.of(try signed_whole(text)) }

@@ -9,8 +9,8 @@ test "a decimal reads back as it's shown, and with a comma" (a: Factor, b: Rate,
 }
 
 test "an opening balance reads back as the page writes it" (kilograms: Opening) {
-  expect read_opening("{kilograms}") == kilograms
-  expect read_opening(figure(kilograms)) == kilograms
+  expect read_opening("{kilograms}") == some(some(kilograms))
+  expect read_opening(figure(kilograms)) == some(some(kilograms))
 }
 
 test "a decimal's mark never groups thousands, and zeros at its end don't count" {
@@ -18,12 +18,12 @@ test "a decimal's mark never groups thousands, and zeros at its end don't count"
   expect (factor.read)(",85") == 0.85 and (percent.read)("7") == 7
 }
 
-test "a blank is zero for a weight, and is turned down for anything else" {
-  expect read_weight("") == 0 and read_opening("") == 0
+test "a blank is zero for a weight, clears From last year, and is turned down for anything else" {
+  expect read_weight("") == 0 and read_opening("") is some(none)
   expect read_price("") is none and (factor.read)("") is none and (percent.read)("") is none
 }
 
 test "a whole figure has at most one sign" {
-  expect read_opening("+4.200") == 4200 and read_price("+70") == 70
+  expect read_opening("+4.200") is some(some(4200)) and read_price("+70") == 70
   for text in ["-", "--5", "+-5", "-+5", "5-", "-0.500"] { expect read_opening(text) is none }
 }

@@ -1,6 +1,7 @@
 // From last year is what the skipper typed, and otherwise what the year before left.
 import test_tabs { BrowserTab, css, open_tab }
 import ../fixture { early_book, open_book }
+import ../rules/terms { Terms }
 
 with test_tabs
 
@@ -108,4 +109,27 @@ test "a typed debt goes past the cap on borrowing, and the next year follows wit
   expect on_screen(tab, "Limits", ".worked-out") == ["Worked out: 3,300", "Worked out: 100"]
   expect tab.value(cod) == "" and tab.value(tusk) == ""
   expect allowances(tab) == ["25,300 kg", "1,100 kg"]
+}
+
+test "a typed figure goes with its species or its year, and Undo brings it back" {
+  set_time_limit(120s)
+  var book = early_book(), next_year = copy book.terms(2026)
+  next_year.set(:ling, Terms { opening: 70 })
+  book.start_next_year()
+  book.set_terms(2027, next_year)
+  tab = open_book("/limits", book)
+  tab.type("Fishing year", "2027/28")
+  expect allowances(tab) == ["25,300 kg", "70 kg", "1,150 kg"]
+
+  tab.click("Limits")
+  tab.click("Remove ling")
+  tab.click("Remove")
+  expect allowances(tab) == ["25,300 kg", "1,150 kg"]
+  tab.click("Undo")
+  expect allowances(tab) == ["25,300 kg", "70 kg", "1,150 kg"]
+
+  tab.click("Book")
+  tab.click("Remove 2027/28")
+  tab.click("Start 2027/28")
+  expect allowances(tab) == ["25,300 kg", "1,150 kg"]
 }

@@ -26,7 +26,7 @@ pub view Limits() {
         if logbook.year == logbook.book.first_year {
           "Enter what last year carried over, or with a minus sign, what it borrowed."
         } else {
-          "What comes from last year is worked out from that year's trips."
+          "From last year is worked out from that year's trips. If some aren't in the book, type what was really carried over, or with a minus sign, what was borrowed. Clear it to go back to the worked-out figure."
         }
       </p>
     </hgroup>

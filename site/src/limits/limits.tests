@@ -69,12 +69,12 @@ test "a figure that makes no sense isn't saved, and a blank weight is zero" {
   expect saved_book(tab).terms(2026).of(:cod).quota == 0
 }
 
-test "only the first year's opening balance is typed, and it runs on into the next" {
+test "the first year's From last year runs on into the next" {
   tab = open_book("/limits")
   tab.type("Fishing year", "2025/26")
   enter(tab, "Cod: From last year (kg)", "-200")
   tab.type("Fishing year", "2026/27")
-  expect tab.texts(css(".worked-out")) == ["300", "0", "0", "0"]
+  expect tab.texts(css(".worked-out")) == ["300", "0", "0", "0"].map(it => "Worked out: {it}")
 }
 
 test "the swaps follow the directions and the caps" {
@@ -106,7 +106,6 @@ test "a species can be added, and removed until some of it is landed" {
   expect not tab.is_visible("Remove wolffish")
 }
 
-// It shows the book's first year, in which From last year can be typed.
 fn open_limits(language: Str) -> BrowserTab {
   tab = open_book("/limits", language: language)
   tab.type("Fishing year", "2025/26")

@@ -1,6 +1,6 @@
 // The two tables in which each species' quota, factors and caps are entered.
 import ../logbook
-import ../parts { SpeciesTable, drawn_column }
+import ../parts { SpeciesTable, WorkedOut, drawn_column }
 import ../rules/species { Species }
 import ../rules/weights { Kg }
 import ../wording { figure }
@@ -112,17 +112,16 @@ view Amount(label: Str, amount: Kg, on.set: Kg) {
   />
 }
 
-// Only the book's first year has this typed in. Each later one takes it from the year before.
+// A blank field leaves the figure that's worked out.
 view CarriedIn(species: Species, label: Str) {
-  if logbook.year == logbook.book.first_year {
+  <div>
     <FigureField
-      placeholder="0"
+      placeholder={figure(logbook.worked_out.of(species))}
       label={label}
       kind={figures.opening}
       shown={logbook.terms.of(species).opening.map(it => "{it}") else ""}
       on.set={logbook.change_terms(species, it => it.opening = value)}
     />
-  } else {
-    <span class="worked-out">{figure(logbook.settled.of(species).carried_in)}</span>
-  }
+    <WorkedOut species={species}/>
+  </div>
 }

@@ -1,4 +1,5 @@
-// Works out every year's accounts from the book. Each year starts from what the last one left.
+// Works out every year's accounts from the book. Each year starts from what the last one left,
+// unless the skipper has typed another figure.
 import ./accounts { Settlement, settle }
 import ./book { Book }
 import ./forecast { Season }
@@ -64,6 +65,11 @@ spec fn is_settled(book: Book, years: [Settlement], index: Int) -> Bool {
   }
 }
 
+// Returns what the last of the `earlier` years left, which is nothing if there are none.
+pub fn left_by(earlier: [Settlement]) -> Tally {
+  Tally.by(species => earlier.last()?.of(species).into_next_year() else 0)
+}
+
 // Returns a settlement for each of the book's years, in order.
 pub fn settle_all(book: Book) -> List<Settlement> {
   claim result.size == book.years.size
@@ -84,11 +90,8 @@ pub fn settle_all(book: Book) -> List<Settlement> {
   for index, terms in book.years {
     invariant years.size == index
 
-    carried_in = Tally.by(species => match years.last() {
-      some(last) => last.of(species).into_next_year()
-      none => terms.of(species).opening else 0
-    })
-
+    left = left_by(years)
+    carried_in = Tally.by(species => terms.of(species).opening else left.of(species))
     used = Tally.by(species => used_in_year(book, index, species))
     years.push(settle(terms, carried_in, used))
   }

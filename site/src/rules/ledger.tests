@@ -27,3 +27,15 @@ test "what's carried over or borrowed opens the next year" {
   expect years[0].of(:ling).carried_in == -100
   expect years[1].accounts[..4].map(account => account.carried_in) == [-300, 300, 50, 150]
 }
+
+test "a typed From last year is kept past its caps, and moves only its own year and later ones" {
+  var book = two_years(), terms = copy book.terms(2026)
+  book.start_next_year()
+  terms.set(:cod, Terms { quota: 10_000, opening: -9900 })
+  terms.set(:ling, Terms { ..terms.of(:ling), opening: 5000 })
+  book.set_terms(2026, terms)
+  years = settle_all(book)
+  expect years[0] == settle_all(two_years())[0]
+  expect years[1].accounts[..4].map(account => account.carried_in) == [-9900, 300, 5000, 150]
+  expect years[2].accounts[..4].map(account => account.carried_in) == [100, 300, 150, 150]
+}
