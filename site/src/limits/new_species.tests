@@ -1,5 +1,8 @@
-import test_tabs { BrowserTab, css }
+import random
+import test_tabs { BrowserTab, css, open_tab }
 import ../fixture { early_book, open_book, saved_book }
+import ../rules/species { Species }
+import ../rules/terms { Terms }
 
 with test_tabs
 
@@ -56,4 +59,56 @@ test "Greenland halibut is added only with a factor and a cod equivalent of its 
   tab.type("Greenland halibut, gutted", "920")
   tab.click("Save trip")
   expect tab.texts(css(".gauge .used"))[2] == "1,000 used of 0 kg"
+}
+
+// Ling is in the book to begin with, so it's removed and added again.
+test "whichever species comes into the book has just its typed figures, in every year" {
+  set_time_limit(120s)
+  var rng = random.new(1), book = early_book(), first = copy book.terms(2025)
+  first.set(:ling, Terms { quota: 900, opening: 70, factor: 0.8, rate: 0.6 })
+  book.set_terms(2025, first)
+  book.start_next_year()
+  tab = open_book("/limits", book)
+  tab.click("Remove ling")
+  tab.click("Remove")
+  for species in Species.all.filter(it => it != :cod and it != :tusk) {
+    (factor, rate) = (rng.between(250, 4000), rng.between(1, 2000))
+    before = saved_book(tab)
+    begin_adding(tab, species.label)
+    expect saved_book(tab) == before and is_blank(tab)
+    submit(
+      tab,
+      "{factor / 1000},{(factor % 1000).zero_pad(3)}",
+      " {rate / 100}.{(rate % 100).zero_pad(2)} ",
+    )
+    for index, year in saved_book(tab).years {
+      terms = year.of(species)
+      expect terms.factor.units == factor and terms.rate.units == rate
+      expect terms == Terms { factor: terms.factor, rate: terms.rate }
+      expect Species.all.all(it => it == species or year.of(it) == before.years[index].of(it))
+    }
+  }
+}
+
+// Each place where a weight is typed.
+type Place = new_trip | old_trip | cell
+
+test "a weight that's being typed doesn't bring back a species that another tab has removed" {
+  set_time_limit(120s)
+  var book = early_book(), year = copy book.terms(2026)
+  year.set(:plaice, Terms { factor: 0.92 })
+  book.set_terms(2026, year)
+  (late, other) = (open_book("/", book), open_tab("/limits"))
+  place = each(Place.all)
+  match place {
+    :new_trip => late.click("Log a trip")
+    :old_trip => late.click("Open the trip of 31 Jan 2027")
+    :cell => late.double_click(css(".trip-grid tr[aria-rowindex='2'] > :nth-child(7)"))
+  }
+
+  late.type(if place == :cell { css(".trip-grid input") } else { "Plaice, gutted" }, "920")
+  other.click("Remove plaice")
+  other.click("Remove")
+  if place == :cell { late.press("enter") } else { late.click("Save trip") }
+  expect saved_book(other) == early_book()
 }
