@@ -14,20 +14,18 @@ only in Chromium.
 
 The spec doesn't settle these. Each says what the page does today.
 
-1. **Should an added species ask for its factor and cod equivalent?** It starts with cod's, 0.84 and 1,
-   and so does one that's removed and added again. Its swaps are wrong until they're entered.
-2. **Should a landing date in the future be questioned?** It's taken without a word, and the pace then
+1. **Should a landing date in the future be questioned?** It's taken without a word, and the pace then
    counts from it. One slip of 2 August for 8 February says "No more trips fit by 31 August".
-3. **Should leasing out more than the allowance be refused?** Swaps and borrowing cover it, as they would
+2. **Should leasing out more than the allowance be refused?** Swaps and borrowing cover it, as they would
    a catch.
-4. **Should the page look for the swaps that cover most?** It keeps the order below. With a forbidden
+3. **Should the page look for the swaps that cover most?** It keeps the order below. With a forbidden
    direction, that can ask for a lease which another order wouldn't need, and a lease can be a little
    more than the least that would do.
-5. **Should a year without a pace get a warning of its own?** With landings on only one day, the page
+4. **Should a year without a pace get a warning of its own?** With landings on only one day, the page
    advises a lease for all the cod even when the year is nearly over, or is over.
-6. **Should Remove ask before it takes a year?** A year without trips goes at once, with its quota and
+5. **Should Remove ask before it takes a year?** A year without trips goes at once, with its quota and
    leases. Undo brings it back until a reload.
-7. **Should My plan be saved, and belong to one year?** It's lost at a reload, follows you to another
+6. **Should My plan be saved, and belong to one year?** It's lost at a reload, follows you to another
    year, and doesn't count down as trips are logged.
 
 ## Using it
@@ -68,7 +66,10 @@ reload.
 6. **A species runs out when its allowance, swaps and borrowing are all used.** The forecast also
    shows when its own allowance goes. Set the caps to 0 to leave swaps or borrowing out.
 7. **Species come from a fixed list of 12:** cod, haddock, ling, tusk, saithe, wolffish, spotted
-   wolffish, redfish, blue ling, Greenland halibut, monkfish and plaice.
+   wolffish, redfish, blue ling, Greenland halibut, monkfish and plaice. **Add a species** asks for its
+   gutting factor and cod equivalent, which start blank and are read as under Limits. Nothing is added
+   until both are valid, and they then go into every year, as one step of Undo. A species that was
+   removed is asked for again, and a trip's form that was open meanwhile can't bring it back.
 8. **Years before a book's first can't be added later.** A new book can start up to five years back.
 9. **A year starts with the From last year that's typed, and otherwise with what the year before left,**
    which is nothing in a book's first year. It can be typed in any year. A typed figure, 0 included,
@@ -152,7 +153,8 @@ views: that a screen passes the right year to a rule and draws its answer is onl
   changes just the cells that differ from what was shown, and no other trip. The trip's form saves in
   the same way. Which column or field is which species' is only tested.
 - Setting a year's terms changes no other year's. A new year has the last one's quota and limits, with
-  no leases and no typed From last year. Adding a species changes no figure. Removing one changes no other species' terms, and is
+  no leases and no typed From last year. Adding a species gives it the given factor and cod
+  equivalent in every year, and changes no other figure. Removing one changes no other species' terms, and is
   refused for cod and for anything that's been landed. A year with trips can't be removed. None of
   these touches a trip, and nothing changes a book's first year.
 - Restoring a backup keeps all its trips and limits. Its trips, or a new book's, are numbered after the

@@ -13,7 +13,7 @@ test "a quota that's being typed isn't dropped by Back without a word" {
 }
 
 // Each place where something is typed for the book.
-type Place = limit | cap | boat | cell | trip_form
+type Place = limit | cap | boat | cell | trip_form | new_species
 
 // Returns the field that it typed in.
 fn type_in(tab: BrowserTab, place: Place) -> Text {
@@ -23,6 +23,7 @@ fn type_in(tab: BrowserTab, place: Place) -> Text {
     :boat => ("Book", "Name")
     :cell => ("Landings", css(".trip-grid input"))
     :trip_form => ("Landings", "Cod, whole")
+    :new_species => ("Limits", "Cod equivalent")
   }
 
   tab.click(screen)
@@ -31,7 +32,13 @@ fn type_in(tab: BrowserTab, place: Place) -> Text {
   }
 
   if place == :trip_form { tab.click("Log a trip") }
-  tab.type(field, "42")
+  if place == :new_species {
+    tab.click("Add a species")
+    tab.click("Plaice")
+    tab.type("Gutting factor", "0.92")
+  }
+
+  tab.type(field, "12")
   field
 }
 
@@ -42,7 +49,7 @@ test "the page asks before it drops what's been typed, and only then" {
   tab = open_book("/balances")
   field = type_in(tab, place)
   tab.back()
-  expect tab.browser_messages().size == 1 and tab.value(field) == "42"
+  expect tab.browser_messages().size == 1 and tab.value(field) == "12"
   tab.reload()
   expect tab.browser_messages()[1..] == ["Leave site?"]
 

@@ -45,6 +45,16 @@ pub view TripDialog(opened: Opened, on.close) {
     }
 
     (id, seen) = (opened.id, opened.trip)
+
+    // Another tab may have removed a species meanwhile, and its factor with it.
+    for species in Species.all {
+      is_new = not trip.landed(species).is_empty() and trip.landed(species) != seen.landed(species)
+      if is_new and not logbook.species.has(species) {
+        @problem = "{species.label} is no longer in the book. Add it under Limits first."
+        return
+      }
+    }
+
     logbook.change(book => if id is some(known) {
       book.amend(known, seen, trip)
     } else {

@@ -2,12 +2,18 @@
 // A figure is either whole, when a mark can only group thousands, or too small to have thousands,
 // when a mark can only be the decimal one. So no text could be two numbers.
 import json { Json }
+import unicode
 import ../rules/terms { Opening, Percent, Price, Rate }
 import ../rules/weights { Factor, Kg }
 import ../typed_weight { whole_number }
 
 // `takes` tells the skipper what `read` accepts.
-pub data Kind<T> { read: fn(Str) -> T?, takes: Text }
+pub data Kind<T: Owned> { read: fn(Str) -> T?, takes: Text }
+
+pub fn Kind.parse(self, typed: Str) -> T? { (@read)(unicode.trim(typed)) }
+
+// Says why the field called `label` turned something down.
+pub fn Kind.explain(self, label: Str) -> Text { "{label} takes {@takes}." }
 
 pub const weight = Kind<Kg> { read: read_weight, takes: "whole kilograms, from 0 to 100,000,000" }
 

@@ -5,6 +5,7 @@ import widgets/menus
 import ../logbook
 import ../rules/species { Species }
 import ../rules/trips { year_label }
+import ./new_species { NewSpeciesDialog }
 import ./swap_limits { SwapLimits }
 import ./terms_tables { TermsTable }
 
@@ -49,6 +50,7 @@ pub view Limits() {
 }
 
 view SpeciesChoice() {
+  var adding: Species? = none
   live others = Species.all.filter(it => not logbook.species.has(it))
 
   <div class="row">
@@ -56,9 +58,7 @@ view SpeciesChoice() {
       <menus.Menu>
         view label() { <Icon name={icons.plus}/>"Add a species" }
         for species in @others {
-          <menus.MenuItem on.click={logbook.change(book => book.add_species(species))}>
-            {species.label}
-          </menus.MenuItem>
+          <menus.MenuItem on.click={@adding = species}>{species.label}</menus.MenuItem>
         }
       </menus.Menu>
     }
@@ -68,6 +68,9 @@ view SpeciesChoice() {
       </button>
     }
   </div>
+  if @adding is some(species) {
+    <NewSpeciesDialog species={species} on.close={@adding = none}/>
+  }
 }
 
 action remove(species: Species) {

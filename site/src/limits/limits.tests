@@ -93,13 +93,16 @@ test "a species can be added, and removed until some of it is landed" {
   tab = open_book("/limits")
   tab.click("Add a species")
   tab.click("Wolffish")
+  tab.type("Gutting factor", "0.9")
+  tab.type("Cod equivalent", "0.7")
+  tab.click("Add")
   tab.click("Remove wolffish")
   tab.click("Remove")
   expect on_landings(tab, ".gauge .species-name") == ["Cod", "Haddock", "Ling", "Tusk"]
   tab.click("Undo")
   tab.click("Landings")
   tab.click("Open the trip of 20 Sep 2026")
-  tab.type("Wolffish, gutted", "84")
+  tab.type("Wolffish, gutted", "90")
   tab.click("Save trip")
   expect tab.texts(css(".gauge .left"))[4] == "100 kg over"
   tab.click("Limits")

@@ -111,4 +111,17 @@ test "a weight that's being typed doesn't bring back a species that another tab 
   other.click("Remove")
   if place == :cell { late.press("enter") } else { late.click("Save trip") }
   expect saved_book(other) == early_book()
+  if place != :cell {
+    expect reasons(late) == ["Plaice is no longer in the book. Add it under Limits first."]
+  }
+}
+
+test "a species that two tabs add keeps its quota, and has the later one's figures" {
+  (late, other) = (open_book("/limits", early_book()), open_tab("/limits"))
+  for tab in [late, other] { begin_adding(tab, "Plaice") }
+  submit(other, "0.9", "1.1")
+  other.type("Plaice: Quota (kg)", "700")
+  other.press("enter")
+  submit(late, "0.92", "1.2")
+  expect saved_book(other).terms(2026).of(:plaice) == Terms { quota: 700, factor: 0.92, rate: 1.2 }
 }

@@ -1,8 +1,9 @@
 // All that the skipper has entered. It holds no balances: those are worked out from it afresh.
 import json { Json }
 import ./species { Species }
-import ./terms { Opening, Terms, YearTerms }
+import ./terms { Opening, Rate, Terms, YearTerms }
 import ./trips { Trip, fishing_year }
+import ./weights { Factor }
 
 pub type StartYear = Int where 1990 <= it <= 2200, "must be a year from 1990 to 2200"
 
@@ -237,30 +238,33 @@ pub fn Book.has_landed(self, species: Species) -> Bool {
   @trips.any((_, trip) => not trip.landed(species).is_empty())
 }
 
-// Gives a species a column, and changes no figure.
-pub fn Book.add_species(edit self, species: Species) {
+// Gives a species a column, with this factor and cod equivalent in every year.
+pub fn Book.add_species(edit self, species: Species, factor: Factor, rate: Rate) {
   claim @years.size == (old @years).size
   claim every index, year in @years {
     year.by_species.has(species)
-      and year.of(species) == (old @years)[index].of(species)
+      and year.of(species) == Terms { ..(old @years)[index].of(species), factor, rate }
       and year.differs_only_in(species, (old @years)[index])
   }
 
-  claim identical(@years, listing(old @years, species))
+  claim identical(@years, listing(old @years, species, factor, rate))
 
-  @years = listing(@years, species)
+  @years = listing(@years, species, factor, rate)
 }
 
-fn listing(years: [YearTerms], species: Species) -> List<YearTerms> {
+fn listing(years: [YearTerms], species: Species, factor: Factor, rate: Rate) -> List<YearTerms> {
   claim result.size == years.size
   claim every index, year in result {
     year.by_species.has(species)
-      and year.of(species) == years[index].of(species)
+      and year.of(species) == Terms { ..years[index].of(species), factor, rate }
       and year.differs_only_in(species, years[index])
   }
 
   var changed: List<YearTerms> = years
-  for edit year in changed { year.set(species, copy year.of(species)) }
+  for edit year in changed {
+    year.set(species, Terms { ..year.of(species), factor, rate })
+  }
+
   changed
 }
 

@@ -1,8 +1,9 @@
 // Proves that correcting an old trip leaves no trace of the mistake. The page doesn't run this.
 import ./book { Book }
 import ./species { Species }
-import ./terms { YearTerms }
+import ./terms { Rate, YearTerms }
 import ./trips { Trip, fishing_year }
+import ./weights { Factor }
 
 // Every kind of change that the page makes to a book, short of replacing it.
 pub type Change =
@@ -15,7 +16,7 @@ pub type Setup =
   | set_terms(year: Int, terms: YearTerms)
   | start_next_year
   | drop_last_year
-  | add_species(Species)
+  | add_species(species: Species, factor: Factor, rate: Rate)
   | drop_species(Species)
   | rename(Text)
 
@@ -101,9 +102,9 @@ fn set_up_both(edit a: Book, edit b: Book, id: Int, step: Setup) {
       a.start_next_year()
       b.start_next_year()
     }
-    :add_species(species) => {
-      a.add_species(species)
-      b.add_species(species)
+    :add_species(species, factor, rate) => {
+      a.add_species(species, factor, rate)
+      b.add_species(species, factor, rate)
     }
 
     // The page offers to remove a year or a species only while no trip needs it. If just one

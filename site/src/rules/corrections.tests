@@ -66,7 +66,7 @@ test "a correction outlasts every other kind of change" {
     :set_up(:start_next_year),
     :set_up(:start_next_year),
     :set_up(:drop_last_year),
-    :set_up(:add_species(:plaice)),
+    :set_up(:add_species(:plaice, 0.92, 1.2)),
     :set_up(:drop_species(:ling)),
     :set_up(:rename("Dröfn")),
   ])
