@@ -1,10 +1,15 @@
 import calls { CallError }
 import ./balances/balances { Balances }
+import ./example
 import ./forecast/forecast_screen { ForecastScreen }
 import ./frame { Frame }
 import ./keeping/book_screen { BookScreen }
 import ./landings/landings { Landings }
 import ./limits/limits { Limits }
+import ./rules/book
+
+// Only the example and a backup get a trip into the book without a check of its date.
+claim never uses book.Book.log except [book.Book.enter, book.Book.replaced_by, example.example_book]
 
 view LandingsScreen() at "/" in Frame { <Landings/> }
 

@@ -132,7 +132,7 @@ pub fn TripRow.trip(self) -> Trip {
 }
 
 // Saves an edit to a row. `before` is the row as it was shown when the edit began.
-pub fn correct(edit book: Book, before: TripRow, after: TripRow) {
+pub fn correct(edit book: Book, before: TripRow, after: TripRow, today: Date) {
   // A weight that was edited is saved as it was typed. Every other one stays as it was saved.
   claim if succeeds {
     every species: Species {
@@ -159,7 +159,7 @@ pub fn correct(edit book: Book, before: TripRow, after: TripRow) {
     other == after.id or book.trips.get(other) == (old book).trips.get(other)
   }
 
-  book.amend(after.id, before.trip(), after.trip())
+  book.amend(after.id, before.trip(), after.trip(), today)
 }
 
 pub type Condition = gutted | whole

@@ -55,10 +55,11 @@ pub view TripDialog(opened: Opened, on.close) {
       }
     }
 
+    today = logbook.today
     logbook.change(book => if id is some(known) {
-      book.amend(known, seen, trip)
+      book.amend(known, seen, trip, today)
     } else {
-      book.log(trip)
+      book.enter(trip, today)
     }) catch refusal {
       @problem = explain(refusal)
       return

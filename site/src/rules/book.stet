@@ -1,5 +1,6 @@
 // All that the skipper has entered. It holds no balances: those are worked out from it afresh.
 import json { Json }
+import time { Date }
 import ./species { Species }
 import ./terms { Opening, Rate, Terms, YearTerms }
 import ./trips { Trip, fishing_year }
@@ -22,7 +23,7 @@ pub type Book {
   claim every id, _ in @trips { id < @next_id }
   // These three cover any method that's added later, too.
   claim every method { @first_year == old @first_year and @next_id >= old @next_id }
-  claim every method except [log, correct, amend, remove] { identical(@trips, old @trips) }
+  claim every method except [log, enter, correct, amend, remove] { identical(@trips, old @trips) }
   claim every method except [
     set_terms,
     start_next_year,
@@ -122,7 +123,24 @@ pub fn Book.trips_in(self, year: Int) -> List<Trip> {
   @trips.values().filter(trip => fishing_year(trip.date) == year).sorted_by(trip => trip.date)
 }
 
-// Returns the trip's id.
+// Logs a trip that the skipper has typed.
+pub fn Book.enter(edit self, trip: Trip, today: Date) {
+  claim succeeds == ((old self).has_year(fishing_year(trip.date)) and trip.date <= today)
+  claim if fails { identical(self, old self) }
+  claim if succeeds { @trips.values() == (old @trips).values() + [trip] }
+  claim @gains_no_future_date(old self, today)
+
+  @log(trip)
+}
+
+// Every trip is still there, and one is dated after today only if it already had that date.
+spec fn Book.gains_no_future_date(self, before: Book, today: Date) -> Bool {
+  (every id, _ in before.trips { @trips.has(id) }) and every id, trip in @trips {
+    trip.date <= today or (before.trips.has(id) and before.trips[id].date == trip.date)
+  }
+}
+
+// Returns the trip's id. It takes any day of the book's years, as a backup's trips need.
 pub fn Book.log(edit self, trip: Trip) -> ignorable Int {
   claim succeeds == (old self).has_year(fishing_year(trip.date))
   claim if fails { identical(self, old self) }
@@ -148,10 +166,12 @@ fn Book.correct(edit self, id: Int, trip: Trip) {
 }
 
 // Corrects just the cells of a trip that differ between `seen` and `typed`.
-pub fn Book.amend(edit self, id: Int, seen: Trip, typed: Trip) {
+pub fn Book.amend(edit self, id: Int, seen: Trip, typed: Trip, today: Date) {
   claim succeeds
     == ((old @trips).has(id)
-      and (typed.date == seen.date or (old self).has_year(fishing_year(typed.date))))
+      and (typed.date == seen.date
+        or ((old self).has_year(fishing_year(typed.date)) and typed.date <= today)))
+  claim @gains_no_future_date(old self, today)
   claim if fails {
     identical(self, old self)
   } else {

@@ -44,7 +44,7 @@ test "an amendment takes just the cells that changed, and the later one wins a c
   var book = two_years()
   seen = trip("2026-01-05", "Deep", cod: 900, ling: 50, tusk: 10)
   id = book.log(seen)
-  book.amend(id, seen, trip("2026-09-05", "Deep", cod: 901, ling: 51, tusk: 10))
-  book.amend(id, seen, trip("2026-01-05", "Bank", cod: 900, ling: 52))
+  book.amend(id, seen, trip("2026-09-05", "Deep", cod: 901, ling: 51, tusk: 10), day("2027-03-01"))
+  book.amend(id, seen, trip("2026-01-05", "Bank", cod: 900, ling: 52), day("2027-03-01"))
   expect book.trips.values() == [trip("2026-09-05", "Bank", cod: 901, ling: 52)]
 }

@@ -1,4 +1,5 @@
 // Proves that correcting an old trip leaves no trace of the mistake. The page doesn't run this.
+import time { Date }
 import ./book { Book }
 import ./species { Species }
 import ./terms { Rate, YearTerms }
@@ -7,8 +8,8 @@ import ./weights { Factor }
 
 // Every kind of change that the page makes to a book, short of replacing it.
 pub type Change =
-  | log(Trip)
-  | amend(id: Int, seen: Trip, typed: Trip)
+  | enter(trip: Trip, today: Date)
+  | amend(id: Int, seen: Trip, typed: Trip, today: Date)
   | remove(id: Int)
   | set_up(Setup)
 
@@ -22,15 +23,18 @@ pub type Setup =
 
 // One skipper types `wrong`, makes the `later` changes, and then corrects the trip. Another types
 // `right` to begin with, and makes the same changes. They end with the very same book. Every
-// balance and forecast is a pure function of the book, so those are the same too.
+// balance and forecast is a pure function of the book, so those are the same too. Either version
+// may be dated after `today`, the day of the correction, as a trip in an older book can be.
 pub fn corrected_and_typed_right(
   book: Book,
   wrong: Trip,
   right: Trip,
   later: [Change],
+  today: Date,
 ) -> (Book, Book) {
-  claim succeeds
-    == (book.has_year(fishing_year(wrong.date)) and book.has_year(fishing_year(right.date)))
+  spec has_years =
+    book.has_year(fishing_year(wrong.date)) and book.has_year(fishing_year(right.date))
+  claim if right.date <= today { succeeds == has_years }
   claim if succeeds { identical(result.0, result.1) }
 
   var corrected = copy book, typed_right = copy book
@@ -43,7 +47,7 @@ pub fn corrected_and_typed_right(
     change_both(edit corrected, edit typed_right, id, change)
   }
 
-  corrected.amend(id, copy corrected.trips[id], right)
+  corrected.amend(id, copy corrected.trips[id], right, today)
   proof maps_go_by_entries()
   (corrected, typed_right)
 }
@@ -52,29 +56,37 @@ fn change_both(edit mistaken: Book, edit typed_right: Book, id: Int, change: Cha
   claim keep_step(old mistaken, old typed_right, mistaken, typed_right, id)
 
   match change {
-    :log(trip) => log_in_both(edit mistaken, edit typed_right, id, trip)
+    :enter(trip, today) => enter_in_both(edit mistaken, edit typed_right, id, trip, today)
 
     // The first skipper may get the trip wrong again, but doesn't delete it.
-    :amend(other, seen, typed) =>
-      amend_in_both(edit mistaken, edit typed_right, id, other, seen, typed)
+    :amend(other, seen, typed, today) =>
+      amend_in_both(edit mistaken, edit typed_right, id, other, seen, typed, today)
     :remove(other) => remove_from_both(edit mistaken, edit typed_right, id, other)
     :set_up(step) => set_up_both(edit mistaken, edit typed_right, id, step)
   }
 }
 
-fn log_in_both(edit a: Book, edit b: Book, id: Int, trip: Trip) {
+fn enter_in_both(edit a: Book, edit b: Book, id: Int, trip: Trip, today: Date) {
   claim keep_step(old a, old b, a, b, id)
 
-  _ = a.log(trip) catch _ { 0 }
-  _ = b.log(trip) catch _ { 0 }
+  _ = a.enter(trip, today) catch _ {}
+  _ = b.enter(trip, today) catch _ {}
 }
 
-fn amend_in_both(edit a: Book, edit b: Book, id: Int, other: Int, seen: Trip, typed: Trip) {
+fn amend_in_both(
+  edit a: Book,
+  edit b: Book,
+  id: Int,
+  other: Int,
+  seen: Trip,
+  typed: Trip,
+  today: Date,
+) {
   claim keep_step(old a, old b, a, b, id)
 
-  _ = a.amend(other, seen, typed) catch _ {}
+  _ = a.amend(other, seen, typed, today) catch _ {}
   if other != id {
-    _ = b.amend(other, seen, typed) catch _ {}
+    _ = b.amend(other, seen, typed, today) catch _ {}
   }
 }
 

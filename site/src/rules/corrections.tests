@@ -4,6 +4,8 @@ import ./species { Species }
 import ./terms { Terms }
 import ./weights { Landed }
 
+const today = day("2027-08-31")
+
 data Sample { days_in: Int where 0 <= it < 730, weights: [(u16, u8); 4] }
 
 fn Sample.trip(self) -> Trip {
@@ -20,7 +22,8 @@ test "a correction to last year moves what this year starts with" {
     two_years(),
     trip("2026-05-01", cod: 950),
     trip("2026-05-01", cod: 9500),
-    [:log(trip("2026-10-01", cod: 2000))],
+    [:enter(trip("2026-10-01", cod: 2000), today)],
+    today,
   )
   expect settle_all(corrected).map(year => year.of(:cod).left()) == [500, 8500]
 }
@@ -35,7 +38,8 @@ test "correcting a trip, typing it right and retyping it last all give the same 
     two_years(),
     wrong.trip(),
     right.trip(),
-    later.map(it => Change.log(it)),
+    later.map(it => Change.enter(it, today)),
+    today,
   )
 
   var retyped = two_years()
@@ -55,21 +59,27 @@ test "a correction outlasts every other kind of change" {
   var smaller = small_year(), opened = small_year()
   opened.set(:cod, Terms { quota: 10_000, opening: 100 })
   smaller.set(:cod, Terms { quota: 9000 })
-  (corrected, typed_right) = corrected_and_typed_right(two_years(), wrong, right, [
-    :log(other),
-    :log(trip("2026-10-02", cod: 1)),
-    :remove(3),
-    :amend(2, other, trip("2026-10-01", cod: 3000)),
-    :amend(1, wrong, again),
-    :set_up(:set_terms(2026, smaller)),
-    :set_up(:set_terms(2025, opened)),
-    :set_up(:start_next_year),
-    :set_up(:start_next_year),
-    :set_up(:drop_last_year),
-    :set_up(:add_species(:plaice, 0.92, 1.2)),
-    :set_up(:drop_species(:ling)),
-    :set_up(:rename("Dröfn")),
-  ])
+  (corrected, typed_right) = corrected_and_typed_right(
+    two_years(),
+    wrong,
+    right,
+    [
+      :enter(other, today),
+      :enter(trip("2026-10-02", cod: 1), today),
+      :remove(3),
+      :amend(2, other, trip("2026-10-01", cod: 3000), today),
+      :amend(1, wrong, again, today),
+      :set_up(:set_terms(2026, smaller)),
+      :set_up(:set_terms(2025, opened)),
+      :set_up(:start_next_year),
+      :set_up(:start_next_year),
+      :set_up(:drop_last_year),
+      :set_up(:add_species(:plaice, 0.92, 1.2)),
+      :set_up(:drop_species(:ling)),
+      :set_up(:rename("Dröfn")),
+    ],
+    today,
+  )
   expect corrected == typed_right and corrected.boat == "Dröfn"
   expect corrected.species() == [:cod, :haddock, :tusk, :plaice]
   expect settle_all(corrected).map(year => year.of(:cod).left()) == [600, 6600, 10_350]
