@@ -14,18 +14,16 @@ only in Chromium.
 
 The spec doesn't settle these. Each says what the page does today.
 
-1. **Should a landing date in the future be questioned?** It's taken without a word, and the pace then
-   counts from it. One slip of 2 August for 8 February says "No more trips fit by 31 August".
-2. **Should leasing out more than the allowance be refused?** Swaps and borrowing cover it, as they would
+1. **Should leasing out more than the allowance be refused?** Swaps and borrowing cover it, as they would
    a catch.
-3. **Should the page look for the swaps that cover most?** It keeps the order below. With a forbidden
+2. **Should the page look for the swaps that cover most?** It keeps the order below. With a forbidden
    direction, that can ask for a lease which another order wouldn't need, and a lease can be a little
    more than the least that would do.
-4. **Should a year without a pace get a warning of its own?** With landings on only one day, the page
+3. **Should a year without a pace get a warning of its own?** With landings on only one day, the page
    advises a lease for all the cod even when the year is nearly over, or is over.
-5. **Should Remove ask before it takes a year?** A year without trips goes at once, with its quota and
+4. **Should Remove ask before it takes a year?** A year without trips goes at once, with its quota and
    leases. Undo brings it back until a reload.
-6. **Should My plan be saved, and belong to one year?** It's lost at a reload, follows you to another
+5. **Should My plan be saved, and belong to one year?** It's lost at a reload, follows you to another
    year, and doesn't count down as trips are logged.
 
 ## Using it
@@ -77,6 +75,11 @@ reload.
    Limits and Balances mark it as typed, and give the worked-out one too. It changes no earlier year, and
    later ones follow from it. A new year has nothing typed, and removing a species or a year removes
    what was typed for it.
+10. **No trip can be given a date after today, and none that's saved is lost.** The form, a cell and a
+    paste turn such a date down with the reason, and the paste then changes nothing. Today is the
+    device's own date. A book or a backup that already has future trips opens, and they count like any
+    other. They can be corrected with the date left alone, or deleted, and Undo brings them back as they
+    were. Landings warns of those in the year that's shown, with the earliest one's date.
 
 A year settles by swapping first. What's still over is borrowed from next year up to its cap, and the
 rest is to lease. What's still spare is carried over up to its cap, and the rest expires. An overrun
@@ -149,6 +152,9 @@ views: that a screen passes the right year to a rule and draws its answer is onl
   has to be added there.
 - The balances depend on nothing but the book, and not on the order of its trips. So deleting a trip and
   typing it again changes none of them. Nor do a later year's limits, or its From last year.
+- Logging or correcting a trip loses no trip, and gives none a new date after the day that it's told is
+  today. Any other date in the book's years is taken. Only the example and a restored backup add trips
+  another way. That the screens pass the real day is only tested.
 - The grid has one row for each of the year's trips, with that trip's figures. Saving an edited row
   changes just the cells that differ from what was shown, and no other trip. The trip's form saves in
   the same way. Which column or field is which species' is only tested.
@@ -202,6 +208,7 @@ views: that a screen passes the right year to a rule and draws its answer is onl
   trips don't fit.
 - That Limits and Balances mark a typed From last year and give the worked-out one, and that an older
   book or backup keeps its balances.
+- The warning about future trips.
 - All that the page reads, shows and saves: the grid's cells and the conversions in them, dates, pastes,
   forms, the figures typed under Limits, the statement's lines, the chart, Undo, two tabs at once, the
   question before leaving, CSV and backups.

@@ -46,11 +46,17 @@ fn local_today() -> Date {
   locale.local_date(Clock.now()) else panic("the clock has no date")
 }
 
+// `today` can be a minute behind the clock, which is too much for judging a trip's date.
+pub fn refresh_today() -> ignorable Date {
+  @today = local_today()
+  @today
+}
+
 // A wheelhouse may keep the page open for weeks.
 task follow_the_date {
   loop {
     await sleep(1m)
-    @today = local_today()
+    refresh_today()
   }
 }
 

@@ -28,6 +28,7 @@ pub fn explain(refusal: Refusal) -> Text {
   match refusal {
     :outside_years(year) =>
       "That's in the fishing year {year_label(year)}, which this book doesn't have."
+    :after_today(date) => "A landing can't be dated {day(date)}, which is after today."
     :no_such_trip => "That trip has been deleted."
   }
 }

@@ -1,8 +1,10 @@
 // No trip is given a date after today, which in a test is 1 March 2027.
 import json
-import test_tabs { BrowserTab, css }
+import test_tabs { BrowserTab, css, open_blank_tab, wait }
+import time
 import ../fixture { early_book, open_book, saved_book }
 import ../rules/helpers { trip }
+import ../rules/species { Species }
 
 with test_tabs
 
@@ -83,4 +85,63 @@ test "a backup's future trip counts and is warned of, until it's corrected" {
   enter(tab, 1, "8.2.2027")
   expect saved_book(tab).trips.values()[2] == trip("2027-02-08", "Deep", cod: 1000, tusk: 250)
   expect warning(tab).is_empty()
+}
+
+test "the warning has just the shown year's future trips, and each can be deleted" {
+  set_time_limit(120s)
+  var book = early_book(["2027-08-02", "2027-03-01", "2027-03-02"])
+  book.start_next_year()
+  book.log(trip("2027-10-05", cod: 1))
+  tab = open_book("/", book)
+  expect warning(tab) == [
+    "2 trips are dated after today, the earliest on 2 Mar 2027. They still count, so correct or delete them.",
+  ]
+  tab.type("Fishing year", "2025/26")
+  expect warning(tab).is_empty()
+  tab.type("Fishing year", "2027/28")
+  expect warning(tab)[0].starts_with("A trip is dated 5 Oct 2027")
+  tab.click("Open the trip of 5 Oct 2027")
+  tab.click("Delete trip")
+  expect warning(tab).is_empty()
+  tab.click("Undo")
+  expect saved_book(tab) == book
+}
+
+test "a block can be pasted over a future trip if it leaves the date as it is" {
+  tab = open_book("/", early_book(["2027-01-01", "2027-08-02"]))
+  tab.click(cell(1))
+  tab.paste(css("[role=grid]"), "2.8.2027\tBank")
+  expect saved_book(tab).trips.values()[2] == trip("2027-08-02", "Bank", cod: 1000, tusk: 200)
+}
+
+test "the form's reason is in sight, even if the form is taller than the window" {
+  var book = early_book()
+  for species in Species.all { book.add_species(species, 0.9, 1) }
+  tab = open_book("/", book)
+  tab.resize(390, 600)
+  tab.click("Open the trip of 31 Jan 2027")
+  tab.type("Landed on", "2027-08-02")
+  tab.press("enter")
+  (reason_box, dialog_box) =
+    (tab.bounding_box(css("dialog [role=alert]")), tab.bounding_box(css("dialog")))
+  footer = tab.bounding_box(css("dialog footer"))
+  expect dialog_box.y <= reason_box.y
+  expect reason_box.y + reason_box.height <= min(footer.y, dialog_box.y + dialog_box.height)
+}
+
+// The page is opened half a minute before midnight, and looks at the clock only once a minute.
+test "a trip can be dated today from the first seconds of the day" {
+  _ = open_blank_tab()
+  wait((time.parse("2027-03-01T23:59:30Z") else panic("that's a time")) - Clock.now())
+  tab = open_book("/", early_book())
+  wait(40s)
+  if each("grid", "form") == "grid" {
+    enter(tab, 1, "2.3.2027")
+  } else {
+    tab.click("Open the trip of 31 Jan 2027")
+    tab.type("Landed on", "2027-03-02")
+    tab.click("Save trip")
+  }
+
+  expect saved_book(tab) == early_book(["2027-01-01", "2027-03-02"]) and warning(tab).is_empty()
 }

@@ -4,6 +4,7 @@ import ../forecast/banner { ClosedBanner, ForecastBanner }
 import ../logbook
 import ../outlook
 import ../rules/trips { Trip, year_label }
+import ../wording
 import ./gauges { Gauges }
 import ./rows
 import ./trip_dialog { Opened, TripDialog }
@@ -29,6 +30,7 @@ pub view Landings() {
       <Icon name={icons.plus}/>"Log a trip"
     </button>
   </header>
+  <FutureTrips/>
   if outlook.is_closed {
     <ClosedBanner/>
   } else if outlook.as_usual is some(ahead) {
@@ -60,4 +62,18 @@ pub view Landings() {
     }
   </section>
   if @opened is some(opened) { <TripDialog opened={opened} on.close={@opened = none}/> }
+}
+
+// An older book or a backup can have these, though none can be typed.
+view FutureTrips() {
+  future = outlook.trips.filter(trip => trip.date > logbook.today)
+  earliest = wording.day(future.first()?.date else return)
+
+  <p class="alert warning future-trips">
+    if future.size == 1 {
+      "A trip is dated {earliest}, which is after today. It still counts, so correct or delete it."
+    } else {
+      "{future.size} trips are dated after today, the earliest on {earliest}. They still count, so correct or delete them."
+    }
+  </p>
 }

@@ -36,13 +36,16 @@ pub view TripDialog(opened: Opened, on.close) {
   live is_second_that_day = logbook.book.trips.any((id, it) => id != opened.id and it.date == @date)
   live title = if opened.id is none { "Log a trip" } else { "Correct this trip" }
 
+  // With many species the form is taller than the window, and Enter may be pressed at its top.
+  fn refuse(reason: Str) {
+    @problem = reason
+    Window.scroll_into_view("trip-problem")
+  }
+
   fn save() {
     var trip = Trip { date: @date else return, ground: @ground.trim() }
     for species in Species.all { trip.set_landed(species, @cells[Int(species)].landed()) }
-    if trip.is_empty() {
-      @problem = "Enter at least one weight."
-      return
-    }
+    if trip.is_empty() { return refuse("Enter at least one weight.") }
 
     (id, seen) = (opened.id, opened.trip)
 
@@ -50,19 +53,17 @@ pub view TripDialog(opened: Opened, on.close) {
     for species in Species.all {
       is_new = not trip.landed(species).is_empty() and trip.landed(species) != seen.landed(species)
       if is_new and not logbook.species.has(species) {
-        @problem = "{species.label} is no longer in the book. Add it under Limits first."
-        return
+        return refuse("{species.label} is no longer in the book. Add it under Limits first.")
       }
     }
 
-    today = logbook.today
+    today = logbook.refresh_today()
     logbook.change(book => if id is some(known) {
       book.amend(known, seen, trip, today)
     } else {
       book.enter(trip, today)
     }) catch refusal {
-      @problem = explain(refusal)
-      return
+      return refuse(explain(refusal))
     }
 
     logbook.show_year(fishing_year(trip.date))
@@ -100,7 +101,9 @@ pub view TripDialog(opened: Opened, on.close) {
           />
         }
       </div>
-      if @problem is some(message) { <p class="alert danger" role="alert">{message}</p> }
+      if @problem is some(message) {
+        <p id="trip-problem" class="alert danger" role="alert">{message}</p>
+      }
       <footer>
         if opened.id is some(id) {
           <button type="button" class="ghost danger delete" on.click={delete(id)}>

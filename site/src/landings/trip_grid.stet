@@ -93,7 +93,7 @@ fn weight_column(species: Species, condition: Condition) -> data_table.Column {
 // A paste changes several trips at once, and either all of them are corrected or none is.
 // Returns whether they are.
 fn correct(edits: List<grid.Edit<TripRow>>) -> Bool {
-  today = logbook.today
+  today = logbook.refresh_today()
   logbook.change(
     book => for it in edits { rows.correct(edit book, it.before, it.after, today) }
   ) catch refusal {

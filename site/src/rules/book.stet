@@ -8,7 +8,7 @@ import ./weights { Factor }
 
 pub type StartYear = Int where 1990 <= it <= 2200, "must be a year from 1990 to 2200"
 
-pub type Refusal = outside_years(Int) | no_such_trip
+pub type Refusal = outside_years(Int) | after_today(Date) | no_such_trip
 
 pub type Book {
   pub boat: Text,
@@ -130,6 +130,7 @@ pub fn Book.enter(edit self, trip: Trip, today: Date) {
   claim if succeeds { @trips.values() == (old @trips).values() + [trip] }
   claim @gains_no_future_date(old self, today)
 
+  @check_new_date(trip, today)
   @log(trip)
 }
 
@@ -165,7 +166,8 @@ fn Book.correct(edit self, id: Int, trip: Trip) {
   @trips[id] = trip
 }
 
-// Corrects just the cells of a trip that differ between `seen` and `typed`.
+// Corrects just the cells of a trip that differ between `seen` and `typed`. So a trip that's
+// already dated after today can be corrected with its date left alone.
 pub fn Book.amend(edit self, id: Int, seen: Trip, typed: Trip, today: Date) {
   claim succeeds
     == ((old @trips).has(id)
@@ -186,6 +188,7 @@ pub fn Book.amend(edit self, id: Int, seen: Trip, typed: Trip, today: Date) {
   claim if succeeds { identical(@trips[id], (old @trips)[id].amended(seen, typed)) }
 
   saved = @trips.get(id) else fail Refusal.no_such_trip
+  if typed.date != seen.date { @check_new_date(typed, today) }
   @correct(id, saved.amended(seen, typed))
 }
 
@@ -201,6 +204,11 @@ pub fn Book.remove(edit self, id: Int) {
 fn Book.check_year_of(self, trip: Trip) {
   year = fishing_year(trip.date)
   if not @has_year(year) { fail Refusal.outside_years(year) }
+}
+
+fn Book.check_new_date(self, trip: Trip, today: Date) {
+  @check_year_of(trip)
+  if trip.date > today { fail Refusal.after_today(trip.date) }
 }
 
 pub fn Book.set_terms(edit self, year: Int, terms: YearTerms) {
