@@ -39,7 +39,7 @@ test "a clean catch lasts as long as the cod, which may be past the year's end" 
   expect banner_for(with_only([trip("2026-09-01", cod: 1000), trip("2026-10-01", cod: 1000)])) == [
     "The cod lasts 8 more trips, and nothing stops you sooner",
     "There's nothing to lease.",
-    "At a trip every 30 days, the fishing year would end first.",
+    "At a trip every 30 days, 8 more trips would take you past 31 August.",
   ]
 }
 

@@ -42,10 +42,10 @@ fn plan_trips(tab: BrowserTab, count: Int) {
   tab.press("enter")
 }
 
-const ends_first = "At your pace, the fishing year would end first."
+const no_time = "At your pace, there isn't time for the whole forecast."
 
 test "a lease for more trips than fit comes with the lease for those that do" {
-  six_fit = "{ends_first} Only 6 trips fit by 31 August, not 20. For just those, lease 600 kg of tusk (30,000 kr)."
+  six_fit = "{no_time} Only 6 trips fit by 31 August, not 20. For just those, lease 600 kg of tusk (30,000 kr)."
   said: List<Text> = [
     "Tusk ends the season after 3 more trips",
     "That would leave 17,000 kg of cod uncaught. To fish out the cod in 20 more trips, lease 3,400 kg of tusk (170,000 kr).",
@@ -68,7 +68,7 @@ test "a lease for more trips than fit comes with the lease for those that do" {
     "{six_fit} It's the lease for 20 more trips that will be added",
   )
   tab.click("Record")
-  expect warning(tab) == ["{ends_first} Only 6 trips fit by 31 August, not 20. They need no lease."]
+  expect warning(tab) == ["{no_time} Only 6 trips fit by 31 August, not 20. They need no lease."]
   tab.click("Limits")
   expect tab.value("Tusk: Leased in (kg)") == "3400"
 }
@@ -77,7 +77,7 @@ test "a plan is warned of its first trip that doesn't fit" {
   tab = open_book("/forecast", deep_book())
   plan_trips(tab, 7)
   expect warning(tab) == [
-    "{ends_first} Only 6 trips fit by 31 August, not 7. For just those, lease 600 kg of tusk (30,000 kr).",
+    "{no_time} Only 6 trips fit by 31 August, not 7. For just those, lease 600 kg of tusk (30,000 kr).",
   ]
   plan_trips(tab, 6)
   expect warning(tab).is_empty()
@@ -87,7 +87,7 @@ test "a species that's already past its limits is warned of too" {
   expect panel(open_book("/", deep_book(tusk: 300))) == [
     "Tusk is already past its limits",
     "To cover what's been landed, lease 100 kg of tusk (5,000 kr). To fish out the cod in 20 more trips, lease 4,100 kg of tusk (205,000 kr) in all.",
-    "{ends_first} Only 6 trips fit by 31 August, not 20. For just those, lease 1,300 kg of tusk (65,000 kr) in all.",
+    "{no_time} Only 6 trips fit by 31 August, not 20. For just those, lease 1,300 kg of tusk (65,000 kr) in all.",
   ]
 }
 
@@ -95,7 +95,7 @@ test "a species that runs out on the next trip is warned of too" {
   tab = open_book("/", deep_book(tusk: 400))
   expect panel(tab)[0] == "Tusk runs out on the next trip"
   expect warning(tab) == [
-    "{ends_first} Only 6 trips fit by 31 August, not 20. For just those, lease 1,200 kg of tusk (60,000 kr).",
+    "{no_time} Only 6 trips fit by 31 August, not 20. For just those, lease 1,200 kg of tusk (60,000 kr).",
   ]
 }
 
@@ -108,7 +108,7 @@ test "a trip that's over on 31 August fits, and the next one doesn't" {
   ]
   expect panel(open_book("/", deep_book(dates, cod: 6000)))[1..3] == [
     "That would leave 1,000 kg of cod uncaught. To fish out the cod in 4 more trips, lease 200 kg of tusk (10,000 kr).",
-    "{ends_first} Only 3 trips fit by 31 August, not 4. They need no lease.",
+    "{no_time} Only 3 trips fit by 31 August, not 4. They need no lease.",
   ]
 }
 
@@ -118,7 +118,7 @@ test "on 20 August no more trips fit" {
   tab.click("Log a trip")
   expect tab.value("Landed on") == "2027-08-20"
   tab.visit("/forecast")
-  expect warning(tab) == ["{ends_first} No more trips fit by 31 August."]
+  expect warning(tab) == ["{no_time} No more trips fit by 31 August."]
   expect tab.texts(css(".grounds .time-left")) == ["No more trips fit by 31 August."]
 }
 
@@ -142,7 +142,7 @@ test "one day's landings give no pace, and so no warning" {
 test "the made-up boat has time for 16 of its 20 trips" {
   expect panel(open_tab("/"))[1..3] == [
     "That would leave 90,613 kg of cod uncaught. To fish out the cod in 20 more trips, lease 7,653 kg of tusk (535,710 kr).",
-    "{ends_first} Only 16 trips fit by 31 August, not 20. For just those, lease 4,909 kg of tusk (343,630 kr).",
+    "{no_time} Only 16 trips fit by 31 August, not 20. For just those, lease 4,909 kg of tusk (343,630 kr).",
   ]
 }
 
@@ -162,7 +162,7 @@ test "the lease for the trips that fit covers each of them, and not just the las
 
   tab = open_book("/", book)
   expect warning(tab) == [
-    "{ends_first} Only 6 trips fit by 31 August, not 20. For just those, lease 200 kg of tusk (10,000 kr) in all.",
+    "{no_time} Only 6 trips fit by 31 August, not 20. For just those, lease 200 kg of tusk (10,000 kr) in all.",
   ]
   tab.click("Limits")
   tab.type("Tusk: Leased in (kg)", "200")
@@ -223,7 +223,7 @@ fn model_warning(fitting: Int, trips: Int, room: Room) -> List<Text> {
     (_, none) => " They need no lease."
   }
 
-  model_count(fitting, trips).map(count => "{ends_first} {count}{needs}")
+  model_count(fitting, trips).map(count => "{no_time} {count}{needs}")
 }
 
 // Each book takes a browser two seconds, so they're drawn from a few seeds. Today may be after the
@@ -262,6 +262,6 @@ fn expect_question(tab: BrowserTab, needs_lease: Bool, expected: [Text]) {
   expect tab.is_visible("Record these leases") == needs_lease
   if not needs_lease { return }
   tab.click("Record these leases")
-  expect tab.has_text(css("dialog"), expected.first() else ends_first) == not expected.is_empty()
+  expect tab.has_text(css("dialog"), expected.first() else no_time) == not expected.is_empty()
   tab.click("Cancel")
 }

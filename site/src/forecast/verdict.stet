@@ -65,7 +65,7 @@ pub fn time_left(ahead: Forecast, trips_that_fit: Int?) -> Text? {
 // Says the same as `time_left`, and what to lease for just the trips that fit.
 pub fn time_warning(ahead: Forecast, trips_that_fit: Int?, season: Season) -> Text? {
   fitting = try trips_that_fit
-  warning = "At your pace, the fishing year would end first. {try time_left(ahead, fitting)}"
+  warning = "At your pace, there isn't time for the whole forecast. {try time_left(ahead, fitting)}"
   if fitting == 0 { return warning }
   needed = season.lease_for(ahead.mix, fitting)
   if needed == Tally.zero() {
@@ -89,7 +89,7 @@ pub fn timing(ahead: Forecast, pace: Pace, year: Int, today: Date) -> Text? {
   }
 
   if fishing_year(date) > year {
-    "{rate}, the fishing year would end first."
+    "{rate}, {more_trips(count)} would take you past 31 August."
   } else {
     "{rate}, {more_trips(count)} would take you to about {wording.day(date)}."
   }
