@@ -2,7 +2,7 @@
 // starts on 1 March 2027.
 import random
 import test_tabs { BrowserTab, css, open_blank_tab, open_tab, wait }
-import ../fixture { open_book }
+import ../fixture { early_book, open_book }
 import ../rules/book { Book }
 import ../rules/helpers { day, trip }
 import ../rules/terms { Direction, Terms, YearTerms }
@@ -43,6 +43,11 @@ fn plan_trips(tab: BrowserTab, count: Int) {
 }
 
 const no_time = "At your pace, there isn't time for the whole forecast."
+const year_is_over = "The fishing year is over. No more trips fit by 31 August."
+
+fn cannot_tell(trips: Int) -> Text {
+  "The page can't yet tell whether {trips.with_noun("more trip", "more trips")} would fit by 31 August. That takes landings on two different days of this fishing year."
+}
 
 test "a lease for more trips than fit comes with the lease for those that do" {
   six_fit = "{no_time} Only 6 trips fit by 31 August, not 20. For just those, lease 600 kg of tusk (30,000 kr)."
@@ -132,11 +137,21 @@ test "each ground's row goes by its own trips, whether or not they need a lease"
   ]
 }
 
-test "one day's landings give no pace, and so no warning" {
-  let_days_pass(each(0, 172))
-  tab = open_book("/forecast", deep_book(["2027-01-31"]))
-  expect panel(tab)[0] == "Tusk ends the season after 4 more trips"
-  expect tab.count(css(".time-left")) == 0
+// The days are 1 March, 31 August and 1 September.
+test "without a pace it can't tell whether trips fit, until the year is over and none do" {
+  set_time_limit(120s)
+  (days, said, in_the_row) = each(
+    (0, cannot_tell(24), List<Text>()),
+    (183, cannot_tell(24), List<Text>()),
+    (184, Text(year_is_over), model_count(0, 24)),
+  )
+  let_days_pass(days)
+  tab = open_book("/", early_book(["2027-01-31"]))
+  expect panel(tab)[1].ends_with("24 more trips, lease 3,850 kg of tusk (192,500 kr).")
+  expect warning(tab) == [said]
+  tab.click("Forecast")
+  expect warning(tab) == [said] and tab.texts(css(".grounds .time-left")) == in_the_row
+  expect_question(tab, true, [said])
 }
 
 test "the made-up boat has time for 16 of its 20 trips" {
