@@ -154,6 +154,16 @@ test "without a pace it can't tell whether trips fit, until the year is over and
   expect_question(tab, true, [said])
 }
 
+// The cod is all caught, and tusk is 100 kg over.
+test "a forecast of no trips is warned of only once the year is over" {
+  days = each(183, 184)
+  said: List<Text> = if days == 184 { [year_is_over] } else { [] }
+  let_days_pass(days)
+  tab = open_book("/forecast", deep_book(["2027-01-31"], cod: 1000, tusk: 100))
+  expect warning(tab) == said and tab.count(css(".grounds .time-left")) == said.size
+  expect_question(tab, true, said)
+}
+
 test "the made-up boat has time for 16 of its 20 trips" {
   expect panel(open_tab("/"))[1..3] == [
     "That would leave 90,613 kg of cod uncaught. To fish out the cod in 20 more trips, lease 7,653 kg of tusk (535,710 kr).",
@@ -191,10 +201,12 @@ test "the lease for the trips that fit covers each of them, and not just the las
 const march_1 = 181
 const august_31 = 364
 
-// The ticket's rule, a trip at a time. Each takes the average gap between landings.
-fn model_fitting(landings: [Int], today: Int, trips: Int) -> Int {
+// The ticket's rule, a trip at a time. Each takes the average gap between landings. It's none
+// while there's no telling.
+fn model_fitting(landings: [Int], today: Int, trips: Int) -> Int? {
+  if today > august_31 { return 0 }
   (first, latest) = (landings.min() else 0, landings.max() else 0)
-  if first == latest { return trips }
+  if first == latest { return none }
   gaps = landings.size - 1
   start = max(latest, today)
   var fitting = 0
@@ -228,7 +240,12 @@ fn model_lease(trips: Int, room: Room) -> Text? {
   }
 }
 
-fn model_warning(fitting: Int, trips: Int, room: Room) -> List<Text> {
+fn model_warning(landings: [Int], today: Int, trips: Int, room: Room) -> List<Text> {
+  if today > august_31 { return [year_is_over] }
+  fitting = model_fitting(landings, today, trips) else {
+    return if model_lease(trips, room) is none { [] } else { [cannot_tell(trips)] }
+  }
+
   in_all = if room.tusk < 0 { " in all" } else { "" }
   needs = match (fitting, model_lease(fitting, room)) {
     (0, _) => ""
@@ -250,12 +267,24 @@ test "every place that advises a lease warns just when some of its trips don't f
   landings = List.filled_by(2 + rng.below(3), _ => earliest + rng.below(spread))
   today = march_1 + rng.below(200)
   (trips, planned, tusk) = (1 + rng.below(40), 1 + rng.below(40), Kg(100 * rng.below(25)))
+  expect_the_model(landings, today, trips, planned, tusk)
+}
+
+// One trip needs no lease, and neither does any with 9,000 kg of tusk.
+test "on each side of the year's end, every place says what's known of the time that's left" {
+  landings = each(List.filled(1, 150), [150, 150], [120, 150])
+  (today, tusk) =
+    each((august_31, 1000), (august_31 + 1, 1000), (august_31 + 1, 9000), (august_31 + 400, 1000))
+  expect_the_model(landings, today, 20, 1, Kg(tusk))
+}
+
+fn expect_the_model(landings: [Int], today: Int, trips: Int, planned: Int, tusk: Kg) {
   dates = landings.map(it => "{day("2026-09-01").plus_days(it) else panic("that's a date")}")
   cod = Kg(1000 * (landings.size + trips))
   book = deep_book(dates, cod, tusk)
   room = Room { cod: 1000 * trips + cod * 5 / 100, tusk: Int(tusk) - 200 * landings.size }
-  fitting = model_fitting(landings, today, trips)
-  expected = model_warning(fitting, trips, room)
+  fitting = model_fitting(landings, today, trips) else trips
+  expected = model_warning(landings, today, trips, room)
 
   let_days_pass(today - march_1)
   tab = open_book("/", book)
@@ -268,7 +297,7 @@ test "every place that advises a lease warns just when some of its trips don't f
   expect_question(tab, model_lease(trips, room) is not none, expected)
 
   plan_trips(tab, planned)
-  for_plan = model_warning(model_fitting(landings, today, planned), planned, room)
+  for_plan = model_warning(landings, today, planned, room)
   expect warning(tab) == for_plan
   expect_question(tab, model_lease(planned, room) is not none, for_plan)
 }
@@ -277,6 +306,6 @@ fn expect_question(tab: BrowserTab, needs_lease: Bool, expected: [Text]) {
   expect tab.is_visible("Record these leases") == needs_lease
   if not needs_lease { return }
   tab.click("Record these leases")
-  expect tab.has_text(css("dialog"), expected.first() else no_time) == not expected.is_empty()
+  expect tab.has_text(css("dialog"), expected.first() else "31 August") == not expected.is_empty()
   tab.click("Cancel")
 }
