@@ -19,11 +19,9 @@ The spec doesn't settle these. Each says what the page does today.
 2. **Should the page look for the swaps that cover most?** It keeps the order below. With a forbidden
    direction, that can ask for a lease which another order wouldn't need, and a lease can be a little
    more than the least that would do.
-3. **Should a year without a pace get a warning of its own?** With landings on only one day, the page
-   advises a lease for all the cod even when the year is nearly over, or is over.
-4. **Should Remove ask before it takes a year?** A year without trips goes at once, with its quota and
+3. **Should Remove ask before it takes a year?** A year without trips goes at once, with its quota and
    leases. Undo brings it back until a reload.
-5. **Should My plan be saved, and belong to one year?** It's lost at a reload, follows you to another
+4. **Should My plan be saved, and belong to one year?** It's lost at a reload, follows you to another
    year, and doesn't count down as trips are logged.
 
 ## Using it
@@ -98,8 +96,11 @@ A trip fits if it would be over by 31 August, that day included. Each takes the 
 year's landings, counted from today, or from the latest landing if that's later. When a forecast has
 more trips than fit, its panel says how many do and what to lease for just those. So does the question
 that **Record these leases** asks, and a ground's row says how many fit. A plan's trips are taken as
-evenly mixed among its grounds, so the ones that fit have the plan's average catch. **Until the year has
-landings on two different days there's no pace, and so no warning.**
+evenly mixed among its grounds, so the ones that fit have the plan's average catch. There's no pace
+until the year has landings on two different days. Without one, a panel or a question that gives a lease
+for more trips says that it can't yet tell whether they fit. **Once a year's 31 August has passed, no
+trips fit, pace or not,** and each panel, row and question says so. The forecast's own figures are still
+shown until the book has the next year.
 
 A lease covers every trip that it's advised for. It's nearly always what the last of them leaves
 uncovered. Now and then an earlier trip is short of more, because the species with the most to spare
@@ -180,7 +181,8 @@ views: that a screen passes the right year to a rule and draws its answer is onl
   species' own allowance goes on the first trip that passes it.
 - The pace is the days from the first of the given trips to the latest, over the gaps between them, and
   there's none if they're all on one day. The trips that are counted as fitting are just those whose
-  date at that pace would be on or before the last day.
+  date at that pace would be on or before the last day. After that day the year is over, pace or not,
+  and until then it's unknown how many fit just when there's no pace.
 - A suggested plan has at most 365 trips, keeps within the cod allowance, and leaves nothing uncovered
   after any of its trips, taken as evenly mixed. A plan of no trips would do.
 
@@ -205,7 +207,7 @@ views: that a screen passes the right year to a rule and draws its answer is onl
 - That each panel, row, table and question gives the lease that's proved above.
 - That a suggested plan is a good one. It isn't always the best.
 - That the pace leaves out trips without weights, and that each panel, row and question warns when
-  trips don't fit.
+  trips don't fit, or may not.
 - That Limits and Balances mark a typed From last year and give the worked-out one, and that an older
   book or backup keeps its balances.
 - The warning about future trips.

@@ -10,8 +10,7 @@ pub live known_grounds = grounds.known_by(logbook.book, logbook.year)
 pub live trips = logbook.book.trips_in(logbook.year)
 pub live recent_pace = pace.of(@trips.filter(trip => not trip.is_empty()))
 
-// How many more trips fit in the year, which is none until there's a pace.
-pub live trips_that_fit = @recent_pace.map(it => it.trips_by(last_day(logbook.year), logbook.today))
+pub live time_left = pace.time_left(@recent_pace, last_day(logbook.year), logbook.today)
 
 // The forecast if the boat goes on as it has, which is none until it has landed something.
 pub live as_usual =

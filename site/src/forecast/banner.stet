@@ -13,11 +13,12 @@ pub view ForecastBanner(premise: Str, ahead: Forecast, children: view()) {
     is_warning={ahead.choke() is not none}
   >
     <p class="advice">{verdict.advice(ahead, outlook.season)}</p>
-    if verdict.time_warning(ahead, outlook.trips_that_fit, outlook.season) is some(warning) {
+    if verdict.time_warning(ahead, outlook.time_left, outlook.season) is some(warning) {
       <p class="time-left">{warning}</p>
     }
     <div class="last-line">
-      if outlook.recent_pace is some(pace)
+      if outlook.time_left is not :over
+          and outlook.recent_pace is some(pace)
           and verdict.timing(ahead, pace, logbook.year, logbook.today) is some(timing) {
         <p class="timing">{timing}</p>
       }

@@ -49,7 +49,7 @@ fn row_for(ground: Ground) -> GroundRow {
     lasts: choke?.safe_trips() else ahead.trips(),
     stranded: choke.map(it => ahead.stranded_cod(it)) else max(ahead.end().of(:cod).left(), 0),
     lease: listed(short.map(it => "{kg(needed.of(it))} {it.in_sentence()}")),
-    time_left: verdict.time_left(ahead, outlook.trips_that_fit),
+    time_left: verdict.trips_that_fit(ahead, outlook.time_left),
     cost: lease_cost(needed, logbook.terms),
   }
 }

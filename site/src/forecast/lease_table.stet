@@ -66,7 +66,8 @@ action record_leases(ahead: Forecast, needed: Tally) {
 
   seen = copy logbook.book
   year = logbook.year  // The next one may begin while the question is open.
-  effect = match verdict.time_warning(ahead, outlook.trips_that_fit, outlook.season) {
+  effect = match verdict.time_warning(ahead, outlook.time_left, outlook.season) {
+    some(warning) if ahead.trips() == 0 => "{warning} The lease for what's been landed"
     some(warning) => "{warning} It's the lease for {more_trips(ahead.trips())} that"
     none => "That"
   }

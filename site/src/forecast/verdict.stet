@@ -2,7 +2,7 @@
 import time { Date }
 import ../rules/accounts { Settlement }
 import ../rules/forecast { Choke, Forecast, Season, lease_cost }
-import ../rules/pace { Pace }
+import ../rules/pace { Pace, TimeLeft }
 import ../rules/species { Species, Tally }
 import ../rules/terms { YearTerms }
 import ../rules/trips { fishing_year }
@@ -54,18 +54,32 @@ pub fn leases(lease: Tally, terms: YearTerms) -> Text {
   "{amounts} ({kronur(cost)})"
 }
 
-// Says how many of a forecast's trips fit in the year, or nothing if all do or there's no pace.
-pub fn time_left(ahead: Forecast, trips_that_fit: Int?) -> Text? {
-  fitting = try trips_that_fit
-  if fitting >= ahead.trips() { return none }
-  if fitting == 0 { return "No more trips fit by 31 August." }
-  "Only {fitting.with_noun("trip fits", "trips fit")} by 31 August, not {ahead.trips()}."
+const none_fit = "No more trips fit by 31 August."
+
+// Says how many of a forecast's trips fit in the year, or nothing if all do or there's no telling.
+pub fn trips_that_fit(ahead: Forecast, left: TimeLeft) -> Text? {
+  match left {
+    :over => none_fit
+    :unknown => none
+    :trips(fitting) if fitting >= ahead.trips() => none
+    :trips(0) => none_fit
+    :trips(fitting) =>
+      "Only {fitting.with_noun("trip fits", "trips fit")} by 31 August, not {ahead.trips()}."
+  }
 }
 
-// Says the same as `time_left`, and what to lease for just the trips that fit.
-pub fn time_warning(ahead: Forecast, trips_that_fit: Int?, season: Season) -> Text? {
-  fitting = try trips_that_fit
-  warning = "At your pace, there isn't time for the whole forecast. {try time_left(ahead, fitting)}"
+// Says the same as `trips_that_fit`, and what to lease for just those. If there's no telling, it
+// says so of a forecast that advises a lease for more trips.
+pub fn time_warning(ahead: Forecast, left: TimeLeft, season: Season) -> Text? {
+  fitting = match left {
+    :over => return "The fishing year is over. {none_fit}"
+    :unknown if ahead.choke() is none or ahead.trips() == 0 => return none
+    :unknown => return "The page can't yet tell whether {more_trips(ahead.trips())} would fit by 31 August. That takes landings on two different days of this fishing year."
+    :trips(count) => count
+  }
+
+  warning =
+    "At your pace, there isn't time for the whole forecast. {try trips_that_fit(ahead, left)}"
   if fitting == 0 { return warning }
   needed = season.lease_for(ahead.mix, fitting)
   if needed == Tally.zero() {

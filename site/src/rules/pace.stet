@@ -48,3 +48,15 @@ pub fn Pace.trips_by(self, deadline: Date, today: Date) -> Int {
 
   max(time.days_between(max(@latest, today), deadline), 0) * @gaps / @days
 }
+
+// What's known of how many more trips fit in a year.
+pub type TimeLeft = over | unknown | trips(Int)
+
+pub fn time_left(pace: Pace?, deadline: Date, today: Date) -> TimeLeft {
+  claim (result is :over) == (today > deadline)
+  claim (result is :unknown) == (today <= deadline and pace is none)
+  claim if result is :trips(count) { count == pace?.trips_by(deadline, today) }
+
+  if today > deadline { return :over }
+  :trips(pace?.trips_by(deadline, today) else return :unknown)
+}
