@@ -1,6 +1,6 @@
 import test_tabs { css, open_tab }
 import ../example { starting_terms }
-import ../fixture { open_book, overfished_book }
+import ../fixture { early_book, open_book, overfished_book, saved_book }
 import ../rules/book { Book }
 
 with test_tabs
@@ -93,4 +93,25 @@ test "a new book warns just when something has been entered, of whatever kind" {
   tab.reload()
   tab.click("Start my own book")
   expect tab.is_visible(css("dialog .warning"))
+}
+
+test "Remove asks before it takes a year's quota and leases, and Undo brings them back" {
+  tab = open_book("/book", early_book())
+  tab.click("Start 2027/28")
+  tab.click("Limits")
+  tab.type("Tusk: Leased in (kg)", "500")
+  tab.click("Book")
+  leased = saved_book(tab)
+  expect leased.terms(2027).of(:tusk).leased_in == 500
+
+  tab.click("Remove 2027/28")
+  expect saved_book(tab) == leased and tab.is_visible("Remove 2027/28?")
+  expect tab.has_text(css("dialog"), "The year's quota and leases go with it")
+  tab.click("Cancel")
+  expect saved_book(tab) == leased
+  tab.click("Remove 2027/28")
+  tab.click("Remove")
+  expect saved_book(tab) == early_book()
+  tab.click("Undo")
+  expect saved_book(tab) == leased
 }
