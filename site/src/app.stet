@@ -1,4 +1,5 @@
 import calls { CallError }
+import widgets/dialog
 import ./balances/balances { Balances }
 import ./example
 import ./forecast/forecast_screen { ForecastScreen }
@@ -10,6 +11,10 @@ import ./rules/book
 
 // Only the example and a backup get a trip into the book without a check of its date.
 claim never uses book.Book.log except [book.Book.enter, book.Book.replaced_by, example.example_book]
+
+// No screen removes a year or a species unless the skipper has said yes to a question.
+claim before book.Book.drop_last_year() { dialog.confirm returned true }
+claim before book.Book.drop_species() { dialog.confirm returned true }
 
 view LandingsScreen() at "/" in Frame { <Landings/> }
 
