@@ -19,9 +19,7 @@ The spec doesn't settle these. Each says what the page does today.
 2. **Should the page look for the swaps that cover most?** It keeps the order below. With a forbidden
    direction, that can ask for a lease which another order wouldn't need, and a lease can be a little
    more than the least that would do.
-3. **Should Remove ask before it takes a year?** A year without trips goes at once, with its quota and
-   leases. Undo brings it back until a reload.
-4. **Should My plan be saved, and belong to one year?** It's lost at a reload, follows you to another
+3. **Should My plan be saved, and belong to one year?** It's lost at a reload, follows you to another
    year, and doesn't count down as trips are logged.
 
 ## Using it
@@ -78,6 +76,9 @@ reload.
     device's own date. A book or a backup that already has future trips opens, and they count like any
     other. They can be corrected with the date left alone, or deleted, and Undo brings them back as they
     were. Landings warns of those in the year that's shown, with the earliest one's date.
+11. **Remove asks first,** for a year as for a species. Only the last year can go, while it has no trips,
+    and its quota and leases go with it. Nothing is removed if the book changes while that question is
+    open.
 
 A year settles by swapping first. What's still over is borrowed from next year up to its cap, and the
 rest is to lease. What's still spare is carried over up to its cap, and the rest expires. An overrun
@@ -164,6 +165,8 @@ views: that a screen passes the right year to a rule and draws its answer is onl
   equivalent in every year, and changes no other figure. Removing one changes no other species' terms, and is
   refused for cod and for anything that's been landed. A year with trips can't be removed. None of
   these touches a trip, and nothing changes a book's first year.
+- No screen removes a year or a species without a yes to a question. What the question says is only
+  tested, and Undo doesn't ask.
 - Restoring a backup keeps all its trips and limits. Its trips, or a new book's, are numbered after the
   old book's, and Undo never takes the numbering back. That this keeps another tab's open edit from
   landing on the wrong trip is only tested.

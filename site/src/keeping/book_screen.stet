@@ -1,4 +1,6 @@
 // The screen for the book as a whole: its boat, its years and its files.
+import widgets/dialog
+import widgets/toasts
 import ../leaving { EntryField }
 import ../logbook
 import ../rules/trips { year_label }
@@ -55,10 +57,30 @@ view Years() {
     <div class="row">
       <button on.click={logbook.start_next_year()}>"Start {year_label(last + 1)}"</button>
       if logbook.book.can_drop_last_year() {
-        <button class="ghost danger" on.click={logbook.change(book => book.drop_last_year())}>
+        <button class="ghost danger" on.click={remove_last_year()}>
           "Remove {year_label(last)}"
         </button>
       }
     </div>
   </section>
+}
+
+action remove_last_year() {
+  skip if running
+
+  seen = copy logbook.book
+  is_confirmed = await dialog.confirm(
+    "Remove {year_label(seen.last_year())}?",
+    detail: "The year's quota and leases go with it, along with its limits and any From last year that you typed.",
+    accept: "Remove",
+    is_destructive: true,
+  )
+  if not is_confirmed { return }
+
+  // Another tab may have changed which year is the last while the question was open.
+  if logbook.book != seen {
+    return toasts.show("The book changed meanwhile, so nothing was removed.", kind: :warning)
+  }
+
+  logbook.change(book => book.drop_last_year())
 }

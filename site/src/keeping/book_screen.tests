@@ -51,6 +51,7 @@ test "the next year opens with what was carried and borrowed, and can be removed
     == ["1,500", "300", "150", "−50"].map(it => "Worked out: {it}")
   tab.click("Book")
   tab.click("Remove 2027/28")
+  tab.click("Remove")
   expect tab.value("Fishing year") == "2026"
 }
 
@@ -114,4 +115,14 @@ test "Remove asks before it takes a year's quota and leases, and Undo brings the
   expect saved_book(tab) == early_book()
   tab.click("Undo")
   expect saved_book(tab) == leased
+}
+
+test "two tabs that are asked about one year don't remove two" {
+  var book = early_book()
+  for _ in 0..2 { book.start_next_year() }
+  (first, second) = (open_book("/book", book), open_tab("/book"))
+  for tab in [first, second] { tab.click("Remove 2028/29") }
+  for tab in [first, second] { tab.click("Remove") }
+  expect second.is_visible("The book changed meanwhile, so nothing was removed.")
+  expect saved_book(second).last_year() == 2027
 }

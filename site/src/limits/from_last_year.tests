@@ -130,6 +130,7 @@ test "a typed figure goes with its species or its year, and Undo brings it back"
 
   tab.click("Book")
   tab.click("Remove 2027/28")
+  tab.click("Remove")
   tab.click("Start 2027/28")
   expect allowances(tab) == ["25,300 kg", "1,150 kg"]
 }
