@@ -10,18 +10,6 @@ only in Chromium.
     stet prove          # proves the claims
     stet release        # writes the site to site/dist
 
-## Questions for the owner
-
-The spec doesn't settle these. Each says what the page does today.
-
-1. **Should leasing out more than the allowance be refused?** Swaps and borrowing cover it, as they would
-   a catch.
-2. **Should the page look for the swaps that cover most?** It keeps the order below. With a forbidden
-   direction, that can ask for a lease which another order wouldn't need, and a lease can be a little
-   more than the least that would do.
-3. **Should My plan be saved, and belong to one year?** It's lost at a reload, follows you to another
-   year, and doesn't count down as trips are logged.
-
 ## Using it
 
 It opens on a made-up boat. Press **Start my own book**, enter your quota, and log a trip.
@@ -31,7 +19,7 @@ It opens on a made-up boat. Press **Start my own book**, enter your quota, and l
 - **Forecast** says which species runs out first on each ground, when, and what to lease. Under
   **My plan**, share your trips among the grounds, or ask for a plan that needs no lease.
 - **Balances** is the year's statement, with each swap and the caps that it uses.
-- **Limits** has each year's quota, leases, factors, caps and allowed swap directions.
+- **Limits** has each year's quota, From last year, leases, factors, caps and allowed swap directions.
 - **Book** starts the next year, saves and restores backups, and exports CSV.
 
 The starting factors and caps are typical of the first four species, and aren't official.
@@ -79,6 +67,13 @@ reload.
 11. **Remove asks first,** for a year as for a species. Only the last year can go, while it has no trips,
     and its quota and leases go with it. Nothing is removed if the book changes while that question is
     open.
+12. **Leasing out more than the allowance is accepted, and counts as an overrun.** Swaps and borrowing
+    cover it, as they would a catch.
+13. **Swaps keep their order, and a lease may be a little more than the least.** The page doesn't look
+    for the swaps that would cover most. A lease covers every trip that it's advised for.
+14. **My plan isn't saved.** It's lost at a reload, follows you to another year, and doesn't count down
+    as trips are logged.
+15. **Only the digits 0 to 9 need be read** in a figure or a date.
 
 A year settles by swapping first. What's still over is borrowed from next year up to its cap, and the
 rest is to lease. What's still spare is carried over up to its cap, and the rest expires. An overrun
@@ -121,9 +116,10 @@ mark. Kilograms and prices are whole, so there a comma, a point or a space group
 
 ## What's proved
 
-These hold for every input on which the code returns. The claims are in site/src/rules, and the grid's
-are in site/src/landings/rows.stet. `stet prove --list-claims` lists them. Every proof stops at the
-views: that a screen passes the right year to a rule and draws its answer is only tested.
+These hold for every input on which the code returns. The claims are in site/src/rules, the grid's are
+in site/src/landings/rows.stet, and three about every screen are in site/src/app.stet.
+`stet prove --list-claims` lists them. That a screen passes the right year to a rule and draws its answer
+is only tested.
 
 **Charging**
 
@@ -151,7 +147,7 @@ views: that a screen passes the right year to a rule and draws its answer is onl
   the skipper may get it wrong again, log, correct or delete other trips, change any limit, and add or
   remove years and species. The proof leaves out removing a year or a species that just one version of
   the trip needs. Its list of changes is written by hand in corrections.stet, so a new kind of change
-  has to be added there.
+  has to be added there. A correction to a new date after today is refused.
 - The balances depend on nothing but the book, and not on the order of its trips. So deleting a trip and
   typing it again changes none of them. Nor do a later year's limits, or its From last year.
 - Logging or correcting a trip loses no trip, and gives none a new date after the day that it's told is
