@@ -124,5 +124,6 @@ main.flow > .notice {
   color: var(--muted-foreground);
 }
 
+main.flow > .future-trips { max-width: none }
 .trips > hgroup { display: flex; flex-wrap: wrap; align-items: baseline; gap: 0.1rem 1rem }
 .cards { display: grid; grid-template-columns: repeat(auto-fit, minmax(min(18rem, 100%), 1fr)); gap: 1rem }

@@ -12,6 +12,7 @@
 .weight-line input { width: 100%; min-width: 0 }
 output { line-height: 1.2 }
 output small { display: block; font-size: 0.72rem }
+.alert { scroll-margin-block: 1rem }
 .delete { margin-inline-end: auto }
 
 @media (width < 30rem) {
