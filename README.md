@@ -24,6 +24,9 @@ It opens on a made-up boat. Press **Start my own book**, enter your quota, and l
 
 The starting factors and caps are typical of the first four species, and aren't official.
 
+Older books and backups are upgraded as they're read, but an older copy of the page can't read what
+this one saves.
+
 The book is saved only in this browser. A field is saved at Enter or when you leave it, and the page
 asks before Back or a reload drops what you're typing. Your plan and the Undo history last until a
 reload.
@@ -126,7 +129,7 @@ is only tested.
 - A gutted weight converts to the nearest kilogram, and never counts for less than it weighed.
 - Each year is charged for just its own trips. Over all years, a species is charged exactly what its
   landings convert to.
-- Each account adds up. Carry-over and borrowing keep their caps, are used in full before anything
+- Each account adds up. Carry-over and borrowing keep their caps, and are used in full before anything
   expires or is left to lease.
 - A year starts with the From last year that's typed for it, and otherwise with what the year before
   carried over or borrowed.
@@ -158,15 +161,16 @@ is only tested.
   the same way. Which column or field is which species' is only tested.
 - Setting a year's terms changes no other year's. A new year has the last one's quota and limits, with
   no leases and no typed From last year. Adding a species gives it the given factor and cod
-  equivalent in every year, and changes no other figure. Removing one changes no other species' terms, and is
-  refused for cod and for anything that's been landed. A year with trips can't be removed. None of
-  these touches a trip, and nothing changes a book's first year.
-- No screen removes a year or a species without a yes to a question. What the question says is only
-  tested, and Undo doesn't ask.
+  equivalent in every year, and changes no other figure. Removing one changes no other species' terms,
+  and is refused for cod and for anything that's been landed. A year with trips can't be removed. None
+  of these touches a trip, and nothing changes a book's first year.
+- A year or a species is removed only after a yes to some question. That it's the right question is only
+  tested. Undo, a backup and a new book replace the whole book, and the proof leaves them out.
 - Restoring a backup keeps all its trips and limits. Its trips, or a new book's, are numbered after the
   old book's, and Undo never takes the numbering back. That this keeps another tab's open edit from
   landing on the wrong trip is only tested.
-- Every species that has a landing, a quota, a lease or a typed From last year is among those that the screens list.
+- Every species that has a landing, a quota, a lease or a typed From last year is among those that the
+  screens list.
 
 **Forecasts**
 
@@ -180,8 +184,8 @@ is only tested.
   species' own allowance goes on the first trip that passes it.
 - The pace is the days from the first of the given trips to the latest, over the gaps between them, and
   there's none if they're all on one day. The trips that are counted as fitting are just those whose
-  date at that pace would be on or before the last day. After that day the year is over, pace or not,
-  and until then it's unknown how many fit just when there's no pace.
+  date at that pace would be on or before the last day. After that day the year counts as over, pace or
+  not. Until then, the count is unknown if there's no pace, and only then.
 - A suggested plan has at most 365 trips, keeps within the cod allowance, and leaves nothing uncovered
   after any of its trips, taken as evenly mixed. A plan of no trips would do.
 
@@ -209,7 +213,7 @@ is only tested.
   trips don't fit, or may not.
 - That Limits and Balances mark a typed From last year and give the worked-out one, and that an older
   book or backup keeps its balances.
-- The warning about future trips.
+- The warning about future trips, and that a species comes into the book only with typed figures.
 - All that the page reads, shows and saves: the grid's cells and the conversions in them, dates, pastes,
   forms, the figures typed under Limits, the statement's lines, the chart, Undo, two tabs at once, the
   question before leaving, CSV and backups.
