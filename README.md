@@ -16,6 +16,7 @@ It opens on a made-up boat. Press **Start my own book**, enter your quota, and l
 
 - **Landings** is the grid of trips and species. Type in a cell or paste from a spreadsheet to
   correct it. Each gutted weight shows its conversion. Undo takes back any change to the book.
+  **Import landings** adds the trips of a whole spreadsheet (see Importing, below).
 - **Forecast** says which species runs out first on each ground, when, and what to lease. Under
   **My plan**, share your trips among the grounds, or ask for a plan that needs no lease.
 - **Balances** is the year's statement, with each swap and the caps that it uses.
@@ -77,6 +78,10 @@ reload.
 14. **My plan isn't saved.** It's lost at a reload, follows you to another year, and doesn't count down
     as trips are logged.
 15. **Only the digits 0 to 9 need be read** in a figure or a date.
+16. **With no choices made, importing a sheet twice gives the same book as once,** and importing the
+    book's own export changes nothing.
+17. **An import saves all that its preview showed, or nothing,** and changes no trip that you didn't
+    choose to replace. The balances are the same as if you'd typed those trips and corrections.
 
 A year settles by swapping first. What's still over is borrowed from next year up to its cap, and the
 rest is to lease. What's still spare is carried over up to its cap, and the rest expires. An overrun
@@ -116,6 +121,51 @@ message that says what the field takes, and the old one stays. The browser's lan
 difference. In a gutting factor, a cod equivalent or a percentage, a comma or a point is the decimal
 mark. Kilograms and prices are whole, so there a comma, a point or a space groups thousands: 4,200,
 4.200 and 4 200 are the same. From last year takes a minus sign too.
+
+## Importing
+
+**Import landings** takes a CSV file or pasted rows, separated by commas, semicolons or tabs. A file that
+isn't UTF-8 is read as Latin-1. The first row has headings, in any order, in one of two layouts.
+
+- **A row per trip:** Landed, Ground, and columns such as Cod gutted and Tusk whole.
+- **A row per species:** Landed, Ground, Species, Gutted kg, Whole kg and Trip. Rows with the same date,
+  ground and Trip are one trip. **Landings as CSV** is in this layout, and its last column, Trip, numbers
+  each day's trips from 1. A trip without weights has no rows there, and takes no number.
+
+Only Landed, a weight column and, in the second layout, Species are required. Species go by their English
+or Icelandic names, and capitals and extra spaces don't matter. Dates and weights are read as in the
+grid, and the book's own factors apply. Other columns are left out. So is a row whose weights are all
+blank or 0, whatever its date or species.
+
+Every faulty line is listed with its number and reason, and then nothing can be imported. Lines are
+numbered as in the file, blank ones included. These are faults:
+
+- a heading that's required and missing, given twice, or only a species' name
+- a row with the wrong number of cells or a quote that isn't closed, or a date or weight that can't be read
+- a date after today or outside the book's years
+- a weight for a species that isn't in the book
+- a species twice in one trip.
+
+Each of the sheet's trips is the first of these that fits:
+
+1. **Already there:** a trip in the book has the same date and weights, whatever its ground. Each trip in
+   the book matches only once, and if several would do, one to the same ground goes first. It's skipped.
+2. **To check:** the book has a trip that day, or one on any day with the same weights that nothing in the
+   sheet matches. Or an earlier trip in the sheet has the same date and weights. It's shown beside those
+   trips, and skipped unless you choose Add or Replace.
+3. **New:** it's added.
+
+Replace corrects a trip in the book that's shown beside it, and that nothing else matches or replaces.
+That trip takes the sheet's date and all its weights, and its ground unless that's blank. So it loses a
+weight that the sheet doesn't give, even one that the sheet has no column for.
+
+**A trip that you've deleted, or whose date and weights you've both changed, can come back as New,** since
+the book doesn't remember where a trip came from. Make the same change in the sheet.
+
+Nothing is saved until you accept the preview. It counts and lists the three kinds, names the columns and
+counts the rows that are left out, and gives the change in quota used for each year and species. An
+import is one step of Undo, or none if it changes nothing. If the book changes meanwhile, nothing is
+saved, and the preview starts afresh, without your choices, and says why.
 
 ## What's proved
 
