@@ -61,10 +61,10 @@ test "the CSV converts each landing at its own year's factor" {
   tab = open_book("/book", three_years())
   tab.click("Landings as CSV")
   expect tab.downloads()[0].text().lines()[1..] == [
-    "2025/26,2026-08-31,Early,Cod,400,0.800,0,500",
-    "2026/27,2027-01-01,Deep,Cod,400,0.400,0,1000",
-    "2026/27,2027-01-31,Deep,Cod,400,0.400,0,1000",
-    "2027/28,2027-09-01,Late,Cod,400,2.000,0,800",
+    "2025/26,2026-08-31,Early,Cod,400,0.800,0,500,1",
+    "2026/27,2027-01-01,Deep,Cod,400,0.400,0,1000,1",
+    "2026/27,2027-01-31,Deep,Cod,400,0.400,0,1000,1",
+    "2027/28,2027-09-01,Late,Cod,400,2.000,0,800,1",
   ]
 }
 

@@ -1,5 +1,6 @@
 import test_tabs { BrowserTab, css, open_tab }
-import ../fixture { open_book, saved_book }
+import ../fixture { early_book, open_book, saved_book }
+import ../rules/helpers { trip }
 
 with test_tabs
 
@@ -51,10 +52,27 @@ test "the CSV has each landing once, with its conversion" {
   tab.click("Landings as CSV")
   lines = tab.downloads()[0].text().lines().map(line => Text(line))
   expect lines.size == 11
-  expect lines[1] == "2025/26,2026-03-01,Edge,Cod,0,0.840,9500,9500"
+  expect lines[1] == "2025/26,2026-03-01,Edge,Cod,0,0.840,9500,9500,1"
   expect lines[5..8] == [
-    "2026/27,2026-09-10,Deep,Cod,756,0.840,100,1000",
-    "2026/27,2026-09-10,Deep,Ling,80,0.800,0,100",
-    "2026/27,2026-09-10,Deep,Tusk,0,0.900,300,300",
+    "2026/27,2026-09-10,Deep,Cod,756,0.840,100,1000,1",
+    "2026/27,2026-09-10,Deep,Ling,80,0.800,0,100,1",
+    "2026/27,2026-09-10,Deep,Tusk,0,0.900,300,300,1",
+  ]
+}
+
+test "the CSV numbers each day's trips from 1, leaving out one without weights" {
+  var book = early_book(["2027-01-31"])
+  book.log(trip("2027-01-01", "Deep", cod: 1))
+  book.log(trip("2027-01-31", "Deep"))
+  book.log(trip("2027-01-31", "Bank", cod: 2))
+  tab = open_book("/book", book)
+  tab.click("Landings as CSV")
+  lines = tab.downloads()[0].text().lines().map(line => Text(line))
+  expect lines[0].ends_with(",Quota used kg,Trip")
+  expect lines[3..] == [
+    "2026/27,2027-01-01,Deep,Cod,0,0.840,1,1,1",
+    "2026/27,2027-01-31,Deep,Cod,0,0.840,1000,1000,1",
+    "2026/27,2027-01-31,Deep,Tusk,0,0.840,200,200,1",
+    "2026/27,2027-01-31,Bank,Cod,0,0.840,2,2,2",
   ]
 }

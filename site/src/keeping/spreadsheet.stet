@@ -1,19 +1,25 @@
 // Writes every landing as a row of CSV, with its conversion.
 import csv
+import time { Date }
 import ../rules/book { Book }
 import ../rules/species { Species }
 import ../rules/trips { year_label }
 
 const headings: List<Text> = [
   "Fishing year", "Landed", "Ground", "Species", "Gutted kg", "Gutting factor", "Whole kg",
-  "Quota used kg",
+  "Quota used kg", "Trip",
 ]
 
 pub fn landings_csv(book: Book) -> Text {
   var sheet = csv.Writer.for_people(',')
   sheet.write_row(headings)
+
+  // An import needs these numbers to tell apart two trips to one ground on one day.
+  var trips_on = Map<Date, Int>()
   for year in book.first_year..=book.last_year() {
     for trip in book.trips_in(year) {
+      if trip.is_empty() { continue }
+      trips_on.get_or_insert(trip.date, 0) += 1
       for species in Species.all {
         landed = trip.landed(species)
         if landed.is_empty() { continue }
@@ -27,6 +33,7 @@ pub fn landings_csv(book: Book) -> Text {
           factor.text(),
           "{landed.whole}",
           "{landed.charge(factor)}",
+          "{trips_on[trip.date]}",
         ])
       }
     }
