@@ -41,7 +41,7 @@ spec fn is_known(trip: Trip, year: Int) -> Bool {
 pub data Ground { key key: Text, name: Text, mix: Mix }
 
 // Spellings that differ only in case or in the blanks round their words share a key.
-fn key_of(name: Str) -> Text {
+pub fn key_of(name: Str) -> Text {
   spaced = name.replace("\u{a0}", " ").replace("\t", " ")
   unicode.name_key(spaced.split(' ').list().filter(word => not word.is_empty()).join(" "))
 }

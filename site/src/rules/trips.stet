@@ -35,6 +35,13 @@ pub fn Trip.is_empty(self) -> Bool {
   @landings.all((_, landed) => landed.is_empty())
 }
 
+pub fn Trip.has_weights_of(self, other: Trip) -> Bool {
+  Species.all.all(species => @landed(species) == other.landed(species))
+}
+
+// Twins have the same date and weights, whatever their grounds.
+pub fn Trip.is_twin_of(self, other: Trip) -> Bool { @date == other.date and @has_weights_of(other) }
+
 // Returns this trip with just the cells changed that differ between `seen` and `typed`. Another tab
 // may have corrected the rest since it was seen.
 pub fn Trip.amended(self, seen: Trip, typed: Trip) -> Trip {
