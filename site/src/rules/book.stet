@@ -206,7 +206,7 @@ fn Book.check_year_of(self, trip: Trip) {
   if not @has_year(year) { fail Refusal.outside_years(year) }
 }
 
-fn Book.check_new_date(self, trip: Trip, today: Date) {
+pub fn Book.check_new_date(self, trip: Trip, today: Date) {
   @check_year_of(trip)
   if trip.date > today { fail Refusal.after_today(trip.date) }
 }
