@@ -71,6 +71,7 @@ main.flow > section { margin-top: 1.75rem }
 input:invalid:not(:focus) { border-color: var(--destructive) }
 
 dialog.trip-dialog { width: 36rem; max-width: calc(100vw - 1.5rem) }
+dialog.import-dialog { width: 60rem; max-width: calc(100vw - 1.5rem) }
 
 .meter { display: flex; height: 0.55rem; overflow: hidden; border-radius: 1rem; background: var(--border) }
 .meter > * { transition: width 0.3s; print-color-adjust: exact }

@@ -41,7 +41,9 @@ pub fn read(cells: [Text]) -> Headings {
         "“{cell.trim()}” is only a species' name. Write {species.label} gutted or {species.label} whole."
       )
     } else {
-      headings.left_out.push(if cell.is_blank() { "column {place + 1}" } else { cell.trim() })
+      headings.left_out.push(
+        if cell.is_blank() { "no. {place + 1} (no heading)" } else { cell.trim() }
+      )
     }
   }
 

@@ -4,7 +4,8 @@ test "headings are read in any order, language, capitals and spacing" {
   headings = read_line("ÞORSKUR  Gutted,Notes, landed ,blue\u{a0}ling\nwhole,,Trip,Whole kg,Notes,")
   expect headings.columns.keys() == [:weight(:cod, :gutted), :landed, :weight(:blue_ling, :whole)]
   expect headings.columns.values() == [0, 2, 3] and headings.faults.is_empty()
-  expect headings.left_out == ["Notes", "column 5", "Trip", "Whole kg", "Notes", "column 9"]
+  expect headings.left_out
+    == ["Notes", "no. 5 (no heading)", "Trip", "Whole kg", "Notes", "no. 9 (no heading)"]
 }
 
 test "every species goes by both its names" {

@@ -1,6 +1,7 @@
 // The first screen: the year's trips, and what they have used.
 import icons { Icon }
 import ../forecast/banner { ClosedBanner, ForecastBanner }
+import ../importing/import_dialog { ImportDialog }
 import ../logbook
 import ../outlook
 import ../rules/trips { Trip, year_label }
@@ -12,6 +13,7 @@ import ./trip_grid { TripGrid }
 
 pub view Landings() {
   var opened: Opened? = none
+  var is_importing = false
   live trips = rows.of_year(logbook.book, logbook.year)
 
   fn open_new_trip() {
@@ -26,9 +28,12 @@ pub view Landings() {
       </h1>
       <p>"Fishing year {year_label(logbook.year)}, from 1 September to 31 August"</p>
     </hgroup>
-    <button class="primary" on.click={open_new_trip()}>
-      <Icon name={icons.plus}/>"Log a trip"
-    </button>
+    <div class="row">
+      <button on.click={@is_importing = true}><Icon name={icons.upload}/>"Import landings"</button>
+      <button class="primary" on.click={open_new_trip()}>
+        <Icon name={icons.plus}/>"Log a trip"
+      </button>
+    </div>
   </header>
   <FutureTrips/>
   if outlook.is_closed {
@@ -62,6 +67,7 @@ pub view Landings() {
     }
   </section>
   if @opened is some(opened) { <TripDialog opened={opened} on.close={@opened = none}/> }
+  if @is_importing { <ImportDialog on.close={@is_importing = false}/> }
 }
 
 // An older book or a backup can have these, though none can be typed.
