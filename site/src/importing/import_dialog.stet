@@ -13,6 +13,7 @@ import ./source_form { Faults, SourceForm }
 pub view ImportDialog(on.close) {
   var pasted = ""
   var text = ""  // The file or the paste that was last read.
+  var read_on = logbook.today
   var faults = List<Fault>()
   var found = Sheet {}
   var preview: Preview? = none
@@ -20,7 +21,8 @@ pub view ImportDialog(on.close) {
 
   fn read_sheet(given: Str) {
     (@text, @faults, @preview, @notice) = (given, [], none, none)
-    @found = sheet.read(@text, logbook.book, logbook.refresh_today()) catch faulty {
+    @read_on = logbook.refresh_today()
+    @found = sheet.read(@text, logbook.book, @read_on) catch faulty {
       @faults = faulty.faults
       return Window.focus("import-faults")
     }
@@ -62,7 +64,12 @@ pub view ImportDialog(on.close) {
     </h2>
     if @notice is some(message) { <p class="alert warning" role="alert">{message}</p> }
     if @preview is some(shown) {
-      <PreviewPanel found={@found} preview={shown}/>
+      <PreviewPanel
+        found={@found}
+        preview={shown}
+        read_on={@read_on}
+        on.choose={if edit @preview is some(open) { open.choose(value.index, value.choice) }}
+      />
       <footer>
         <button type="button" on.click={on.close()}>"Cancel"</button>
         <button type="button" class="primary" on.click={accept()}>"Import"</button>

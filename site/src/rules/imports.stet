@@ -32,6 +32,11 @@ pub fn Preview.is_beside(self, index: Size, id: Int) -> Bool {
   saved.date == @trips[index].date or (@unmatched.has(id) and saved.has_weights_of(@trips[index]))
 }
 
+// Returns the places of the sheet's earlier trips that have this one's date and weights.
+pub fn Preview.earlier_twins(self, index: Size) -> List<Int> {
+  List.filled_by(index, at => at).filter(at => @trips[at].is_twin_of(@trips[index]))
+}
+
 pub fn Preview.can_choose(self, index: Size, choice: Choice) -> Bool {
   @kinds[index] == :to_check and match choice {
     :skip | :add => true

@@ -1,0 +1,8 @@
+small { color: var(--muted-foreground); font-weight: 400 }
+.trip-heading { font-weight: 400; overflow-wrap: anywhere }
+.trip-heading small { margin-inline-start: 0.3rem; white-space: nowrap }
+.trip-weights { margin: 0; padding: 0; list-style: none; font-weight: 400 }
+.trip-weights li { margin: 0 }
+.beside { display: grid; gap: 0.6rem }
+.choices { display: flex; gap: 0 1rem }
+label { padding-block: 0.3rem }
