@@ -71,7 +71,25 @@ main.flow > section { margin-top: 1.75rem }
 input:invalid:not(:focus) { border-color: var(--destructive) }
 
 dialog.trip-dialog { width: 36rem; max-width: calc(100vw - 1.5rem) }
-dialog.import-dialog { width: 60rem; max-width: calc(100vw - 1.5rem) }
+dialog.import-dialog { width: 60rem; max-width: calc(100vw - 1.5rem); padding-bottom: 0; scroll-padding-block: 1.5rem 5rem }
+.import-dialog .alert { max-width: none }
+.import-dialog .kinds { grid-template-columns: repeat(3, minmax(0, 1fr)); column-gap: 0.75rem }
+.import-dialog .kinds dt { white-space: nowrap }
+main.flow .import-dialog section:not(.faults) { margin-top: 1.5rem }
+.import-dialog h3 { font-size: 1.05rem }
+
+.import-dialog > footer {
+  position: sticky;
+  bottom: 0;
+  z-index: 5;
+  margin-inline: -0.75rem;
+  padding: 0.75rem 0.75rem 1rem;
+  border-top: 1px solid var(--border);
+  background: inherit;
+}
+
+.sheet-trips td { vertical-align: top }
+@media (width < 40rem) { .sheet-trips td { flex-basis: 100% } }
 
 .meter { display: flex; height: 0.55rem; overflow: hidden; border-radius: 1rem; background: var(--border) }
 .meter > * { transition: width 0.3s; print-color-adjust: exact }

@@ -34,6 +34,7 @@ pub view ImportDialog(on.close) {
   fn start_afresh(reason: Str) {
     read_sheet(copy @text)
     @notice = "{reason} Nothing was imported, and the sheet has been read afresh."
+    Window.scroll_into_view("import-title")
   }
 
   task follow_the_book {
@@ -70,14 +71,16 @@ pub view ImportDialog(on.close) {
         read_on={@read_on}
         on.choose={if edit @preview is some(open) { open.choose(value.index, value.choice) }}
       />
-      <footer>
-        <button type="button" on.click={on.close()}>"Cancel"</button>
-        <button type="button" class="primary" on.click={accept()}>"Import"</button>
-      </footer>
     } else {
       if not @faults.is_empty() { <Faults faults={@faults}/> }
-      <SourceForm pasted={edit @pasted} on.read={read_sheet(value)} on.cancel={on.close()}/>
+      <SourceForm pasted={edit @pasted} on.read={read_sheet(value)}/>
     }
+    <footer>
+      <button type="button" on.click={on.close()}>"Cancel"</button>
+      if @preview is not none {
+        <button type="button" class="primary" on.click={accept()}>"Import"</button>
+      }
+    </footer>
   </dialog.AlertDialog>
   if @preview is not none or @pasted != "" { <AskBeforeLeaving/> }
 }

@@ -5,7 +5,7 @@ import uploads
 import ./lines
 import ./sheet { Fault }
 
-pub view SourceForm(edit pasted: Text, on.read: Text, on.cancel) {
+pub view SourceForm(edit pasted: Text, on.read: Text) {
   var is_unreadable = false
 
   action open(file: File) {
@@ -33,11 +33,10 @@ pub view SourceForm(edit pasted: Text, on.read: Text, on.cancel) {
       "Or paste rows, with their headings"
       <textarea wrap="off" spellcheck="false" value={edit @pasted}></textarea>
     </label>
+
+    // In the footer, a double click would go on to press Import.
+    <div class="row"><button class="primary" disabled={@pasted.is_blank()}>"Preview"</button></div>
     <Layouts/>
-    <footer>
-      <button type="button" on.click={on.cancel()}>"Cancel"</button>
-      <button class="primary" disabled={@pasted.is_blank()}>"Preview"</button>
-    </footer>
   </form>
 }
 

@@ -1,6 +1,7 @@
 small { color: var(--muted-foreground); font-weight: 400 }
 .trip-heading { font-weight: 400; overflow-wrap: anywhere }
-.trip-heading small { margin-inline-start: 0.3rem; white-space: nowrap }
+.trip-heading small { display: inline-block }
+.trip-heading > span { margin-inline-end: 0.3rem }
 .trip-weights { margin: 0; padding: 0; list-style: none; font-weight: 400 }
 .trip-weights li { margin: 0 }
 .beside { display: grid; gap: 0.6rem }

@@ -57,8 +57,10 @@ fn columns(kind: Kind) -> List<data_table.Column> {
 
 view Heading(place: Str, trip: Trip) {
   <div class="trip-heading">
-    <strong>"{wording.day(trip.date)}"</strong>
-    if not trip.ground.is_empty() { ", {trip.ground}" }
+    <span>
+      <strong>"{wording.day(trip.date)}"</strong>
+      if not trip.ground.is_empty() { ", {trip.ground}" }
+    </span>
     " "<small>{place}</small>
   </div>
 }

@@ -1,0 +1,44 @@
+// A sheet of 1,000 trips, on a phone and against a large book.
+import test_tabs { css }
+import ../fixture { large_book, open_book, saved_book }
+import ../rules/species { Species }
+import ../rules/trips { first_day }
+import ./import_dialog { choose_file, counts }
+
+with test_tabs
+
+// A trip a day from 1 September 2022, with 16 weights that no other trip has. The large book has a
+// trip on each of a year's first 200 days, which is 600 of these.
+fn large_sheet() -> Text {
+  var text = "Landed;Ground"
+  for species in Species.all[..8] { text.add(";{species.label} gutted;{species.label} whole") }
+  for number in 0..1000 {
+    date = first_day(2022).plus_days(number) else panic("that's a date")
+    text.add("\n{date.day}.{date.month}.{date.year};Ground {number % 15}")
+    for column in 0..16 { text.add(";{1 + number + column}") }
+  }
+
+  text
+}
+
+test "1,000 trips are previewed on a phone, a page at a time, and imported once" {
+  set_time_limit(120s)
+  tab = open_book(book: large_book())
+  tab.resize(360, 760)
+  choose_file(tab, large_sheet().bytes)
+  expect counts(tab) == "600 400 0" and not tab.overflows_horizontally(css("dialog"))
+  button = tab.bounding_box("Import")
+  expect 0.0 <= button.y <= 760.0 - button.height
+
+  tab.click("Add line 2")
+  tab.click(css(".kind-to_check [aria-label='Next page']"))
+  tab.click("Replace the trip of 26 Sep 2022 with line 27")
+  tab.click(css(".kind-to_check [aria-label='Previous page']"))
+  expect tab.is_checked("Add line 2")
+  tab.click("Import")
+  book = saved_book(tab)
+  expect book.trips.size == 850 + 401 and book.trips[26].landed(:cod).gutted == 26
+
+  choose_file(tab, large_sheet().bytes)
+  expect counts(tab) == "598 0 402"
+}
