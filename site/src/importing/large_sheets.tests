@@ -1,7 +1,10 @@
 // A sheet of 1,000 trips, on a phone and against a large book.
 import test_tabs { css }
 import ../fixture { large_book, open_book, saved_book }
+import ../rules/book { Book }
+import ../rules/helpers { trip }
 import ../rules/species { Species }
+import ../rules/terms { YearTerms }
 import ../rules/trips { first_day }
 import ./import_dialog { choose_file, counts }
 
@@ -41,4 +44,26 @@ test "1,000 trips are previewed on a phone, a page at a time, and imported once"
 
   choose_file(tab, large_sheet().bytes)
   expect counts(tab) == "598 0 402"
+}
+
+test "a line with 1,000 trips beside it shows the nearest few, and the rest when asked" {
+  set_time_limit(120s)
+  var book = Book("Jöfn", 2020, YearTerms {}), text = "Landed,Cod whole"
+  for _ in 0..6 { book.start_next_year() }
+  for number in 0..2000 {
+    date = first_day(2020).plus_days(number) else panic("that's a date")
+    if number < 1000 { book.log(trip("{date}", cod: 700)) } else { text.add("\n{date},700") }
+  }
+
+  tab = open_book(book: book)
+  choose_file(tab, text.bytes)
+  expect counts(tab) == "1,000 0 0" and tab.count(css(".beside input")) == 25 * 5
+  expect tab.texts(css(".beside .trip-heading"))[0] == "28 May 2023 In the book"
+  tab.click("Show all 1,000 trips beside line 2")
+  tab.click("Replace the trip of 1 Sep 2020 with line 2")
+  tab.click(css("[aria-label='Next page']"))
+  tab.click(css("[aria-label='Previous page']"))
+  expect tab.is_checked("Replace the trip of 1 Sep 2020 with line 2")
+  tab.click("Import")
+  expect "{saved_book(tab).trips[1].date}" == "2023-05-29"
 }

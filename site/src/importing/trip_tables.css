@@ -4,6 +4,6 @@ small { color: var(--muted-foreground); font-weight: 400 }
 .trip-heading > span { margin-inline-end: 0.3rem }
 .trip-weights { margin: 0; padding: 0; list-style: none; font-weight: 400 }
 .trip-weights li { margin: 0 }
-.beside { display: grid; gap: 0.6rem }
+.beside { display: grid; justify-items: start; gap: 0.6rem }
 .choices { display: flex; gap: 0 1rem }
 label { padding-block: 0.3rem }

@@ -1,5 +1,6 @@
 // The preview's tables of trips, with each gutted weight's conversion and the skipper's choices.
 import fields
+import time
 import extra/data_table
 import ../parts { SpeciesName }
 import ../rules/book { Book }
@@ -83,14 +84,23 @@ view Weights(book: Book, trip: Trip) {
   </ul>
 }
 
-// The trips that put a line in doubt. Its earlier twins in the sheet are all alike, so the first
-// stands for them.
+// A boat that often lands the same weight can have hundreds of trips beside each line.
+const shown_at_first = 5
+
+// The trips that put a line in doubt, with the nearest day first. Its earlier twins in the sheet
+// are all alike, so the first stands for them.
 view Beside(preview: Preview, lines: [Int], row: Row, on.choose: Chosen) {
-  live ids = preview.book.trips.keys().filter(id => preview.is_beside(row.index, id))
+  var shows_all = false
+  live date = preview.trips[row.index].date
+  live ids = preview.book.trips.keys()
+    .filter(id => preview.is_beside(row.index, id))
+    .sorted_by(id => time.days_between(@date, preview.book.trips[id].date).abs())
+  live nearest = @ids[..min(@ids.size, shown_at_first)]
+  live shown = @ids.filter(id => @shows_all or @nearest.has(id) or preview.choices[row.index] == :replace(id))
   live twins = preview.earlier_twins(row.index)
 
   <div class="beside">
-    for id in @ids {
+    for id in @shown {
       saved = preview.book.trips.get(id) else continue
       <div>
         <Heading place="In the book" trip={saved}/>
@@ -101,6 +111,11 @@ view Beside(preview: Preview, lines: [Int], row: Row, on.choose: Chosen) {
           <small>"Another line matches it."</small>
         }
       </div>
+    }
+    if @shown.size < @ids.size {
+      <button type="button" class="small" on.click={@shows_all = true}>
+        "Show all {figure(@ids.size)} trips beside line {row.line}"
+      </button>
     }
     if @twins.first() is some(first) {
       more = if @twins.size > 1 { ", and {@twins.size - 1} more like it" } else { "" }
