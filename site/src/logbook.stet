@@ -30,6 +30,7 @@ var chosen_year: Int? = none
 pub live book = @store.value.book
 pub live is_example = @store.value.is_example
 pub live is_unreadable = @store.is_unreadable
+pub live has_failed_to_save = @store.has_failed
 pub live can_undo = @history.can_undo()
 pub live can_redo = @history.can_redo()
 

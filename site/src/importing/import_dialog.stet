@@ -55,7 +55,8 @@ pub view ImportDialog(on.close) {
       })
     }
 
-    toasts.show(summary(accepted))
+    // If the browser had no room, the page's own notice says so.
+    if not logbook.has_failed_to_save { toasts.show(summary(accepted)) }
     on.close()
   }
 

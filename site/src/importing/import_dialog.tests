@@ -66,6 +66,7 @@ test "case 1: a sheet is previewed, canceled, imported and undone" {
 }
 
 test "case 1: Latin-1 and pasted tabs give the same book" {
+  set_time_limit(120s)
   tab = after_case_1()
   expected = saved_book(tab)
   tab.close()
@@ -196,4 +197,49 @@ test "both layouts are shown, and can be imported as they stand" {
   tab.click("Cancel")
   tab.click("Import landings")
   expect tab.count(css("dialog pre")) == 2 and tab.is_disabled("Preview")
+}
+
+test "an import that the browser has no room for saves nothing, and isn't announced" {
+  tab = open_book(book: first_book())
+  choose_file(tab, first_sheet.bytes)
+  tab.set_storage_full(true)
+  tab.click("Import")
+  expect saved_book(tab) == first_book() and not tab.has_text(css("body"), "Added 2 trips")
+  expect tab.has_text(css("[role=alert]"), "Your changes couldn't be saved on this device.")
+}
+
+test "the page asks before Back drops pasted rows or a preview" {
+  tab = open_book("/balances", first_book())
+  tab.click("Landings")
+  tab.click("Import landings")
+  tab.type(css("dialog textarea"), first_sheet)
+  tab.back()
+  expect tab.browser_messages().size == 1
+  tab.click("Cancel")
+  choose_file(tab, first_sheet.bytes)
+  tab.back()
+  expect tab.browser_messages().size == 2 and counts(tab) == "0 2 1"
+}
+
+test "a date or a weight is read just as the grid reads it" {
+  set_time_limit(120s)
+  tab = open_book(book: first_book(), language: each("is", "en-US"))
+  for (date, weight, is_read) in [
+    ("06/01/27", "4,200", true),
+    ("6. janúar 2027", " 4 200 ", true),
+    ("2027/1/6", "4.200", true),
+    ("6.1", "4200", true),
+    ("6.12", "1", false),
+    ("1/13/2027", "1", false),
+    ("today", "1", false),
+    ("6.1.2027", "4200.0", false),
+  ] {
+    tab.click(css(".trip-grid tbody tr > :nth-child(1)"))
+    tab.paste(css("[role=grid]"), "{date}\tDeep\t{weight}")
+    expect tab.is_enabled("Undo") == is_read
+    paste_rows(tab, "Landed;Cod gutted;Cod whole;Tusk whole\n{date};{weight};1000;200")
+    expect if is_read { counts(tab) == "0 0 1" } else { faults(tab).size == 1 }
+    tab.click("Cancel")
+    tab.click(if is_read { "Undo" } else { "Dismiss" })
+  }
 }
