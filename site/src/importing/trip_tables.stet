@@ -20,7 +20,8 @@ pub data Chosen { index: Size, choice: Choice }
 // `lines` has the line that each of the preview's trips starts on.
 pub view TripTable(preview: Preview, lines: [Int], kind: Kind, on.choose: Chosen) {
   live table = data_table.table(
-    List.filled_by(lines.size, index => Row { index, line: lines[index] })
+    List
+      .filled_by(lines.size, index => Row { index, line: lines[index] })
       .filter(row => preview.kinds[row.index] == kind),
     row => "{row.line}",
     columns(kind),
@@ -43,7 +44,9 @@ pub view TripTable(preview: Preview, lines: [Int], kind: Kind, on.choose: Chosen
       }
     }
   </data_table.Table>
-  if @table.page_count > 1 { <data_table.Footer table={@table} label="Pages of {kind.label}"/> }
+  if @table.page_count > 1 {
+    <data_table.Footer table={@table} label="Pages of {kind.label}"/>
+  }
 }
 
 fn columns(kind: Kind) -> List<data_table.Column> {
@@ -96,7 +99,8 @@ view Beside(preview: Preview, lines: [Int], row: Row, on.choose: Chosen) {
     .filter(id => preview.is_beside(row.index, id))
     .sorted_by(id => time.days_between(@date, preview.book.trips[id].date).abs())
   live nearest = @ids[..min(@ids.size, shown_at_first)]
-  live shown = @ids.filter(id => @shows_all or @nearest.has(id) or preview.choices[row.index] == :replace(id))
+  live shown =
+    @ids.filter(id => @shows_all or @nearest.has(id) or preview.choices[row.index] == :replace(id))
   live twins = preview.earlier_twins(row.index)
 
   <div class="beside">
@@ -137,7 +141,8 @@ view Option(preview: Preview, row: Row, choice: Choice, on.choose: Chosen) {
       aria-label={match choice {
         :skip => "Skip line {row.line}"
         :add => "Add line {row.line}"
-        :replace(id) => "Replace the trip of {wording.day(preview.book.trips[id].date)} with line {row.line}"
+        :replace(id) =>
+          "Replace the trip of {wording.day(preview.book.trips[id].date)} with line {row.line}"
       }}
       checked={preview.choices[row.index] == choice}
       disabled={not @is_open}

@@ -100,7 +100,7 @@ pub fn Book.replaced_by(self, other: Book) -> Book {
   book
 }
 
-spec fn Book.has_setup_of(self, other: Book) -> Bool {
+pub spec fn Book.has_setup_of(self, other: Book) -> Bool {
   identical((@boat, @first_year, @years), (other.boat, other.first_year, other.years))
 }
 
@@ -127,7 +127,8 @@ pub fn Book.trips_in(self, year: Int) -> List<Trip> {
 pub fn Book.enter(edit self, trip: Trip, today: Date) {
   claim succeeds == ((old self).has_year(fishing_year(trip.date)) and trip.date <= today)
   claim if fails { identical(self, old self) }
-  claim if succeeds { @trips.values() == (old @trips).values() + [trip] }
+  claim if succeeds { identical(@trips.values(), (old @trips).values() + [trip]) }
+  claim every id, it in old @trips { identical(@trips.get(id), some(it)) }
   claim @gains_no_future_date(old self, today)
 
   @check_new_date(trip, today)

@@ -6,7 +6,8 @@ import ./terms { Rate, YearTerms }
 import ./trips { Trip, fishing_year }
 import ./weights { Factor }
 
-// Every kind of change that the page makes to a book, short of replacing it.
+// Every kind of change that the page makes to a book, short of replacing it. An import is a run of
+// `enter` and `amend`.
 pub type Change =
   | enter(trip: Trip, today: Date)
   | amend(id: Int, seen: Trip, typed: Trip, today: Date)

@@ -36,6 +36,11 @@ pub fn Trip.is_empty(self) -> Bool {
 }
 
 pub fn Trip.has_weights_of(self, other: Trip) -> Bool {
+  claim result == every species: Species {
+    @landed(species).gutted == other.landed(species).gutted
+      and @landed(species).whole == other.landed(species).whole
+  }
+
   Species.all.all(species => @landed(species) == other.landed(species))
 }
 
