@@ -10,6 +10,13 @@ only in Chromium.
     stet prove          # proves the claims
     stet release        # writes the site to site/dist
 
+## Questions for the owner
+
+- **Is a repeated heading a fault if its columns are left out anyway,** as with two called Notes? For now
+  it isn't. Only a heading that's read has to be given just once.
+- **Should Replace keep a weight that the sheet has no column for?** For now it doesn't, or the same sheet
+  wouldn't find that trip Already there next time. The preview shows the drop in quota used.
+
 ## Using it
 
 It opens on a made-up boat. Press **Start my own book**, enter your quota, and log a trip.
@@ -135,7 +142,8 @@ isn't UTF-8 is read as Latin-1. The first row has headings, in any order, in one
 Only Landed, a weight column and, in the second layout, Species are required. Species go by their English
 or Icelandic names, and capitals and extra spaces don't matter. Dates and weights are read as in the
 grid, and the book's own factors apply. Other columns are left out. So is a row whose weights are all
-blank or 0, whatever its date or species.
+blank or 0, whatever its date or species. A sheet that has the headings of both layouts is read as a row
+per species.
 
 Every faulty line is listed with its number and reason, and then nothing can be imported. Lines are
 numbered as in the file, blank ones included. These are faults:
@@ -160,12 +168,17 @@ That trip takes the sheet's date and all its weights, and its ground unless that
 weight that the sheet doesn't give, even one that the sheet has no column for.
 
 **A trip that you've deleted, or whose date and weights you've both changed, can come back as New,** since
-the book doesn't remember where a trip came from. Make the same change in the sheet.
+the book doesn't remember where a trip came from. Make the same change in the sheet. An export that has
+a future trip, from an older book, is faulty like any other sheet.
 
 Nothing is saved until you accept the preview. It counts and lists the three kinds, names the columns and
 counts the rows that are left out, and gives the change in quota used for each year and species. An
 import is one step of Undo, or none if it changes nothing. If the book changes meanwhile, nothing is
 saved, and the preview starts afresh, without your choices, and says why.
+
+Each kind is listed 25 trips to a page. A line shows the five of the book's trips beside it that are
+nearest in date, and the rest when you ask. Of the earlier lines that it repeats, it shows the first and
+counts the others.
 
 ## What's proved
 
@@ -200,7 +213,8 @@ is only tested.
   the skipper may get it wrong again, log, correct or delete other trips, change any limit, and add or
   remove years and species. The proof leaves out removing a year or a species that just one version of
   the trip needs. Its list of changes is written by hand in corrections.stet, so a new kind of change
-  has to be added there. A correction to a new date after today is refused.
+  has to be added there. An import counts as the trips that it logs and corrects, though a mistake can
+  change which those are. A correction to a new date after today is refused.
 - The balances depend on nothing but the book, and not on the order of its trips. So deleting a trip and
   typing it again changes none of them. Nor do a later year's limits, or its From last year.
 - Logging or correcting a trip loses no trip, and gives none a new date after the day that it's told is
@@ -221,6 +235,26 @@ is only tested.
   landing on the wrong trip is only tested.
 - Every species that has a landing, a quota, a lease or a typed From last year is among those that the
   screens list.
+
+**Imports**
+
+These start from the sheet's trips. Reading them from a file or a paste is only tested.
+
+- Each trip is Already there, To check or New by just the three rules above.
+- A New trip is added, and one that's Already there is skipped. One that's To check is skipped until a
+  choice is made. It can replace only a trip that has its date or its weights, and that no line matches
+  or replaces. That Add and Replace are offered wherever they should be is only tested.
+- An import leaves the book with the added trips at its end, each replaced trip with the sheet's date and
+  weights and the right ground, and every other trip and all the limits as they were. The balances follow
+  from that book, as they do for typed trips.
+- It saves all of that or nothing. It saves nothing if the book has changed since the preview, and
+  otherwise it's refused only for a date after today or outside the book's years.
+- The change in quota used is the difference between the book's balances and those of the book that
+  would be saved.
+- With no choices made, it adds no trip with the date and weights of another, whether saved or added.
+  Importing the same trips again then finds none New, and changes nothing.
+- A sheet of the book's own trips is all Already there. That the export reads back as such a sheet is
+  only tested.
 
 **Forecasts**
 
@@ -264,6 +298,8 @@ is only tested.
 - That Limits and Balances mark a typed From last year and give the worked-out one, and that an older
   book or backup keeps its balances.
 - The warning about future trips, and that a species comes into the book only with typed figures.
+- How an import reads a sheet and finds its faults, which twin it matches, which trips it shows beside a
+  line, and that it's one step of Undo.
 - All that the page reads, shows and saves: the grid's cells and the conversions in them, dates, pastes,
   forms, the figures typed under Limits, the statement's lines, the chart, Undo, two tabs at once, the
   question before leaving, CSV and backups.
@@ -271,10 +307,11 @@ is only tested.
 ## The code
 
 site/src/rules has the rules, with no vars or views. logbook.stet holds the saved book, and each screen
-has a folder beside it. Five files of the rules are there only for the proofs: swap_order, same_swaps,
-same_balances, leases and corrections.
+has a folder beside it, as the import does. Six files of the rules are there only for the proofs:
+swap_order, same_swaps, same_balances, leases, corrections and repeated_imports.
 
 The tables are extra/data_table, and the trips are its grid. Dialogs, menus, toasts, tooltips, the
 combobox, shortcuts, Undo and the file button are Stet's too. widgets/tabs was left out: the screens
 are links so that Back works, and the forecast's row of grounds sets a premise and has no panel of
-its own. The chart is drawn by hand, since this copy of Stet has no part for charts.
+its own. The chart is drawn by hand, since this copy of Stet has no part for charts. The import reads
+dates with extra/typed_date, as the grid does. It shows the two layouts as plain CSV, which can be copied.
