@@ -299,7 +299,8 @@ These start from the sheet's trips. Reading them from a file or a paste is only 
   book or backup keeps its balances.
 - The warning about future trips, and that a species comes into the book only with typed figures.
 - How an import reads a sheet and finds its faults, which twin it matches, which trips it shows beside a
-  line, and that it's one step of Undo.
+  line, and that it's one step of Undo. That it reads a date as the grid does is tried on some 60
+  spellings, so a very odd one might be taken by just one of the two.
 - All that the page reads, shows and saves: the grid's cells and the conversions in them, dates, pastes,
   forms, the figures typed under Limits, the statement's lines, the chart, Undo, two tabs at once, the
   question before leaving, CSV and backups.
@@ -313,5 +314,6 @@ swap_order, same_swaps, same_balances, leases, corrections and repeated_imports.
 The tables are extra/data_table, and the trips are its grid. Dialogs, menus, toasts, tooltips, the
 combobox, shortcuts, Undo and the file button are Stet's too. widgets/tabs was left out: the screens
 are links so that Back works, and the forecast's row of grounds sets a premise and has no panel of
-its own. The chart is drawn by hand, since this copy of Stet has no part for charts. The import reads
-dates with extra/typed_date, as the grid does. It shows the two layouts as plain CSV, which can be copied.
+its own. The chart is drawn by hand, since this copy of Stet has no part for charts. Nor does it offer
+the grid's reader of dates, so the import has its own, in importing/written_dates.stet. The import shows
+its two layouts as plain CSV, which can be copied.

@@ -2,7 +2,6 @@
 import csv
 import time { Date }
 import unicode
-import extra/typed_date
 import ../landings/rows { Condition }
 import ../rules/book { Book }
 import ../rules/species { Species }
@@ -12,6 +11,7 @@ import ../typed_weight { TypedWeight }
 import ../wording { explain }
 import ./headings { Column, Headings, key_of }
 import ./lines
+import ./written_dates
 
 // `line` is where the trip's first row is.
 pub data SheetTrip { line: Int, trip: Trip }
@@ -140,9 +140,9 @@ fn weights_in(cells: [Text], found: Headings) -> List<Weight> {
   weights
 }
 
-// The grid reads a date in the same way. One that the book can't take is a fault, but is returned.
+// A date that the book can't take is a fault, but is returned.
 fn Reading.read_date(edit self, line: Int, written: Str, book: Book) -> Date? {
-  dates = typed_date.possible_dates(written, @today, month_first: false)
+  dates = written_dates.meanings(written, @today)
   [date] = dates else {
     @note(
       line,

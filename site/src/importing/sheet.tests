@@ -1,11 +1,8 @@
-import messages
 import ../keeping/spreadsheet { landings_csv }
 import ../rules/helpers { day, two_years }
 import ../rules/imports { Preview }
 import ../rules/weights { Landed }
 import ./cases { faulty_sheet, first_book, first_sheet }
-
-with Intl = messages.English {}
 
 const today = day("2027-03-01")
 
