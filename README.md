@@ -10,13 +10,6 @@ only in Chromium.
     stet prove          # proves the claims
     stet release        # writes the site to site/dist
 
-## Questions for the owner
-
-- **Is a repeated heading a fault if its columns are left out anyway,** as with two called Notes? For now
-  it isn't. Only a heading that's read has to be given just once.
-- **Should Replace keep a weight that the sheet has no column for?** For now it doesn't, or the same sheet
-  wouldn't find that trip Already there next time. The preview shows the drop in quota used.
-
 ## Using it
 
 It opens on a made-up boat. Press **Start my own book**, enter your quota, and log a trip.
@@ -27,13 +20,14 @@ It opens on a made-up boat. Press **Start my own book**, enter your quota, and l
 - **Forecast** says which species runs out first on each ground, when, and what to lease. Under
   **My plan**, share your trips among the grounds, or ask for a plan that needs no lease.
 - **Balances** is the year's statement, with each swap and the caps that it uses.
-- **Limits** has each year's quota, From last year, leases, factors, caps and allowed swap directions.
+- **Limits** has each year's quota, From last year, leases, lease lot, factors, caps and allowed swap
+  directions.
 - **Book** starts the next year, saves and restores backups, and exports CSV.
 
 The starting factors and caps are typical of the first four species, and aren't official.
 
-Older books and backups are upgraded as they're read, but an older copy of the page can't read what
-this one saves.
+Older books and backups are upgraded as they're read. An older copy of the page either can't read what
+this one saves, or reads it without its lease lots.
 
 The book is saved only in this browser. A field is saved at Enter or when you leave it, and the page
 asks before Back or a reload drops what you're typing. Your plan and the Undo history last until a
@@ -89,6 +83,8 @@ reload.
     book's own export changes nothing.
 17. **An import saves all that its preview showed, or nothing,** and changes no trip that you didn't
     choose to replace. The balances are the same as if you'd typed those trips and corrections.
+18. **With a lot set, each advised lease is in whole lots,** and is priced and recorded just as it's shown.
+19. **Setting a lot changes no balance,** and with no lot, leases are advised to the kilogram.
 
 A year settles by swapping first. What's still over is borrowed from next year up to its cap, and the
 rest is to lease. What's still spare is carried over up to its cap, and the rest expires. An overrun
@@ -119,6 +115,18 @@ changes as they're caught, and the swaps with it. The lease is then larger, and 
 more than the least that would do. **Record these leases** adds the whole forecast's lease to the year
 that it asked about.
 
+**Lease lot (kg)** is one figure for each year, for all species, in whole kilograms up to 100,000. Blank
+or 0 means no lot, as in a new book and an older one. A new year starts with the last one's lot, and
+changing it is one step of Undo. With a lot, each species' lease is rounded up to whole lots in the panel,
+the grounds' rows, the forecast's table, My plan and Record these leases, and costs are for those
+kilograms. The panel says what the lot is when it advises a lease, and the table also gives a species'
+lease with no lot wherever that differs. To lease in Balances, the badges on Landings and a closed year's
+summary give the exact shortfall. Leased in and Leased out take any kilograms, and are never rounded.
+
+What a lot leaves spare can be swapped, and that may use up a cap that another species needed. If the
+rounded lease would then leave a trip short, the page adds lots until none is, and the table says so.
+They can be of a species that needs no lease without a lot. It doesn't look for the cheapest set of lots.
+
 **Log a trip** opens on today's date, or with none if today isn't in the year that's shown.
 A date that's typed or pasted in the grid has its day first, whatever the browser's language: 6.1.2027
 and 06/01/2027 are 6 January. 2027-01-06 and 6 Jan 2027 will do too.
@@ -148,7 +156,8 @@ per species.
 Every faulty line is listed with its number and reason, and then nothing can be imported. Lines are
 numbered as in the file, blank ones included. These are faults:
 
-- a heading that's required and missing, given twice, or only a species' name
+- a heading that's required and missing, given twice, or only a species' name. Columns that are left out
+  may share a heading
 - a row with the wrong number of cells or a quote that isn't closed, or a date or weight that can't be read
 - a date after today or outside the book's years
 - a weight for a species that isn't in the book
