@@ -118,6 +118,8 @@ main.flow section.card { padding: 1.25rem; border: 1px solid var(--border) }
 
 hgroup p { max-width: 52rem }
 .terms input { width: 7rem; text-align: end }
+.lease-lot { margin-top: 1.25rem }
+.lease-lot input { width: 7rem; text-align: end }
 .worked-out { display: block; font-size: 0.72rem; white-space: normal }
 tr:has(.worked-out) > * { vertical-align: baseline }
 .worked-out strong { color: var(--foreground) }

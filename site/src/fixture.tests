@@ -4,7 +4,7 @@ import test_tabs { BrowserTab, open_blank_tab }
 import ./rules/book { Book }
 import ./rules/helpers { trip }
 import ./rules/species { Species }
-import ./rules/terms { Terms, YearTerms }
+import ./rules/terms { Lot, Terms, YearTerms }
 import ./rules/trips { Trip, first_day }
 import ./rules/weights { Landed }
 
@@ -75,6 +75,21 @@ pub fn early_book(dates: [Text] = ["2027-01-01", "2027-01-31"]) -> Book {
   book.start_next_year()
   book.log(trip("2026-03-01", "Deep", cod: 1000, tusk: 50))
   for date in dates { book.log(trip(date, "Deep", cod: 1000, tusk: 200)) }
+  book
+}
+
+// The boat whose broker leases in lots. Nothing is swapped or borrowed, and the cod has room for 8
+// more trips, of which 6 fit. The 8 would leave ling 500 kg short, and tusk 1,300 kg.
+pub fn book_with_lot(lot: Lot = 500) -> Book {
+  var year = YearTerms { total_swap_cap: 0, lot }
+  year.set(:cod, Terms { quota: 10_000, borrow_cap: 0 })
+  year.set(:ling, Terms { quota: 1000, price: 200, borrow_cap: 0 })
+  year.set(:tusk, Terms { quota: 1000, price: 100, borrow_cap: 0 })
+  var book = Book("Lota", 2026, year)
+  for date in ["2027-01-01", "2027-01-31"] {
+    book.log(trip(date, "Deep", cod: 1000, ling: 150, tusk: 230))
+  }
+
   book
 }
 

@@ -1,5 +1,6 @@
 // Books and backups that earlier versions of the page wrote.
 import test_tabs { BrowserTab, css, open_tab }
+import ../fixture { book_with_lot, open_book, saved_book }
 
 with test_tabs
 
@@ -40,4 +41,26 @@ test "a backup that the first version wrote has the same balances" {
   tab.type(css("input[type=file]"), "backup.json")
   tab.click("Replace")
   expect_its_balances(tab)
+}
+
+const before_lots = `{"stet_version":2,"boat":"Von","first_year":2025,"years":[`
+  + "{year},{year}"
+  + `],"trips":`
+  + trips
+  + `,"next_id":2}`
+
+test "a book or a backup from before lease lots opens with none" {
+  older = each(first_version, before_lots)
+  tab = open_book("/book", book_with_lot())
+  if each(true, false) {
+    tab.add_file("backup.json", "application/json", older.bytes)
+    tab.type(css("input[type=file]"), "backup.json")
+    tab.click("Replace")
+  } else {
+    tab.store(:unsent, "landing-grid", `{"is_example":false,"book":` + older + "}")
+  }
+
+  tab.visit("/limits")
+  expect tab.value("Cod: Quota (kg)") == "22000" and tab.value("Lease lot (kg)") == ""
+  expect saved_book(tab).years.map(it => Int(it.lot)) == [0, 0]
 }

@@ -3,7 +3,7 @@
 // when a mark can only be the decimal one. So no text could be two numbers.
 import json { Json }
 import unicode
-import ../rules/terms { Opening, Percent, Price, Rate }
+import ../rules/terms { Lot, Opening, Percent, Price, Rate }
 import ../rules/weights { Factor, Kg }
 import ../typed_weight { whole_number }
 
@@ -16,6 +16,8 @@ pub fn Kind.parse(self, typed: Str) -> T? { (@read)(unicode.trim(typed)) }
 pub fn Kind.explain(self, label: Str) -> Text { "{label} takes {@takes}." }
 
 pub const weight = Kind<Kg> { read: read_weight, takes: "whole kilograms, from 0 to 100,000,000" }
+
+pub const lot = Kind<Lot> { read: read_lot, takes: "whole kilograms, from 0 to 100,000" }
 
 pub const opening = Kind<Opening?> {
   read: read_opening,
@@ -42,6 +44,8 @@ pub const percent = Kind<Percent> {
 fn read_weight(text: Str) -> Kg? {
   if text.is_empty() { 0 } else { Kg.of(try whole_number(text)) }
 }
+
+fn read_lot(text: Str) -> Lot? { Lot.of(try read_weight(text)) }
 
 // A blank is taken, and means that no figure is typed.
 fn read_opening(text: Str) -> Opening?? {

@@ -5,6 +5,8 @@ import widgets/menus
 import ../logbook
 import ../rules/species { Species }
 import ../rules/trips { year_label }
+import ./figure_field { FigureField }
+import ./figures
 import ./new_species { NewSpeciesDialog }
 import ./swap_limits { SwapLimits }
 import ./terms_tables { TermsTable }
@@ -33,6 +35,7 @@ pub view Limits() {
     </hgroup>
     <TermsTable label="Allowances" entries={[:quota, :opening, :leased_in, :leased_out, :price]}/>
     <SpeciesChoice/>
+    <LeaseLot key={logbook.year}/>
   </section>
   <section>
     <hgroup>
@@ -47,6 +50,23 @@ pub view Limits() {
     />
   </section>
   <SwapLimits/>
+}
+
+view LeaseLot() {
+  <label class="lease-lot">
+    "Lease lot (kg)"
+    <FigureField
+      inputmode="numeric"
+      placeholder="No lot"
+      label="Lease lot (kg)"
+      kind={figures.lot}
+      shown={if logbook.terms.lot == 0 { "" } else { "{logbook.terms.lot}" }}
+      on.set={logbook.change_year(year => year.lot = value)}
+    />
+    <small>
+      "If you can lease only in lots, the forecast advises whole lots of each species. What you've already leased isn't rounded."
+    </small>
+  </label>
 }
 
 view SpeciesChoice() {

@@ -11,6 +11,9 @@ pub type Rate = Decimal(2) where 0.01 <= it <= 20, "must be from 0.01 to 20"
 // Krónur for one leased kilogram.
 pub type Price = Int where 0 <= it <= 100_000, "must be whole krónur, from 0 to 100,000"
 
+// Quota is leased in multiples of this many kilograms. With 0, there's no lot.
+pub type Lot = Int where 0 <= it <= 100_000, "must be whole kilograms, from 0 to 100,000"
+
 // What the year before carried over, or as a negative number, what it borrowed.
 pub type Opening = Int
   where -100_000_000 <= it <= 100_000_000, "must be whole kilograms, up to 100,000,000 either way"
@@ -44,6 +47,7 @@ pub data YearTerms {
   total_swap_cap: Percent = 5,
   swap_in_cap: Percent = 1.5,
   forbidden: List<Direction> = Species.all.map(from => Direction { from, to: :cod }),
+  lot: Lot = 0,
 }
 
 pub YearTerms is Json
@@ -61,7 +65,7 @@ pub fn YearTerms.of(self, species: Species) -> Terms {
   @by_species.get(species) else Terms {}
 }
 
-// Whether the limits that aren't any one species' own are the same.
+// Whether the limits on swaps that aren't any one species' own are the same.
 pub spec fn YearTerms.has_swap_rules_of(self, other: YearTerms) -> Bool {
   @total_swap_cap == other.total_swap_cap
     and @swap_in_cap == other.swap_in_cap
@@ -69,7 +73,7 @@ pub spec fn YearTerms.has_swap_rules_of(self, other: YearTerms) -> Bool {
 }
 
 pub spec fn YearTerms.differs_only_in(self, species: Species, before: YearTerms) -> Bool {
-  @has_swap_rules_of(before) and every other: Species {
+  @has_swap_rules_of(before) and @lot == before.lot and every other: Species {
     other == species or @by_species.get(other) == before.by_species.get(other)
   }
 }
@@ -80,7 +84,7 @@ pub fn YearTerms.set(edit self, species: Species, terms: Terms) {
   @by_species[species] = terms
 }
 
-// Whether all but the leases is the same.
+// Whether all but the leases and their lot is the same.
 pub spec fn YearTerms.has_limits_of(self, other: YearTerms) -> Bool {
   @has_swap_rules_of(other) and every species: Species {
     Terms { ..@of(species), leased_in: 0, leased_out: 0 }
@@ -103,6 +107,7 @@ pub fn YearTerms.lease_in(edit self, lease: Tally) {
   }
 
   claim if succeeds { @adds_lease(old self, lease) }
+  claim @lot == old @lot
 
   for done, species in Species.all {
     invariant @has_swap_rules_of(old self) and every it: Species {
@@ -153,10 +158,10 @@ pub fn YearTerms.quota_value(self) -> Int {
   Species.all.sum(species => @value_of(species, @of(species).quota))
 }
 
-// A new year begins with the same quota and limits. Leases and a typed From last year
+// A new year begins with the same quota, limits and lot. Leases and a typed From last year
 // belong to their own year alone.
 pub fn YearTerms.renewed(self) -> YearTerms {
-  claim result.has_swap_rules_of(self)
+  claim result.has_swap_rules_of(self) and result.lot == @lot
   claim every species: Species {
     result.of(species) == Terms { ..@of(species), opening: none, leased_in: 0, leased_out: 0 }
       and result.by_species.has(species) == @by_species.has(species)
