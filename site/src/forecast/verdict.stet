@@ -21,9 +21,10 @@ pub fn headline(ahead: Forecast) -> Text {
 
 pub fn advice(ahead: Forecast, season: Season) -> Text {
   choke = ahead.choke() else return without_lease(ahead.end())
-  (terms, now) = (season.terms, ahead.steps[0].uncovered())
+  terms = season.terms
   var sentences = List<Text>()
   if choke.trip == 0 {
+    now = season.lease_for(ahead.mix, 0)
     sentences.push("To cover what's been landed, lease {leases(now, terms)}.")
   } else if ahead.stranded_cod(choke) > 0 {
     sentences.push("That would leave {kg(ahead.stranded_cod(choke))} of cod uncaught.")

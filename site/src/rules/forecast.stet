@@ -1,9 +1,10 @@
 // Plays the rest of a year forward, a trip at a time, and settles it after each.
 import ./accounts { Settlement, settle }
 import ./grounds { Mix }
+import ./lots { in_whole_lots, is_whole_lots }
 import ./same_swaps { only_the_uncovered_changes }
 import ./species { Species, Tally }
-import ./terms { YearTerms }
+import ./terms { Lot, YearTerms }
 
 part leases
 
@@ -145,10 +146,33 @@ pub fn Forecast.stranded_cod(self, choke: Choke) -> Int {
   max(@steps[choke.safe_trips()].of(:cod).left(), 0)
 }
 
-// Returns what to lease so that nothing stops the boat on any of `trips` more trips. That's usually
-// what the last one leaves uncovered. But the order in which species give changes as they're
-// caught, so an earlier trip may be short of more.
+// Returns what to lease so that nothing stops the boat on any of `trips` more trips, in whole lots
+// if the year has a lot. Rounding up isn't always enough: what a lot leaves spare can be swapped,
+// and may use up a cap that another species needed.
 pub fn Season.lease_for(self, mix: Mix, trips: Size) -> Tally {
+  spec to_the_kilogram = @exact_lease_for(mix, trips)
+  spec just_rounded = in_whole_lots(to_the_kilogram, @terms.lot)
+  claim every species: Species { is_whole_lots(result.of(species), @terms.lot) }
+  claim @is_covered_by(result, mix, trips) and @is_covered_once_entered(result, mix, trips)
+  claim if @terms.lot == 0 { identical(result, to_the_kilogram) }
+
+  // It's never less than with no lot, and is just that rounded up wherever that will do.
+  claim every species: Species { result.of(species) >= to_the_kilogram.of(species) }
+  claim if @is_covered_by(just_rounded, mix, trips) { identical(result, just_rounded) }
+
+  // Otherwise it still has no lot more than would be needed without any swaps.
+  claim is_in_bounds(result, @after(mix.over(trips)), @terms, @terms.lot)
+  claim terminates
+
+  exact = @exact_lease_for(mix, trips)
+  rounded = in_whole_lots(exact, @terms.lot)
+  if rounded == exact { exact } else { @grown_to_cover(rounded, @terms.lot, mix, trips) }
+}
+
+// Returns the lease that would be advised with no lot. That's usually what the last trip leaves
+// uncovered. But the order in which species give changes as they're caught, so an earlier trip may
+// be short of more.
+pub fn Season.exact_lease_for(self, mix: Mix, trips: Size) -> Tally {
   spec last = @after(mix.over(trips))
   claim @is_covered_by(result, mix, trips) and @is_covered_once_entered(result, mix, trips)
 
@@ -156,34 +180,49 @@ pub fn Season.lease_for(self, mix: Mix, trips: Size) -> Tally {
   claim if @is_covered_by(last.uncovered(), mix, trips) { identical(result, last.uncovered()) }
 
   // Otherwise it's still no more than would be needed without any swaps.
-  claim is_in_bounds(result, last, @terms)
+  claim is_in_bounds(result, last, @terms, 0)
   claim terminates
 
-  end = @after(mix.over(trips))
-  var lease = end.uncovered()
+  @grown_to_cover(@after(mix.over(trips)).uncovered(), 0, mix, trips)
+}
+
+// Tops a lease up until it covers every trip.
+fn Season.grown_to_cover(self, start: Tally, lot: Lot, mix: Mix, trips: Size) -> Tally {
+  spec last = @after(mix.over(trips))
+  proved require is_in_bounds(start, last, @terms, lot)
+  claim @is_covered_by(result, mix, trips) and @is_covered_once_entered(result, mix, trips)
+  claim if @is_covered_by(start, mix, trips) { identical(result, start) }
+  claim every species: Species { result.of(species) >= start.of(species) }
+  claim is_in_bounds(result, last, @terms, lot)
+  claim terminates
+
+  var lease = start
   loop {
     // Each round adds at least a kilogram, and the lease never passes its upper bound.
-    invariant is_in_bounds(lease, end, @terms)
-    decreases room_to_grow(lease, end, @terms)
+    invariant is_in_bounds(lease, last, @terms, lot)
+    decreases room_to_grow(lease, last, @terms)
 
-    lease = @topped_up(lease, mix, trips, proof_only(end)) else return lease
+    lease = @topped_up(lease, lot, mix, trips, proof_only(last)) else return lease
   }
 }
 
-// Adds the most that any of the trips still leaves uncovered, or returns none if `lease` will do.
+// Adds the most that any of the trips still leaves uncovered, in whole lots, or returns none if
+// `lease` will do.
 fn Season.topped_up(
   self,
   lease: Tally,
+  lot: Lot,
   mix: Mix,
   trips: Size,
   last: ProofOnly<Settlement>,
 ) -> Tally? {
-  proved require @leads_to(last, mix, trips) and is_in_bounds(lease, last, @terms)
+  proved require @leads_to(last, mix, trips) and is_in_bounds(lease, last, @terms, lot)
   claim (result is none) == @is_covered_by(lease, mix, trips)
   claim if result is none { @is_covered_once_entered(lease, mix, trips) }
   claim if result is some(larger) {
-    is_in_bounds(larger, last, @terms)
+    is_in_bounds(larger, last, @terms, lot)
       and 0 <= room_to_grow(larger, last, @terms) < room_to_grow(lease, last, @terms)
+      and every species: Species { larger.of(species) >= lease.of(species) }
   }
 
   supposed = @with_more(lease)
@@ -195,13 +234,16 @@ fn Season.topped_up(
 
   prove every count in 0..=trips {
     every it: Species {
-      0 <= ahead.steps[count].of(it).uncovered <= most_to_lease(last, @terms, it) - lease.of(it)
+      0
+        <= ahead.steps[count].of(it).uncovered
+        <= max(most_to_lease(last, @terms, it) - lease.of(it), 0)
     }
   } by {
     within_most_to_lease(self, lease, supposed, mix, ahead.steps[count], count, last, trips, it)
   }
 
-  larger = Tally.by(species => lease.of(species) + ahead.most_uncovered(species))
+  needed = Tally.by(species => lease.of(species) + ahead.most_uncovered(species))
+  larger = in_whole_lots(needed, lot)
   proof less_room_to_grow(lease, larger, last, @terms, choke.species)
   larger
 }
@@ -221,9 +263,12 @@ spec fn Season.is_covered_once_entered(self, lease: Tally, mix: Mix, trips: Size
   }
 }
 
-spec fn is_in_bounds(lease: Tally, last: Settlement, terms: YearTerms) -> Bool {
+// It's in whole lots, and less than one lot over what would be needed without any swaps.
+spec fn is_in_bounds(lease: Tally, last: Settlement, terms: YearTerms, lot: Lot) -> Bool {
   every species: Species {
-    0 <= last.of(species).uncovered <= lease.of(species) <= most_to_lease(last, terms, species)
+    most = most_to_lease(last, terms, species)
+    is_whole_lots(lease.of(species), lot)
+      and 0 <= last.of(species).uncovered <= lease.of(species) < most + max(lot, 1)
   }
 }
 

@@ -71,10 +71,10 @@ proof fn within_most_to_lease(
 ) {
   require supposed.carries_more(season, lease) and count <= trips
   require supposed.leads_to(step, mix, count) and season.leads_to(last, mix, trips)
-  require 0 <= lease.of(species) <= most_to_lease(last, season.terms, species)
+  require 0 <= lease.of(species)
   claim 0
     <= step.of(species).uncovered
-    <= most_to_lease(last, season.terms, species) - lease.of(species)
+    <= max(most_to_lease(last, season.terms, species) - lease.of(species), 0)
 
   prove step.of(species).used <= last.of(species).used
 }
@@ -116,10 +116,7 @@ proof fn less_room_to_grow(
   terms: YearTerms,
   grown: Species,
 ) {
-  require every it: Species {
-    lease.of(it) <= larger.of(it) <= most_to_lease(last, terms, it)
-  }
-
-  require lease.of(grown) < larger.of(grown)
+  require every it: Species { lease.of(it) <= larger.of(it) }
+  require lease.of(grown) < min(larger.of(grown), most_to_lease(last, terms, grown))
   claim 0 <= room_to_grow(larger, last, terms) < room_to_grow(lease, last, terms)
 }
