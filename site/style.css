@@ -125,6 +125,7 @@ tr:has(.worked-out) > * { vertical-align: baseline }
 .worked-out strong { color: var(--foreground) }
 .directions td > input { vertical-align: middle }
 
+.leases small { display: block }
 .grounds .time-left { display: block; font-weight: 600 }
 .scenarios { max-width: 100%; flex-wrap: wrap; height: auto }
 .scenarios > button { flex: none }

@@ -5,6 +5,7 @@ import ../logbook
 import ../outlook
 import ../parts { SpeciesTable, drawn_column }
 import ../rules/forecast { Forecast }
+import ../rules/lots { in_whole_lots }
 import ../rules/species { Species, Tally }
 import ../wording { figure, more_trips }
 import ./verdict
@@ -20,6 +21,11 @@ const columns = [
 
 pub view LeaseTable(ahead: Forecast) {
   live needed = outlook.season.lease_for(ahead.mix, ahead.trips())
+  live exact = if logbook.terms.lot == 0 {
+    @needed
+  } else {
+    outlook.season.exact_lease_for(ahead.mix, ahead.trips())
+  }
 
   <section>
     <header>
@@ -27,8 +33,11 @@ pub view LeaseTable(ahead: Forecast) {
         <h2>"After {more_trips(ahead.trips())}"</h2>
         <p>
           "How the year would settle, in kilograms."
-          if @needed != ahead.end().uncovered() {
+          if @exact != ahead.end().uncovered() {
             " An earlier trip is short of more than the last, so the lease covers that too."
+          }
+          if @needed != in_whole_lots(@exact, logbook.terms.lot) {
+            " What the lots leave spare would change the swaps, so it takes more than rounding up."
           }
         </p>
       </hgroup>
@@ -38,13 +47,13 @@ pub view LeaseTable(ahead: Forecast) {
     </header>
     <SpeciesTable class="leases" label="Leases" shown={logbook.species} columns={columns}>
       view content(species, field) {
-        <Cell ahead={ahead} species={species} lease={@needed.of(species)} field={field}/>
+        <Cell ahead={ahead} species={species} lease={@needed.of(species)} exact={@exact.of(species)} field={field}/>
       }
     </SpeciesTable>
   </section>
 }
 
-view Cell(ahead: Forecast, species: Species, lease: Int, field: Str) {
+view Cell(ahead: Forecast, species: Species, lease: Int, exact: Int, field: Str) {
   account = ahead.end().of(species)
 
   match field {
@@ -57,7 +66,10 @@ view Cell(ahead: Forecast, species: Species, lease: Int, field: Str) {
     "left" => "{figure(account.left())}"
     "swapped" => "{figure(account.swapped_in - account.swapped_out)}"
     "borrowed" => "{figure(account.borrowed)}"
-    else => <strong class.danger={lease > 0}>{figure(lease)}</strong>
+    else => <div>
+      <strong class.danger={lease > 0}>{figure(lease)}</strong>
+      if lease != exact { <small>"{figure(exact)} with no lot"</small> }
+    </div>
   }
 }
 
