@@ -3,7 +3,7 @@ import ./fixture { large_book, open_book, small_book }
 import ./rules/book { Book }
 import ./rules/helpers { trip }
 import ./rules/species { Species }
-import ./rules/terms { Terms, YearTerms }
+import ./rules/terms { Lot, Terms, YearTerms }
 import ./rules/weights { Landed }
 
 with test_tabs
@@ -30,7 +30,8 @@ test "every screen fits a phone" {
 
 test "every screen copes with the largest and smallest figures that can be entered" {
   set_time_limit(120s)
-  var year = YearTerms { total_swap_cap: 100, swap_in_cap: 100 }, huge = trip("2026-10-01", "Far")
+  var year = YearTerms { total_swap_cap: 100, swap_in_cap: 100, lot: each(0, 100_000) }
+  var huge = trip("2026-10-01", "Far")
   for i, species in Species.all {
     year.set(
       species,
@@ -73,7 +74,11 @@ test "random clicking and typing never breaks the page" {
 // Two trips a day leave time for 364 of the 365 that a forecast can have.
 test "the longest forecast finds the lease of every species for the trips that fit" {
   set_time_limit(120s)
-  var year = YearTerms { total_swap_cap: 0 }
+  (lot, ending) = each(
+    (0, "and 367,000 kg of plaice (4,037,000 kr) in all."),
+    (100_000, "and 400,000 kg of plaice (4,400,000 kr) in all."),
+  )
+  var year = YearTerms { total_swap_cap: 0, lot: Lot(lot) }
   for species in Species.all[1..] { year.set(species, Terms { price: 1 }) }
   var book = Book("Ör", 2026, year)
   for date in ["2027-03-01", "2027-03-01", "2027-03-02"] {
@@ -84,7 +89,7 @@ test "the longest forecast finds the lease of every species for the trips that f
 
   warning = open_book("/forecast", book).texts(css(".banner .time-left"))[0]
   expect warning.contains("Only 364 trips fit by 31 August, not 365.")
-  expect warning.ends_with("and 367,000 kg of plaice (4,037,000 kr) in all.")
+  expect warning.ends_with(ending)
 }
 
 test "a book of 850 trips can be corrected, forecast and planned" {
