@@ -47,7 +47,13 @@ pub view LeaseTable(ahead: Forecast) {
     </header>
     <SpeciesTable class="leases" label="Leases" shown={logbook.species} columns={columns}>
       view content(species, field) {
-        <Cell ahead={ahead} species={species} lease={@needed.of(species)} exact={@exact.of(species)} field={field}/>
+        <Cell
+          ahead={ahead}
+          species={species}
+          lease={@needed.of(species)}
+          exact={@exact.of(species)}
+          field={field}
+        />
       }
     </SpeciesTable>
   </section>

@@ -37,7 +37,10 @@ pub fn advice(ahead: Forecast, season: Season) -> Text {
     sentences.push("{aim} {more_trips(ahead.trips())}, lease {leases(needed, terms)}{in_all}.")
   }
 
-  if terms.lot > 0 { sentences.push("Leases are in whole lots of {kg(terms.lot)}.") }
+  if terms.lot > 0 {
+    sentences.push("Leases are in whole lots of {kg(terms.lot)}.")
+  }
+
   sentences.join(" ")
 }
 

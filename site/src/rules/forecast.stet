@@ -160,13 +160,15 @@ pub fn Season.lease_for(self, mix: Mix, trips: Size) -> Tally {
   claim every species: Species { result.of(species) >= to_the_kilogram.of(species) }
   claim if @is_covered_by(just_rounded, mix, trips) { identical(result, just_rounded) }
 
-  // Otherwise it still has no lot more than would be needed without any swaps.
+  // Otherwise it's still less than a lot over what would be needed without any swaps.
   claim is_in_bounds(result, @after(mix.over(trips)), @terms, @terms.lot)
   claim terminates
 
   exact = @exact_lease_for(mix, trips)
   rounded = in_whole_lots(exact, @terms.lot)
-  if rounded == exact { exact } else { @grown_to_cover(rounded, @terms.lot, mix, trips) }
+  if rounded == exact { return exact }
+  end = @after(mix.over(trips))
+  @grown_to_cover(rounded, @terms.lot, mix, trips, proof_only(end))
 }
 
 // Returns the lease that would be advised with no lot. That's usually what the last trip leaves
@@ -179,19 +181,30 @@ pub fn Season.exact_lease_for(self, mix: Mix, trips: Size) -> Tally {
   // Where the last trip's lease will do, it's just that, and no smaller one would cover that trip.
   claim if @is_covered_by(last.uncovered(), mix, trips) { identical(result, last.uncovered()) }
 
+  // For what's been landed, it always will.
+  claim if trips == 0 { identical(result, last.uncovered()) }
+
   // Otherwise it's still no more than would be needed without any swaps.
   claim is_in_bounds(result, last, @terms, 0)
   claim terminates
 
-  @grown_to_cover(@after(mix.over(trips)).uncovered(), 0, mix, trips)
+  end = @after(mix.over(trips))
+  @grown_to_cover(end.uncovered(), 0, mix, trips, proof_only(end))
 }
 
 // Tops a lease up until it covers every trip.
-fn Season.grown_to_cover(self, start: Tally, lot: Lot, mix: Mix, trips: Size) -> Tally {
-  spec last = @after(mix.over(trips))
-  proved require is_in_bounds(start, last, @terms, lot)
+fn Season.grown_to_cover(
+  self,
+  start: Tally,
+  lot: Lot,
+  mix: Mix,
+  trips: Size,
+  last: ProofOnly<Settlement>,
+) -> Tally {
+  proved require @leads_to(last, mix, trips) and is_in_bounds(start, last, @terms, lot)
   claim @is_covered_by(result, mix, trips) and @is_covered_once_entered(result, mix, trips)
   claim if @is_covered_by(start, mix, trips) { identical(result, start) }
+  claim if trips == 0 and is_shortfall(start, last) { identical(result, start) }
   claim every species: Species { result.of(species) >= start.of(species) }
   claim is_in_bounds(result, last, @terms, lot)
   claim terminates
@@ -202,7 +215,7 @@ fn Season.grown_to_cover(self, start: Tally, lot: Lot, mix: Mix, trips: Size) ->
     invariant is_in_bounds(lease, last, @terms, lot)
     decreases room_to_grow(lease, last, @terms)
 
-    lease = @topped_up(lease, lot, mix, trips, proof_only(last)) else return lease
+    lease = @topped_up(lease, lot, mix, trips, last) else return lease
   }
 }
 
@@ -218,6 +231,7 @@ fn Season.topped_up(
 ) -> Tally? {
   proved require @leads_to(last, mix, trips) and is_in_bounds(lease, last, @terms, lot)
   claim (result is none) == @is_covered_by(lease, mix, trips)
+  claim if trips == 0 and is_shortfall(lease, last) { result is none }
   claim if result is none { @is_covered_once_entered(lease, mix, trips) }
   claim if result is some(larger) {
     is_in_bounds(larger, last, @terms, lot)
@@ -227,6 +241,7 @@ fn Season.topped_up(
 
   supposed = @with_more(lease)
   ahead = supposed.forecast(mix, trips)
+  proof shortfall_covers_what_is_landed(self, lease, supposed, mix, ahead.steps[0], last, trips)
   choke = ahead.choke() else {
     proof covers_once_entered(self, lease, supposed, ahead, mix, trips)
     return none

@@ -57,6 +57,30 @@ proof fn carry_over_stands_for_a_lease(
   only_the_uncovered_changes(as_supposed, season.terms, as_entered, leased.terms)
 }
 
+spec fn is_shortfall(lease: Tally, settled: Settlement) -> Bool {
+  every species: Species { lease.of(species) == settled.of(species).uncovered }
+}
+
+// With no more trips, leasing just what's uncovered is enough.
+proof fn shortfall_covers_what_is_landed(
+  season: Season,
+  lease: Tally,
+  supposed: Season,
+  mix: Mix,
+  step: Settlement,
+  last: Settlement,
+  trips: Size,
+) {
+  require supposed.carries_more(season, lease)
+  require supposed.leads_to(step, mix, 0) and season.leads_to(last, mix, trips)
+  claim if trips == 0 and is_shortfall(lease, last) { step.is_covered() }
+
+  if trips > 0 or not is_shortfall(lease, last) { return }
+  prove every it: Species { last.of(it).used == season.now.of(it).used }
+  prove every it: Species { step.of(it).used == season.now.of(it).used }
+  only_the_uncovered_changes(last, season.terms, step, season.terms)
+}
+
 // No trip is short of more than the last would be without any swaps.
 proof fn within_most_to_lease(
   season: Season,

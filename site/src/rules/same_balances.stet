@@ -7,10 +7,11 @@ spec fn have_same_landings(a: Book, b: Book) -> Bool {
   a.first_year == b.first_year and is_permutation(a.trips.values(), b.trips.values())
 }
 
-// So deleting a trip and typing it again changes nothing. Nor do a later year's limits.
-pub proof fn order_of_trips_is_ignored(a: Book, b: Book, index: Size) {
+// So deleting a trip and typing it again changes nothing. Nor do a later year's limits, or any
+// year's lot.
+pub proof fn lots_and_order_of_trips_are_ignored(a: Book, b: Book, index: Size) {
   require have_same_landings(a, b) and index < min(a.years.size, b.years.size)
-  require every i in 0..=index { identical(a.years[i], b.years[i]) }
+  require every i in 0..=index { b.years[i].differs_only_in_lot(a.years[i]) }
   claim if settle_all(a) returns first and settle_all(b) returns second {
     first[index].swaps == second[index].swaps
       and every species: Species { first[index].of(species) == second[index].of(species) }
@@ -42,7 +43,7 @@ proof fn same_start(a: Book, first: [Settlement], b: Book, second: [Settlement],
   require first.size == a.years.size and every i in 0..first.size { is_settled(a, first, i) }
   require second.size == b.years.size and every i in 0..second.size { is_settled(b, second, i) }
   require have_same_landings(a, b) and 0 <= index < min(a.years.size, b.years.size)
-  require every i in 0..index { identical(a.years[i], b.years[i]) }
+  require every i in 0..index { b.years[i].differs_only_in_lot(a.years[i]) }
   require b.years[index].has_limits_of(a.years[index])
   decreases index
   claim every species: Species {

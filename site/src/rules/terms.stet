@@ -92,6 +92,10 @@ pub spec fn YearTerms.has_limits_of(self, other: YearTerms) -> Bool {
   }
 }
 
+pub spec fn YearTerms.differs_only_in_lot(self, other: YearTerms) -> Bool {
+  identical(self, YearTerms { ..other, lot: @lot })
+}
+
 // Whether these are the terms `before`, with `lease` added to what's leased in.
 pub spec fn YearTerms.adds_lease(self, before: YearTerms, lease: Tally) -> Bool {
   @has_limits_of(before) and every species: Species {
