@@ -109,8 +109,8 @@ for more trips says that it can't yet tell whether they fit. **Once a year's 31 
 trips fit, pace or not,** and each panel, row and question says so. The forecast's own figures are still
 shown until the book has the next year.
 
-A lease covers every trip that it's advised for. It's nearly always what the last of them leaves
-uncovered. Now and then an earlier trip is short of more, because the species with the most to spare
+A lease covers every trip that it's advised for. With no lot, it's nearly always what the last of them
+leaves uncovered. Now and then an earlier trip is short of more, because the species with the most to spare
 changes as they're caught, and the swaps with it. The lease is then larger, and on rare occasions a little
 more than the least that would do. **Record these leases** adds the whole forecast's lease to the year
 that it asked about.
@@ -225,15 +225,16 @@ is only tested.
   has to be added there. An import counts as the trips that it logs and corrects, though a mistake can
   change which those are. A correction to a new date after today is refused.
 - The balances depend on nothing but the book, and not on the order of its trips. So deleting a trip and
-  typing it again changes none of them. Nor do a later year's limits, or its From last year.
+  typing it again changes none of them. Nor do a later year's limits, or its From last year, or
+  any year's lease lot.
 - Logging or correcting a trip loses no trip, and gives none a new date after the day that it's told is
   today. Any other date in the book's years is taken. Only the example and a restored backup add trips
   another way. That the screens pass the real day is only tested.
 - The grid has one row for each of the year's trips, with that trip's figures. Saving an edited row
   changes just the cells that differ from what was shown, and no other trip. The trip's form saves in
   the same way. Which column or field is which species' is only tested.
-- Setting a year's terms changes no other year's. A new year has the last one's quota and limits, with
-  no leases and no typed From last year. Adding a species gives it the given factor and cod
+- Setting a year's terms changes no other year's. A new year has the last one's quota, limits and lot,
+  with no leases and no typed From last year. Adding a species gives it the given factor and cod
   equivalent in every year, and changes no other figure. Removing one changes no other species' terms,
   and is refused for cod and for anything that's been landed. A year with trips can't be removed. None
   of these touches a trip, and nothing changes a book's first year.
@@ -285,10 +286,14 @@ These start from the sheet's trips. Reading them from a file or a paste is only 
 **Leases**
 
 - Once the lease for some trips is entered, none of them leaves anything uncovered. That goes for a whole
-  forecast, and for the trips that fit. The search for it always ends.
-- It's just what the last trip leaves uncovered wherever that will do, and then each kilogram less leaves
-  one uncovered. Otherwise it's more, but no more than would be needed without any swaps, and it isn't
-  always the least.
+  forecast, for the trips that fit and for what's been landed, with a lot or without. The search for it
+  always ends.
+- With no lot, it's just what the last trip leaves uncovered wherever that will do, as it always does for
+  what's been landed, and then each kilogram less leaves one uncovered. Otherwise it's more, but no more
+  than would be needed without any swaps, and it isn't always the least.
+- With a lot, it's whole lots of each species. It's the lease to the kilogram, rounded up, wherever that
+  will do. Otherwise it's more, but less than a lot over what would be needed without any swaps.
+- Recording a lease adds just its kilograms to Leased in, and leaves the lot and the limits as they were.
 - A lease's cost is its kilograms times their prices, and there's none if a price is missing.
 
 ## What's checked as it runs
@@ -300,12 +305,13 @@ These start from the sheet's trips. Reading them from a file or a paste is only 
 ## What's only tested
 
 - Which of two species runs out first within a trip, and the grounds' names and order.
-- That each panel, row, table and question gives the lease that's proved above.
+- That each panel, row, table and question gives the lease that's proved above, and prices and records
+  that same one. That the table's figure "with no lot" is what's advised once the lot is cleared.
 - That a suggested plan is a good one. It isn't always the best.
 - That the pace leaves out trips without weights, and that each panel, row and question warns when
   trips don't fit, or may not.
 - That Limits and Balances mark a typed From last year and give the worked-out one, and that an older
-  book or backup keeps its balances.
+  book or backup keeps its balances, and has no lot.
 - The warning about future trips, and that a species comes into the book only with typed figures.
 - How an import reads a sheet and finds its faults, which twin it matches, which trips it shows beside a
   line, and that it's one step of Undo. That it reads a date as the grid does is tried on some 60
