@@ -76,6 +76,8 @@ proof fn shortfall_covers_what_is_landed(
   claim if trips == 0 and is_shortfall(lease, last) { step.is_covered() }
 
   if trips > 0 or not is_shortfall(lease, last) { return }
+
+  // Neither settlement has any more catch, so they differ only by the lease.
   prove every it: Species { last.of(it).used == season.now.of(it).used }
   prove every it: Species { step.of(it).used == season.now.of(it).used }
   only_the_uncovered_changes(last, season.terms, step, season.terms)
