@@ -134,6 +134,7 @@ const factor_takes = "a number from 0.25 to 4, with up to 3 decimals"
 const opening_takes = "whole kilograms, from −100,000,000 to 100,000,000"
 const price_takes = "whole krónur, from 0 to 100,000"
 const weight_takes = "whole kilograms, from 0 to 100,000,000"
+const lot_takes = "whole kilograms, from 0 to 100,000"
 const rate_takes = "a number from 0.01 to 20, with up to 2 decimals"
 const percent_takes = "a number from 0 to 100, with up to 1 decimal"
 
@@ -184,11 +185,11 @@ test "From last year and Lease price take grouped thousands, and no fractions" {
 }
 
 // Every field that a figure is typed in. Its range is counted in units of its last decimal.
-type Field = of_cod(Entry) | total_swap_cap | swap_in_cap
+type Field = of_cod(Entry) | total_swap_cap | swap_in_cap | lot
 data Range { low: Int, high: Int, decimals: Size, takes: Text }
 
 fn all_fields() -> List<Field> {
-  Entry.all.map(entry => Field.of_cod(entry)) + [Field.total_swap_cap, :swap_in_cap]
+  Entry.all.map(entry => Field.of_cod(entry)) + [Field.total_swap_cap, :swap_in_cap, :lot]
 }
 
 fn Field.label(self) -> Text {
@@ -196,6 +197,7 @@ fn Field.label(self) -> Text {
     :of_cod(entry) => "Cod: {entry.label}"
     :total_swap_cap => "All swaps together (%)"
     :swap_in_cap => "Into any one species (%)"
+    :lot => "Lease lot (kg)"
   }
 }
 
@@ -216,6 +218,7 @@ fn Field.range(self) -> Range {
     :of_cod(:price) => Range { low: 0, high: 100_000, decimals: 0, takes: price_takes }
     :of_cod(:factor) => Range { low: 250, high: 4000, decimals: 3, takes: factor_takes }
     :of_cod(:rate) => Range { low: 1, high: 2000, decimals: 2, takes: rate_takes }
+    :lot => Range { low: 0, high: 100_000, decimals: 0, takes: lot_takes }
     else => Range { low: 0, high: 1000, decimals: 1, takes: percent_takes }
   }
 }
@@ -235,6 +238,7 @@ fn Field.saved_in(self, book: Book) -> Int {
     :of_cod(:borrow_cap) => cod.borrow_cap.units
     :total_swap_cap => year.total_swap_cap.units
     :swap_in_cap => year.swap_in_cap.units
+    :lot => year.lot
   }
 }
 
