@@ -193,8 +193,12 @@ counts the others.
 
 These hold for every input on which the code returns. The claims are in site/src/rules, the grid's are
 in site/src/landings/rows.stet, and three about every screen are in site/src/app.stet.
-`stet prove --list-claims` lists them. That a screen passes the right year to a rule and draws its answer
-is only tested.
+`stet prove --list-claims` lists them.
+
+The proofs start once your entries have been read, and end before an answer is drawn or stored. So it's
+only tested that the page reads a cell, a sheet or a backup rightly, applies it to the trip, species and
+year that you meant, and knows today's date. REVIEWS.md has cases where it misreads a sheet or corrects
+the wrong trip.
 
 **Charging**
 
@@ -208,47 +212,46 @@ is only tested.
 
 **Swaps**
 
-- A year's swaps keep all three caps and the allowed directions. The two caps on value are shares of
-  each species' issued quota times its cod equivalent, added up.
+- A year's swaps keep all three caps and the allowed directions. The caps on all swaps together and
+  into any one species are shares of what all the issued quota is worth in cod.
 - No swap gives less value than it covers, or a kilogram more than it has to. A species that kept
   within its allowance is never left owing.
 - Swaps are made in the order given above, each as large as the limits allow, until not one more
-  kilogram could be swapped. These claims leave just one possible answer. That answer needn't cover
-  the most that any order could.
+  kilogram could be swapped. That leaves just one possible set of swaps. Another order might need a
+  smaller lease, or none.
 
 **Corrections and the book**
 
-- Typing a trip wrong and correcting it later leaves the very same book as typing it right. In between,
-  the skipper may get it wrong again, log, correct or delete other trips, change any limit, and add or
-  remove years and species. The proof leaves out removing a year or a species that just one version of
-  the trip needs. Its list of changes is written by hand in corrections.stet, so a new kind of change
-  has to be added there. An import counts as the trips that it logs and corrects, though a mistake can
-  change which those are. A correction to a new date after today is refused.
+- Typing a trip wrong and correcting it later leaves the very same book as typing it right, given the
+  same changes in between. Those can be to any trip, limit, year or species. The correction doesn't take
+  back what you did because of the mistake, such as recording a lease, importing the trip again, or
+  removing a year or a species that then had no trips.
 - The balances depend on nothing but the book, and not on the order of its trips. So deleting a trip and
-  typing it again changes none of them. Nor do a later year's limits, or its From last year, or
-  any year's lease lot.
-- Logging or correcting a trip loses no trip, and gives none a new date after the day that it's told is
-  today. Any other date in the book's years is taken. Only the example and a restored backup add trips
-  another way. That the screens pass the real day is only tested.
+  typing it again changes none of them.
+- A year's balances don't depend on any lease lot, or on what's entered under Limits for a later year.
+- Logging or correcting a trip loses no trip, and gives none a new date after today. Any other date in
+  the book's years is taken. Only the example and a restored backup add trips without that check.
 - The grid has one row for each of the year's trips, with that trip's figures. Saving an edited row
   changes just the cells that differ from what was shown, and no other trip. The trip's form saves in
-  the same way. Which column or field is which species' is only tested.
-- Setting a year's terms changes no other year's. A new year has the last one's quota, limits and lot,
-  with no leases and no typed From last year. Adding a species gives it the given factor and cod
-  equivalent in every year, and changes no other figure. Removing one changes no other species' terms,
-  and is refused for cod and for anything that's been landed. A year with trips can't be removed. None
-  of these touches a trip, and nothing changes a book's first year.
+  the same way.
+- Setting a year's limits changes no other year's. A new year has the last one's quota, limits and lot,
+  with no leases and no typed From last year. A year with trips can't be removed.
+- Adding a species gives it your factor and cod equivalent in every year, and changes no other limit.
+  Removing one changes no other species' limits, and is refused for cod and for anything that's been
+  landed.
+- No change to a year or a species touches a trip, or changes which year the book starts in.
 - A year or a species is removed only after a yes to some question. That it's the right question is only
   tested. Undo, a backup and a new book replace the whole book, and the proof leaves them out.
-- Restoring a backup keeps all its trips and limits. Its trips, or a new book's, are numbered after the
-  old book's, and Undo never takes the numbering back. That this keeps another tab's open edit from
-  landing on the wrong trip is only tested.
+- Restoring a backup keeps all the trips and limits that were read from it. No restore, new book or Undo
+  frees a trip's hidden number for another trip. That this keeps another tab's open edit from landing on
+  the wrong trip is only tested.
 - Every species that has a landing, a quota, a lease or a typed From last year is among those that the
   screens list.
 
 **Imports**
 
-These start from the sheet's trips. Reading them from a file or a paste is only tested.
+These are about the trips that were read from the sheet. That every row is either read or reported
+isn't proved.
 
 - Each trip is Already there, To check or New by just the three rules above.
 - A New trip is added, and one that's Already there is skipped. One that's To check is skipped until a
@@ -268,6 +271,9 @@ These start from the sheet's trips. Reading them from a file or a paste is only 
 
 **Forecasts**
 
+Forecasts and leases suppose that every further trip brings just the average catch. For a plan, that's
+the average over all its grounds. Nothing is proved about trips that bring more or less.
+
 - Each trip that has weights, up to the year that's shown, is in just one ground's mix, at its own
   year's factors. "As usual" has just this year's trips, or the earlier years' until there is one.
   Which spellings name the same ground is only tested.
@@ -276,23 +282,23 @@ These start from the sheet's trips. Reading them from a file or a paste is only 
 - The trip on which it stops the boat is the first that leaves something uncovered, and the species that
   it names is uncovered then. The cod left uncaught is what the allowance has left before that trip. A
   species' own allowance goes on the first trip that passes it.
-- The pace is the days from the first of the given trips to the latest, over the gaps between them, and
-  there's none if they're all on one day. The trips that are counted as fitting are just those whose
-  date at that pace would be on or before the last day. After that day the year counts as over, pace or
-  not. Until then, the count is unknown if there's no pace, and only then.
+- The pace is the average gap between landings, and there's none if they're all on one day. The trips
+  that fit are just those that would be over by 31 August at that pace. After that day the year counts as
+  over. Until then, how many fit is unknown just when there's no pace.
 - A suggested plan has at most 365 trips, keeps within the cod allowance, and leaves nothing uncovered
-  after any of its trips, taken as evenly mixed. A plan of no trips would do.
+  after any of its trips. That it finds any trips when there's room for them is only tested.
 
 **Leases**
 
 - Once the lease for some trips is entered, none of them leaves anything uncovered. That goes for a whole
   forecast, for the trips that fit and for what's been landed, with a lot or without. The search for it
   always ends.
-- With no lot, it's just what the last trip leaves uncovered wherever that will do, as it always does for
-  what's been landed, and then each kilogram less leaves one uncovered. Otherwise it's more, but no more
-  than would be needed without any swaps, and it isn't always the least.
-- With a lot, it's whole lots of each species. It's the lease to the kilogram, rounded up, wherever that
-  will do. Otherwise it's more, but less than a lot over what would be needed without any swaps.
+- With no lot, the lease is what the last trip leaves uncovered, if that covers the earlier trips too.
+  Each kilogram less would then leave one uncovered. So for what's been landed, it's the exact shortfall.
+- With a lot, the lease is whole lots of each species. It's the lease with no lot, rounded up, if that
+  covers every trip.
+- If either would leave a trip short, the lease is larger. It's never more than you'd need with no swaps
+  at all, rounded up to whole lots. That it's close to the least isn't proved.
 - Recording a lease adds just its kilograms to Leased in, and leaves the lot and the limits as they were.
 - A lease's cost is its kilograms times their prices, and there's none if a price is missing.
 
@@ -324,7 +330,9 @@ These start from the sheet's trips. Reading them from a file or a paste is only 
 
 site/src/rules has the rules, with no vars or views. logbook.stet holds the saved book, and each screen
 has a folder beside it, as the import does. Six files of the rules are there only for the proofs:
-swap_order, same_swaps, same_balances, leases, corrections and repeated_imports.
+swap_order, same_swaps, same_balances, leases, corrections and repeated_imports. The proof about
+corrections goes by a list of changes that's written by hand in corrections.stet, so a new kind of change
+has to be added there.
 
 The tables are extra/data_table, and the trips are its grid. Dialogs, menus, toasts, tooltips, the
 combobox, shortcuts, Undo and the file button are Stet's too. widgets/tabs was left out: the screens
