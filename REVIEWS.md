@@ -75,3 +75,62 @@ boat, in a window of 1280 by 720, scroll until the first trip is in the middle. 
   fish it out: 36,000 kg ling", for 7,200,000 kr. The row did say that only 17 trips fit.
 - **An imported trip whose date and weight were both corrected is charged twice** by the next import of
   that sheet, which lists it as New. README.md gives this limit, as its ticket asked, but the preview doesn't.
+
+## 9 January 2027, a second look, at 4fa5413
+
+**Tried,** on the built page in Chromium, where the review above didn't look. 120 random books were held
+against a model written apart from the code, in three time zones and just either side of midnight. All
+agreed on the trip that ends the season, the cod left, the trips that fit, their date and 270 grounds'
+rows. Also touch, two corrections in a row, copying and odd pastes in the grid, scrolling away from an
+open cell, printing 250 trips, other encodings and line ends in a sheet, a killed browser, a tab that
+was frozen or reached by Back, the night of 31 August, and replacing the book and getting it back. With
+12 species and 910 trips, a plan took about 1 s among 150 grounds, and 13 s among 800. No bug was in a
+proved rule. The four bugs above weren't tried again, and the code hasn't changed since.
+
+### Bugs, worst first
+
+**5. On a touch screen, a valid correction is thrown away when another trip is touched.** In the made-up
+boat, on a screen of 390 by 800, double-tap the 4,685 under Cod gutted on 6 Jan, and change it to 4000.
+Then tap the 5,925 below it.
+
+- Right: the trip has 4,000 kg. README.md says that a field is saved when you leave it. It is saved
+  after Enter, a click with a mouse, or a tap in the same row or outside the grid.
+- Seen: the cell goes back to 4,685, with no toast. "“4000” wasn't kept." is under the grid, about 140
+  pixels below the screen's edge.
+- It's also lost by a tap on another trip's pencil, or by a swipe that starts on another row, just to
+  scroll. The taps do the same at 1024 by 768.
+
+Unlike bug 3, there's nothing wrong with what was typed. Touch was Chromium's emulation, not a real phone.
+
+**6. After a weight is corrected, the next correction can overwrite another trip.** In the made-up boat,
+use a mouse and a window of 1280 by 900, scrolled to the top. Pick the 4,685 under Cod gutted on 6 Jan,
+and type 2685. Without pressing Enter, click the 6,195 of 13 Dec, holding the button for a tenth of a
+second. Type 42, and press Enter.
+
+- Right: 6 Jan has 2,685 kg and 13 Dec has 42, as they do if Enter is pressed before the click.
+- Seen: the forecast's panel grows while the button is down, and the grid slides 71 pixels under the
+  still pointer. Three cells are then selected. 6 Jan gets the 42, and 13 Dec keeps its 6,195. There's no
+  warning. It's the same at 1920 by 950, and at 1280 by 720 scrolled down by 200 pixels.
+- That input depends on the panel's words on 9 January 2027. This one also failed with the clock at
+  1 March and 1 June: type 12550 under Tusk whole on 6 Jan, click the 1,080 of 13 Dec, and type 42 and
+  Enter. The trip of 25 Dec gets the 42.
+
+Unlike bug 2, no date is changed, and the rows keep their order.
+
+### For the owner to decide
+
+- **Should the trip's form take the day first, as the grid does?** With the browser in US English, typing
+  01 09 2026 under Landed on shows 01/09/2026, and logs the trip on 9 January 2026, in the year before.
+  The page then shows 2025/26, with no message. In the grid, that date is 1 September.
+- **A plan's lease for the trips that fit holds only if they're evenly mixed.** In the made-up boat, plan
+  15 trips to Látragrunn and 15 to Kolluáll. The panel says that 20 fit, and "For just those" advises
+  9,173 kg of tusk, with some cod. If he makes the 15 to Kolluáll first, those 20 need 12,356 kg.
+  README.md says that it supposes an even mix, but the panel doesn't.
+- **Should two cells that are pasted in one field be refused?** Copy 485 and 640 from a column, double-click
+  an empty weight, paste, and press Enter. The field shows "485 640", and 485,640 kg is saved. The trip's
+  form reads it in the same way.
+- **Should a species' swap directions go when it's removed?** Add saithe, tick that it may cover cod,
+  remove it, and add it again. The tick is still there, though the question said that its "quota and
+  limits go from every year", and a new species starts without it.
+- **Should Undo say what it took back in another year?** Correct a trip in 2025/26, show 2026/27, and
+  press Undo. The page stays on 2026/27 and says nothing, so he may press it again and lose more.
