@@ -15,7 +15,7 @@ const deep = "10 Sep 2026 Deep 756 ÷ 0.84 = 900 100 80 ÷ 0.8 = 100 300 1,400"
 fn shown(tab: BrowserTab) -> List<Text> { tab.texts(css(".trip-grid tbody tr")) }
 
 // Rows and columns count from 1. The first row is the latest trip, and cod is in columns 3 and 4.
-fn cell(row: Int, column: Int) -> Text {
+pub fn cell(row: Int, column: Int) -> Text {
   css(".trip-grid tr[aria-rowindex='{row + 1}'] > :nth-child({column})")
 }
 

@@ -1,0 +1,92 @@
+// A cell is typed in and then left for another, in the made-up boat. Its latest trips are on 6 Jan,
+// 25 Dec, 13 Dec, 2 Dec and 19 Nov.
+import test_tabs { BrowserTab, css, open_tab, wait }
+import ./trip_grid { cell }
+
+with test_tabs
+
+pub const landed = 1
+pub const cod_gutted = 3
+pub const tusk_whole = 10
+
+// The keys go wherever the page has put the focus.
+pub fn type_keys(tab: BrowserTab, text: Str) {
+  for key in text.chars {
+    tab.press(match key {
+      '\n' => "enter"
+      '\t' => "tab"
+      ' ' => "space"
+      else => "{key}"
+    })
+  }
+}
+
+pub fn hold_click(tab: BrowserTab, target: Str, time: Duration = 100ms) {
+  tab.hover(target)
+  tab.pointer_down()
+  wait(time)
+  tab.pointer_up()
+}
+
+fn typing_in(column: Int, text: Str) -> BrowserTab {
+  tab = open_tab("/")
+  tab.resize(1280, 900)
+  tab.click(cell(1, column))
+  type_keys(tab, text)
+  tab
+}
+
+// A column's first rows, without their conversions.
+fn top_of(tab: BrowserTab, column: Int, count: Int = 3) -> List<Text> {
+  List.filled_by(count, i => Text(tab.texts(cell(i + 1, column))[0].cut_text(" ÷").0))
+}
+
+test "a click picks the weight that was pressed, though saving the last makes the panel grow" {
+  tab = typing_in(tusk_whole, "12550")
+  hold_click(tab, cell(3, tusk_whole), each(0ms, 100ms))
+  type_keys(tab, "42\n")
+  expect top_of(tab, tusk_whole) == ["12,550", "", "42"]
+  tab.click("Undo")
+  expect top_of(tab, tusk_whole) == ["12,550", "", "1,080"]
+  tab.click("Undo")
+  expect top_of(tab, tusk_whole) == ["1,255", "", "1,080"]
+}
+
+test "a click picks the trip that was pressed, though a new date changes the order" {
+  tab = typing_in(landed, "20.12.2026")
+  hold_click(tab, cell(2, cod_gutted), each(0ms, 100ms))
+  type_keys(tab, "42\n")
+  expect top_of(tab, landed, 2) == ["25 Dec 2026", "20 Dec 2026"]
+  expect top_of(tab, cod_gutted, 2) == ["42", "4,685"]
+}
+
+test "a click picks the trip that was pressed, though a new date takes one out of the year" {
+  tab = typing_in(landed, "20.8.2026")
+  hold_click(tab, cell(3, cod_gutted), each(0ms, 100ms))
+  type_keys(tab, "42\n")
+  expect top_of(tab, landed, 2) == ["25 Dec 2026", "13 Dec 2026"]
+  expect top_of(tab, cod_gutted, 4) == ["5,925", "42", "3,790", "6,730"]
+}
+
+test "a click at the window's edge picks that cell, though the grid scrolls it into view" {
+  tab = open_tab("/")
+  tab.resize(1280, 720)
+  pressed = cell(1, cod_gutted)
+  top = tab.bounding_box(pressed).y
+  tab.point_at(pressed, 40.0, 4.0)
+  tab.pointer_down()
+
+  // The hand shakes by a pixel, wherever the cell has gone.
+  tab.point_at(pressed, 41.0, top + 4.0 - tab.bounding_box(pressed).y)
+  tab.pointer_up()
+  type_keys(tab, "42\n")
+  expect top_of(tab, cod_gutted) == ["42", "5,925", "6,195"]
+}
+
+test "a drag selects a block, whether or not it closes a cell" {
+  tab = typing_in(tusk_whole, each("", "12550"))
+  tab.drag(cell(2, cod_gutted), cell(3, cod_gutted + 1))
+  expect tab.count(css(".trip-grid td[aria-selected=true]")) == 4
+  tab.press("delete")
+  expect top_of(tab, cod_gutted, 4) == ["4,685", "", "", "3,790"]
+}
