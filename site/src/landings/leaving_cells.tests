@@ -6,6 +6,7 @@ import ./trip_grid { cell }
 with test_tabs
 
 pub const landed = 1
+pub const ground = 2
 pub const cod_gutted = 3
 pub const tusk_whole = 10
 

@@ -1,0 +1,91 @@
+// Each kind of entry is left in each way, in cells that are drawn at random, and a second one is
+// typed. The saved book is then held against one in which just those trips were changed, by number.
+import random
+import test_tabs { BrowserTab, css }
+import ../example { example_book }
+import ../fixture { open_book, saved_book }
+import ../rules/helpers { day }
+import ../rules/species { Species }
+import ../rules/trips { Trip, fishing_year }
+import ../rules/weights { Kg }
+import ./leaving_cells { cod_gutted, ground, hold_click, landed, type_keys }
+import ./trip_grid { cell }
+
+with test_tabs
+
+type Entry = weight | new_ground | date_in_year | date_in_last_year
+type Way = click | held_click | double_click | pencil
+
+data Typed { row: Int, column: Int, text: Text }
+
+// The made-up boat's 40 trips are numbered by date.
+fn trip_in(row: Int) -> Int { 41 - row }
+
+fn weight_column(edit rng: random.Rng) -> Int { cod_gutted + rng.below(8) }
+
+// The weights are large enough to change what the panel above the grid says.
+fn draw(entry: Entry, edit rng: random.Rng) -> Typed {
+  (column, text) = match entry {
+    :weight => (weight_column(edit rng), "{20_000 + rng.below(70_000)}")
+    :new_ground => (ground, "Shelf")
+    :date_in_year => (landed, "2026-{10 + rng.below(3)}-{10 + rng.below(19)}")
+    :date_in_last_year => (landed, "2026-08-{10 + rng.below(19)}")
+  }
+
+  Typed { row: 1 + rng.below(3), column, text }
+}
+
+fn write(edit trips: Map<Int, Trip>, typed: Typed) {
+  edit trip = trips[trip_in(typed.row)]
+  if typed.column == landed {
+    trip.date = day(typed.text)
+  } else if typed.column == ground {
+    trip.ground = typed.text
+  } else {
+    place = typed.column - cod_gutted
+    (species, kg) = (Species.all[place / 2], Kg(typed.text.to_int() else panic("that's a weight")))
+    var weights = trip.landed(species)
+    if place % 2 == 0 { weights.gutted = kg } else { weights.whole = kg }
+    trip.set_landed(species, weights)
+  }
+}
+
+// Leaves the open cell, and returns what's to be typed next, and where it's meant to go.
+fn leave(tab: BrowserTab, open: Typed, way: Way, edit rng: random.Rng) -> Typed {
+  row = 1 + (open.row + rng.below(3)) % 4
+  column = weight_column(edit rng)
+  match way {
+    :click => hold_click(tab, cell(row, column), 0ms)
+    :held_click => hold_click(tab, cell(row, column))
+    :double_click => {
+      tab.double_click(cell(row, column))
+      tab.press("ctrl+a")
+    }
+    :pencil => {
+      hold_click(tab, css(".trip-grid tr[aria-rowindex='{row + 1}'] .open-trip"))
+      tab.press_in("Cod, gutted", "ctrl+a")
+      return Typed { row, column: cod_gutted, text: "42" }
+    }
+  }
+
+  Typed { row, column, text: "42" }
+}
+
+test "what's typed changes just the trip and the cell that were picked" {
+  set_time_limit(120s)
+  (entry, way) = (each(Entry.all), each(Way.all))
+  var rng = random.new(100 * Int(entry) + Int(way)), expected = copy example_book().trips
+  tab = open_book(book: example_book())
+  tab.resize(1280, 900)
+
+  first = draw(entry, edit rng)
+  tab.click(cell(first.row, first.column))
+  type_keys(tab, first.text)
+  second = leave(tab, first, way, edit rng)
+  write(edit expected, first)
+  expect saved_book(tab).trips == expected
+
+  type_keys(tab, "{second.text}\n")
+  write(edit expected, second)
+  expect saved_book(tab).trips == expected
+}
