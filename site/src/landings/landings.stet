@@ -20,6 +20,10 @@ pub view Landings() {
     @opened = Opened { id: none, trip: Trip { date: logbook.today } }
   }
 
+  fn open_trip(id: Int) {
+    @opened = logbook.book.trips.get(id).map(trip => Opened { id, trip })
+  }
+
   <title>"Landings · Landing Grid"</title>
   <header>
     <hgroup>
@@ -63,7 +67,7 @@ pub view Landings() {
         "Nothing has been landed in {year_label(logbook.year)}. Log a trip to begin."
       </p>
     } else {
-      <TripGrid trips={@trips} on.open={@opened = Opened { id: value.id, trip: value.trip() }}/>
+      <TripGrid trips={@trips} on.open={open_trip(value)}/>
     }
   </section>
   if @opened is some(opened) { <TripDialog opened={opened} on.close={@opened = none}/> }

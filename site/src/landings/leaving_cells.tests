@@ -72,13 +72,15 @@ test "a click picks the trip that was pressed, though a new date takes one out o
 test "a click at the window's edge picks that cell, though the grid scrolls it into view" {
   tab = open_tab("/")
   tab.resize(1280, 720)
-  pressed = cell(1, cod_gutted)
-  top = tab.bounding_box(pressed).y
-  tab.point_at(pressed, 40.0, 4.0)
+  (page, box) = (css("body"), tab.bounding_box(cell(1, cod_gutted)))
+  expect box.y < 716.0 and box.y + box.height > 720.0
+
+  // To point at the cell itself would scroll it into view first.
+  tab.point_at(page, box.x + 40.0, 716.0)
   tab.pointer_down()
 
-  // The hand shakes by a pixel, wherever the cell has gone.
-  tab.point_at(pressed, 41.0, top + 4.0 - tab.bounding_box(pressed).y)
+  // The hand shakes by a pixel, however far the page has scrolled.
+  tab.point_at(page, box.x + 41.0, 716.0 - tab.bounding_box(page).y)
   tab.pointer_up()
   type_keys(tab, "42\n")
   expect top_of(tab, cod_gutted) == ["42", "5,925", "6,195"]
@@ -90,4 +92,31 @@ test "a drag selects a block, whether or not it closes a cell" {
   expect tab.count(css(".trip-grid td[aria-selected=true]")) == 4
   tab.press("delete")
   expect top_of(tab, cod_gutted, 4) == ["4,685", "", "", "3,790"]
+}
+
+test "the rows stay where they are until the button is let go, and show what was typed" {
+  tab = typing_in(tusk_whole, "12550")
+  before = tab.bounding_box(cell(3, tusk_whole))
+  tab.hover(cell(3, tusk_whole))
+  tab.pointer_down()
+  expect tab.bounding_box(cell(3, tusk_whole)) == before
+  expect top_of(tab, tusk_whole, 1) == ["12,550"]
+
+  // A key doesn't wait for a release that may never be heard.
+  tab.press("escape")
+  expect tab.is_enabled("Undo")
+}
+
+test "a trip's pencil opens its form on the correction that was being typed" {
+  tab = typing_in(tusk_whole, "12550")
+  tab.click("Open the trip of 6 Jan 2027")
+  expect tab.value("Tusk, whole") == "12550"
+}
+
+test "Tab follows a trip to its new date, and keeps it in sight" {
+  tab = typing_in(landed, "2.9.2026\t")
+  box = tab.bounding_box(cell(12, ground))
+  expect 0.0 <= box.y <= 900.0 - box.height
+  type_keys(tab, "Shelf\n")
+  expect tab.texts(cell(12, ground)) == ["Shelf"] and tab.texts(cell(12, landed)) == ["2 Sep 2026"]
 }

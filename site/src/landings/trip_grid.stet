@@ -1,6 +1,8 @@
 // The grid of trips and species, whose cells are edited as in a spreadsheet.
 import icons { Icon }
+import page
 import extra/data_table
+import extra/data_table/cells
 import extra/data_table/grid
 import widgets/toasts
 import ../leaving { AskBeforeLeaving }
@@ -10,22 +12,54 @@ import ../rules/species { Species }
 import ../rules/trips { fishing_year, year_label }
 import ../rules/weights { whole_weight }
 import ../wording { conversion, explain, figure }
+import ./presses
 import ./rows { Condition, TripRow }
 
-pub view TripGrid(trips: List<TripRow>, on.open: TripRow) {
+// `on.open` is given a trip's number.
+pub view TripGrid(trips: List<TripRow>, on.open: Int) {
+  var unsaved = List<grid.Edit<TripRow>>()
   var was_refused = false
   live table = data_table.table(trips, row => "{row.id}", columns(logbook.species), is_paged: false)
   live cursor = grid.cursor(
     @table,
     can_edit: (_, field) => field != "total",
-    on.edit: @was_refused = not correct(value),
-    on.open: on.open(value),
+    on.edit: @unsaved += value,
+    on.open: on.open(value.id),
   )
 
+  live pointer = presses.presses(@cursor)
   live problem = @cursor.editing?.problem
 
   // The grid takes every edit for saved, even one that the book turns down.
   live is_news_false = @was_refused and @cursor.news.starts_with("Changed")
+
+  // A save can move the grid and reorder its rows, so it waits until the next cell has been picked.
+  task save {
+    run while not @unsaved.is_empty() and not @pointer.is_down
+
+    @was_refused = not correct(replace(edit @unsaved, []))
+    show_picked_row()
+  }
+
+  // An action keeps the trips that it began with, but a row's key is the same wherever it has gone.
+  action show_picked_row() {
+    restart if running
+
+    line = @cursor.lines[@cursor.cell?.line else return]
+    await next_draw()
+    if page.exists(".trip-grid :focus") { Window.reveal_row(@cursor.id, @cursor.key_of(line)) }
+  }
+
+  // The form has to open on what the open cell has saved, so it waits for that.
+  action open_form(id: Int) {
+    skip if running
+
+    line = @table.shown.find_where(position => @table.id_at(position) == "{id}") else return
+    if @cursor.editing is not none { _ = @cursor.keep() }
+    @cursor.go_to(cells.Cell { line, column: 0 })
+    await next_draw()
+    on.open(id)
+  }
 
   // The grid gives its reason under its last row, which may be off the screen.
   task announce_problem {
@@ -51,15 +85,15 @@ pub view TripGrid(trips: List<TripRow>, on.open: TripRow) {
     on.keyup={if event.key is "Delete" | "Backspace" { announce_refusal() }}
   >
     view cell(row, field) {
-      <Cell row={row} field={field}/>
+      <Cell row={@unsaved.last_where(it => it.after.id == row.id)?.after else row} field={field}/>
       if field == "date" {
-        // The grid mustn't hear the press, or it may scroll the button away before the release.
+        // The grid mustn't hear the press, or the button may move away before the release.
         <button
           class="ghost icon small open-trip"
           tabindex="-1"
           aria-label="Open the trip of {wording.day(row.date)}"
-          on.pointerdown={event.stop_propagation()}
-          on.click={on.open(row)}
+          on.mousedown.prevent={event.stop_propagation()}
+          on.click={open_form(row.id)}
         >
           <Icon name={icons.pencil}/>
         </button>
