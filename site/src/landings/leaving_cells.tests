@@ -1,6 +1,9 @@
 // A cell is typed in and then left for another, in the made-up boat. Its latest trips are on 6 Jan,
 // 25 Dec, 13 Dec, 2 Dec and 19 Nov.
 import test_tabs { BrowserTab, css, open_tab, wait }
+import ../example { example_book }
+import ../fixture { saved_book }
+import ../rules/helpers { day }
 import ./trip_grid { cell }
 
 with test_tabs
@@ -119,4 +122,11 @@ test "Tab follows a trip to its new date, and keeps it in sight" {
   expect 0.0 <= box.y <= 900.0 - box.height
   type_keys(tab, "Shelf\n")
   expect tab.texts(cell(12, ground)) == ["Shelf"] and tab.texts(cell(12, landed)) == ["2 Sep 2026"]
+}
+
+test "typing changes nothing once Tab has stayed in a trip that left the year" {
+  tab = typing_in(landed, "20.8.2026\tShelf\n")
+  var expected = copy example_book().trips
+  expected[40].date = day("2026-08-20")
+  expect saved_book(tab).trips == expected
 }
