@@ -1,7 +1,7 @@
 // Each kind of entry is left in each way, in cells that are drawn at random, and a second one is
 // typed. The saved book is then held against one in which just those trips were changed, by number.
 import random
-import test_tabs { BrowserTab, css }
+import test_tabs { BrowserTab, css, open_tab }
 import ../example { example_book }
 import ../fixture { open_book, saved_book }
 import ../rules/helpers { day }
@@ -14,19 +14,17 @@ import ./trip_grid { cell }
 with test_tabs
 
 type Entry = weight | new_ground | date_in_year | date_in_last_year
-type Way = click | held_click | double_click | pencil
+type Way = click | held_click | double_click | pencil | enter | tab
 
 data Typed { row: Int, column: Int, text: Text }
 
 // The made-up boat's 40 trips are numbered by date.
 fn trip_in(row: Int) -> Int { 41 - row }
 
-fn weight_column(edit rng: random.Rng) -> Int { cod_gutted + rng.below(8) }
-
 // The weights are large enough to change what the panel above the grid says.
 fn draw(entry: Entry, edit rng: random.Rng) -> Typed {
   (column, text) = match entry {
-    :weight => (weight_column(edit rng), "{20_000 + rng.below(70_000)}")
+    :weight => (cod_gutted + rng.below(7), "{20_000 + rng.below(70_000)}")
     :new_ground => (ground, "Shelf")
     :date_in_year => (landed, "2026-{10 + rng.below(3)}-{10 + rng.below(19)}")
     :date_in_last_year => (landed, "2026-08-{10 + rng.below(19)}")
@@ -52,8 +50,7 @@ fn write(edit trips: Map<Int, Trip>, typed: Typed) {
 
 // Leaves the open cell, and returns what's to be typed next, and where it's meant to go.
 fn leave(tab: BrowserTab, open: Typed, way: Way, edit rng: random.Rng) -> Typed {
-  row = 1 + (open.row + rng.below(3)) % 4
-  column = weight_column(edit rng)
+  (row, column) = (1 + (open.row + rng.below(3)) % 4, cod_gutted + rng.below(8))
   match way {
     :click => hold_click(tab, cell(row, column), 0ms)
     :held_click => hold_click(tab, cell(row, column))
@@ -65,6 +62,15 @@ fn leave(tab: BrowserTab, open: Typed, way: Way, edit rng: random.Rng) -> Typed 
       hold_click(tab, css(".trip-grid tr[aria-rowindex='{row + 1}'] .open-trip"))
       tab.press_in("Cod, gutted", "ctrl+a")
       return Typed { row, column: cod_gutted, text: "42" }
+    }
+    :enter => {
+      tab.press("enter")
+      text = if open.column == landed { "2026-09-01" } else { "42" }
+      return Typed { ..open, row: open.row + 1, text }
+    }
+    :tab => {
+      tab.press("tab")
+      return Typed { ..open, column: open.column + 1, text: "42" }
     }
   }
 
@@ -86,6 +92,57 @@ test "what's typed changes just the trip and the cell that were picked" {
   expect saved_book(tab).trips == expected
 
   type_keys(tab, "{second.text}\n")
-  write(edit expected, second)
+  if fishing_year(expected[trip_in(second.row)].date) == 2026 { write(edit expected, second) }
   expect saved_book(tab).trips == expected
+}
+
+// The ways that the picked trip can go from the grid.
+type Loss = tab | enter_in_last_row | own_cell | paste | undo | form | other_tab
+
+fn lose_picked_trip(tab: BrowserTab, loss: Loss) {
+  tab.click(cell(if loss == :enter_in_last_row { 12 } else { 1 }, landed))
+  match loss {
+    :tab => type_keys(tab, "20.8.2026\t")
+    :enter_in_last_row => type_keys(tab, "20.8.2026\n")
+    :own_cell => {
+      type_keys(tab, "20.8.2026")
+      hold_click(tab, cell(1, cod_gutted))
+    }
+    :paste => tab.paste(css("[role=grid]"), "20.8.2026")
+    :undo => {
+      tab.click("Log a trip")
+      tab.type("Cod, whole", "1")
+      tab.press("enter")
+      tab.click(cell(1, cod_gutted))
+      tab.press("ctrl+z")
+    }
+    :form | :other_tab => {
+      deleter = if loss == :form { tab } else { open_tab("/") }
+      deleter.click("Open the trip of 6 Jan 2027")
+      deleter.click("Delete trip")
+    }
+  }
+}
+
+test "however the picked trip leaves the grid, no key or paste changes another until it's picked" {
+  set_time_limit(120s)
+  tab = open_book(book: example_book())
+  lose_picked_trip(tab, each(Loss.all))
+  before = saved_book(tab)
+  for text in ["42\n", "1.9.2026\n", "\n42\n"] {
+    type_keys(tab, text)
+    tab.paste(css("[role=grid]"), text)
+    tab.press("delete")
+    expect saved_book(tab) == before and tab.count(css("dialog, .trip-grid input")) == 0
+  }
+
+  if each("click", "keys") == "click" {
+    tab.click(cell(1, ground))
+  } else {
+    tab.press("ctrl+home")
+    tab.press("right")
+  }
+
+  type_keys(tab, "Shelf\n")
+  expect tab.texts(cell(1, ground)) == ["Shelf"]
 }
