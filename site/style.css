@@ -39,6 +39,8 @@ main.flow > section { margin-top: 1.75rem }
 .trip-grid .open-trip { position: absolute; inset-inline-end: 0.2rem; top: calc(50% - 0.9rem); color: var(--muted-foreground) }
 
 .trip-grid.hides-news ~ [role=status] { visibility: hidden }
+.trip-grid.has-no-pick td.is-current { outline: none }
+.trip-grid.has-no-pick:has(:focus-visible) { border-color: var(--primary) }
 
 /* A press focuses the grid, and the browser would then scroll it out from under the pointer. */
 .trip-grid [role=grid]:is(:hover, :active) { scroll-margin-block: -100vh }

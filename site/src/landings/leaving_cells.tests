@@ -129,4 +129,18 @@ test "typing changes nothing once Tab has stayed in a trip that left the year" {
   var expected = copy example_book().trips
   expected[40].date = day("2026-08-20")
   expect saved_book(tab).trips == expected
+  expect tab.count(css(".toast"), showing: "No cell is picked") == 1
+}
+
+test "a paste or Delete with no cell picked says why it does nothing" {
+  tab = typing_in(landed, "")
+  tab.paste(css("[role=grid]"), "20.8.2026")
+  expect tab.count(css(".toast")) == 1 and tab.has_text(css(".toast"), "has moved to 2025/26")
+  if each("paste", "delete") == "paste" {
+    tab.paste(css("[role=grid]"), "1")
+  } else {
+    tab.press("delete")
+  }
+
+  expect tab.count(css(".toast"), showing: "No cell is picked") == 1
 }

@@ -10,7 +10,8 @@ const shake = 8.0
 // Where a cell and the pointer were in the window, as the one was pressed by the other.
 data Press { cell: Element, corner: (F64, F64), x: F64, y: F64 }
 
-pub helper presses(cursor: grid.cursor<TripRow>) {
+// `on.press` runs just before the grid hears of a press on a cell.
+pub helper presses(cursor: grid.cursor<TripRow>, on.press) {
   // While this is true, nothing should be saved, since that would move the page.
   pub var is_down = false
 
@@ -35,6 +36,7 @@ pub helper presses(cursor: grid.cursor<TripRow>) {
     if is_stray_repeat(event) { return swallow(event) }
     @latest = press_of(event)
     @is_down = @latest is not none
+    if @is_down { on.press() }
   }
 
   fn release() { @is_down = false }

@@ -1,4 +1,5 @@
 // The grid of trips and species, whose cells are edited as in a spreadsheet.
+import browser
 import icons { Icon }
 import page
 import extra/data_table
@@ -19,19 +20,55 @@ import ./rows { Condition, TripRow }
 pub view TripGrid(trips: List<TripRow>, on.open: Int) {
   var unsaved = List<grid.Edit<TripRow>>()
   var was_refused = false
+
+  // When its trip goes, the cursor is put on another, which nobody has picked.
+  var is_picked = true
   live table = data_table.table(trips, row => "{row.id}", columns(logbook.species), is_paged: false)
   live cursor = grid.cursor(
     @table,
-    can_edit: (_, field) => field != "total",
+    can_edit: (_, field) => @is_picked and field != "total",
     on.edit: @unsaved += value,
-    on.open: on.open(value.id),
+    on.open: if @is_picked { on.open(value.id) },
   )
 
-  live pointer = presses.presses(@cursor)
+  live pointer = presses.presses(@cursor, on.press: @is_picked = true)
+  live place = place_of(@cursor.cell)
+  var last_place = @place
   live problem = @cursor.editing?.problem
 
   // The grid takes every edit for saved, even one that the book turns down.
   live is_news_false = @was_refused and @cursor.news.starts_with("Changed")
+
+  // The row's id and the column's field, which stay the same as rows and columns move.
+  fn place_of(cell: cells.Cell?) -> (Text, Text)? {
+    at = try cell
+    (try @table.id_at(@table.shown[at.line]), @table.visible_columns[at.column].field)
+  }
+
+  // This comes before `save`, so that it sees where Enter or a click has gone before the rows move.
+  task notice_lost_pick {
+    restart on @place
+
+    (id, field) = replace(edit @last_place, @place) else return
+    if not trips.any(row => "{row.id}" == id) or @table.column_for(field) is none {
+      @is_picked = false
+    }
+  }
+
+  // This runs just before the grid deals with the key.
+  fn hear_key(event: KeyboardEvent) {
+    if cells.move_for(event.key, false, false) is not none { @is_picked = true }
+    is_typing = event.key.char_count() == 1 and not event.ctrl_key and not event.meta_key
+    if is_typing and not @is_picked { ask_for_pick() }
+  }
+
+  // One toast is enough for a whole word.
+  action ask_for_pick() {
+    skip if running
+
+    toasts.show("No cell is picked, so nothing was changed. Pick one first.", kind: :warning)
+    await sleep(5s)
+  }
 
   // A save can move the grid and reorder its rows, so it waits until the next cell has been picked.
   task save {
@@ -57,6 +94,7 @@ pub view TripGrid(trips: List<TripRow>, on.open: Int) {
     line = @table.shown.find_where(position => @table.id_at(position) == "{id}") else return
     if @cursor.editing is not none { _ = @cursor.keep() }
     @cursor.go_to(cells.Cell { line, column: 0 })
+    @is_picked = true
     await next_draw()
     on.open(id)
   }
@@ -72,7 +110,8 @@ pub view TripGrid(trips: List<TripRow>, on.open: Int) {
   fn announce_refusal() {
     news = @cursor.news
     is_refusal = news.starts_with("Nothing was") or news.ends_with("can't be edited.")
-    if is_refusal and @cursor.editing is none { toasts.show(news, kind: :warning, duration: 10s) }
+    if not is_refusal or @cursor.editing is not none { return }
+    if @is_picked { toasts.show(news, kind: :warning, duration: 10s) } else { ask_for_pick() }
   }
 
   <grid.Grid
@@ -80,7 +119,9 @@ pub view TripGrid(trips: List<TripRow>, on.open: Int) {
     cursor={@cursor}
     label="Trips"
     class="trip-grid pin-first"
-    class.hides-news={@is_news_false}
+    class.hides-news={@is_news_false or not @is_picked}
+    class.has-no-pick={not @is_picked}
+    on.mount={element.on_keydown(event => hear_key(event), capture: true)}
     on.paste={announce_refusal()}
     on.keyup={if event.key is "Delete" | "Backspace" { announce_refusal() }}
   >
