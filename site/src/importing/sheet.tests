@@ -139,3 +139,52 @@ test "a ground comes back from the export as it was, however odd" {
     tusk: Landed {},
   }))
 }
+
+// What a skipper or his spreadsheet might put under Ground or Notes. | stands for the separator.
+table Written | text: Str                   | is_closed: Bool {
+  plain       | "calm"                      | true
+  blank       | ""                          | true
+  inches      | `hooks 12"`                 | true
+  quoted      | `"Reef| west"`              | true
+  doubled     | ` "12"" hooks" `            | true
+  two_lines   | "\"wind| rain\nthen calm\"" | true
+  ditto       | `"`                         | false
+  spaced      | ` " `                       | false
+  unfinished  | `"rough`                    | false
+}
+
+data WrittenRow { ground: Written, notes: Written }
+type Separator = comma | semicolon | tab
+type Ending = lf | crlf | cr
+
+test "a sheet gives every row's trip, or lists faults in just rows whose quotes aren't closed" (
+  rows: List<WrittenRow>,
+  separator: Separator,
+  ending: Ending,
+) {
+  var text = "Landed|Ground|Cod whole|Notes\n", line = 2
+  var trips = List<(Int, Int)>(), bad_lines = List<Int>()
+  for i, row in rows {
+    written = "7.1.2027|{row.ground.text}|{1 + i}|{row.notes.text}\n"
+    text.add(written)
+    trips.push((line, 1 + i))
+    for _ in written.lines() {
+      if not (row.ground.is_closed and row.notes.is_closed) { bad_lines.push(line) }
+      line += 1
+    }
+  }
+
+  text = text.replace("|", [",", ";", "\t"][Int(separator)])
+  text = text.replace("\n", ["\n", "\r\n", "\r"][Int(ending)])
+
+  // An old Mac ends its rows in CR, but breaks a cell's lines with LF.
+  text = text.replace("\rthen", "\nthen")
+  book = first_book()
+  sheet = read(text, book, today) catch faulty {
+    expect faulty.faults.all(fault => bad_lines.has(fault.line))
+    return
+  }
+
+  expect bad_lines.is_empty()
+  expect sheet.trips.map(it => (it.line, Int(it.trip.landed(:cod).whole))) == trips
+}
