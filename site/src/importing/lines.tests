@@ -32,3 +32,20 @@ test "a file that isn't UTF-8 is Latin-1" {
   expect text_of("Kolluáll".bytes) == "Kolluáll"
   expect text_of([0xde, 'o', 'r', 's', 'k', 'u', 'r', ' ', 0xfd, 0xf0]) == "Þorskur ýð"
 }
+
+test "a cell of two lines may hold one separator fewer than a whole row has" {
+  expect shown("Landed,Ground,Notes\n1,Deep,\"a,\nb\"\n2,Deep,\"a, b, c\"")
+    == ["1: Landed|Ground|Notes", "2: 1|Deep|a,\nb", "4: 2|Deep|a, b, c"]
+  expect shown("Landed,Ground,Notes\n1,Deep,\"a,\nb,\"\"c\"\"\"")[1] == "2: unclosed_quote"
+}
+
+test "a quote that isn't closed is found among the headings, and after a cell of two lines" {
+  expect shown("\nLanded,\"Notes\n1,\"\n")[0] == "2: unclosed_quote"
+  expect shown("Landed,Ground,Notes\n1,\"Deep\nwater\",\"\n2,Bank,\"\n\n3,Bank,calm")
+    == ["1: Landed|Ground|Notes", "3: unclosed_quote", "4: unclosed_quote", "6: 3|Bank|calm"]
+}
+
+test "the lines after such a quote keep their numbers, with any line ending" {
+  text = "Landed,Notes\n\n1,\"\n\n2,\"\n3,calm\n".replace("\n", each("\n", "\r\n", "\r", "\r\r\n"))
+  expect shown(text) == ["1: Landed|Notes", "3: unclosed_quote", "5: unclosed_quote", "6: 3|calm"]
+}

@@ -29,6 +29,11 @@ test "a row per trip is read, without other columns and rows that have no weight
   expect (sheet.columns_left_out, sheet.rows_left_out) == (["Notes"], 3)
 }
 
+test "a row of nothing but ditto marks is counted as left out" {
+  sheet = read("Landed\tCod whole\n7.1.2027\t1000\n\"\t\"", first_book(), today)
+  expect (sheet.trips.size, sheet.rows_left_out) == (1, 1)
+}
+
 test "rows with the same date, ground and Trip are one trip, wherever they are" {
   text = """
     Trip,Species,Whole kg,Ground,Landed,Gutted kg
@@ -95,6 +100,14 @@ test "no text makes the reader panic" (text: Text, bytes: List<u8>) {
 type Day = Int where 0 <= it <= 2
 data Typed { day: Day, ground: Text, cod: Landed, tusk: Landed }
 
+// The export has nine columns, so eight commas make a whole row.
+fn ground_read_back(ground: Str) -> Text {
+  is_like_rows = ground.split(',').list().size >= 9
+  Text(
+    unicode.trim(if is_like_rows { ground.replace("\r", " ").replace("\n", " ") } else { ground })
+  )
+}
+
 fn expect_export_reads_back(typed: [Typed]) {
   var book = two_years()
   for it in typed {
@@ -110,7 +123,7 @@ fn expect_export_reads_back(typed: [Typed]) {
 
   trips = read(landings_csv(book), book, today).trips.map(it => it.trip)
   saved = book.trips.values().filter(it => not it.is_empty()).sorted_by(it => it.date)
-  expect trips == saved.map(it => Trip { ..it, ground: unicode.trim(it.ground) })
+  expect trips == saved.map(it => Trip { ..it, ground: ground_read_back(it.ground) })
   expect Preview(book, trips).kinds.all(kind => kind == :already_there)
 }
 
@@ -127,6 +140,9 @@ test "a ground comes back from the export as it was, however odd" {
     `a, "b"; c`,
     "two\nlines",
     "a\rb",
+    ",,,,,,\n,",
+    ",,,,,,\n,,",
+    ",,,,,,\r,,",
     "a\t@b",
     "",
     "",

@@ -27,7 +27,7 @@ pub fn landings_csv(book: Book) -> Text {
         sheet.write_row([
           year_label(year),
           "{trip.date}",
-          trip.ground,
+          importable(trip.ground),
           species.label,
           "{landed.gutted}",
           factor.text(),
@@ -41,4 +41,11 @@ pub fn landings_csv(book: Book) -> Text {
 
   // Without the byte-order mark, Excel garbles Icelandic letters.
   "\u{feff}{sheet.take_text()}"
+}
+
+// An import takes a cell of several lines for rows that have run together, if it has a whole row's
+// commas. So such a ground goes on one line.
+fn importable(ground: Str) -> Text {
+  if ground.bytes.count(byte => byte == ',') < headings.size - 1 { return ground }
+  ground.replace("\r", " ").replace("\n", " ")
 }
