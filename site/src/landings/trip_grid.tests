@@ -201,3 +201,15 @@ test "whatever the grid turns down, it gives its reason in sight each time" {
   tab.paste(css("[role=grid]"), "1")
   expect tab.has_text(css("main"), "Changed 1 cell") and tab.count(css(".toast")) == 0
 }
+
+test "a paste whose ditto marks would run its rows together is turned down, in sight" {
+  block = each("Deep\t1000\n\"\t2000\n\"\t4000", "Deep\n\"\n\"")
+  tab = open_tab("/")
+  tab.resize(1280, 720)
+  tab.click(cell(1, 2))
+  tab.paste(css("[role=grid]"), block)
+  expect tab.is_disabled("Undo") and is_in_sight(tab, "over a line's end", 720.0)
+
+  tab.paste(css("[role=grid]"), block.replace("\"", "Bank"))
+  expect [1, 2, 3].flat_map(row => tab.texts(cell(row, 2))) == ["Deep", "Bank", "Bank"]
+}
