@@ -1,6 +1,7 @@
 import random
 import test_tabs { BrowserTab, css, open_tab }
 import time { Date }
+import ../example { example_book }
 import ../fixture { open_book, saved_book }
 import ../rules/book { Book }
 import ../rules/helpers { trip }
@@ -212,4 +213,30 @@ test "a paste whose ditto marks would run its rows together is turned down, in s
 
   tab.paste(css("[role=grid]"), block.replace("\"", "Bank"))
   expect [1, 2, 3].flat_map(row => tab.texts(cell(row, 2))) == ["Deep", "Bank", "Bank"]
+}
+
+test "each pasted line corrects its own trip, or else nothing is pasted and the reason is in sight" {
+  set_time_limit(120s)
+  var rng = random.new(2), refusals = 0
+  (marks, before) = ([`"`, `"`, `"Reef`, `12"`, "Bank"], example_book())
+  tab = open_book(book: before)
+  tab.click(cell(1, 2))
+  for _ in 0..30 {
+    grounds = List.filled_by(2 + rng.below(3), _ => Text(marks[rng.below(marks.size)]))
+    (after_ground, ending) = (["", "\t1"][rng.below(2)], ["\n", "\r\n", "\r"][rng.below(3)])
+    tab.press("ctrl+home")
+    tab.press("right")
+    tab.paste(css("[role=grid]"), grounds.map(it => it + after_ground).join(ending))
+    if tab.is_enabled("Undo") {
+      expect saved_book(tab).trips.values().reversed()[..grounds.size].map(it => it.ground)
+        == grounds
+      tab.press("ctrl+z")
+    } else {
+      expect is_in_sight(tab, "Nothing was", 800.0)
+      tab.click("Dismiss")
+      refusals += 1
+    }
+  }
+
+  expect 5 <= refusals <= 25
 }
