@@ -4,6 +4,7 @@ import icons { Icon }
 import page
 import extra/data_table
 import extra/data_table/cells
+import extra/data_table/clipboard_text
 import extra/data_table/grid
 import widgets/toasts
 import ../leaving { AskBeforeLeaving }
@@ -13,7 +14,7 @@ import ../rules/species { Species }
 import ../rules/trips { fishing_year, year_label }
 import ../rules/weights { whole_weight }
 import ../wording { conversion, explain, figure }
-import ./presses
+import ./presses { swallow }
 import ./rows { Condition, TripRow }
 
 // `on.open` is given a trip's number.
@@ -55,11 +56,30 @@ pub view TripGrid(trips: List<TripRow>, on.open: Int) {
     }
   }
 
-  // This runs just before the grid deals with the key.
+  // These listeners run just before the grid's own.
+  fn listen(box: HTMLElement) {
+    box.on_keydown(event => hear_key(event), capture: true)
+    box.on_paste(event => check_paste(event), capture: true)
+  }
+
   fn hear_key(event: KeyboardEvent) {
     if cells.move_for(event.key, false, false) is not none { @is_picked = true }
     is_typing = event.key.char_count() == 1 and not event.ctrl_key and not event.meta_key
     if is_typing and not @is_picked { ask_for_pick() }
+  }
+
+  // Two ditto marks would be read as the quotes round one cell, and the rows between them lost.
+  fn check_paste(event: ClipboardEvent) {
+    if @cursor.editing is not none { return }
+    block = clipboard_text.read(event.clipboard_data?.get_data("text/plain") else return)
+    if not block.any(row => row.any(text => text.has('\n') or text.has('\r'))) { return }
+    swallow(event)
+    @was_refused = true
+    toasts.show(
+      "Nothing was pasted, since a cell would run over a line's end. Look for a ditto mark, or a quote that isn't closed.",
+      kind: :warning,
+      duration: 10s,
+    )
   }
 
   // One toast is enough for a whole word.
@@ -121,7 +141,7 @@ pub view TripGrid(trips: List<TripRow>, on.open: Int) {
     class="trip-grid pin-first"
     class.hides-news={@is_news_false or not @is_picked}
     class.has-no-pick={not @is_picked}
-    on.mount={element.on_keydown(event => hear_key(event), capture: true)}
+    on.mount={listen(element)}
     on.paste={announce_refusal()}
     on.keyup={if event.key is "Delete" | "Backspace" { announce_refusal() }}
   >
