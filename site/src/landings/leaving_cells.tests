@@ -1,6 +1,6 @@
 // A cell is typed in and then left for another, in the made-up boat. Its latest trips are on 6 Jan,
 // 25 Dec, 13 Dec, 2 Dec and 19 Nov.
-import test_tabs { BrowserTab, css, open_tab, wait }
+import test_tabs { BrowserTab, css, open_blank_tab, open_tab, wait }
 import ../example { example_book }
 import ../fixture { saved_book }
 import ../rules/helpers { day }
@@ -143,4 +143,50 @@ test "a paste or Delete with no cell picked says why it does nothing" {
   }
 
   expect tab.count(css(".toast"), showing: "No cell is picked") == 1
+}
+
+pub fn open_phone() -> BrowserTab {
+  tab = open_blank_tab()
+  tab.add_touch_screen()
+  tab.resize(390, 800)
+  tab.visit("/")
+  tab
+}
+
+// A test can't double-tap, and a mouse's double click would hide what a tap leaves behind. So this
+// opens the cell by a key.
+fn typing_on_phone(column: Int, text: Str) -> BrowserTab {
+  tab = open_phone()
+  tab.tap(cell(3, column))
+  tab.tap(cell(1, column))
+  type_keys(tab, text)
+  tab
+}
+
+pub fn swipe(tab: BrowserTab, target: Str) {
+  tab.finger_down(target, 20.0, 20.0)
+  tab.finger_move(target, 20.0, -60.0)
+  tab.finger_up()
+}
+
+test "a tap on another cell saves the open one, and picks that" {
+  tab = typing_on_phone(cod_gutted, "4000")
+  tab.tap(cell(2, cod_gutted))
+  expect top_of(tab, cod_gutted, 1) == ["4,000"] and top_of(tab, 11, 1) == ["7,710"]
+  expect tab.texts(css(".trip-grid td[aria-selected=true]")) == ["5,925 ÷ 0.84 = 7,054"]
+}
+
+test "a tap on another trip's pencil saves the open cell, and opens that trip" {
+  tab = typing_on_phone(cod_gutted, "4000")
+  tab.tap("Open the trip of 25 Dec 2026")
+  expect tab.value("Landed on") == "2026-12-25"
+  expect saved_book(tab).trips[40].landed(:cod).gutted == 4000
+}
+
+test "a swipe leaves a cell open, and Escape then drops it" {
+  tab = typing_on_phone(cod_gutted, "4000")
+  swipe(tab, cell(3, cod_gutted))
+  expect tab.value(css(".trip-grid input")) == "4000"
+  tab.press("escape")
+  expect top_of(tab, cod_gutted, 1) == ["4,685"] and tab.is_disabled("Undo")
 }
