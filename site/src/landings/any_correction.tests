@@ -8,13 +8,13 @@ import ../rules/helpers { day }
 import ../rules/species { Species }
 import ../rules/trips { Trip, fishing_year }
 import ../rules/weights { Kg }
-import ./leaving_cells { cod_gutted, ground, hold_click, landed, type_keys }
+import ./leaving_cells { cod_gutted, ground, hold_click, landed, swipe, type_keys }
 import ./trip_grid { cell }
 
 with test_tabs
 
 type Entry = weight | new_ground | date_in_year | date_in_last_year
-type Way = click | held_click | double_click | pencil | enter | tab
+type Way = click | held_click | double_click | pencil | enter | tab | tap | tapped_pencil | swipe
 
 data Typed { row: Int, column: Int, text: Text }
 
@@ -58,12 +58,15 @@ fn leave(tab: BrowserTab, open: Typed, way: Way, edit rng: random.Rng) -> Typed 
       tab.double_click(cell(row, column))
       tab.press("ctrl+a")
     }
-    :pencil => {
-      hold_click(tab, css(".trip-grid tr[aria-rowindex='{row + 1}'] .open-trip"))
+    :tap => tab.tap(cell(row, column))
+    :pencil | :tapped_pencil => {
+      pencil = css(".trip-grid tr[aria-rowindex='{row + 1}'] .open-trip")
+      if way == :pencil { hold_click(tab, pencil) } else { tab.tap(pencil) }
       tab.press_in("Cod, gutted", "ctrl+a")
       return Typed { row, column: cod_gutted, text: "42" }
     }
-    :enter => {
+    :enter | :swipe => {
+      if way == :swipe { swipe(tab, cell(row, column)) }
       tab.press("enter")
       text = if open.column == landed { "2026-09-01" } else { "42" }
       return Typed { ..open, row: open.row + 1, text }
@@ -85,7 +88,14 @@ test "what's typed changes just the trip and the cell that were picked" {
   tab.resize(1280, 900)
 
   first = draw(entry, edit rng)
-  tab.click(cell(first.row, first.column))
+  if way is :tap | :tapped_pencil | :swipe {
+    // Scrolling mustn't move the pick, either.
+    tab.tap(cell(first.row, first.column))
+    swipe(tab, cell(4, ground))
+  } else {
+    tab.click(cell(first.row, first.column))
+  }
+
   type_keys(tab, first.text)
   second = leave(tab, first, way, edit rng)
   write(edit expected, first)
