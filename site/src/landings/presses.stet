@@ -39,7 +39,12 @@ pub helper presses(cursor: grid.cursor<TripRow>, on.press) {
     if @is_down { on.press() }
   }
 
-  fn release() { @is_down = false }
+  // The grid ends a drag at pointerup, but a tap's mousedown comes after that. The next touch would
+  // then go on with the drag, and drop whatever had been typed.
+  fn release() {
+    @is_down = false
+    cursor.end_drag()
+  }
 
   fn is_false_drag(event: MouseEvent) -> Bool {
     @latest is some(it) and event.buttons != 0 and it.is_near(event) and it.has_slid()
