@@ -4,7 +4,7 @@ import test_tabs { BrowserTab, css, open_blank_tab, open_tab, wait }
 import ../example { example_book }
 import ../fixture { saved_book }
 import ../rules/helpers { day }
-import ./trip_grid { cell }
+import ./trip_grid { cell, is_in_sight }
 
 with test_tabs
 
@@ -145,7 +145,7 @@ test "a paste or Delete with no cell picked says why it does nothing" {
   expect tab.count(css(".toast"), showing: "No cell is picked") == 1
 }
 
-pub fn open_phone() -> BrowserTab {
+fn open_phone() -> BrowserTab {
   tab = open_blank_tab()
   tab.add_touch_screen()
   tab.resize(390, 800)
@@ -189,4 +189,29 @@ test "a swipe leaves a cell open, and Escape then drops it" {
   expect tab.value(css(".trip-grid input")) == "4000"
   tab.press("escape")
   expect top_of(tab, cod_gutted, 1) == ["4,685"] and tab.is_disabled("Undo")
+}
+
+fn typing_mid_window(column: Int, text: Str) -> BrowserTab {
+  tab = open_tab("/")
+  tab.resize(1280, 720)
+  tab.scroll_by(css("h1"), 0.0, 370.0)
+  tab.click(cell(1, column))
+  type_keys(tab, text)
+  tab
+}
+
+test "a cell that can't be read gives its reason in sight as it's left, and the next is picked" {
+  (column, text, reason) = each(
+    (cod_gutted, "5685 kg", "Cod gutted: must be whole kilograms"),
+    (cod_gutted, "5685,5", "Cod gutted: must be whole kilograms"),
+    (landed, "32.12.2026", "Landed: This isn't in the right format"),
+  )
+
+  is_phone = each(false, true)
+  tab = if is_phone { typing_on_phone(column, text) } else { typing_mid_window(column, text) }
+  if is_phone { tab.tap(cell(2, cod_gutted)) } else { hold_click(tab, cell(2, cod_gutted)) }
+  expect tab.count(css(".toast")) == 1
+  expect is_in_sight(tab, reason, if is_phone { 800.0 } else { 720.0 })
+  type_keys(tab, "42\n")
+  expect top_of(tab, cod_gutted, 2) == ["4,685", "42"] and top_of(tab, landed, 1) == ["6 Jan 2027"]
 }

@@ -162,7 +162,7 @@ test "a date is saved as the day that was meant, in any spelling and language" {
 }
 
 // Whether `words` are in the window, where the skipper is looking, and not somewhere below it.
-fn is_in_sight(tab: BrowserTab, words: Str, window_height: F64) -> Bool {
+pub fn is_in_sight(tab: BrowserTab, words: Str, window_height: F64) -> Bool {
   messages = css(":is(.toast, [role=status]):not(:empty)", showing: words)
   tab.bounding_boxes(messages).any(box => 0.0 <= box.y <= window_height - box.height)
 }
