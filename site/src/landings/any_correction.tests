@@ -1,7 +1,7 @@
 // Each kind of entry is left in each way, in cells that are drawn at random, and a second one is
 // typed. The saved book is then held against one in which just those trips were changed, by number.
 import random
-import test_tabs { BrowserTab, css, open_tab }
+import test_tabs { BrowserTab, css, open_tab, wait }
 import ../example { example_book }
 import ../fixture { open_book, saved_book }
 import ../rules/helpers { day }
@@ -9,7 +9,7 @@ import ../rules/species { Species }
 import ../rules/trips { Trip, fishing_year }
 import ../rules/weights { Kg }
 import ./leaving_cells { cod_gutted, ground, hold_click, landed, swipe, type_keys }
-import ./trip_grid { cell }
+import ./trip_grid { cell, is_in_sight }
 
 with test_tabs
 
@@ -155,4 +155,48 @@ test "however the picked trip leaves the grid, no key or paste changes another u
 
   type_keys(tab, "Shelf\n")
   expect tab.texts(cell(1, ground)) == ["Shelf"]
+}
+
+const mistakes: List<(Int, Str, Str)> = [
+  (cod_gutted, "12.5", "must be whole kilograms"),
+  (landed, "soon", "isn't in the right format"),
+  (landed, "2.3.2027", "after today"),
+]
+
+test "however a mistake is left, its reason is in sight and no trip changes" {
+  set_time_limit(120s)
+  way = each(Way.all)
+  var rng = random.new(Int(way))
+  tab = open_book(book: example_book())
+  for (column, text, reason) in mistakes {
+    open = Typed { row: 1 + rng.below(3), column, text }
+    tab.tap(cell(open.row, column))
+    type_keys(tab, text)
+    _ = leave(tab, open, way, edit rng)
+    expect is_in_sight(tab, reason, 800.0) and saved_book(tab) == example_book()
+    tab.reload()
+  }
+}
+
+test "a reason that has faded is given again at the next try to leave the cell" {
+  set_time_limit(120s)
+  tab = open_book(book: example_book())
+  tab.click(cell(1, cod_gutted))
+  type_keys(tab, "12.5\n")
+  for target in ["enter", "tab", css("h1"), css(".trip-grid input"), cell(2, ground)] {
+    wait(6s)
+    expect tab.count(css(".toast")) == 0
+    if target is "enter" | "tab" { tab.press(target) } else { tab.click(target) }
+    expected = if target == css(".trip-grid input") { 0 } else { 1 }
+    expect tab.count(css(".toast"), showing: "must be whole kilograms") == expected
+  }
+}
+
+test "a correction whose trip is deleted in another tab is turned down in sight" {
+  (tab, other) = (open_book(book: example_book()), open_tab("/"))
+  tab.click(cell(1, cod_gutted))
+  type_keys(tab, "4000")
+  other.click("Open the trip of 6 Jan 2027")
+  other.click("Delete trip")
+  expect is_in_sight(tab, "“4000” wasn't kept. Its cell is no longer in the grid.", 800.0)
 }
