@@ -7,8 +7,8 @@ import ./rows { TripRow }
 // How many pixels a hand may shake without meaning to drag.
 const shake = 8.0
 
-// Where a cell and the pointer were in the window, as the one was pressed by the other.
-data Press { cell: Element, corner: (F64, F64), x: F64, y: F64 }
+// A cell, and the point in the window at which it was pressed.
+data Press { cell: Element, x: F64, y: F64 }
 
 // `on.press` runs just before the grid hears of a press on a cell.
 pub helper presses(cursor: grid.cursor<TripRow>, on.press) {
@@ -47,12 +47,12 @@ pub helper presses(cursor: grid.cursor<TripRow>, on.press) {
   }
 
   fn is_false_drag(event: MouseEvent) -> Bool {
-    @latest is some(it) and event.buttons != 0 and it.is_near(event) and it.has_slid()
+    @latest is some(it) and event.buttons != 0 and it.is_near(event) and it.is_displaced()
   }
 
   // Whether a double click's second half has missed the cell that its first half picked.
   fn is_stray_repeat(event: MouseEvent) -> Bool {
-    event.detail > 1 and @latest is some(it) and it.has_slid()
+    event.detail > 1 and @latest is some(it) and it.is_displaced()
   }
 
   fn open_if_stray(event: MouseEvent) {
@@ -67,15 +67,11 @@ fn press_of(event: MouseEvent) -> Press? {
   target = try event.target?.as<Element>()
   if target.closest("button") is not none { return none }
   cell = try target.closest(".trip-grid td:not(:has(input))")
-  Press { cell, corner: corner_of(cell), x: event.client_x, y: event.client_y }
+  Press { cell, x: event.client_x, y: event.client_y }
 }
 
-fn corner_of(cell: Element) -> (F64, F64) {
-  box = cell.get_bounding_client_rect()
-  (box.x, box.y)
-}
-
-fn Press.has_slid(self) -> Bool { corner_of(@cell) != @corner }
+// Whether something else is at that point now, since the cell has moved or a toast has covered it.
+fn Press.is_displaced(self) -> Bool { not @cell.contains(document.element_from_point(@x, @y)) }
 
 fn Press.is_near(self, event: MouseEvent) -> Bool {
   (event.client_x - @x).abs() <= shake and (event.client_y - @y).abs() <= shake

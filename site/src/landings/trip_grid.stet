@@ -32,7 +32,7 @@ pub view TripGrid(trips: List<TripRow>, on.open: Int) {
     on.open: if @is_picked { on.open(value.id) },
   )
 
-  live pointer = presses.presses(@cursor, on.press: @is_picked = true)
+  live pointer = presses.presses(@cursor, on.press: pick_another())
   live place = place_of(@cursor.cell)
   var last_place = @place
   live problem = @cursor.editing?.problem
@@ -56,14 +56,24 @@ pub view TripGrid(trips: List<TripRow>, on.open: Int) {
     }
   }
 
+  // This runs just before the cursor moves, which would drop a mistake without giving its reason.
+  fn pick_another() {
+    @is_picked = true
+    if @cursor.editing is none or @cursor.keep() { return }
+    if @problem is some(reason) { toasts.show(reason, kind: :warning) }
+    @cursor.cancel()
+  }
+
   // These listeners run just before the grid's own.
   fn listen(box: HTMLElement) {
     box.on_keydown(event => hear_key(event), capture: true)
+    box.on_blur(_ => announce_problem.restart(), capture: true)
     box.on_paste(event => check_paste(event), capture: true)
   }
 
   fn hear_key(event: KeyboardEvent) {
     if cells.move_for(event.key, false, false) is not none { @is_picked = true }
+    if event.key is "Enter" | "Tab" { announce_problem.restart() }
     is_typing = event.key.char_count() == 1 and not event.ctrl_key and not event.meta_key
     if is_typing and not @is_picked { ask_for_pick() }
   }
@@ -112,18 +122,27 @@ pub view TripGrid(trips: List<TripRow>, on.open: Int) {
     skip if running
 
     line = @table.shown.find_where(position => @table.id_at(position) == "{id}") else return
-    if @cursor.editing is not none { _ = @cursor.keep() }
+    pick_another()
     @cursor.go_to(cells.Cell { line, column: 0 })
-    @is_picked = true
     await next_draw()
     on.open(id)
   }
 
-  // The grid gives its reason under its last row, which may be off the screen.
+  // The grid gives its reason under its last row, which may be off the screen. Each try at
+  // leaving the cell restarts this, since the last toast may have faded.
   task announce_problem {
     restart on @problem
 
     if @problem is some(reason) { toasts.show(reason, kind: :warning) }
+  }
+
+  // The same goes for an open cell that's taken away, as by another tab.
+  task announce_dropped {
+    restart on @cursor.news
+
+    if not @cursor.news.ends_with("wasn't kept.") { return }
+    why = if @is_picked { "" } else { " Its cell is no longer in the grid." }
+    toasts.show(@cursor.news + why, kind: :warning)
   }
 
   // The same goes for a paste or a Delete. This runs just after the grid has dealt with one.
