@@ -215,3 +215,24 @@ test "a cell that can't be read gives its reason in sight as it's left, and the 
   type_keys(tab, "42\n")
   expect top_of(tab, cod_gutted, 2) == ["4,685", "42"] and top_of(tab, landed, 1) == ["6 Jan 2027"]
 }
+
+test "a dragged block outlasts the new date that it saves, unless that trip lands inside it" {
+  (date, selected) = each(("20.8.2026", 4), ("2.9.2026", 4), ("20.12.2026", 1))
+  tab = typing_in(landed, date)
+  corners = [cell(2, cod_gutted), cell(3, cod_gutted + 1)]
+  start = each(0, 1)
+  tab.drag(corners[start], corners[1 - start])
+  expect tab.count(css(".trip-grid td[aria-selected=true]")) == selected
+  tab.press("delete")
+  (trips, before) = (saved_book(tab).trips, example_book().trips)
+  cleared = trips.keys().filter(id => trips[id].landings != before[id].landings)
+  expect cleared == if selected == 4 { [38, 39] } else { [38 + start] }
+}
+
+test "the keys go back to a trip's row when its form is closed" {
+  tab = open_tab("/")
+  tab.click("Open the trip of 25 Dec 2026")
+  tab.press("escape")
+  tab.press("right")
+  expect tab.texts(css(".trip-grid td[aria-selected=true]")) == ["Jökuldjúp"]
+}

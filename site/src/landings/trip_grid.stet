@@ -1,7 +1,6 @@
 // The grid of trips and species, whose cells are edited as in a spreadsheet.
 import browser
 import icons { Icon }
-import page
 import extra/data_table
 import extra/data_table/cells
 import extra/data_table/clipboard_text
@@ -14,6 +13,7 @@ import ../rules/species { Species }
 import ../rules/trips { fishing_year, year_label }
 import ../rules/weights { whole_weight }
 import ../wording { conversion, explain, figure }
+import ./picks
 import ./presses { swallow }
 import ./rows { Condition, TripRow }
 
@@ -33,28 +33,13 @@ pub view TripGrid(trips: List<TripRow>, on.open: Int) {
   )
 
   live pointer = presses.presses(@cursor, on.press: pick_another())
-  live place = place_of(@cursor.cell)
-  var last_place = @place
+
+  // This comes before `save`, so that it sees where Enter or a click has gone before the rows move.
+  live pick = picks.picks(@table, @cursor, on.lose: @is_picked = false)
   live problem = @cursor.editing?.problem
 
   // The grid takes every edit for saved, even one that the book turns down.
   live is_news_false = @was_refused and @cursor.news.starts_with("Changed")
-
-  // The row's id and the column's field, which stay the same as rows and columns move.
-  fn place_of(cell: cells.Cell?) -> (Text, Text)? {
-    at = try cell
-    (try @table.id_at(@table.shown[at.line]), @table.visible_columns[at.column].field)
-  }
-
-  // This comes before `save`, so that it sees where Enter or a click has gone before the rows move.
-  task notice_lost_pick {
-    restart on @place
-
-    (id, field) = replace(edit @last_place, @place) else return
-    if not trips.any(row => "{row.id}" == id) or @table.column_for(field) is none {
-      @is_picked = false
-    }
-  }
 
   // This runs just before the cursor moves, which would drop a mistake without giving its reason.
   fn pick_another() {
@@ -104,26 +89,19 @@ pub view TripGrid(trips: List<TripRow>, on.open: Int) {
   task save {
     run while not @unsaved.is_empty() and not @pointer.is_down
 
+    @pick.hold()
     @was_refused = not correct(replace(edit @unsaved, []))
-    show_picked_row()
-  }
-
-  // An action keeps the trips that it began with, but a row's key is the same wherever it has gone.
-  action show_picked_row() {
-    restart if running
-
-    line = @cursor.lines[@cursor.cell?.line else return]
-    await next_draw()
-    if page.exists(".trip-grid :focus") { Window.reveal_row(@cursor.id, @cursor.key_of(line)) }
   }
 
   // The form has to open on what the open cell has saved, so it waits for that.
   action open_form(id: Int) {
     skip if running
 
-    line = @table.shown.find_where(position => @table.id_at(position) == "{id}") else return
     pick_another()
-    @cursor.go_to(cells.Cell { line, column: 0 })
+    @pick.pick_date(id)
+
+    // The form gives the focus back to whatever had it, and the cursor takes it too late for that.
+    document.query_selector(".trip-grid table")?.focus(prevent_scroll: true)
     await next_draw()
     on.open(id)
   }
