@@ -31,7 +31,7 @@ this one saves, or reads it without its lease lots.
 
 The book is saved only in this browser. A field is saved at Enter or when you leave it, and the page
 asks before Back or a reload drops what you're typing. Your plan and the Undo history last until a
-reload.
+reload. Undo stays on the year that's shown, and doesn't say if what it took back was in another.
 
 ## The rules that it keeps
 
@@ -56,7 +56,8 @@ reload.
    wolffish, redfish, blue ling, Greenland halibut, monkfish and plaice. **Add a species** asks for its
    gutting factor and cod equivalent, which start blank and are read as under Limits. Nothing is added
    until both are valid, and they then go into every year, as one step of Undo. A species that was
-   removed is asked for again, and a trip's form that was open meanwhile can't bring it back.
+   removed is asked for again, and a trip's form that was open meanwhile can't bring it back. It does
+   come back with the swap directions that it had.
 8. **Years before a book's first can't be added later.** A new book can start up to five years back.
 9. **A year starts with the From last year that's typed, and otherwise with what the year before left,**
    which is nothing in a book's first year. It can be typed in any year. A typed figure, 0 included,
@@ -70,8 +71,8 @@ reload.
     other. They can be corrected with the date left alone, or deleted, and Undo brings them back as they
     were. Landings warns of those in the year that's shown, with the earliest one's date.
 11. **Remove asks first,** for a year as for a species. Only the last year can go, while it has no trips,
-    and its quota and leases go with it. Nothing is removed if the book changes while that question is
-    open.
+    and its quota and leases go with it. A year isn't removed if the book changes while that question is
+    open. A species is, with any quota or lease that another tab has given it meanwhile.
 12. **Leasing out more than the allowance is accepted, and counts as an overrun.** Swaps and borrowing
     cover it, as they would a catch.
 13. **Swaps keep their order, and a lease may be a little more than the least.** The page doesn't look
@@ -85,29 +86,33 @@ reload.
     choose to replace. The balances are the same as if you'd typed those trips and corrections.
 18. **With a lot set, each advised lease is in whole lots,** and is priced and recorded just as it's shown.
 19. **Setting a lot changes no balance,** and with no lot, leases are advised to the kilogram.
+20. **What you type in the grid changes only the trip and the cell that you picked.**
+21. **A correction that you leave, other than by Escape, is saved or turned down with the reason in sight.**
+22. **No row of a sheet is lost:** each is read, counted as left out, or listed as faulty.
 
 A year settles by swapping first. What's still over is borrowed from next year up to its cap, and the
 rest is to lease. What's still spare is carried over up to its cap, and the rest expires. An overrun
 that's never leased stays in its own year.
 
 Overruns are covered in the order that species are listed, by whichever has the most to spare, with
-cod last. Spare quota is compared by its worth in cod, and a tie goes by the list. If some directions
-are forbidden, another order could sometimes cover more.
+cod last. Spare quota is compared by its worth in cod, and a tie goes by the list. Even with no direction
+forbidden, another order could sometimes cover more, or save a whole lease.
 
-A ground's mix is its average trip, over this year and earlier ones. Capitals and extra spaces in its
-name make no difference, but accents do. "As usual" is this year's average
-trip, or earlier years' until there is one. A forecast runs for as many whole trips as the cod has room
-for, up to 365, even past the year's end.
+A ground's mix is its average trip, over this year and earlier ones. Capitals and extra spaces in its name
+make no difference, but accents do. "As usual" is this year's average trip, or earlier years' until there
+is one. A forecast runs for as many whole trips as the cod has room for, up to 365, even past the year's
+end. So a ground that has brought no cod is forecast, with its lease, for all 365.
 
 A trip fits if it would be over by 31 August, that day included. Each takes the average gap between the
-year's landings, counted from today, or from the latest landing if that's later. When a forecast has
-more trips than fit, its panel says how many do and what to lease for just those. So does the question
-that **Record these leases** asks, and a ground's row says how many fit. A plan's trips are taken as
-evenly mixed among its grounds, so the ones that fit have the plan's average catch. There's no pace
-until the year has landings on two different days. Without one, a panel or a question that gives a lease
-for more trips says that it can't yet tell whether they fit. **Once a year's 31 August has passed, no
-trips fit, pace or not,** and each panel, row and question says so. The forecast's own figures are still
-shown until the book has the next year.
+year's landings, counted from today, or from the latest landing if that's later. When a forecast has more
+trips than fit, its panel says how many do and what to lease for just those. So does the question that
+**Record these leases** asks, and a ground's row says how many fit. A plan's trips are taken as evenly
+mixed among its grounds, so the ones that fit have the plan's average catch. Fished in another order they
+may need a larger lease, which the panel doesn't say. There's no pace until the year has landings on two
+different days. Without one, a panel or a question that gives a lease for more trips says that it can't
+yet tell whether they fit. **Once a year's 31 August has passed, no trips fit, pace or not,** and each
+panel, row and question says so. The forecast's own figures are still shown until the book has the next
+year.
 
 A lease covers every trip that it's advised for. With no lot, it's nearly always what the last of them
 leaves uncovered. Now and then an earlier trip is short of more, because the species with the most to spare
@@ -129,13 +134,33 @@ They can be of a species that needs no lease without a lot. It doesn't look for 
 
 **Log a trip** opens on today's date, or with none if today isn't in the year that's shown.
 A date that's typed or pasted in the grid has its day first, whatever the browser's language: 6.1.2027
-and 06/01/2027 are 6 January. 2027-01-06 and 6 Jan 2027 will do too.
+and 06/01/2027 are 6 January. 2027-01-06 and 6 Jan 2027 will do too. The trip's form
+goes by the browser's language instead, so in US English it takes the month first.
 
 A figure that's typed under Limits is either kept as the number that was written, or turned down with a
 message that says what the field takes, and the old one stays. The browser's language makes no
 difference. In a gutting factor, a cod equivalent or a percentage, a comma or a point is the decimal
 mark. Kilograms and prices are whole, so there a comma, a point or a space groups thousands: 4,200,
 4.200 and 4 200 are the same. From last year takes a minus sign too.
+
+## Correcting in the grid
+
+A click or a tap picks just the cell that you pressed, whatever moves, and a drag selects a block. The
+cell that was open is saved as you let go. If that puts a redated trip inside the block, only the cell
+where the drag ended stays picked. A swipe leaves a cell open, and Escape drops what's in it.
+
+Tab stays in the same trip, and Enter goes to the one that was below. If the picked trip leaves the grid,
+no cell is picked, and typing, a paste and Delete change nothing until you pick one by a click, a tap or
+an arrow key. That goes for a new date, a deletion, Undo, another tab's change and showing another year.
+
+A correction that can't be read gives its reason in a toast, and the trip keeps its old figure. A click or
+a tap on another cell then picks that one. After Enter, Tab or a click outside the grid, the cell stays
+open.
+
+**A paste is refused whole if one of its cells would run over a line's end,** as one between two ditto
+marks would. A mark that the grid can't pair with another is pasted as text, and never means "as above".
+What's pasted into an open cell or the trip's form is one entry, so 485 and 640 from two cells are read as
+485,640.
 
 ## Importing
 
@@ -163,10 +188,17 @@ numbered as in the file, blank ones included. These are faults:
 - a weight for a species that isn't in the book
 - a species twice in one trip.
 
+**A quote counts as not closed if its cell would run over a line's end and hold enough separators for a
+whole row,** which is as many as the headings have between them. So ditto marks are faults, and so is a
+real note like that. The quote's line is faulty, and the next line starts a new row. Any other quoted cell
+can have separators and line breaks. So that the export reads back, it writes a ground with eight commas
+on one line.
+
 Each of the sheet's trips is the first of these that fits:
 
 1. **Already there:** a trip in the book has the same date and weights, whatever its ground. Each trip in
    the book matches only once, and if several would do, one to the same ground goes first. It's skipped.
+   Of two lines that match one trip, the earlier takes it, even if the later has its ground.
 2. **To check:** the book has a trip that day, or one on any day with the same weights that nothing in the
    sheet matches. Or an earlier trip in the sheet has the same date and weights. It's shown beside those
    trips, and skipped unless you choose Add or Replace.
@@ -177,8 +209,8 @@ That trip takes the sheet's date and all its weights, and its ground unless that
 weight that the sheet doesn't give, even one that the sheet has no column for.
 
 **A trip that you've deleted, or whose date and weights you've both changed, can come back as New,** since
-the book doesn't remember where a trip came from. Make the same change in the sheet. An export that has
-a future trip, from an older book, is faulty like any other sheet.
+the book doesn't remember where a trip came from. The preview doesn't warn of that, so make the same change
+in the sheet. An export that has a future trip, from an older book, is faulty like any other sheet.
 
 Nothing is saved until you accept the preview. It counts and lists the three kinds, names the columns and
 counts the rows that are left out, and gives the change in quota used for each year and species. An
@@ -197,8 +229,7 @@ in site/src/landings/rows.stet, and three about every screen are in site/src/app
 
 The proofs start once your entries have been read, and end before an answer is drawn or stored. So it's
 only tested that the page reads a cell, a sheet or a backup rightly, applies it to the trip, species and
-year that you meant, and knows today's date. REVIEWS.md has cases where it misreads a sheet or corrects
-the wrong trip.
+year that you meant, and knows today's date.
 
 **Charging**
 
@@ -322,6 +353,8 @@ the average over all its grounds. Nothing is proved about trips that bring more 
 - How an import reads a sheet and finds its faults, which twin it matches, which trips it shows beside a
   line, and that it's one step of Undo. That it reads a date as the grid does is tried on some 60
   spellings, so a very odd one might be taken by just one of the two.
+- Rules 20 to 22. Each kind of entry is left by each kind of click, tap and key, and sheets and pastes are
+  drawn at random from good and bad quotes. Touch has been tried only in Chromium's emulation.
 - All that the page reads, shows and saves: the grid's cells and the conversions in them, dates, pastes,
   forms, the figures typed under Limits, the statement's lines, the chart, Undo, two tabs at once, the
   question before leaving, CSV and backups.
@@ -334,9 +367,10 @@ swap_order, same_swaps, same_balances, leases, corrections and repeated_imports.
 corrections goes by a list of changes that's written by hand in corrections.stet, so a new kind of change
 has to be added there.
 
-The tables are extra/data_table, and the trips are its grid. Dialogs, menus, toasts, tooltips, the
-combobox, shortcuts, Undo and the file button are Stet's too. widgets/tabs was left out: the screens
-are links so that Back works, and the forecast's row of grounds sets a premise and has no panel of
-its own. The chart is drawn by hand, since this copy of Stet has no part for charts. Nor does it offer
-the grid's reader of dates, so the import has its own, in importing/written_dates.stet. The import shows
-its two layouts as plain CSV, which can be copied.
+The tables are extra/data_table, and the trips are its grid. That follows the pointer and its own rows'
+places, so landings/presses.stet and picks.stet keep it to the cell that was meant. Dialogs, menus,
+toasts, tooltips, the combobox, shortcuts, Undo and the file button are Stet's too. widgets/tabs was left
+out: the screens are links so that Back works, and the forecast's row of grounds sets a premise and has no
+panel of its own. The chart is drawn by hand, since this copy of Stet has no part for charts. Nor does it
+offer the grid's reader of dates, so the import has its own, in importing/written_dates.stet. The import
+shows its two layouts as plain CSV, which can be copied.

@@ -1,5 +1,8 @@
 # Reviews
 
+All six bugs below have since been fixed. The owner has let all ten questions stand as the page has them,
+and README.md gives each as a limit.
+
 ## 9 January 2027, at dea9219
 
 **Tried,** mostly on the built page in Chromium: 150 random two-year books against a model written
