@@ -18,7 +18,7 @@ pub fn with_line_feeds(sheet: Str, separator: u8) -> Text {
 pub fn runaways(sheet: [u8], separator: u8) -> List<Runaway> {
   var found = List<Runaway>(), start = 0, whole_row = 0
   while start < sheet.size {
-    row = scan_row(sheet, start, separator)
+    row = scan_row(sheet, start, separator, whole_row)
 
     // The headings say how many separators a whole row has. Only blank lines come before them.
     if whole_row == 0 { whole_row = row.separators }
@@ -52,7 +52,9 @@ fn Quoted.fault(self, whole_row: Int) -> csv.ErrorKind? {
 // and `end` is where its last cell ends.
 data Scanned { quoted: List<Quoted>, separators: Int, end: Int }
 
-fn scan_row(sheet: [u8], start: Int, separator: u8) -> Scanned {
+// Once a whole row's size is known, this stops at a fault. Otherwise a sheet with one on every line
+// could be scanned to its end for each of them.
+fn scan_row(sheet: [u8], start: Int, separator: u8, whole_row: Int = 0) -> Scanned {
   var quoted = List<Quoted>(), separators = 0, at = start
   loop {
     at = skip_spaces(sheet, at, separator)
@@ -75,7 +77,8 @@ fn scan_row(sheet: [u8], start: Int, separator: u8) -> Scanned {
     }
 
     while not ends_cell(sheet, at, separator) { at += 1 }
-    if sheet.get(at) != separator { return Scanned { quoted, separators, end: at } }
+    has_fault = whole_row > 0 and quoted.last()?.fault(whole_row) is not none
+    if has_fault or sheet.get(at) != separator { return Scanned { quoted, separators, end: at } }
 
     separators += 1
     at += 1
