@@ -149,9 +149,10 @@ A click or a tap picks just the cell that you pressed, whatever moves, and a dra
 cell that was open is saved as you let go. If that puts a redated trip inside the block, only the cell
 where the drag ended stays picked. A swipe leaves a cell open, and Escape drops what's in it.
 
-Tab stays in the same trip, and Enter goes to the one that was below. If the picked trip leaves the grid,
-no cell is picked, and typing, a paste and Delete change nothing until you pick one by a click, a tap or
-an arrow key. That goes for a new date, a deletion, Undo, another tab's change and showing another year.
+Tab stays in the same trip, and Enter goes to the one that was below. After a save, the page scrolls to
+the picked cell if it has moved out of sight. If the picked trip leaves the grid, no cell is picked, and
+typing, a paste and Delete change nothing until you pick one by a click, a tap or an arrow key. That goes
+for a new date, a deletion, Undo, another tab's change and showing another year.
 
 A correction that can't be read gives its reason in a toast, and the trip keeps its old figure. A click or
 a tap on another cell then picks that one. After Enter, Tab or a click outside the grid, the cell stays
