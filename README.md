@@ -185,6 +185,7 @@ numbered as in the file, blank ones included. These are faults:
 - a heading that's required and missing, given twice, or only a species' name. Columns that are left out
   may share a heading
 - a row with the wrong number of cells or a quote that isn't closed, or a date or weight that can't be read
+- text after a cell's closing quote, if what's between the quotes has a line break or a doubled quote
 - a date after today or outside the book's years
 - a weight for a species that isn't in the book
 - a species twice in one trip.
