@@ -108,3 +108,17 @@ test "cod runs out first on every ground, on each side of its allowance and its 
   tab = open_book("/forecast", book)
   expect tab.texts(css(".grounds .species-name")) == ["Cod", "Cod", "Cod"]
 }
+
+test "a lease has no cost if one of its species has no price, and the other leases keep theirs" {
+  tab = open_tab("/limits")
+  tab.type("Tusk: Lease price (kr/kg)", "0")
+  tab.click("Forecast")
+  expect tab.texts(css(".banner .advice"))[0].ends_with("lease 7,653 kg of tusk.")
+  for (ground, lease, cost) in [
+    ("Jökuldjúp", "31,800 kg ling and 1,284 kg tusk", "No price"),
+    ("Flákinn", "49,001 kg haddock", "10,290,210 kr"),
+  ] {
+    row = tab.texts(css(".grounds tbody tr")).first_where(it => it.starts_with(ground)) else ""
+    expect row.contains(" kg {lease} Only ") and row.ends_with(". {cost}")
+  }
+}

@@ -51,3 +51,17 @@ test "a note can still have two lines, a comma or a stray quote" {
   expect used(tab).0 == 86_351 + 7000
   expect saved_book(tab).trips.values().last() == trip("2027-01-09", "Reef, west", cod: 4000)
 }
+
+test "text after a closing quote is a fault in a cell of two lines, but not in a cell of one" {
+  sound = `9.1.2027,Bank,4000,"calm" later`
+  tab = preview("7.1.2027,Deep,1000,\"wind\nthen calm\" later\n{sound}")
+  expect tab.texts(css(".faults li")) == [
+    "Line 2: It can't be read, since there's text after a cell's closing quote.",
+    "Line 3: It has 1 cell, but the headings have 4.",
+  ]
+  tab.close()
+
+  mended = preview(sound)
+  expect counts(mended) == "0 1 0"
+  expect mended.texts(css(".kind-new tbody tr")) == ["9 Jan 2027, Bank Line 2 Cod 4,000 whole"]
+}

@@ -118,3 +118,13 @@ test "choices are dropped when the book changes" {
   expect tab.is_checked("Skip line 2") and not tab.is_checked("Add line 2")
   expect changes(tab)[1..] == ["Cod 0 0 0", "Tusk 0 0 0"]
 }
+
+test "Replace drops the weights that the sheet has no column for, and keeps a ground left blank" {
+  tab = test_tabs.open_tab("/")
+  paste_rows(tab, "Landed,Ground,Cod whole\n6.1.2027,,500")
+  tab.click("Replace the trip of 6 Jan 2027 with line 2")
+  expect changes(tab)[1..] == ["Cod 0 −5,562", "Haddock 0 −573", "Ling 0 −635", "Tusk 0 −1,255"]
+  tab.click("Import")
+  expect tab.is_visible("Replaced 1 trip. Undo takes the import back.")
+  expect tab.texts(css(".trip-grid tbody tr"))[0] == "6 Jan 2027 Kolluáll 500 500"
+}

@@ -2,7 +2,7 @@
 // 25 Dec, 13 Dec, 2 Dec and 19 Nov.
 import test_tabs { BrowserTab, css, open_blank_tab, open_tab, wait }
 import ../example { example_book }
-import ../fixture { saved_book }
+import ../fixture { open_book, saved_book }
 import ../rules/helpers { day }
 import ./trip_grid { cell, is_in_sight }
 
@@ -235,4 +235,35 @@ test "the keys go back to a trip's row when its form is closed" {
   tab.press("escape")
   tab.press("right")
   expect tab.texts(css(".trip-grid td[aria-selected=true]")) == ["Jökuldjúp"]
+}
+
+test "Tab follows a trip that its new ground sorts to the last row" {
+  tab = open_book(book: example_book())
+  tab.click(css(".trip-grid th button", text: "Ground"))
+  expect top_of(tab, ground) == ["Flákinn", "Flákinn", "Jökuldjúp"]
+  expect tab.texts(cell(5, landed)) == ["6 Jan 2027"]
+  tab.click(cell(5, ground))
+  type_keys(tab, "Shelf\t42\n")
+  expect tab.texts(css(".trip-grid tbody tr")).last()
+    == "6 Jan 2027 Shelf 42 ÷ 0.84 = 50 485 385 ÷ 0.84 = 458 115 635 1,255 2,998"
+  expect tab.texts(css(".gauge .used"))[0].starts_with("80,824 used")
+  (trips, before) = (saved_book(tab).trips, example_book().trips)
+  expect trips.keys().filter(id => trips[id] != before[id]) == [40] and trips.size == 40
+}
+
+test "no cell is picked in another year until it's clicked, and Undo stays on the year shown" {
+  tab = typing_in(cod_gutted, "")
+  tab.type("Fishing year", "2025/26")
+  tab.focus(css("[role=grid]"))
+  type_keys(tab, "42\n")
+  expect tab.count(css(".toast"), showing: "No cell is picked") == 1 and tab.is_disabled("Undo")
+
+  expect top_of(tab, cod_gutted, 1) == ["5,995"]
+  tab.click(cell(1, cod_gutted))
+  type_keys(tab, "42\n")
+  tab.type("Fishing year", "2026/27")
+  expect tab.texts(css(".gauge .used"))[0] == "86,351 used of 241,619 kg"
+  tab.click("Undo")
+  expect tab.value("Fishing year") == "2026"
+  expect tab.texts(css(".gauge .used"))[0] == "86,351 used of 234,532 kg"
 }

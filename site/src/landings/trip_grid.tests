@@ -240,3 +240,32 @@ test "each pasted line corrects its own trip, or else nothing is pasted and the 
 
   expect 5 <= refusals <= 25
 }
+
+test "a lone ditto mark is pasted as text, and two lines in an open cell are one entry" {
+  tab = open_tab("/")
+  tab.click(cell(1, 2))
+  tab.paste(css("[role=grid]"), "Deep\n\"")
+  expect [1, 2].flat_map(row => tab.texts(cell(row, 2))) == ["Deep", `"`]
+  expect tab.count(css(".toast")) == 0
+
+  tab.double_click(cell(2, 4))
+  tab.paste(css(".trip-grid input"), "485\n640")
+  tab.press("enter")
+  expect [2, 3].flat_map(row => tab.texts(cell(row, 4))) == ["485,640", "640"]
+}
+
+fn is_toast_in_upper_half(tab: BrowserTab, window_height: F64) -> Bool {
+  tab.bounding_box(css(".toast")).y < window_height / 2.0
+}
+
+test "a toast keeps to the top of the window while the import is open, clear of its buttons" {
+  tab = open_tab("/")
+  tab.resize(1280, 900)
+  tab.click(cell(1, 3))
+  tab.paste(css("[role=grid]"), "12.5")
+  expect not is_toast_in_upper_half(tab, 900.0)
+  tab.click("Import landings")
+  expect is_toast_in_upper_half(tab, 900.0)
+  tab.click("Cancel")
+  expect not is_toast_in_upper_half(tab, 900.0)
+}

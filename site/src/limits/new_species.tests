@@ -125,3 +125,19 @@ test "a species that two tabs add keeps its quota, and has the later one's figur
   submit(late, "0.92", "1.2")
   expect saved_book(other).terms(2026).of(:plaice) == Terms { quota: 700, factor: 0.92, rate: 1.2 }
 }
+
+test "a species that's removed and added again has lost its quota, but not its swap directions" {
+  tab = open_tab("/limits")
+  begin_adding(tab, "Saithe")
+  submit(tab, "0.84", "0.7")
+  tab.type("Saithe: Quota (kg)", "900")
+  tab.click("Saithe may cover tusk")
+  expect saved_book(tab).terms(2026).of(:saithe).quota == 900
+  tab.click("Remove saithe")
+  tab.click("Remove")
+
+  begin_adding(tab, "Saithe")
+  submit(tab, "0.84", "0.7")
+  expect tab.value("Saithe: Quota (kg)") == ""
+  expect not tab.is_checked("Saithe may cover tusk") and tab.is_checked("Saithe may cover ling")
+}
