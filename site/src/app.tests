@@ -1,5 +1,6 @@
 import test_tabs { css, open_tab }
 import ./fixture { large_book, open_book, small_book }
+import ./landings/grid_steps { cell, cod_whole }
 import ./rules/book { Book }
 import ./rules/helpers { trip }
 import ./rules/species { Species }
@@ -96,7 +97,7 @@ test "a book of 850 trips can be corrected, forecast and planned" {
   set_time_limit(120s)
   tab = open_book(book: large_book())
   expect tab.is_visible("50 trips")
-  tab.click(css(".trip-grid tr[aria-rowindex='2'] > :nth-child(4)"))
+  tab.click(cell(1, cod_whole))
   tab.press("7")
   tab.press("enter")
   expect tab.is_enabled("Undo")

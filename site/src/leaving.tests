@@ -1,5 +1,6 @@
-import test_tabs { BrowserTab, css }
+import test_tabs { BrowserTab }
 import ./fixture { open_book }
+import ./landings/grid_steps { cell, cod_whole, open_cell }
 
 with test_tabs
 
@@ -21,15 +22,13 @@ fn type_in(tab: BrowserTab, place: Place) -> Text {
     :limit => ("Limits", "Tusk: Leased in (kg)")
     :cap => ("Limits", "All swaps together (%)")
     :boat => ("Book", "Name")
-    :cell => ("Landings", css(".trip-grid input"))
+    :cell => ("Landings", open_cell())
     :trip_form => ("Landings", "Cod, whole")
     :new_species => ("Limits", "Cod equivalent")
   }
 
   tab.click(screen)
-  if place == :cell {
-    tab.double_click(css(".trip-grid tr[aria-rowindex='2'] > :nth-child(4)"))
-  }
+  if place == :cell { tab.double_click(cell(1, cod_whole)) }
 
   if place == :trip_form { tab.click("Log a trip") }
   if place == :new_species {

@@ -1,6 +1,7 @@
 import json
 import test_tabs { BrowserTab, css, open_tab }
 import ./fixture { open_book, saved_book }
+import ./landings/grid_steps { cod_whole, type_in_cell }
 import ./rules/helpers { trip, two_years }
 
 with test_tabs
@@ -41,8 +42,7 @@ test "an edit whose trip has gone never lands on another trip" {
   (late, other) = (open_book(book: two_years()), open_tab("/"))
   log_trip(other, 77)
   if step == :save_cell {
-    late.double_click(css(".trip-grid tbody tr > :nth-child(4)"))
-    late.type(css(".trip-grid input"), "2000")
+    type_in_cell(late, 1, cod_whole, "2000")
   } else {
     late.click("Open the trip of 1 Mar 2027")
     late.type("Cod, whole", "2000")

@@ -1,6 +1,7 @@
 // Each screen has to go by the year that's shown. The other tests' years are too alike to tell.
 import test_tabs { css }
 import ./fixture { open_book }
+import ./landings/grid_steps { trip_rows }
 import ./rules/book { Book }
 import ./rules/helpers { trip }
 import ./rules/terms { Terms, YearTerms }
@@ -38,10 +39,10 @@ fn three_years() -> Book {
 
 test "the grid converts at the factor of the year that's shown" {
   tab = open_book("/", three_years())
-  expect tab.texts(css(".trip-grid tbody tr"))
+  expect trip_rows(tab)
     == ["31 Jan 2027 Deep 400 ÷ 0.4 = 1,000 1,000", "1 Jan 2027 Deep 400 ÷ 0.4 = 1,000 1,000"]
   tab.type("Fishing year", "2027/28")
-  expect tab.texts(css(".trip-grid tbody tr")) == ["1 Sep 2027 Late 400 × 2 = 800 800"]
+  expect trip_rows(tab) == ["1 Sep 2027 Late 400 × 2 = 800 800"]
 }
 
 test "each year's statement adds up to what that year is charged" {

@@ -1,5 +1,6 @@
 import test_tabs { BrowserTab, css, open_tab }
 import ../fixture { open_book, saved_book }
+import ../landings/grid_steps { cell, landed, paste_block }
 import ../rules/book { Book }
 import ../rules/ledger
 import ../rules/species { Species }
@@ -234,8 +235,8 @@ test "a date or a weight is read just as the grid reads it" {
     ("today", "1", false),
     ("6.1.2027", "4200.0", false),
   ] {
-    tab.click(css(".trip-grid tbody tr > :nth-child(1)"))
-    tab.paste(css("[role=grid]"), "{date}\tDeep\t{weight}")
+    tab.click(cell(1, landed))
+    paste_block(tab, "{date}\tDeep\t{weight}")
     expect tab.is_enabled("Undo") == is_read
     paste_rows(tab, "Landed;Cod gutted;Cod whole;Tusk whole\n{date};{weight};1000;200")
     expect if is_read { counts(tab) == "0 0 1" } else { faults(tab).size == 1 }

@@ -1,5 +1,6 @@
 import test_tabs { BrowserTab, css }
 import ../fixture { open_book, saved_book }
+import ../landings/grid_steps { correct_cell, landed, trip_rows }
 import ../rules/helpers { trip }
 import ./cases { first_book, first_sheet }
 import ./import_dialog { after_case_1, choose_file, counts, paste_rows, used }
@@ -62,9 +63,7 @@ test "case 3: Replace corrects the trip and Add logs another, and then it's alre
 
 test "case 4: a trip whose date was changed is to check, and one that was deleted is new" {
   tab = after_case_1()
-  tab.double_click(css(".trip-grid tr[aria-rowindex='2'] > :nth-child(1)"))
-  tab.type(css(".trip-grid input"), "30.1.2027")
-  tab.press("enter")
+  correct_cell(tab, 1, landed, "30.1.2027")
   choose_file(tab, first_sheet.bytes)
   expect counts(tab) == "1 0 2"
   expect tab.texts(css(".kind-to_check .trip-heading"))
@@ -126,5 +125,5 @@ test "Replace drops the weights that the sheet has no column for, and keeps a gr
   expect changes(tab)[1..] == ["Cod 0 −5,562", "Haddock 0 −573", "Ling 0 −635", "Tusk 0 −1,255"]
   tab.click("Import")
   expect tab.is_visible("Replaced 1 trip. Undo takes the import back.")
-  expect tab.texts(css(".trip-grid tbody tr"))[0] == "6 Jan 2027 Kolluáll 500 500"
+  expect trip_rows(tab)[0] == "6 Jan 2027 Kolluáll 500 500"
 }

@@ -1,5 +1,6 @@
 import test_tabs { css, open_blank_tab, wait }
 import ../fixture { open_book, saved_book }
+import ../landings/grid_steps { cell, landed, paste_block }
 import ../rules/book { Book }
 import ../rules/helpers { day, trip }
 import ../rules/terms { YearTerms }
@@ -35,8 +36,8 @@ test "each spelling gives the date that the grid saves, or neither takes it" wit
   tab.click("Cancel")
   tab.type("Fishing year", "2026/27")
   for written in spellings[group].split('|') {
-    tab.click(css(".trip-grid tbody tr > :nth-child(1)"))
-    tab.paste(css("[role=grid]"), written)
+    tab.click(cell(1, landed))
+    paste_block(tab, written)
     saved = saved_book(tab).trips[1].date
     read = if meanings(written, today) is [date]
         and book.has_year(fishing_year(date))

@@ -8,8 +8,10 @@ import ../rules/helpers { day }
 import ../rules/species { Species }
 import ../rules/trips { Trip, fishing_year }
 import ../rules/weights { Kg }
-import ./leaving_cells { cod_gutted, ground, hold_click, landed, swipe, type_keys }
-import ./trip_grid { cell, is_in_sight }
+import ./grid_steps {
+  cell, cod_gutted, ground, hold_click, is_in_sight, landed, open_cell, paste_block, pencil, swipe,
+  type_keys,
+}
 
 with test_tabs
 
@@ -60,8 +62,7 @@ fn leave(tab: BrowserTab, open: Typed, way: Way, edit rng: random.Rng) -> Typed 
     }
     :tap => tab.tap(cell(row, column))
     :pencil | :tapped_pencil => {
-      pencil = css(".trip-grid tr[aria-rowindex='{row + 1}'] .open-trip")
-      if way == :pencil { hold_click(tab, pencil) } else { tab.tap(pencil) }
+      if way == :pencil { hold_click(tab, pencil(row)) } else { tab.tap(pencil(row)) }
       tab.press_in("Cod, gutted", "ctrl+a")
       return Typed { row, column: cod_gutted, text: "42" }
     }
@@ -118,7 +119,7 @@ fn lose_picked_trip(tab: BrowserTab, loss: Loss) {
       type_keys(tab, "20.8.2026")
       hold_click(tab, cell(1, cod_gutted))
     }
-    :paste => tab.paste(css("[role=grid]"), "20.8.2026")
+    :paste => paste_block(tab, "20.8.2026")
     :undo => {
       tab.click("Log a trip")
       tab.type("Cod, whole", "1")
@@ -141,7 +142,7 @@ test "however the picked trip leaves the grid, no key or paste changes another u
   before = saved_book(tab)
   for text in ["42\n", "1.9.2026\n", "\n42\n"] {
     type_keys(tab, text)
-    tab.paste(css("[role=grid]"), text)
+    paste_block(tab, text)
     tab.press("delete")
     expect saved_book(tab) == before and tab.count(css("dialog, .trip-grid input")) == 0
   }
@@ -183,11 +184,11 @@ test "a reason that has faded is given again at the next try to leave the cell" 
   tab = open_book(book: example_book())
   tab.click(cell(1, cod_gutted))
   type_keys(tab, "12.5\n")
-  for target in ["enter", "tab", css("h1"), css(".trip-grid input"), cell(2, ground)] {
+  for target in ["enter", "tab", css("h1"), open_cell(), cell(2, ground)] {
     wait(6s)
     expect tab.count(css(".toast")) == 0
     if target is "enter" | "tab" { tab.press(target) } else { tab.click(target) }
-    expected = if target == css(".trip-grid input") { 0 } else { 1 }
+    expected = if target == open_cell() { 0 } else { 1 }
     expect tab.count(css(".toast"), showing: "must be whole kilograms") == expected
   }
 }

@@ -5,19 +5,12 @@ import time
 import ../fixture { early_book, open_book, saved_book }
 import ../rules/helpers { trip }
 import ../rules/species { Species }
+import ./grid_steps { cell, correct_cell, landed, paste_block }
 
 with test_tabs
 
-// The first row is the latest trip. Its date is in column 1, and its whole tusk in column 6.
-fn cell(column: Int) -> Text {
-  css(".trip-grid tr[aria-rowindex='2'] > :nth-child({column})")
-}
-
-fn enter(tab: BrowserTab, column: Int, text: Str) {
-  tab.double_click(cell(column))
-  tab.type(css(".trip-grid input"), text)
-  tab.press("enter")
-}
+// The early book has just cod and tusk.
+const tusk_whole = 6
 
 fn reason(date: Str) -> Text { "A landing can't be dated {date}, which is after today." }
 
@@ -32,7 +25,7 @@ test "a cell, the form and a paste turn down a date after today" {
   set_time_limit(120s)
   tab = open_book("/", early_book())
   for (typed, date) in [("2.8.2027", "2 Aug 2027"), ("2.3.2027", "2 Mar 2027")] {
-    enter(tab, 1, typed)
+    correct_cell(tab, 1, landed, typed)
     expect saved_book(tab) == early_book()
     expect_toast(tab, date)
   }
@@ -44,14 +37,14 @@ test "a cell, the form and a paste turn down a date after today" {
   expect tab.is_visible(reason("2 Mar 2027"))
   tab.click("Cancel")
 
-  tab.click(cell(1))
-  tab.paste(css("[role=grid]"), "8.2.2027\n2.8.2027")
+  tab.click(cell(1, landed))
+  paste_block(tab, "8.2.2027\n2.8.2027")
   expect_toast(tab, "2 Aug 2027")
   expect saved_book(tab) == early_book() and tab.is_disabled("Undo")
 
-  enter(tab, 1, "1.3.2027")
+  correct_cell(tab, 1, landed, "1.3.2027")
   expect saved_book(tab) == early_book(["2027-01-01", "2027-03-01"]) and warning(tab).is_empty()
-  enter(tab, 1, "8.2.2027")
+  correct_cell(tab, 1, landed, "8.2.2027")
   expect tab.has_text(
     css(".banner .time-left"),
     "Only 4 trips fit by 31 August, not 23. For just those, lease 50 kg of tusk",
@@ -72,17 +65,17 @@ test "a backup's future trip counts and is warned of, until it's corrected" {
   ]
 
   if each("grid", "form") == "grid" {
-    enter(tab, 6, "250")
+    correct_cell(tab, 1, tusk_whole, "250")
   } else {
     tab.click("Open the trip of 2 Aug 2027")
     tab.type("Tusk, whole", "250")
     tab.click("Save trip")
   }
 
-  enter(tab, 1, "3.8.2027")
+  correct_cell(tab, 1, landed, "3.8.2027")
   expect_toast(tab, "3 Aug 2027")
   expect saved_book(tab).trips.values()[2] == trip("2027-08-02", "Deep", cod: 1000, tusk: 250)
-  enter(tab, 1, "8.2.2027")
+  correct_cell(tab, 1, landed, "8.2.2027")
   expect saved_book(tab).trips.values()[2] == trip("2027-02-08", "Deep", cod: 1000, tusk: 250)
   expect warning(tab).is_empty()
 }
@@ -109,8 +102,8 @@ test "the warning has just the shown year's future trips, and each can be delete
 
 test "a block can be pasted over a future trip if it leaves the date as it is" {
   tab = open_book("/", early_book(["2027-01-01", "2027-08-02"]))
-  tab.click(cell(1))
-  tab.paste(css("[role=grid]"), "2.8.2027\tBank")
+  tab.click(cell(1, landed))
+  paste_block(tab, "2.8.2027\tBank")
   expect saved_book(tab).trips.values()[2] == trip("2027-08-02", "Bank", cod: 1000, tusk: 200)
 }
 
@@ -136,7 +129,7 @@ test "a trip can be dated today from the first seconds of the day" {
   tab = open_book("/", early_book())
   wait(40s)
   if each("grid", "form") == "grid" {
-    enter(tab, 1, "2.3.2027")
+    correct_cell(tab, 1, landed, "2.3.2027")
   } else {
     tab.click("Open the trip of 31 Jan 2027")
     tab.type("Landed on", "2027-03-02")

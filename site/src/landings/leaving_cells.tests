@@ -1,36 +1,15 @@
 // A cell is typed in and then left for another, in the made-up boat. Its latest trips are on 6 Jan,
 // 25 Dec, 13 Dec, 2 Dec and 19 Nov.
-import test_tabs { BrowserTab, css, open_blank_tab, open_tab, wait }
+import test_tabs { BrowserTab, css, open_blank_tab, open_tab }
 import ../example { example_book }
 import ../fixture { open_book, saved_book }
 import ../rules/helpers { day }
-import ./trip_grid { cell, is_in_sight }
+import ./grid_steps {
+  cell, cod_gutted, ground, hold_click, is_in_sight, landed, open_cell, paste_block, swipe,
+  trip_rows, tusk_whole, type_keys,
+}
 
 with test_tabs
-
-pub const landed = 1
-pub const ground = 2
-pub const cod_gutted = 3
-pub const tusk_whole = 10
-
-// The keys go wherever the page has put the focus.
-pub fn type_keys(tab: BrowserTab, text: Str) {
-  for key in text.chars {
-    tab.press(match key {
-      '\n' => "enter"
-      '\t' => "tab"
-      ' ' => "space"
-      else => "{key}"
-    })
-  }
-}
-
-pub fn hold_click(tab: BrowserTab, target: Str, time: Duration = 100ms) {
-  tab.hover(target)
-  tab.pointer_down()
-  wait(time)
-  tab.pointer_up()
-}
 
 fn typing_in(column: Int, text: Str) -> BrowserTab {
   tab = open_tab("/")
@@ -134,13 +113,9 @@ test "typing changes nothing once Tab has stayed in a trip that left the year" {
 
 test "a paste or Delete with no cell picked says why it does nothing" {
   tab = typing_in(landed, "")
-  tab.paste(css("[role=grid]"), "20.8.2026")
+  paste_block(tab, "20.8.2026")
   expect tab.count(css(".toast")) == 1 and tab.has_text(css(".toast"), "has moved to 2025/26")
-  if each("paste", "delete") == "paste" {
-    tab.paste(css("[role=grid]"), "1")
-  } else {
-    tab.press("delete")
-  }
+  if each("paste", "delete") == "paste" { paste_block(tab, "1") } else { tab.press("delete") }
 
   expect tab.count(css(".toast"), showing: "No cell is picked") == 1
 }
@@ -163,12 +138,6 @@ fn typing_on_phone(column: Int, text: Str) -> BrowserTab {
   tab
 }
 
-pub fn swipe(tab: BrowserTab, target: Str) {
-  tab.finger_down(target, 20.0, 20.0)
-  tab.finger_move(target, 20.0, -60.0)
-  tab.finger_up()
-}
-
 test "a tap on another cell saves the open one, and picks that" {
   tab = typing_on_phone(cod_gutted, "4000")
   tab.tap(cell(2, cod_gutted))
@@ -186,7 +155,7 @@ test "a tap on another trip's pencil saves the open cell, and opens that trip" {
 test "a swipe leaves a cell open, and Escape then drops it" {
   tab = typing_on_phone(cod_gutted, "4000")
   swipe(tab, cell(3, cod_gutted))
-  expect tab.value(css(".trip-grid input")) == "4000"
+  expect tab.value(open_cell()) == "4000"
   tab.press("escape")
   expect top_of(tab, cod_gutted, 1) == ["4,685"] and tab.is_disabled("Undo")
 }
@@ -244,7 +213,7 @@ test "Tab follows a trip that its new ground sorts to the last row" {
   expect tab.texts(cell(5, landed)) == ["6 Jan 2027"]
   tab.click(cell(5, ground))
   type_keys(tab, "Shelf\t42\n")
-  expect tab.texts(css(".trip-grid tbody tr")).last()
+  expect trip_rows(tab).last()
     == "6 Jan 2027 Shelf 42 ÷ 0.84 = 50 485 385 ÷ 0.84 = 458 115 635 1,255 2,998"
   expect tab.texts(css(".gauge .used"))[0].starts_with("80,824 used")
   (trips, before) = (saved_book(tab).trips, example_book().trips)

@@ -1,10 +1,9 @@
 import test_tabs { BrowserTab, css, open_blank_tab, open_tab, role, wait }
 import ../fixture { open_book, saved_book, small_book }
 import ../rules/terms { Terms }
+import ./grid_steps { totals, trip_rows }
 
 with test_tabs
-
-fn totals(tab: BrowserTab) -> List<Text> { tab.texts(css(".trip-grid td strong")) }
 
 test "a trip is converted as it's typed, and pressing Enter twice logs it once" {
   tab = open_book()
@@ -20,8 +19,7 @@ test "a trip is converted as it's typed, and pressing Enter twice logs it once" 
   tab.press("enter")
   tab.press("enter")
   expect totals(tab) == ["5,037", "1,120", "1,400"]
-  expect tab.texts(css(".trip-grid tbody tr"))[0]
-    == "1 Mar 2027 Deep 4,200 ÷ 0.84 = 5,000 30 7 5,037"
+  expect trip_rows(tab)[0] == "1 Mar 2027 Deep 4,200 ÷ 0.84 = 5,000 30 7 5,037"
 }
 
 test "a trip needs a weight and one of the book's years, and keeps what was typed meanwhile" {

@@ -7,87 +7,77 @@ import ../rules/book { Book }
 import ../rules/helpers { trip }
 import ../rules/terms { YearTerms }
 import ../rules/weights { Kg, Landed }
+import ./grid_steps {
+  cell, correct_cell, is_in_sight, open_cell, paste_block, totals, trip_rows, type_in_cell,
+}
 
 with test_tabs
 
 const bank = "20 Sep 2026 Bank 1,000 100 20 1,120"
 const deep = "10 Sep 2026 Deep 756 ÷ 0.84 = 900 100 80 ÷ 0.8 = 100 300 1,400"
 
-fn shown(tab: BrowserTab) -> List<Text> { tab.texts(css(".trip-grid tbody tr")) }
-
-// Rows and columns count from 1. The first row is the latest trip, and cod is in columns 3 and 4.
-pub fn cell(row: Int, column: Int) -> Text {
-  css(".trip-grid tr[aria-rowindex='{row + 1}'] > :nth-child({column})")
-}
-
-fn enter(tab: BrowserTab, row: Int, column: Int, text: Str) {
-  tab.double_click(cell(row, column))
-  tab.type(css(".trip-grid input"), text)
-  tab.press("enter")
-}
-
 test "each of the year's trips shows its weights, their conversion and the quota used" {
   tab = open_book()
-  expect shown(tab) == [bank, deep]
+  expect trip_rows(tab) == [bank, deep]
   tab.type("Fishing year", "2025/26")
-  expect shown(tab) == ["1 Mar 2026 Edge 9,500 2,000 1,000 1,000 13,500"]
+  expect trip_rows(tab) == ["1 Mar 2026 Edge 9,500 2,000 1,000 1,000 13,500"]
 }
 
 test "a corrected cell is converted, saved, undone and redone" {
   tab = open_book()
-  enter(tab, 1, 9, "90")
+  correct_cell(tab, 1, 9, "90")
   corrected = "20 Sep 2026 Bank 1,000 100 90 ÷ 0.9 = 100 20 1,220"
-  expect shown(tab) == [corrected, deep]
+  expect trip_rows(tab) == [corrected, deep]
   tab.press("ctrl+z")
-  expect shown(tab) == [bank, deep] and tab.is_disabled("Undo")
+  expect trip_rows(tab) == [bank, deep] and tab.is_disabled("Undo")
   tab.click("Redo")
   tab.reload()
-  expect shown(tab) == [corrected, deep]
+  expect trip_rows(tab) == [corrected, deep]
 }
 
 test "a weight that isn't whole kilograms is turned down" {
   for mistake in ["-5", "12.5", "lots", "100000001"] {
     tab = open_book()
-    enter(tab, 1, 4, mistake)
+    correct_cell(tab, 1, 4, mistake)
     expect tab.has_text(css(".toast"), "whole kilograms")
     tab.press("escape")
-    expect shown(tab) == [bank, deep]
+    expect trip_rows(tab) == [bank, deep]
   }
 }
 
 test "thousands can be typed as the page shows them, or the Icelandic way" {
   tab = open_book()
-  enter(tab, 1, 4, "4,000")
-  enter(tab, 2, 4, "2.100")
-  expect tab.texts(css(".trip-grid td strong")) == ["4,120", "3,400"]
+  correct_cell(tab, 1, 4, "4,000")
+  correct_cell(tab, 2, 4, "2.100")
+  expect totals(tab) == ["4,120", "3,400"]
 }
 
 test "a block from a spreadsheet is pasted as one step, and Delete clears a cell" {
   tab = open_book()
   tab.click(cell(1, 3))
-  tab.paste(css("[role=grid]"), "84\t1\n\t2")
-  expect tab.texts(css(".trip-grid td strong")) == ["221", "402"]
+  paste_block(tab, "84\t1\n\t2")
+  expect totals(tab) == ["221", "402"]
   tab.click("Undo")
   tab.click(cell(2, 10))
   tab.press("delete")
-  expect tab.texts(css(".trip-grid td strong")) == ["1,120", "1,100"]
+  expect totals(tab) == ["1,120", "1,100"]
 }
 
 test "a new date moves a trip to its year, unless the book hasn't that year" {
   tab = open_book()
-  enter(tab, 1, 1, "2019-09-20")
+  correct_cell(tab, 1, 1, "2019-09-20")
   expect tab.is_visible("That's in the fishing year 2019/20, which this book doesn't have.")
-  expect shown(tab) == [bank, deep]
-  enter(tab, 1, 1, "2026-08-31")
-  expect shown(tab) == [deep]
+  expect trip_rows(tab) == [bank, deep]
+  correct_cell(tab, 1, 1, "2026-08-31")
+  expect trip_rows(tab) == [deep]
   expect tab.is_visible("The trip of 31 Aug 2026 has moved to 2025/26.")
 }
 
 test "two tabs keep each other's corrections, and neither can undo the other's" {
   (first, second) = (open_book(), open_tab("/"))
-  enter(first, 1, 4, "2000")
-  enter(second, 2, 10, "1")
-  expect first.texts(css(".trip-grid td strong")) == ["2,120", "1,101"]
+  correct_cell(first, 1, 4, "2000")
+  correct_cell(second, 2, 10, "1")
+  expect totals(first) == ["2,120", "1,101"]
   expect first.is_disabled("Undo") and second.is_enabled("Undo")
 }
 
@@ -95,7 +85,7 @@ test "pressing a cell doesn't scroll it away, in a grid that runs off the screen
   tab = open_tab("/")
   tab.resize(1280, 600)
   tab.double_click(cell(1, 4))
-  expect tab.value(css(".trip-grid input")) == "485"
+  expect tab.value(open_cell()) == "485"
   tab.press("escape")
   tab.click("Open the trip of 6 Jan 2027")
   expect tab.value("Landed on") == "2027-01-06"
@@ -108,11 +98,10 @@ test "pressing a cell doesn't scroll it away, in a grid that runs off the screen
 
 test "a cell that's being typed in doesn't undo another tab's correction of the same trip" {
   (first, second) = (open_book(), open_tab("/"))
-  first.double_click(cell(1, 4))
-  first.type(css(".trip-grid input"), "2000")
-  enter(second, 1, 10, "21")
+  type_in_cell(first, 1, 4, "2000")
+  correct_cell(second, 1, 10, "21")
   first.press("enter")
-  expect shown(second) == ["20 Sep 2026 Bank 2,000 100 21 2,121", deep]
+  expect trip_rows(second) == ["20 Sep 2026 Bank 2,000 100 21 2,121", deep]
 }
 
 // The grid sets a field by its name, which no claim can follow.
@@ -128,7 +117,7 @@ test "each of a trip's 24 weights is corrected alone" {
   book.log(trip("2026-09-01", "Bank", cod: 7))
   tab = open_book(book: book)
   for column in 0..24 {
-    enter(tab, 1, column + 3, "{200 + column}")
+    correct_cell(tab, 1, column + 3, "{200 + column}")
     weights[column] = Kg(200 + column)
     saved = saved_book(tab)
     expect saved.trips.keys() == [1, 2] and saved.trips[2] == book.trips[2]
@@ -141,7 +130,7 @@ test "each of a trip's 24 weights is corrected alone" {
 test "a pasted 03/09/2026 is the third of September" {
   tab = open_book(language: "is")
   tab.click(cell(1, 1))
-  tab.paste(css("[role=grid]"), "03/09/2026")
+  paste_block(tab, "03/09/2026")
   expect "{saved_book(tab).trips[3].date}" == "2026-09-03"
 }
 
@@ -154,24 +143,18 @@ test "a date is saved as the day that was meant, in any spelling and language" {
     for width in 1..=2 {
       (day, month) = (7 + rng.below(6), 1 + rng.below(6))
       written = [day.zero_pad(width), month.zero_pad(width), ["26", "2026"][width - 1]]
-      enter(tab, 1, 1, written.join(mark))
+      correct_cell(tab, 1, 1, written.join(mark))
       expect saved_book(tab).trips[3].date == Date.of(2026, month, day)
       tab.click("Undo")
     }
   }
 }
 
-// Whether `words` are in the window, where the skipper is looking, and not somewhere below it.
-pub fn is_in_sight(tab: BrowserTab, words: Str, window_height: F64) -> Bool {
-  messages = css(":is(.toast, [role=status]):not(:empty)", showing: words)
-  tab.bounding_boxes(messages).any(box => 0.0 <= box.y <= window_height - box.height)
-}
-
 test "a paste that's turned down says so where it can be seen" {
   tab = open_tab("/")
   tab.resize(1280, 720)
   tab.click(cell(1, 3))
-  tab.paste(css("[role=grid]"), "5000\t12.5\n6000\t7")
+  paste_block(tab, "5000\t12.5\n6000\t7")
   expect tab.is_disabled("Undo") and is_in_sight(tab, "must be whole kilograms", 720.0)
 }
 
@@ -192,14 +175,14 @@ test "whatever the grid turns down, it gives its reason in sight each time" {
   tab.resize(1280, 720)
   for _ in 0..2 {
     tab.click(cell(1, column))
-    if block.is_empty() { tab.press("delete") } else { tab.paste(css("[role=grid]"), block) }
+    if block.is_empty() { tab.press("delete") } else { paste_block(tab, block) }
     expect tab.is_disabled("Undo") and is_in_sight(tab, reason, 720.0)
     expect not tab.has_text(css("main"), "Changed 1")
     tab.click("Dismiss")
   }
 
   tab.click(cell(1, 3))
-  tab.paste(css("[role=grid]"), "1")
+  paste_block(tab, "1")
   expect tab.has_text(css("main"), "Changed 1 cell") and tab.count(css(".toast")) == 0
 }
 
@@ -208,10 +191,10 @@ test "a paste whose ditto marks would run its rows together is turned down, in s
   tab = open_tab("/")
   tab.resize(1280, 720)
   tab.click(cell(1, 2))
-  tab.paste(css("[role=grid]"), block)
+  paste_block(tab, block)
   expect tab.is_disabled("Undo") and is_in_sight(tab, "over a line's end", 720.0)
 
-  tab.paste(css("[role=grid]"), block.replace("\"", "Bank"))
+  paste_block(tab, block.replace("\"", "Bank"))
   expect [1, 2, 3].flat_map(row => tab.texts(cell(row, 2))) == ["Deep", "Bank", "Bank"]
 }
 
@@ -226,7 +209,7 @@ test "each pasted line corrects its own trip, or else nothing is pasted and the 
     (after_ground, ending) = (["", "\t1"][rng.below(2)], ["\n", "\r\n", "\r"][rng.below(3)])
     tab.press("ctrl+home")
     tab.press("right")
-    tab.paste(css("[role=grid]"), grounds.map(it => it + after_ground).join(ending))
+    paste_block(tab, grounds.map(it => it + after_ground).join(ending))
     if tab.is_enabled("Undo") {
       expect saved_book(tab).trips.values().reversed()[..grounds.size].map(it => it.ground)
         == grounds
@@ -244,12 +227,12 @@ test "each pasted line corrects its own trip, or else nothing is pasted and the 
 test "a lone ditto mark is pasted as text, and two lines in an open cell are one entry" {
   tab = open_tab("/")
   tab.click(cell(1, 2))
-  tab.paste(css("[role=grid]"), "Deep\n\"")
+  paste_block(tab, "Deep\n\"")
   expect [1, 2].flat_map(row => tab.texts(cell(row, 2))) == ["Deep", `"`]
   expect tab.count(css(".toast")) == 0
 
   tab.double_click(cell(2, 4))
-  tab.paste(css(".trip-grid input"), "485\n640")
+  tab.paste(open_cell(), "485\n640")
   tab.press("enter")
   expect [2, 3].flat_map(row => tab.texts(cell(row, 4))) == ["485,640", "640"]
 }
@@ -262,7 +245,7 @@ test "a toast keeps to the top of the window while the import is open, clear of 
   tab = open_tab("/")
   tab.resize(1280, 900)
   tab.click(cell(1, 3))
-  tab.paste(css("[role=grid]"), "12.5")
+  paste_block(tab, "12.5")
   expect not is_toast_in_upper_half(tab, 900.0)
   tab.click("Import landings")
   expect is_toast_in_upper_half(tab, 900.0)

@@ -1,6 +1,7 @@
 import random
 import test_tabs { BrowserTab, css, open_tab }
 import ../fixture { early_book, open_book, saved_book }
+import ../landings/grid_steps { cell, open_cell }
 import ../rules/species { Species }
 import ../rules/terms { Terms }
 
@@ -103,10 +104,10 @@ test "a weight that's being typed doesn't bring back a species that another tab 
   match place {
     :new_trip => late.click("Log a trip")
     :old_trip => late.click("Open the trip of 31 Jan 2027")
-    :cell => late.double_click(css(".trip-grid tr[aria-rowindex='2'] > :nth-child(7)"))
+    :cell => late.double_click(cell(1, 7))
   }
 
-  late.type(if place == :cell { css(".trip-grid input") } else { "Plaice, gutted" }, "920")
+  late.type(if place == :cell { open_cell() } else { "Plaice, gutted" }, "920")
   other.click("Remove plaice")
   other.click("Remove")
   if place == :cell { late.press("enter") } else { late.click("Save trip") }
