@@ -1,8 +1,9 @@
 import json
-import test_tabs { BrowserTab, css, open_tab }
+import test_tabs { BrowserTab, open_tab }
 import ./fixture { open_book, saved_book }
 import ./landings/grid_steps { cod_whole, type_in_cell }
 import ./rules/helpers { trip, two_years }
+import ./steps { log_trip, restore_backup }
 
 with test_tabs
 
@@ -10,13 +11,6 @@ with test_tabs
 type Replacement = undo | new_book | backup
 
 type LateStep = delete_trip | save_form | save_cell
-
-fn log_trip(tab: BrowserTab, tusk: Int) {
-  tab.click("Landings")
-  tab.click("Log a trip")
-  tab.type("Tusk, whole", "{tusk}")
-  tab.click("Save trip")
-}
 
 fn replace_the_book(tab: BrowserTab, how: Replacement) {
   tab.click("Book")
@@ -29,9 +23,7 @@ fn replace_the_book(tab: BrowserTab, how: Replacement) {
     :backup => {
       var other = two_years()
       other.log(trip("2026-10-01", "Elsewhere", ling: 9))
-      tab.add_file("backup.json", "application/json", json.encode(other).bytes)
-      tab.type(css("input[type=file]"), "backup.json")
-      tab.click("Replace")
+      restore_backup(tab, json.encode(other).bytes)
     }
   }
 }
@@ -40,7 +32,7 @@ test "an edit whose trip has gone never lands on another trip" {
   set_time_limit(120s)
   (how, step) = (each(Replacement.all), each(LateStep.all))
   (late, other) = (open_book(book: two_years()), open_tab("/"))
-  log_trip(other, 77)
+  log_trip(other, [("Tusk, whole", "77")])
   if step == :save_cell {
     type_in_cell(late, 1, cod_whole, "2000")
   } else {
@@ -49,7 +41,8 @@ test "an edit whose trip has gone never lands on another trip" {
   }
 
   replace_the_book(other, how)
-  log_trip(other, 500)
+  other.click("Landings")
+  log_trip(other, [("Tusk, whole", "500")])
   before = saved_book(other)
   if step == :delete_trip { late.click("Delete trip") } else { late.press("enter") }
   expect saved_book(other) == before

@@ -1,9 +1,10 @@
-import test_tabs { BrowserTab, css, open_blank_tab, open_tab, wait }
+import test_tabs { BrowserTab, css, open_tab, wait }
 import ../fixture { open_book, saved_book, small_book }
 import ../rules/book { Book }
 import ../rules/helpers { trip }
 import ../rules/terms { YearTerms }
 import ../rules/weights { Kg }
+import ../steps { delete_trip, let_days_pass }
 
 with test_tabs
 
@@ -68,8 +69,7 @@ test "two tabs can't record the same leases twice" {
 test "a lease isn't recorded in the next year if that begins while the question is open" {
   var book = small_book()
   book.start_next_year()
-  _ = open_blank_tab()
-  wait(24h * 183)
+  let_days_pass(183)
   tab = open_book("/forecast", book)
   tab.click("Record these leases")
   wait(24h)
@@ -81,8 +81,7 @@ test "a picked ground that loses its last trip gives way to the usual mix" {
   tab = open_book("/forecast")
   tab.click(css(".scenarios button", text: "Deep"))
   tab.click("Landings")
-  tab.click("Open the trip of 10 Sep 2026")
-  tab.click("Delete trip")
+  delete_trip(tab, "10 Sep 2026")
   tab.click("Forecast")
   expect tab.texts(css(".scenarios [aria-pressed=true]")) == ["As usual"]
   expect headline(tab) == ["The cod lasts 9 more trips, and nothing stops you sooner"]

@@ -1,12 +1,13 @@
 // What the page says when a forecast has more trips than fit in the fishing year. A test's clock
 // starts on 1 March 2027.
 import random
-import test_tabs { BrowserTab, css, open_blank_tab, open_tab, wait }
+import test_tabs { BrowserTab, css, open_tab }
 import ../fixture { early_book, open_book }
 import ../rules/book { Book }
 import ../rules/helpers { day, trip }
 import ../rules/terms { Direction, Terms, YearTerms }
 import ../rules/weights { Kg }
+import ../steps { let_days_pass, plan_trips, set_limit }
 
 with test_tabs
 
@@ -24,23 +25,11 @@ fn deep_book(
   book
 }
 
-// The tab comes first, since its clock would count an earlier wait twice.
-fn let_days_pass(days: Int) {
-  _ = open_blank_tab()
-  wait(24h * days)
-}
-
 fn panel(tab: BrowserTab) -> List<Text> {
   tab.texts(css(".banner :is(h2, .advice, .time-left, .timing)"))
 }
 
 fn warning(tab: BrowserTab) -> List<Text> { tab.texts(css(".banner .time-left")) }
-
-fn plan_trips(tab: BrowserTab, count: Int) {
-  tab.click("My plan")
-  tab.type("Trips to Deep", "{count}")
-  tab.press("enter")
-}
 
 const no_time = "At your pace, there isn't time for the whole forecast."
 const year_is_over = "The fishing year is over. No more trips fit by 31 August."
@@ -80,11 +69,11 @@ test "a lease for more trips than fit comes with the lease for those that do" {
 
 test "a plan is warned of its first trip that doesn't fit" {
   tab = open_book("/forecast", deep_book())
-  plan_trips(tab, 7)
+  plan_trips(tab, "Deep", 7)
   expect warning(tab) == [
     "{no_time} Only 6 trips fit by 31 August, not 7. For just those, lease 600 kg of tusk (30,000 kr).",
   ]
-  plan_trips(tab, 6)
+  plan_trips(tab, "Deep", 6)
   expect warning(tab).is_empty()
 }
 
@@ -189,11 +178,9 @@ test "the lease for the trips that fit covers each of them, and not just the las
   expect warning(tab) == [
     "{no_time} Only 6 trips fit by 31 August, not 20. For just those, lease 200 kg of tusk (10,000 kr) in all.",
   ]
-  tab.click("Limits")
-  tab.type("Tusk: Leased in (kg)", "200")
-  tab.press("enter")
+  set_limit(tab, "Tusk: Leased in (kg)", "200")
   tab.click("Forecast")
-  plan_trips(tab, 6)
+  plan_trips(tab, "Deep", 6)
   expect panel(tab)[0] == "Nothing stops you for 6 more trips"
 }
 
@@ -296,7 +283,7 @@ fn expect_the_model(landings: [Int], today: Int, trips: Int, planned: Int, tusk:
   expect warning(tab) == expected
   expect_question(tab, model_lease(trips, room) is not none, expected)
 
-  plan_trips(tab, planned)
+  plan_trips(tab, "Deep", planned)
   for_plan = model_warning(landings, today, planned, room)
   expect warning(tab) == for_plan
   expect_question(tab, model_lease(planned, room) is not none, for_plan)

@@ -5,6 +5,7 @@ import ../rules/book { Book }
 import ../rules/helpers { small_year, trip }
 import ../rules/species { Species }
 import ../rules/terms { Direction, YearTerms }
+import ../steps { enter, plan_trips, set_limit }
 
 with test_tabs
 
@@ -22,17 +23,6 @@ fn for_those_that_fit(tab: BrowserTab) -> Text {
 }
 
 fn to_lease(tab: BrowserTab) -> List<Text> { tab.texts(css(".leases tbody td:last-child")) }
-
-fn enter(tab: BrowserTab, label: Str, text: Str) {
-  tab.type(label, text)
-  tab.press("enter")
-}
-
-fn set_limit(tab: BrowserTab, label: Str, text: Str) {
-  tab.click("Limits")
-  enter(tab, label, text)
-  tab.click("Forecast")
-}
 
 // Returns what's then under Leased in, for ling and tusk.
 fn record(tab: BrowserTab, asked: Str) -> List<Text> {
@@ -78,6 +68,7 @@ test "case 2: with no lot the advice is to the kilogram, and the balances are th
   tab = open_book("/", book_with_lot())
   with_lot = balances(tab)
   set_limit(tab, "Lease lot (kg)", each("", "0"))
+  tab.click("Forecast")
   expect advice(tab) == for_all_eight("500 kg of ling and 1,300 kg of tusk (230,000 kr)")
   expect for_those_that_fit(tab) == "200 kg of ling and 840 kg of tusk (124,000 kr)."
   expect to_lease(tab) == ["0", "500", "1,300"]
@@ -95,16 +86,16 @@ test "case 3: the lots are recorded as they're shown, on top of what's already l
   )
   tab = open_book("/forecast", book_with_lot())
   set_limit(tab, "Tusk: Leased in (kg)", typed)
+  tab.click("Forecast")
   expect advice(tab).ends_with("lease {asked}. {in_lots}")
   expect record(tab, asked) == ["500", total]
 }
 
 test "case 4: a plan is advised in lots, and one that needs no lease has none" {
   tab = open_book("/forecast", book_with_lot())
-  tab.click("My plan")
-  enter(tab, "Trips to Deep", "2")
+  plan_trips(tab, "Deep", 2)
   expect advice(tab) == "There's nothing to lease." and to_lease(tab) == ["0", "0", "0"]
-  enter(tab, "Trips to Deep", "4")
+  plan_trips(tab, "Deep", 4)
   expect advice(tab).ends_with("To make 4 more trips, lease 500 kg of tusk (50,000 kr). {in_lots}")
   expect to_lease(tab) == ["0", "0", "500 380 with no lot"]
   expect record(tab, "500 kg of tusk (50,000 kr)") == ["", "500"]
@@ -121,6 +112,7 @@ test "case 5: what's been landed is advised in lots, but the badge and Balances 
 test "case 6: the advice follows the lot that's typed" {
   tab = open_book("/forecast", book_with_lot())
   set_limit(tab, "Lease lot (kg)", "1.000")
+  tab.click("Forecast")
   expect advice(tab)
     == "{for_all_eight("1,000 kg of ling and 2,000 kg of tusk (400,000 kr)")} Leases are in whole lots of 1,000 kg."
 }

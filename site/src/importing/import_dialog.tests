@@ -5,6 +5,7 @@ import ../rules/book { Book }
 import ../rules/ledger
 import ../rules/species { Species }
 import ../rules/terms { Terms }
+import ../steps { log_trip }
 import ./cases { book_without_trips, faulty_sheet, first_book, first_sheet }
 import ./source_form { row_per_species, row_per_trip }
 
@@ -39,14 +40,6 @@ pub fn after_case_1(book: Book = first_book()) -> BrowserTab {
 }
 
 fn faults(tab: BrowserTab) -> List<Text> { tab.texts(css(".faults li")) }
-
-fn log_cod(tab: BrowserTab, date: Str, whole: Str) {
-  tab.click("Log a trip")
-  tab.type("Landed on", date)
-  tab.type(css("dialog [role=combobox]"), "Deep")
-  tab.type("Cod, whole", whole)
-  tab.click("Save trip")
-}
 
 test "case 1: a sheet is previewed, canceled, imported and undone" {
   tab = open_book(book: first_book())
@@ -113,7 +106,7 @@ test "case 2: a second import adds only what's new, and otherwise no step of Und
 test "case 6: the export is all already there, and fills an empty book" {
   set_time_limit(120s)
   tab = after_case_1()
-  log_cod(tab, "2027-01-31", "500")
+  log_trip(tab, [("Landed on", "2027-01-31"), ("Ground", "Deep"), ("Cod, whole", "500")])
   tab.click("Book")
   tab.click("Landings as CSV")
   export = tab.downloads()[0].text()
@@ -172,7 +165,7 @@ test "case 8: another tab's change starts the preview afresh" {
   (tab, other) = (open_book(book: first_book()), open_tab("/"))
   choose_file(tab, first_sheet.bytes)
   expect tab.count(css("dialog .alert")) == 0
-  log_cod(other, "2027-01-31", "900")
+  log_trip(other, [("Landed on", "2027-01-31"), ("Ground", "Deep"), ("Cod, whole", "900")])
   expect tab.texts(css("dialog .alert")) == [
     "The book changed while the preview was open. Nothing was imported, and the sheet has been read afresh.",
   ]

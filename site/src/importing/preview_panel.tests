@@ -2,6 +2,7 @@ import test_tabs { BrowserTab, css }
 import ../fixture { open_book, saved_book }
 import ../landings/grid_steps { correct_cell, landed, trip_rows }
 import ../rules/helpers { trip }
+import ../steps { delete_trip }
 import ./cases { first_book, first_sheet }
 import ./import_dialog { after_case_1, choose_file, counts, paste_rows, used }
 
@@ -71,8 +72,7 @@ test "case 4: a trip whose date was changed is to check, and one that was delete
   tab.click("Import")
   expect used(tab) == (2500, 400)
 
-  tab.click("Open the trip of 30 Jan 2027")
-  tab.click("Delete trip")
+  delete_trip(tab, "30 Jan 2027")
   choose_file(tab, first_sheet.bytes)
   expect counts(tab) == "0 1 2"
 }

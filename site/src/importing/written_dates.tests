@@ -1,10 +1,11 @@
-import test_tabs { css, open_blank_tab, wait }
+import test_tabs { css }
 import ../fixture { open_book, saved_book }
 import ../landings/grid_steps { cell, landed, paste_block }
 import ../rules/book { Book }
 import ../rules/helpers { day, trip }
 import ../rules/terms { YearTerms }
 import ../rules/trips { fishing_year }
+import ../steps { let_days_pass }
 
 expect meanings("6.1.27", day("2027-03-01")) == [day("2027-01-06")]
 expect meanings("6.12", day("2027-03-01")) == [day("2027-12-06"), day("2026-12-06")]
@@ -26,9 +27,7 @@ test "each spelling gives the date that the grid saves, or neither takes it" wit
   for _ in 0..30 { book.start_next_year() }
   book.log(trip("2027-02-02", cod: 1))
 
-  // A tab comes first, since its clock would count an earlier wait twice.
-  _ = open_blank_tab()
-  wait(24h * days_on)
+  let_days_pass(days_on)
   today = day("2027-03-01").plus_days(days_on) else panic("that's a date")
   tab = open_book(book: book)
   tab.click("Log a trip")

@@ -1,13 +1,9 @@
-import test_tabs { BrowserTab, css, open_tab }
+import test_tabs { open_tab }
 import ../fixture { early_book, open_book, saved_book }
 import ../rules/helpers { trip }
+import ../steps { choose_backup, restore_backup }
 
 with test_tabs
-
-fn choose_file(tab: BrowserTab, contents: [u8]) {
-  tab.add_file("backup.json", "application/json", contents)
-  tab.type(css("input[type=file]"), "backup.json")
-}
 
 test "a backup moves the book to another browser" {
   tab = open_book("/book")
@@ -16,12 +12,11 @@ test "a backup moves the book to another browser" {
   expect backup.name == "landing-grid-2027-03-01.json"
 
   phone = open_tab("/book", browser: "phone")
-  choose_file(phone, backup.body)
+  choose_backup(phone, backup.body)
   expect phone.is_visible("The backup has 3 trips, and your book has 40.")
   phone.click("Cancel")
   expect phone.value("Name") == "Sæborg SH 88" and phone.is_visible("Start my own book")
-  choose_file(phone, backup.body)
-  phone.click("Replace")
+  restore_backup(phone, backup.body)
   (moved, original) = (saved_book(phone), saved_book(tab))
   expect (moved.boat, moved.first_year) == (original.boat, original.first_year)
   expect moved.years == original.years
@@ -39,7 +34,7 @@ test "a file that isn't a sound book changes nothing" {
     sound.replace("756", "-756"),
     sound.replace("2026-09-10", "2036-09-10"),
   ] {
-    choose_file(tab, damaged.bytes)
+    choose_backup(tab, damaged.bytes)
     expect tab.is_visible("That file isn't a Landing Grid backup, or it's damaged.")
     tab.click("Dismiss")
   }

@@ -2,6 +2,7 @@ import test_tabs { css, open_tab }
 import ../example { starting_terms }
 import ../fixture { early_book, open_book, overfished_book, saved_book }
 import ../rules/book { Book }
+import ../steps { enter, log_trip }
 
 with test_tabs
 
@@ -18,9 +19,7 @@ test "a skipper leaves the example, enters his quota and logs his first trip" {
   expect not tab.is_visible("Enter it under Limits.")
   expect tab.texts(css("h1")) == ["Von"]
   expect tab.is_visible("Nothing has been landed in 2026/27. Log a trip to begin.")
-  tab.click("Log a trip")
-  tab.type("Cod, gutted", "840")
-  tab.click("Save trip")
+  log_trip(tab, [("Cod, gutted", "840")])
   tab.reload()
   expect tab.texts(css(".gauge .used"))[0] == "1,000 used of 5,000 kg"
   expect tab.texts(css(".banner h2"))
@@ -66,16 +65,13 @@ test "a saved book that can't be read is reported, and isn't erased" {
   tab.store(:unsent, "landing-grid", "torn")
   tab.visit("/book")
   expect tab.has_text(css(".alert.danger"), "can't be read")
-  tab.type("Name", "Von")
-  tab.press("enter")
+  enter(tab, "Name", "Von")
   expect tab.stored(:unsent, "landing-grid.unread") == "torn"
 }
 
 test "a new book warns of trips that were logged in the made-up boat's" {
   tab = open_tab("/")
-  tab.click("Log a trip")
-  tab.type("Cod, whole", "77")
-  tab.click("Save trip")
+  log_trip(tab, [("Cod, whole", "77")])
   tab.click("Start my own book")
   expect tab.is_visible(css("dialog .warning"))
 }
@@ -89,8 +85,7 @@ test "a new book warns just when something has been entered, of whatever kind" {
   expect not tab.is_visible(css("dialog .warning"))
   tab.click("Cancel")
   tab.click(screen)
-  tab.type(field, "7")
-  tab.press("enter")
+  enter(tab, field, "7")
   tab.reload()
   tab.click("Start my own book")
   expect tab.is_visible(css("dialog .warning"))

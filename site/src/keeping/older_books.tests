@@ -1,6 +1,7 @@
 // Books and backups that earlier versions of the page wrote.
 import test_tabs { BrowserTab, css, open_tab }
 import ../fixture { book_with_lot, open_book, saved_book }
+import ../steps { enter, restore_backup }
 
 with test_tabs
 
@@ -30,16 +31,13 @@ test "a book that the first version saved has the same balances, before and afte
   tab.store(:unsent, "landing-grid", `{"is_example":false,"book":` + first_version + "}")
   expect_its_balances(tab)
   tab.click("Book")
-  tab.type("Name", "Dröfn")
-  tab.press("enter")
+  enter(tab, "Name", "Dröfn")
   expect_its_balances(tab)
 }
 
 test "a backup that the first version wrote has the same balances" {
   tab = open_tab("/book")
-  tab.add_file("backup.json", "application/json", first_version.bytes)
-  tab.type(css("input[type=file]"), "backup.json")
-  tab.click("Replace")
+  restore_backup(tab, first_version.bytes)
   expect_its_balances(tab)
 }
 
@@ -53,9 +51,7 @@ test "a book or a backup from before lease lots opens with none" {
   older = each(first_version, before_lots)
   tab = open_book("/book", book_with_lot())
   if each(true, false) {
-    tab.add_file("backup.json", "application/json", older.bytes)
-    tab.type(css("input[type=file]"), "backup.json")
-    tab.click("Replace")
+    restore_backup(tab, older.bytes)
   } else {
     tab.store(:unsent, "landing-grid", `{"is_example":false,"book":` + older + "}")
   }

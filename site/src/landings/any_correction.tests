@@ -8,6 +8,7 @@ import ../rules/helpers { day }
 import ../rules/species { Species }
 import ../rules/trips { Trip, fishing_year }
 import ../rules/weights { Kg }
+import ../steps { delete_trip }
 import ./grid_steps {
   cell, cod_gutted, ground, hold_click, is_in_sight, landed, open_cell, paste_block, pencil, swipe,
   type_keys,
@@ -129,8 +130,7 @@ fn lose_picked_trip(tab: BrowserTab, loss: Loss) {
     }
     :form | :other_tab => {
       deleter = if loss == :form { tab } else { open_tab("/") }
-      deleter.click("Open the trip of 6 Jan 2027")
-      deleter.click("Delete trip")
+      delete_trip(deleter, "6 Jan 2027")
     }
   }
 }
@@ -197,7 +197,6 @@ test "a correction whose trip is deleted in another tab is turned down in sight"
   (tab, other) = (open_book(book: example_book()), open_tab("/"))
   tab.click(cell(1, cod_gutted))
   type_keys(tab, "4000")
-  other.click("Open the trip of 6 Jan 2027")
-  other.click("Delete trip")
+  delete_trip(other, "6 Jan 2027")
   expect is_in_sight(tab, "“4000” wasn't kept. Its cell is no longer in the grid.", 800.0)
 }

@@ -1,10 +1,11 @@
 // No trip is given a date after today, which in a test is 1 March 2027.
 import json
-import test_tabs { BrowserTab, css, open_blank_tab, wait }
+import test_tabs { BrowserTab, css, wait }
 import time
 import ../fixture { early_book, open_book, saved_book }
 import ../rules/helpers { trip }
 import ../rules/species { Species }
+import ../steps { correct_trip, delete_trip, let_time_pass, log_trip, restore_backup }
 import ./grid_steps { cell, correct_cell, landed, paste_block }
 
 with test_tabs
@@ -30,10 +31,7 @@ test "a cell, the form and a paste turn down a date after today" {
     expect_toast(tab, date)
   }
 
-  tab.click("Log a trip")
-  tab.type("Landed on", "2027-03-02")
-  tab.type("Cod, whole", "1000")
-  tab.click("Save trip")
+  log_trip(tab, [("Landed on", "2027-03-02"), ("Cod, whole", "1000")])
   expect tab.is_visible(reason("2 Mar 2027"))
   tab.click("Cancel")
 
@@ -55,9 +53,7 @@ test "a backup's future trip counts and is warned of, until it's corrected" {
   set_time_limit(120s)
   tab = open_book("/book")
   backup = json.encode(early_book(["2027-01-01", "2027-08-02"]))
-  tab.add_file("backup.json", "application/json", backup.bytes)
-  tab.type(css("input[type=file]"), "backup.json")
-  tab.click("Replace")
+  restore_backup(tab, backup.bytes)
   tab.visit("/")
   expect tab.texts(css(".gauge .used"))[0] == "2,000 used of 25,300 kg"
   expect warning(tab) == [
@@ -67,9 +63,7 @@ test "a backup's future trip counts and is warned of, until it's corrected" {
   if each("grid", "form") == "grid" {
     correct_cell(tab, 1, tusk_whole, "250")
   } else {
-    tab.click("Open the trip of 2 Aug 2027")
-    tab.type("Tusk, whole", "250")
-    tab.click("Save trip")
+    correct_trip(tab, "2 Aug 2027", [("Tusk, whole", "250")])
   }
 
   correct_cell(tab, 1, landed, "3.8.2027")
@@ -93,8 +87,7 @@ test "the warning has just the shown year's future trips, and each can be delete
   expect warning(tab).is_empty()
   tab.type("Fishing year", "2027/28")
   expect warning(tab)[0].starts_with("A trip is dated 5 Oct 2027")
-  tab.click("Open the trip of 5 Oct 2027")
-  tab.click("Delete trip")
+  delete_trip(tab, "5 Oct 2027")
   expect warning(tab).is_empty()
   tab.click("Undo")
   expect saved_book(tab) == book
@@ -124,16 +117,13 @@ test "the form's reason is in sight, even if the form is taller than the window"
 
 // The page is opened half a minute before midnight, and looks at the clock only once a minute.
 test "a trip can be dated today from the first seconds of the day" {
-  _ = open_blank_tab()
-  wait((time.parse("2027-03-01T23:59:30Z") else panic("that's a time")) - Clock.now())
+  let_time_pass((time.parse("2027-03-01T23:59:30Z") else panic("that's a time")) - Clock.now())
   tab = open_book("/", early_book())
   wait(40s)
   if each("grid", "form") == "grid" {
     correct_cell(tab, 1, landed, "2.3.2027")
   } else {
-    tab.click("Open the trip of 31 Jan 2027")
-    tab.type("Landed on", "2027-03-02")
-    tab.click("Save trip")
+    correct_trip(tab, "31 Jan 2027", [("Landed on", "2027-03-02")])
   }
 
   expect saved_book(tab) == early_book(["2027-01-01", "2027-03-02"]) and warning(tab).is_empty()

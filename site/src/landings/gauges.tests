@@ -1,5 +1,6 @@
 import test_tabs { css }
 import ../fixture { open_book, overfished_book }
+import ../steps { correct_trip }
 
 with test_tabs
 
@@ -25,9 +26,7 @@ test "an overrun shows how it's covered, and what isn't" {
 test "correcting last year's trip changes this year's allowance" {
   tab = open_book()
   tab.type("Fishing year", "2025/26")
-  tab.click("Open the trip of 1 Mar 2026")
-  tab.type("Cod, whole", "10200")
-  tab.click("Save trip")
+  correct_trip(tab, "1 Mar 2026", [("Cod, whole", "10200")])
   tab.type("Fishing year", "2026/27")
   expect tab.texts(css(".gauge .used"))[0] == "2,000 used of 9,800 kg"
 }

@@ -1,6 +1,7 @@
-import test_tabs { BrowserTab, css, open_blank_tab, open_tab, role, wait }
+import test_tabs { css, open_tab, role, wait }
 import ../fixture { open_book, saved_book, small_book }
 import ../rules/terms { Terms }
+import ../steps { delete_trip, let_days_pass, log_trip }
 import ./grid_steps { totals, trip_rows }
 
 with test_tabs
@@ -38,10 +39,7 @@ test "a trip needs a weight and one of the book's years, and keeps what was type
 
 test "a weight that can't be read stops the form, and Cancel forgets it" {
   tab = open_book()
-  tab.click("Log a trip")
-  tab.type("Cod, whole", "100")
-  tab.type("Ling, whole", "5o")
-  tab.click("Save trip")
+  log_trip(tab, [("Cod, whole", "100"), ("Ling, whole", "5o")])
   expect tab.is_visible(css("dialog"))
   tab.click("Cancel")
   tab.click("Log a trip")
@@ -63,8 +61,7 @@ test "a trip is corrected, deleted and brought back" {
   tab.type("Tusk, whole", "")
   tab.click("Save trip")
   expect totals(tab) == ["1,120", "1,100"]
-  tab.click("Open the trip of 20 Sep 2026")
-  tab.click("Delete trip")
+  delete_trip(tab, "20 Sep 2026")
   expect totals(tab) == ["1,100"]
   tab.click("Undo")
   expect totals(tab) == ["1,120", "1,100"]
@@ -110,31 +107,21 @@ test "saving the form doesn't undo another tab's correction of the same trip" {
   expect totals(second) == ["2,121", "1,400"]
 }
 
-fn log_trip(tab: BrowserTab, date: Str, tusk: Int) {
-  tab.click("Log a trip")
-  tab.type("Landed on", date)
-  tab.type("Tusk, whole", "{tusk}")
-  tab.click("Save trip")
-}
-
 test "deleting a trip that another tab has undone doesn't delete the next one" {
   (first, second) = (open_book(), open_tab("/"))
-  log_trip(second, "2027-02-01", 77)
+  log_trip(second, [("Landed on", "2027-02-01"), ("Tusk, whole", "77")])
   first.click("Open the trip of 1 Feb 2027")
   second.click("Undo")
-  log_trip(second, "2027-02-09", 500)
+  log_trip(second, [("Landed on", "2027-02-09"), ("Tusk, whole", "500")])
   first.click("Delete trip")
   expect totals(second) == ["500", "1,120", "1,400"]
 }
 
-// A test's clock starts on 1 March, which is 186 days before 3 September.
+// 3 September is 186 days after 1 March.
 test "a trip that's logged on 3 September isn't slipped into the old year" {
-  _ = open_blank_tab()
-  wait(24h * 186)
+  let_days_pass(186)
   tab = open_book()
-  tab.click("Log a trip")
-  tab.type("Cod, whole", "5000")
-  tab.click("Save trip")
+  log_trip(tab, [("Cod, whole", "5000")])
   expect saved_book(tab) == small_book() and tab.is_visible(css("dialog"))
 }
 
@@ -148,8 +135,7 @@ test "the form opens on today's date or on none, whichever year is shown" {
     (184, "2027-09-01", "2027/28"),
     (186, "2027-09-03", "2027/28"),
   )
-  _ = open_blank_tab()
-  wait(24h * days)
+  let_days_pass(days)
   tab = open_book(book: book)
   for year in ["2025/26", "2026/27", "2027/28"] {
     tab.type("Fishing year", year)

@@ -2,17 +2,12 @@
 import test_tabs { BrowserTab, css, open_tab }
 import ../fixture { early_book, open_book }
 import ../rules/terms { Terms }
+import ../steps { correct_trip, restore_backup, set_limit }
 
 with test_tabs
 
 const cod = "Cod: From last year (kg)"
 const tusk = "Tusk: From last year (kg)"
-
-fn enter(tab: BrowserTab, label: Str, text: Str) {
-  tab.click("Limits")
-  tab.type(label, text)
-  tab.press("enter")
-}
 
 fn on_screen(tab: BrowserTab, screen: Str, selector: Str) -> List<Text> {
   tab.click(screen)
@@ -54,7 +49,7 @@ test "a typed 0 replaces carry-over that the boat never had, and lasts a reload 
   expect on_screen(tab, "Balances", ".statement tr")[2] == "From last year 3,300 150"
   last_year = last_years_statement(tab)
 
-  for field in [cod, tusk] { enter(tab, field, "0") }
+  for field in [cod, tusk] { set_limit(tab, field, "0") }
   expect_nothing_carried_over(tab)
   expect last_years_statement(tab) == last_year
   tab.reload()
@@ -63,9 +58,7 @@ test "a typed 0 replaces carry-over that the boat never had, and lasts a reload 
   tab.click("Book")
   tab.click("Save a backup")
   phone = open_tab("/book", browser: "phone")
-  phone.add_file("backup.json", "application/json", tab.downloads()[0].body)
-  phone.type(css("input[type=file]"), "backup.json")
-  phone.click("Replace")
+  restore_backup(phone, tab.downloads()[0].body)
   expect_nothing_carried_over(phone)
   expect last_years_statement(phone) == last_year
 }
@@ -73,20 +66,17 @@ test "a typed 0 replaces carry-over that the boat never had, and lasts a reload 
 test "correcting last year moves only the worked-out figure, which clearing brings back" {
   set_time_limit(120s)
   tab = open_book("/", early_book())
-  for field in [cod, tusk] { enter(tab, field, "0") }
+  for field in [cod, tusk] { set_limit(tab, field, "0") }
   balances = on_screen(tab, "Balances", ".statement td > span")
   tab.click("Landings")
   tab.type("Fishing year", "2025/26")
-  tab.click("Open the trip of 1 Mar 2026")
-  tab.type("Cod, whole", "21500")
-  tab.type("Tusk, whole", "960")
-  tab.click("Save trip")
+  correct_trip(tab, "1 Mar 2026", [("Cod, whole", "21500"), ("Tusk, whole", "960")])
   tab.type("Fishing year", "2026/27")
   expect on_screen(tab, "Balances", ".statement td > span") == balances and balances.size >= 30
   expect on_screen(tab, "Limits", ".worked-out")
     == ["Typed. Worked out: 500", "Typed. Worked out: 40"]
 
-  enter(tab, tusk, "")
+  set_limit(tab, tusk, "")
   expect tab.texts(css(".worked-out")) == ["Typed. Worked out: 500", "Worked out: 40"]
   expect allowances(tab) == ["22,000 kg", "1,040 kg"]
   expect tab.has_text(css(".banner .advice"), "20 more trips, lease 3,360 kg of tusk")
@@ -98,8 +88,8 @@ test "correcting last year moves only the worked-out figure, which clearing brin
 
 test "a typed debt goes past the cap on borrowing, and the next year follows with nothing typed" {
   tab = open_book("/", early_book())
-  enter(tab, tusk, "-500")
-  enter(tab, tusk, "4.2")
+  set_limit(tab, tusk, "-500")
+  set_limit(tab, tusk, "4.2")
   expect tab.has_text(css(".toast"), "{tusk} takes whole kilograms") and tab.value(tusk) == "-500"
   expect allowances(tab) == ["25,300 kg", "500 kg"]
   expect tab.texts(css(".banner h2")) == ["Tusk runs out on the next trip"]

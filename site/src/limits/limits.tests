@@ -3,14 +3,10 @@ import test_tabs { BrowserTab, css }
 import ../fixture { open_book, overfished_book, saved_book }
 import ../rules/book { Book }
 import ../rules/terms { Terms }
+import ../steps { correct_trip, enter, set_limit }
 import ./terms_tables { Entry }
 
 with test_tabs
-
-fn enter(tab: BrowserTab, label: Str, text: Str) {
-  tab.type(label, text)
-  tab.press("enter")
-}
 
 fn on_landings(tab: BrowserTab, selector: Str) -> List<Text> {
   tab.click("Landings")
@@ -101,9 +97,7 @@ test "a species can be added, and removed until some of it is landed" {
   expect on_landings(tab, ".gauge .species-name") == ["Cod", "Haddock", "Ling", "Tusk"]
   tab.click("Undo")
   tab.click("Landings")
-  tab.click("Open the trip of 20 Sep 2026")
-  tab.type("Wolffish, gutted", "90")
-  tab.click("Save trip")
+  correct_trip(tab, "20 Sep 2026", [("Wolffish, gutted", "90")])
   expect tab.texts(css(".gauge .left"))[4] == "100 kg over"
   tab.click("Limits")
   expect not tab.is_visible("Remove wolffish")
@@ -146,19 +140,13 @@ test "a comma is a decimal mark, in any language" {
   expect saved_book(tab).terms(2025).swap_in_cap == 1.5
 
   tab.click("Landings")
-  tab.click("Open the trip of 1 Mar 2026")
-  tab.type("Cod, gutted", "850")
-  tab.click("Save trip")
-  tab.click("Limits")
-  enter(tab, "Cod: Gutting factor", "0,85")
+  correct_trip(tab, "1 Mar 2026", [("Cod, gutted", "850")])
+  set_limit(tab, "Cod: Gutting factor", "0,85")
   expect on_landings(tab, ".trip-grid small") == ["÷ 0.85 = 1,000"]
 
   tab.click("Landings")
-  tab.click("Open the trip of 1 Mar 2026")
-  tab.type("Cod, gutted", "1000")
-  tab.click("Save trip")
-  tab.click("Limits")
-  enter(tab, "Cod: Gutting factor", "1,190")
+  correct_trip(tab, "1 Mar 2026", [("Cod, gutted", "1000")])
+  set_limit(tab, "Cod: Gutting factor", "1,190")
   expect on_landings(tab, ".trip-grid small") == ["× 1.19 = 1,190"]
   expect tab.value("Cod: Gutting factor") == "1.190"
 }

@@ -4,6 +4,7 @@ import ../fixture { early_book, open_book, saved_book }
 import ../landings/grid_steps { cell, open_cell }
 import ../rules/species { Species }
 import ../rules/terms { Terms }
+import ../steps { enter, log_trip }
 
 with test_tabs
 
@@ -56,9 +57,7 @@ test "Greenland halibut is added only with a factor and a cod equivalent of its 
 
   submit(tab, "0,92", "2,35")
   tab.click("Landings")
-  tab.click("Log a trip")
-  tab.type("Greenland halibut, gutted", "920")
-  tab.click("Save trip")
+  log_trip(tab, [("Greenland halibut, gutted", "920")])
   expect tab.texts(css(".gauge .used"))[2] == "1,000 used of 0 kg"
 }
 
@@ -121,8 +120,7 @@ test "a species that two tabs add keeps its quota, and has the later one's figur
   (late, other) = (open_book("/limits", early_book()), open_tab("/limits"))
   for tab in [late, other] { begin_adding(tab, "Plaice") }
   submit(other, "0.9", "1.1")
-  other.type("Plaice: Quota (kg)", "700")
-  other.press("enter")
+  enter(other, "Plaice: Quota (kg)", "700")
   submit(late, "0.92", "1.2")
   expect saved_book(other).terms(2026).of(:plaice) == Terms { quota: 700, factor: 0.92, rate: 1.2 }
 }
