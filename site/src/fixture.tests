@@ -1,4 +1,4 @@
-// A small book for the page's tests, whose figures can be worked out by hand.
+// The books that the page's tests start from, and how a test opens one and reads it back.
 import json { Json }
 import test_tabs { BrowserTab, open_blank_tab }
 import ./rules/book { Book }
@@ -6,9 +6,10 @@ import ./rules/helpers { trip }
 import ./rules/species { Species }
 import ./rules/terms { Lot, Terms, YearTerms }
 import ./rules/trips { Trip, first_day }
-import ./rules/weights { Landed }
+import ./rules/weights { Kg, Landed }
 
-// The quota is worth 12,600 kg of cod, so 126 kg of that may be swapped into one species.
+// Its figures can be worked out by hand. The quota is worth 12,600 kg of cod, so 126 kg of that may
+// be swapped into one species.
 //
 //                        Cod   Haddock    Ling   Tusk
 //   Quota             10,000     2,000   1,000  1,000
@@ -65,18 +66,32 @@ pub fn overfished_book() -> Book {
   book
 }
 
-// A book that was started a year early, with one old trip to teach the forecast. That leaves 3,300
-// kg of cod and 150 kg of tusk to carry over. Nothing is swapped, and no tusk is borrowed.
-pub fn early_book(dates: [Text] = ["2027-01-01", "2027-01-31"]) -> Book {
+const deep_dates: List<Text> = ["2027-01-01", "2027-01-31"]
+
+// Nothing is swapped, and no tusk is borrowed. `cod` and `tusk` are the quotas, and the trip on
+// each of the `dates` lands 1,000 kg of cod and 200 kg of tusk.
+pub fn deep_book(
+  dates: [Text] = deep_dates,
+  cod: Kg = 22_000,
+  tusk: Kg = 1000,
+  is_early: Bool = false,
+) -> Book {
   var year = YearTerms { total_swap_cap: 0 }
-  year.set(:cod, Terms { quota: 22_000 })
-  year.set(:tusk, Terms { quota: 1000, price: 50, borrow_cap: 0 })
-  var book = Book("Djúpey", 2025, year)
-  book.start_next_year()
-  book.log(trip("2026-03-01", "Deep", cod: 1000, tusk: 50))
+  year.set(:cod, Terms { quota: cod })
+  year.set(:tusk, Terms { quota: tusk, price: 50, borrow_cap: 0 })
+  var book = Book("Djúpey", if is_early { 2025 } else { 2026 }, year)
+  if is_early {
+    book.start_next_year()
+    book.log(trip("2026-03-01", "Deep", cod: 1000, tusk: 50))
+  }
+
   for date in dates { book.log(trip(date, "Deep", cod: 1000, tusk: 200)) }
   book
 }
+
+// The deep book, started a year early with one old trip to teach the forecast. That leaves 3,300 kg
+// of cod and 150 kg of tusk to carry over.
+pub fn early_book(dates: [Text] = deep_dates) -> Book { deep_book(dates, is_early: true) }
 
 // The boat whose broker leases in lots. Nothing is swapped or borrowed, and the cod has room for 8
 // more trips, of which 6 fit. The 8 would leave ling 500 kg short, and tusk 1,300 kg.

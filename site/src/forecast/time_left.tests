@@ -2,7 +2,7 @@
 // starts on 1 March 2027.
 import random
 import test_tabs { BrowserTab, css, open_tab }
-import ../fixture { early_book, open_book }
+import ../fixture { deep_book, early_book, open_book }
 import ../rules/book { Book }
 import ../rules/helpers { day, trip }
 import ../rules/terms { Direction, Terms, YearTerms }
@@ -10,20 +10,6 @@ import ../rules/weights { Kg }
 import ../steps { let_days_pass, plan_trips, set_limit }
 
 with test_tabs
-
-// Nothing is swapped and no tusk is borrowed. Each trip lands 1,000 kg of cod and 200 kg of tusk.
-fn deep_book(
-  dates: [Text] = ["2027-01-01", "2027-01-31"],
-  cod: Kg = 22_000,
-  tusk: Kg = 1000,
-) -> Book {
-  var year = YearTerms { total_swap_cap: 0 }
-  year.set(:cod, Terms { quota: cod })
-  year.set(:tusk, Terms { quota: tusk, price: 50, borrow_cap: 0 })
-  var book = Book("Djúpey", 2026, year)
-  for date in dates { book.log(trip(date, "Deep", cod: 1000, tusk: 200)) }
-  book
-}
 
 fn panel(tab: BrowserTab) -> List<Text> {
   tab.texts(css(".banner :is(h2, .advice, .time-left, .timing)"))

@@ -3,7 +3,7 @@ import test_tabs { BrowserTab, css, open_tab }
 import ../example { example_book }
 import ../fixture { saved_book }
 import ../rules/helpers { trip }
-import ./import_dialog { choose_file, counts, used }
+import ./import_steps { choose_file, counts, faults, used }
 
 with test_tabs
 
@@ -14,7 +14,7 @@ fn preview(rows: Str, separator: Str = ",") -> BrowserTab {
 }
 
 fn expect_unclosed(tab: BrowserTab, lines: [Int]) {
-  expect tab.texts(css(".faults li"))
+  expect faults(tab)
     == lines.map(line => "Line {line}: It can't be read, since a quote isn't closed.")
   expect tab.has_text(css("dialog"), "Nothing can be imported")
 }
@@ -55,7 +55,7 @@ test "a note can still have two lines, a comma or a stray quote" {
 test "text after a closing quote is a fault in a cell of two lines, but not in a cell of one" {
   sound = `9.1.2027,Bank,4000,"calm" later`
   tab = preview("7.1.2027,Deep,1000,\"wind\nthen calm\" later\n{sound}")
-  expect tab.texts(css(".faults li")) == [
+  expect faults(tab) == [
     "Line 2: It can't be read, since there's text after a cell's closing quote.",
     "Line 3: It has 1 cell, but the headings have 4.",
   ]

@@ -1,45 +1,15 @@
-import test_tabs { BrowserTab, css, open_tab }
+import test_tabs { css, open_tab }
 import ../fixture { open_book, saved_book }
 import ../landings/grid_steps { cell, landed, paste_block }
-import ../rules/book { Book }
 import ../rules/ledger
 import ../rules/species { Species }
 import ../rules/terms { Terms }
 import ../steps { log_trip }
-import ./cases { book_without_trips, faulty_sheet, first_book, first_sheet }
+import ./import_steps { after_first_import, choose_file, counts, faults, paste_rows, used }
+import ./samples { book_without_trips, faulty_sheet, first_book, first_sheet }
 import ./source_form { row_per_species, row_per_trip }
 
 with test_tabs
-
-pub fn choose_file(tab: BrowserTab, contents: [u8]) {
-  tab.click("Import landings")
-  tab.add_file("trips.csv", "text/csv", contents)
-  tab.type(css("dialog input[type=file]"), "trips.csv")
-}
-
-pub fn paste_rows(tab: BrowserTab, rows: Str) {
-  tab.click("Import landings")
-  tab.type(css("dialog textarea"), rows)
-  tab.click("Preview")
-}
-
-// To check, New and Already there.
-pub fn counts(tab: BrowserTab) -> Text { tab.texts(css(".kinds dd")).join(" ") }
-
-// The cod and tusk that a year of the saved book has used.
-pub fn used(tab: BrowserTab, year: Int = 2026) -> (Int, Int) {
-  settled = ledger.settle_all(saved_book(tab))[year - 2025]
-  (settled.of(:cod).used, settled.of(:tusk).used)
-}
-
-pub fn after_case_1(book: Book = first_book()) -> BrowserTab {
-  tab = open_book(book: book)
-  choose_file(tab, first_sheet.bytes)
-  tab.click("Import")
-  tab
-}
-
-fn faults(tab: BrowserTab) -> List<Text> { tab.texts(css(".faults li")) }
 
 test "case 1: a sheet is previewed, canceled, imported and undone" {
   tab = open_book(book: first_book())
@@ -61,7 +31,7 @@ test "case 1: a sheet is previewed, canceled, imported and undone" {
 
 test "case 1: Latin-1 and pasted tabs give the same book" {
   set_time_limit(120s)
-  tab = after_case_1()
+  tab = after_first_import()
   expected = saved_book(tab)
   tab.close()
 
@@ -82,11 +52,11 @@ test "case 1: a typed From last year stays" {
   var book = first_book(), year = copy first_book().terms(2026)
   year.set(:tusk, Terms { ..year.of(:tusk), opening: 0 })
   book.set_terms(2026, year)
-  expect after_case_1(book).texts(css(".gauge .used"))[1] == "400 used of 1,000 kg"
+  expect after_first_import(book).texts(css(".gauge .used"))[1] == "400 used of 1,000 kg"
 }
 
 test "case 2: a second import adds only what's new, and otherwise no step of Undo" {
-  tab = after_case_1()
+  tab = after_first_import()
   once = saved_book(tab)
   choose_file(tab, first_sheet.bytes)
   expect counts(tab) == "0 0 3"
@@ -105,7 +75,7 @@ test "case 2: a second import adds only what's new, and otherwise no step of Und
 
 test "case 6: the export is all already there, and fills an empty book" {
   set_time_limit(120s)
-  tab = after_case_1()
+  tab = after_first_import()
   log_trip(tab, [("Landed on", "2027-01-31"), ("Ground", "Deep"), ("Cod, whole", "500")])
   tab.click("Book")
   tab.click("Landings as CSV")

@@ -6,7 +6,7 @@ import ../rules/helpers { trip }
 import ../rules/species { Species }
 import ../rules/terms { YearTerms }
 import ../rules/trips { first_day }
-import ./import_dialog { choose_file, counts }
+import ./import_steps { choose_file, counts }
 
 with test_tabs
 

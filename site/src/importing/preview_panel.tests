@@ -3,8 +3,8 @@ import ../fixture { open_book, saved_book }
 import ../landings/grid_steps { correct_cell, landed, trip_rows }
 import ../rules/helpers { trip }
 import ../steps { delete_trip }
-import ./cases { first_book, first_sheet }
-import ./import_dialog { after_case_1, choose_file, counts, paste_rows, used }
+import ./import_steps { after_first_import, choose_file, counts, paste_rows, used }
+import ./samples { first_book, first_sheet }
 
 with test_tabs
 
@@ -34,7 +34,7 @@ const corrected =
   "Landed,Ground,Cod gutted,Cod whole,Tusk gutted,Tusk whole\n31.1.2027,,840,500,90,130"
 
 test "case 3: a changed weight is to check, and changes nothing if it's left alone" {
-  tab = after_case_1()
+  tab = after_first_import()
   before = saved_book(tab)
   paste_rows(tab, corrected)
   expect counts(tab) == "1 0 0" and tab.is_checked("Skip line 2")
@@ -52,7 +52,7 @@ test "case 3: Replace corrects the trip and Add logs another, and then it's alre
     ("Add line 2", "Cod 0 +1,500|Tusk 0 +230", "Deep|Deep|", (4000, 630)),
   )
 
-  tab = after_case_1()
+  tab = after_first_import()
   paste_rows(tab, corrected)
   tab.click(choice)
   expect changes(tab)[1..].join("|") == change and not tab.is_checked("Skip line 2")
@@ -63,7 +63,7 @@ test "case 3: Replace corrects the trip and Add logs another, and then it's alre
 }
 
 test "case 4: a trip whose date was changed is to check, and one that was deleted is new" {
-  tab = after_case_1()
+  tab = after_first_import()
   correct_cell(tab, 1, landed, "30.1.2027")
   choose_file(tab, first_sheet.bytes)
   expect counts(tab) == "1 0 2"
@@ -110,7 +110,7 @@ test "two lines can't replace one trip, and a replaced trip can move to another 
 }
 
 test "choices are dropped when the book changes" {
-  (tab, other) = (after_case_1(), test_tabs.open_tab("/book"))
+  (tab, other) = (after_first_import(), test_tabs.open_tab("/book"))
   paste_rows(tab, corrected)
   tab.click("Add line 2")
   other.click("Start 2027/28")

@@ -2,7 +2,7 @@ import ../keeping/spreadsheet { landings_csv }
 import ../rules/helpers { day, two_years }
 import ../rules/imports { Preview }
 import ../rules/weights { Landed }
-import ./cases { faulty_sheet, first_book, first_sheet }
+import ./samples { faulty_sheet, first_book, first_sheet }
 
 const today = day("2027-03-01")
 

@@ -1,4 +1,4 @@
-// The book and the sheets that the ticket's cases start from. Today is 1 March 2027.
+// The books and the sheets that the import's tests start from. Today is 1 March 2027.
 import ../rules/book { Book }
 import ../rules/helpers { trip }
 import ../rules/terms { Terms, YearTerms }
