@@ -1,7 +1,12 @@
 // Cuts a file or a paste into rows of cells, each with the number of the line that it starts on.
+//
+// First, quotes.stet decides about every quote that isn't closed on its own line, and sets aside
+// the rows that have a runaway. Then Stet's CSV reader cuts all the rest into rows and cells. It
+// can fault a row only for what's within one line: a stray CR, or text after a closing quote.
 import csv
 import ./headings
 import ./quotes
+import ./scan
 
 // Excel saves a CSV in Latin-1 unless it's asked for UTF-8.
 pub fn text_of(file: [u8]) -> Text {
@@ -26,38 +31,54 @@ pub fn read(text: Str) -> List<Line> {
   cut(unmarked, separator)
 }
 
-// The headings decide the separator, since the other rows may be faulty or full of commas.
-fn fit_of(lines: [Line]) -> (Int, Int) {
-  match lines.first()?.row {
-    some(:cells(cells)) =>
-      (cells.count(cell => headings.column_named(cell) is not none), cells.size)
+// How well a separator cuts the first row. That row decides, since the others may be faulty or full
+// of commas.
+data Fit { known_headings: Int, cells: Int }
+Fit is Ordered
 
-    // That's a better fit than a separator that leaves the whole line as one unknown heading.
-    some(:broken(:unclosed_quote)) => (0, 2)
-    else => (0, 0)
+const no_fit = Fit { known_headings: 0, cells: 0 }
+
+// The separator has at least found a quote that opens a cell. That's a better fit than one that
+// leaves the whole line as one unknown heading.
+const fit_of_unclosed_quote = Fit { known_headings: 0, cells: 2 }
+
+fn fit_of(lines: [Line]) -> Fit {
+  match lines.first()?.row {
+    some(:cells(cells)) => Fit {
+      known_headings: cells.count(cell => headings.column_named(cell) is not none),
+      cells: cells.size,
+    }
+    some(:broken(:unclosed_quote)) => fit_of_unclosed_quote
+    else => no_fit
   }
 }
 
-// What's between the runaway quotes is read a stretch at a time, so that none can spoil the next
-// line.
 fn cut(sheet: Str, separator: csv.Separator, at_most: Int? = none) -> List<Line> {
-  text = quotes.with_line_feeds(sheet, separator)
-  var lines = List<Line>(), from = 0, above = 0
-  for it in quotes.runaways(text.bytes, separator) {
-    stretch = text.slice(from, it.start) else panic("a line begins between two characters")
-    above = add_rows(edit lines, stretch, above, separator, at_most)
-    if lines.size == at_most { return lines }
-    above += 1 + text.bytes[it.start..it.quote].count(byte => byte == '\n')
-    lines.push(Line { number: above, row: :broken(it.kind) })
-    from = it.end
+  text = with_line_feeds(sheet, separator)
+  var lines = List<Line>(), above = 0
+  for piece in quotes.split(text, separator) {
+    if lines.size == at_most { break }
+    match piece {
+      :rows(stretch) => above = add_rows(edit lines, stretch, above, separator, at_most)
+      :runaway(kind, lines_above) => {
+        above += lines_above + 1
+        lines.push(Line { number: above, row: :broken(kind) })
+      }
+    }
   }
 
-  rest = text.slice(from, text.size) else panic("a line begins between two characters")
-  _ = add_rows(edit lines, rest, above, separator, at_most)
   lines
 }
 
-// `above` is the number of lines before the text. Returns that number for what comes after it.
+// An old Mac ends its rows in just CR, which the first of them shows.
+fn with_line_feeds(sheet: Str, separator: u8) -> Text {
+  end = scan.row_at(sheet.bytes, 0, separator).end
+  if sheet.bytes[end..].first_where(byte => byte != '\r') == '\n' { return sheet }
+  sheet.replace("\r\n", "\n").replace("\r", "\n")
+}
+
+// Has the CSV reader cut a text that has no runaways. `above` is the number of lines before the
+// text. Returns that number for what comes after it.
 fn add_rows(
   edit lines: List<Line>,
   text: Str,
@@ -69,7 +90,8 @@ fn add_rows(
   source = repaired.split('\n').list()
   var reader = csv.line_reader(separator), next = 0
 
-  // After a misplaced quote, the lines that its row swallowed are read as rows of their own.
+  // A row with text after a closing quote may also have a sound cell of several lines. Its later
+  // lines are then read as rows of their own, as those below a runaway are.
   (reader.reread_after_error, reader.max_row_bytes) = (true, repaired.size + 1)
   while lines.size != at_most {
     step = if reader.reread_next() is some(again) {

@@ -49,3 +49,15 @@ test "the lines after such a quote keep their numbers, with any line ending" {
   text = "Landed,Notes\n\n1,\"\n\n2,\"\n3,calm\n".replace("\n", each("\n", "\r\n", "\r", "\r\r\n"))
   expect shown(text) == ["1: Landed|Notes", "3: unclosed_quote", "5: unclosed_quote", "6: 3|calm"]
 }
+
+test "a fault within one line is the CSV reader's to find, and spoils no later row" {
+  expect shown("Landed,Notes\n1,\"12\"\"\" hooks\n2,a\rb\n3,\"wind,\"calm\n4,\"calm\" later") == [
+    "1: Landed|Notes",
+    "2: text_after_quote",
+    "3: bare_cr",
+    "4: text_after_quote",
+    `5: 4|"calm" later`,
+  ]
+  expect shown("Landed,Ground,Notes\n1,\"Deep\nwater\",\"12\"\"\" hooks\n2,Bank,calm")[1..]
+    == ["2: text_after_quote", "3: bare_quote", "4: 2|Bank|calm"]
+}

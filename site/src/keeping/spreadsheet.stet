@@ -1,9 +1,12 @@
 // Writes every landing as a row of CSV, with its conversion.
 import csv
 import time { Date }
+import ../importing/quotes
 import ../rules/book { Book }
 import ../rules/species { Species }
 import ../rules/trips { year_label }
+
+const separator: csv.Separator = ','
 
 const headings: List<Text> = [
   "Fishing year", "Landed", "Ground", "Species", "Gutted kg", "Gutting factor", "Whole kg",
@@ -11,7 +14,7 @@ const headings: List<Text> = [
 ]
 
 pub fn landings_csv(book: Book) -> Text {
-  var sheet = csv.Writer.for_people(',')
+  var sheet = csv.Writer.for_people(separator)
   sheet.write_row(headings)
 
   // An import needs these numbers to tell apart two trips to one ground on one day.
@@ -43,9 +46,8 @@ pub fn landings_csv(book: Book) -> Text {
   "\u{feff}{sheet.take_text()}"
 }
 
-// An import takes a cell of several lines for rows that have run together, if it has a whole row's
-// commas. So such a ground goes on one line.
+// A ground goes on one line if the import would otherwise take it for rows that have run together.
 fn importable(ground: Str) -> Text {
-  if ground.bytes.count(byte => byte == ',') < headings.size - 1 { return ground }
+  if not quotes.is_like_rows(ground.bytes, separator, headings.size - 1) { return ground }
   ground.replace("\r", " ").replace("\n", " ")
 }
