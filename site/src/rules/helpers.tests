@@ -3,6 +3,7 @@ import time { Date }
 import ./accounts { settle }
 import ./book { Book }
 import ./forecast { Season }
+import ./grounds { Mix }
 import ./species { Species, Tally }
 import ./terms { Terms, YearTerms }
 import ./trips { Trip }
@@ -10,6 +11,10 @@ import ./weights { Kg, Landed }
 
 pub fn tally(cod: Int = 0, haddock: Int = 0, ling: Int = 0, tusk: Int = 0) -> Tally {
   Tally.by(species => [cod, haddock, ling, tusk].get(Int(species)) else 0)
+}
+
+pub fn each_trip(cod: Int = 0, haddock: Int = 0, ling: Int = 0, tusk: Int = 0) -> Mix {
+  Mix { trips: 1, caught: tally(cod, haddock, ling, tusk) }
 }
 
 // The quota is worth 10,000 + 1,600 + 600 + 400 = 12,600 kg of cod.

@@ -1,148 +1,189 @@
-// Proves that the leases which a forecast advises do their job once they're entered under Limits.
+// Finds the lease that covers every trip of a forecast, and its cost. The lemmas that its proofs
+// use are in lease_proofs.stet.
 part of forecast
 
-// Whether this is the season `before`, with `lease` entered.
-pub spec fn Season.adds_lease(self, before: Season, lease: Tally) -> Bool {
-  @terms.adds_lease(before.terms, lease) and every species: Species {
-    @now.of(species).carried_in == before.now.of(species).carried_in
-      and @now.of(species).used == before.now.of(species).used
-  }
+// Returns what to lease so that nothing stops the boat on any of `trips` more trips, in whole lots
+// if the year has a lot. Rounding up isn't always enough: what a lot leaves spare can be swapped,
+// and may use up a cap that another species needed.
+pub fn Season.lease_for(self, mix: Mix, trips: Size) -> Tally {
+  spec to_the_kilogram = @exact_lease_for(mix, trips)
+  spec just_rounded = in_whole_lots(to_the_kilogram, @terms.lot)
+  claim every species: Species { is_whole_lots(result.of(species), @terms.lot) }
+  claim @is_covered_by(result, mix, trips) and @is_covered_once_entered(result, mix, trips)
+  claim if @terms.lot == 0 { identical(result, to_the_kilogram) }
+
+  // It's never less than with no lot, and is just that rounded up wherever that will do.
+  claim every species: Species { result.of(species) >= to_the_kilogram.of(species) }
+  claim if @is_covered_by(just_rounded, mix, trips) { identical(result, just_rounded) }
+
+  // Otherwise it's still less than a lot over what would be needed without any swaps.
+  claim is_in_bounds(result, @after(mix.over(trips)), @terms, @terms.lot)
+  claim terminates
+
+  exact = @exact_lease_for(mix, trips)
+  rounded = in_whole_lots(exact, @terms.lot)
+  if rounded == exact { return exact }
+  end = @after(mix.over(trips))
+  @grown_to_cover(rounded, @terms.lot, mix, trips, proof_only(end))
 }
 
-// Leasing what a catch leaves uncovered settles the year, and each kilogram less leaves one
-// uncovered.
-pub proof fn each_leased_kilogram_covers_one(
-  season: Season,
-  lease: Tally,
-  leased: Season,
-  extra: Tally,
-) {
-  require leased.adds_lease(season, lease)
+// Returns the lease that would be advised with no lot. That's usually what the last trip leaves
+// uncovered. But the order in which species give changes as they're caught, so an earlier trip may
+// be short of more.
+pub fn Season.exact_lease_for(self, mix: Mix, trips: Size) -> Tally {
+  spec last = @after(mix.over(trips))
+  claim @is_covered_by(result, mix, trips) and @is_covered_once_entered(result, mix, trips)
 
-  (before, after) = (season.after(extra), leased.after(extra))
+  // Where the last trip's lease will do, it's just that, and no smaller one would cover that trip.
+  claim if @is_covered_by(last.uncovered(), mix, trips) { identical(result, last.uncovered()) }
 
-  require every species: Species { 0 <= lease.of(species) <= before.of(species).uncovered }
+  // For what's been landed, it always will.
+  claim if trips == 0 { identical(result, last.uncovered()) }
 
-  claim every species: Species {
-    after.of(species).uncovered == before.of(species).uncovered - lease.of(species)
-  }
+  // Otherwise it's still no more than would be needed without any swaps.
+  claim is_in_bounds(result, last, @terms, 0)
+  claim terminates
 
-  only_the_uncovered_changes(before, season.terms, after, leased.terms)
+  end = @after(mix.over(trips))
+  @grown_to_cover(end.uncovered(), 0, mix, trips, proof_only(end))
 }
 
-spec fn Season.carries_more(self, before: Season, allowance: Tally) -> Bool {
-  identical(@terms, before.terms) and every species: Species {
-    @now.of(species).carried_in == before.now.of(species).carried_in + allowance.of(species)
-      and @now.of(species).used == before.now.of(species).used
-  }
-}
-
-// `with_more` counts a lease as carry-over, which gives the same swaps and leaves the same
-// uncovered.
-proof fn carry_over_stands_for_a_lease(
-  season: Season,
-  lease: Tally,
-  supposed: Season,
-  leased: Season,
-  extra: Tally,
-) {
-  require supposed.carries_more(season, lease) and leased.adds_lease(season, lease)
-
-  (as_supposed, as_entered) = (supposed.after(extra), leased.after(extra))
-  claim as_entered.swaps == as_supposed.swaps
-  claim every species: Species {
-    as_entered.of(species).uncovered == as_supposed.of(species).uncovered
-  }
-
-  only_the_uncovered_changes(as_supposed, season.terms, as_entered, leased.terms)
-}
-
-spec fn is_shortfall(lease: Tally, settled: Settlement) -> Bool {
-  every species: Species { lease.of(species) == settled.of(species).uncovered }
-}
-
-// With no more trips, leasing just what's uncovered is enough.
-proof fn shortfall_covers_what_is_landed(
-  season: Season,
-  lease: Tally,
-  supposed: Season,
-  mix: Mix,
-  step: Settlement,
-  last: Settlement,
-  trips: Size,
-) {
-  require supposed.carries_more(season, lease)
-  require supposed.leads_to(step, mix, 0) and season.leads_to(last, mix, trips)
-  claim if trips == 0 and is_shortfall(lease, last) { step.is_covered() }
-
-  if trips > 0 or not is_shortfall(lease, last) { return }
-
-  // Neither settlement has any more catch, so they differ only by the lease.
-  prove every it: Species { last.of(it).used == season.now.of(it).used }
-  prove every it: Species { step.of(it).used == season.now.of(it).used }
-  only_the_uncovered_changes(last, season.terms, step, season.terms)
-}
-
-// No trip is short of more than the last would be without any swaps.
-proof fn within_most_to_lease(
-  season: Season,
-  lease: Tally,
-  supposed: Season,
-  mix: Mix,
-  step: Settlement,
-  count: Size,
-  last: Settlement,
-  trips: Size,
-  species: Species,
-) {
-  require supposed.carries_more(season, lease) and count <= trips
-  require supposed.leads_to(step, mix, count) and season.leads_to(last, mix, trips)
-  require 0 <= lease.of(species)
-  claim 0
-    <= step.of(species).uncovered
-    <= max(most_to_lease(last, season.terms, species) - lease.of(species), 0)
-
-  prove step.of(species).used <= last.of(species).used
-}
-
-proof fn covers_once_entered(
-  season: Season,
-  lease: Tally,
-  supposed: Season,
-  ahead: Forecast,
+// Tops a lease up until it covers every trip.
+fn Season.grown_to_cover(
+  self,
+  start: Tally,
+  lot: Lot,
   mix: Mix,
   trips: Size,
-) {
-  require supposed.carries_more(season, lease) and identical(ahead, supposed.forecast(mix, trips))
-  require every step in ahead.steps { step.is_covered() }
-  claim season.is_covered_once_entered(lease, mix, trips)
+  last: ProofOnly<Settlement>,
+) -> Tally {
+  proved require @leads_to(last, mix, trips) and is_in_bounds(start, last, @terms, lot)
+  claim @is_covered_by(result, mix, trips) and @is_covered_once_entered(result, mix, trips)
+  claim if @is_covered_by(start, mix, trips) { identical(result, start) }
+  claim if trips == 0 and is_shortfall(start, last) { identical(result, start) }
+  claim every species: Species { result.of(species) >= start.of(species) }
+  claim is_in_bounds(result, last, @terms, lot)
+  claim terminates
 
-  prove every leased: Season {
+  var lease = start
+  loop {
+    // Each round adds at least a kilogram, and the lease never passes its upper bound.
+    invariant is_in_bounds(lease, last, @terms, lot)
+    decreases room_to_grow(lease, last, @terms)
+
+    lease = @topped_up(lease, lot, mix, trips, last) else return lease
+  }
+}
+
+// Adds the most that any of the trips still leaves uncovered, in whole lots, or returns none if
+// `lease` will do.
+fn Season.topped_up(
+  self,
+  lease: Tally,
+  lot: Lot,
+  mix: Mix,
+  trips: Size,
+  last: ProofOnly<Settlement>,
+) -> Tally? {
+  proved require @leads_to(last, mix, trips) and is_in_bounds(lease, last, @terms, lot)
+  claim (result is none) == @is_covered_by(lease, mix, trips)
+  claim if trips == 0 and is_shortfall(lease, last) { result is none }
+  claim if result is none { @is_covered_once_entered(lease, mix, trips) }
+  claim if result is some(larger) {
+    is_in_bounds(larger, last, @terms, lot)
+      and 0 <= room_to_grow(larger, last, @terms) < room_to_grow(lease, last, @terms)
+      and every species: Species { larger.of(species) >= lease.of(species) }
+  }
+
+  supposed = @with_more(lease)
+  ahead = supposed.forecast(mix, trips)
+  proof shortfall_covers_what_is_landed(self, lease, supposed, mix, ahead.steps[0], last, trips)
+  choke = ahead.choke() else {
+    proof covers_once_entered(self, lease, supposed, ahead, mix, trips)
+    return none
+  }
+
+  prove every count in 0..=trips {
+    every it: Species {
+      0
+        <= ahead.steps[count].of(it).uncovered
+        <= max(most_to_lease(last, @terms, it) - lease.of(it), 0)
+    }
+  } by {
+    within_most_to_lease(self, lease, supposed, mix, ahead.steps[count], count, last, trips, it)
+  }
+
+  needed = Tally.by(species => lease.of(species) + ahead.most_uncovered(species))
+  larger = in_whole_lots(needed, lot)
+  proof less_room_to_grow(lease, larger, last, @terms, choke.species)
+  larger
+}
+
+spec fn Season.is_covered_by(self, lease: Tally, mix: Mix, trips: Size) -> Bool {
+  every step in @with_more(lease).forecast(mix, trips).steps { step.is_covered() }
+}
+
+// With `lease` entered under Limits, none of the trips leaves anything uncovered.
+spec fn Season.is_covered_once_entered(self, lease: Tally, mix: Mix, trips: Size) -> Bool {
+  every leased: Season {
     every count in 0..=trips {
-      if leased.adds_lease(season, lease) and leased.after(mix.over(count)) returns step {
+      if leased.adds_lease(self, lease) and leased.after(mix.over(count)) returns step {
         step.is_covered()
       }
     }
-  } by {
-    prove ahead.steps[count].is_covered()
-    carry_over_stands_for_a_lease(season, lease, supposed, leased, mix.over(count))
   }
 }
 
-spec fn room_to_grow(lease: Tally, last: Settlement, terms: YearTerms) -> Int {
-  opaque
-
-  Species.all.sum(species => max(most_to_lease(last, terms, species) - lease.of(species), 0))
+// It's in whole lots, and less than one lot over what would be needed without any swaps.
+spec fn is_in_bounds(lease: Tally, last: Settlement, terms: YearTerms, lot: Lot) -> Bool {
+  every species: Species {
+    most = most_to_lease(last, terms, species)
+    is_whole_lots(lease.of(species), lot)
+      and 0 <= last.of(species).uncovered <= lease.of(species) < most + max(lot, 1)
+  }
 }
 
-proof fn less_room_to_grow(
-  lease: Tally,
-  larger: Tally,
-  last: Settlement,
-  terms: YearTerms,
-  grown: Species,
-) {
-  require every it: Species { lease.of(it) <= larger.of(it) }
-  require lease.of(grown) < min(larger.of(grown), most_to_lease(last, terms, grown))
-  claim 0 <= room_to_grow(larger, last, terms) < room_to_grow(lease, last, terms)
+// A species' overrun, less what it may borrow.
+spec fn most_to_lease(settled: Settlement, terms: YearTerms, species: Species) -> Int {
+  may_borrow = terms.of(species).quota * terms.of(species).borrow_cap.units / 1000
+  max(-settled.before_swaps.of(species) - may_borrow, 0)
+}
+
+// A lease adds to an allowance without moving a cap, just as carry-over does.
+fn Season.with_more(self, allowance: Tally) -> Season {
+  claim result.carries_more(self, allowance)
+
+  now = settle(
+    @terms,
+    Tally.by(species => @now.of(species).carried_in + allowance.of(species)),
+    Tally.by(species => @now.of(species).used),
+  )
+  Season { terms: @terms, now }
+}
+
+fn Forecast.most_uncovered(self, species: Species) -> Int {
+  claim every step in @steps { step.of(species).uncovered <= result }
+  claim any step in @steps { step.of(species).uncovered == result }
+
+  @steps.map(step => step.of(species).uncovered).max() else panic("a forecast has a step for today")
+}
+
+// Returns what a lease costs, or none if some of it has no price yet.
+pub fn lease_cost(lease: Tally, terms: YearTerms) -> Int? {
+  claim (result is none)
+    == any species: Species { lease.of(species) > 0 and terms.of(species).price == 0 }
+  claim if result is some(cost) {
+    cost == Species.all.sum(it => max(lease.of(it), 0) * terms.of(it).price)
+  }
+
+  var total = 0
+  for done, species in Species.all {
+    invariant total == Species.all[..done].sum(it => max(lease.of(it), 0) * terms.of(it).price)
+
+    if lease.of(species) <= 0 { continue }
+    if terms.of(species).price == 0 { return none }
+    total += lease.of(species) * terms.of(species).price
+  }
+
+  total
 }
