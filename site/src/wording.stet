@@ -1,6 +1,7 @@
 // How figures and refusals are put into words. The page is in English, so figures are too.
 import time { Date }
 import ./rules/book { Refusal }
+import ./rules/species { Species, Tally }
 import ./rules/trips { year_label }
 import ./rules/weights { Factor, divides }
 
@@ -51,3 +52,19 @@ pub fn listed(items: [Text]) -> Text {
 }
 
 expect listed(["a", "b", "c"]) == "a, b and c"
+
+// Lists the species that have any kilograms, for a sentence.
+pub fn amounts(tally: Tally) -> Text { list_amounts(tally, " of ") }
+
+// Lists them for a table's cell.
+pub fn brief_amounts(tally: Tally) -> Text { list_amounts(tally, " ") }
+
+fn list_amounts(tally: Tally, between: Str) -> Text {
+  present = Species.all.filter(species => tally.of(species) > 0)
+  listed(present.map(species => "{kg(tally.of(species))}{between}{species.in_sentence()}"))
+}
+
+expect amounts(Tally.by(it => if it is :cod | :tusk { 1500 } else { 0 }))
+  == "1,500 kg of cod and 1,500 kg of tusk"
+
+expect brief_amounts(Tally.by(it => if it == :ling { 7 } else { 0 })) == "7 kg ling"

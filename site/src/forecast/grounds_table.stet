@@ -7,7 +7,7 @@ import ../parts { SpeciesName, drawn_column }
 import ../rules/forecast { lease_cost }
 import ../rules/grounds { Ground, Mix }
 import ../rules/species { Species }
-import ../wording { figure, kg, kronur, listed }
+import ../wording { brief_amounts, kg, kronur }
 import ./verdict
 
 data GroundRow {
@@ -39,16 +39,14 @@ fn row_for(ground: Ground) -> GroundRow {
   ahead = outlook.season.until_cod_is_gone(ground.mix)
   choke = ahead.choke()
   needed = outlook.season.lease_for(ground.mix, ahead.trips())
-  short = Species.all.filter(species => needed.of(species) > 0)
-  is_cod_gone = ahead.end().of(:cod).left() < ground.mix.over(1).of(:cod)
   GroundRow {
     key: ground.key,
     name: ground.name,
     logged: ground.mix.trips,
-    first_out: if choke is none and is_cod_gone { :cod } else { choke?.species },
+    first_out: if choke is none and ahead.is_cod_gone() { :cod } else { choke?.species },
     lasts: choke?.safe_trips() else ahead.trips(),
     stranded: choke.map(it => ahead.stranded_cod(it)) else max(ahead.end().of(:cod).left(), 0),
-    lease: listed(short.map(it => "{kg(needed.of(it))} {it.in_sentence()}")),
+    lease: brief_amounts(needed),
     time_left: verdict.trips_that_fit(ahead, outlook.time_left),
     cost: lease_cost(needed, logbook.terms),
   }
@@ -104,7 +102,7 @@ view Cell(row: GroundRow, field: Str) {
 
 view MixBar(mix: Mix) {
   caught = Species.all.filter(species => mix.caught.of(species) > 0)
-  average = listed(caught.map(it => "{kg(mix.over(1).of(it))} {it.in_sentence()}"))
+  average = brief_amounts(mix.over(1))
 
   <span
     class="mix"

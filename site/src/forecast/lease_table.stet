@@ -84,15 +84,10 @@ action record_leases(ahead: Forecast, needed: Tally) {
 
   seen = copy logbook.book
   year = logbook.year  // The next one may begin while the question is open.
-  effect = match verdict.time_warning(ahead, outlook.time_left, outlook.season) {
-    some(warning) if ahead.trips() == 0 => "{warning} The lease for what's been landed"
-    some(warning) => "{warning} It's the lease for {more_trips(ahead.trips())} that"
-    none => "That"
-  }
-
+  effect = verdict.effect_of_recording(ahead, outlook.time_left, outlook.season)
   is_confirmed = await dialog.confirm(
     "Have you leased {verdict.leases(needed, logbook.terms)}?",
-    detail: "{effect} will be added to this year's allowances. You can change it under Limits.",
+    detail: "{effect} You can change it under Limits.",
     accept: "Record",
   )
   if not is_confirmed { return }

@@ -139,6 +139,16 @@ test "a forecast of no trips is warned of only once the year is over" {
   expect_question(tab, true, said)
 }
 
+test "the question says which lease it records, if there's no warning or there are no trips" {
+  (days, effect) = each((183, "That"), (184, "{year_is_over} The lease for what's been landed"))
+  let_days_pass(days)
+  tab = open_book("/forecast", deep_book(["2027-01-31"], cod: 1000, tusk: 100))
+  tab.click("Record these leases")
+  expect tab.is_visible(
+    "{effect} will be added to this year's allowances. You can change it under Limits."
+  )
+}
+
 test "the made-up boat has time for 16 of its 20 trips" {
   expect panel(open_tab("/"))[1..3] == [
     "That would leave 90,613 kg of cod uncaught. To fish out the cod in 20 more trips, lease 7,653 kg of tusk (535,710 kr).",

@@ -3,10 +3,10 @@ import time { Date }
 import ../rules/accounts { Settlement }
 import ../rules/forecast { Choke, Forecast, Season, lease_cost }
 import ../rules/pace { Pace, TimeLeft }
-import ../rules/species { Species, Tally }
+import ../rules/species { Tally }
 import ../rules/terms { YearTerms }
 import ../rules/trips { fishing_year }
-import ../wording { kg, kronur, listed, more_trips }
+import ../wording { amounts, kg, kronur, more_trips }
 
 pub fn headline(ahead: Forecast) -> Text {
   match ahead.choke() {
@@ -45,18 +45,15 @@ pub fn advice(ahead: Forecast, season: Season) -> Text {
 }
 
 fn without_lease(settled: Settlement) -> Text {
-  owing = settled.accounts.filter(account => account.borrowed > 0)
-  if owing.is_empty() { return "There's nothing to lease." }
-  amounts = listed(owing.map(it => "{kg(it.borrowed)} of {it.species.in_sentence()}"))
-  "There's nothing to lease, but that borrows {amounts} from next year."
+  borrowed = Tally.by(species => settled.of(species).borrowed)
+  if borrowed == Tally.zero() { return "There's nothing to lease." }
+  "There's nothing to lease, but that borrows {amounts(borrowed)} from next year."
 }
 
 // The cost is left out unless every species that's short has a price.
 pub fn leases(lease: Tally, terms: YearTerms) -> Text {
-  short = Species.all.filter(species => lease.of(species) > 0)
-  amounts = listed(short.map(species => "{kg(lease.of(species))} of {species.in_sentence()}"))
-  cost = lease_cost(lease, terms) else return amounts
-  "{amounts} ({kronur(cost)})"
+  cost = lease_cost(lease, terms) else return amounts(lease)
+  "{amounts(lease)} ({kronur(cost)})"
 }
 
 const none_fit = "No more trips fit by 31 August."
@@ -94,6 +91,17 @@ pub fn time_warning(ahead: Forecast, left: TimeLeft, season: Season) -> Text? {
   those = if fitting == 1 { "that one" } else { "those" }
   in_all = if ahead.steps[0].is_covered() { "" } else { " in all" }
   "{warning} For just {those}, lease {leases(needed, season.terms)}{in_all}."
+}
+
+// Says what Record these leases does. A warning may give a second lease, so then it says which one
+// is meant.
+pub fn effect_of_recording(ahead: Forecast, left: TimeLeft, season: Season) -> Text {
+  match time_warning(ahead, left, season) {
+    none => "That will be added to this year's allowances."
+    some(warning) if ahead.trips() == 0 =>
+      "{warning} The lease for what's been landed will be added to this year's allowances."
+    some(warning) => "{warning} It's the lease for {more_trips(ahead.trips())} that will be added to this year's allowances."
+  }
 }
 
 // Says when the headline's last trip would be, or nothing if it has no trips.

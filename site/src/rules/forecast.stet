@@ -95,8 +95,13 @@ pub fn Forecast.end(self) -> read Settlement {
   @steps[@trips()]
 }
 
-// Whether it ends within the cod allowance, but with less than one more trip would take.
-pub fn Forecast.uses_up_cod(self) -> Bool { 0 <= @end().of(:cod).left() < @mix.over(1).of(:cod) }
+// Whether it ends with less cod than one more trip would take. A boat that's past its allowance has
+// no cod left either, even if swaps or borrowing cover that.
+pub fn Forecast.is_cod_gone(self) -> Bool { @end().of(:cod).left() < @mix.over(1).of(:cod) }
+
+// Whether it fishes the cod out, and no further. The cod doesn't last for a plan that goes past the
+// allowance, so that doesn't count.
+pub fn Forecast.uses_up_cod(self) -> Bool { @is_cod_gone() and @end().of(:cod).left() >= 0 }
 
 // On trip number `trip`, `species` goes past all that can be swapped or borrowed. If that's 0, it
 // already has.

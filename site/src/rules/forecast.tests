@@ -38,8 +38,9 @@ test "a ground without cod is followed for a year of trips" {
   expect ahead.trips() == 365 and ahead.choke() == Choke { species: :ling, trip: 11 }
 }
 
-test "the cod is used up only when one more trip wouldn't fit" {
+test "the cod is gone once one more trip wouldn't fit, but used up only within its allowance" {
   season = season_without_swaps(tally())
-  expect [3, 4, 5].map(trips => season.forecast(each_trip(cod: 2500), trips).uses_up_cod())
-    == [false, true, false]
+  ahead = [3, 4, 5].map(trips => season.forecast(each_trip(cod: 2500), trips))
+  expect ahead.map(it => it.is_cod_gone()) == [false, true, true]
+  expect ahead.map(it => it.uses_up_cod()) == [false, true, false]
 }
