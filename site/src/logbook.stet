@@ -88,7 +88,7 @@ pub fn change_given_year<E>(given: Int, make_change: pure fn(edit YearTerms) fai
   })
 }
 
-pub fn change_terms(species: Species, make_change: pure fn(edit Terms)) {
+pub fn change_terms<E>(species: Species, make_change: pure fn(edit Terms) fails E) fails E {
   change_year(year => {
     var changed = copy year.of(species)
     make_change(edit changed)

@@ -1,4 +1,4 @@
-// Reads the figures that are typed under Limits, in the same way whatever the browser's language.
+// Reads and writes the figures under Limits, in the same way whatever the browser's language.
 // A figure is either whole, when a mark can only group thousands, or too small to have thousands,
 // when a mark can only be the decimal one. So no text could be two numbers.
 import json { Json }
@@ -7,39 +7,82 @@ import ../rules/terms { Lot, Opening, Percent, Price, Rate }
 import ../rules/weights { Factor, Kg }
 import ../typed_weight { whole_number }
 
-// `takes` tells the skipper what `read` accepts.
-pub data Kind<T: Owned> { read: fn(Str) -> T?, takes: Text }
+// `takes` tells the skipper what `read` accepts. `keyboard` is the field's `inputmode`, and `blank`
+// is what the field says while it's empty.
+pub data Kind<T: Owned> {
+  read: fn(Str) -> T?,
+  write: fn(T) -> Text,
+  takes: Text,
+  keyboard: Keyboard?,
+  blank: Text? = none,
+}
+
+pub type Keyboard = numeric | decimal
 
 pub fn Kind.parse(self, typed: Str) -> T? { (@read)(unicode.trim(typed)) }
 
+// What was typed isn't a figure of its field's kind.
+pub data Misfit {}
+
+// A change to the book that fails in this way saves nothing.
+pub fn Kind.figure_in(self, typed: Str) -> T { @parse(typed) else fail Misfit {} }
+
+// All that a field needs to know of its figure, whatever the type of that.
+pub data Written { text: Text, takes: Text, keyboard: Keyboard?, blank: Text? }
+
+pub fn Kind.written(self, figure: T) -> Written {
+  Written { text: (@write)(figure), takes: @takes, keyboard: @keyboard, blank: @blank }
+}
+
 // Says why the field called `label` turned something down.
-pub fn Kind.explain(self, label: Str) -> Text { "{label} takes {@takes}." }
+pub fn explain(label: Str, takes: Str) -> Text { "{label} takes {takes}." }
 
-pub const weight = Kind<Kg> { read: read_weight, takes: "whole kilograms, from 0 to 100,000,000" }
+pub const weight = Kind<Kg> {
+  read: read_weight,
+  write: blank_for_zero,
+  takes: "whole kilograms, from 0 to 100,000,000",
+  keyboard: :numeric,
+  blank: "0",
+}
 
-pub const lot = Kind<Lot> { read: read_lot, takes: "whole kilograms, from 0 to 100,000" }
+pub const lot = Kind<Lot> {
+  read: read_lot,
+  write: blank_for_zero,
+  takes: "whole kilograms, from 0 to 100,000",
+  keyboard: :numeric,
+  blank: "No lot",
+}
 
+// A phone's keyboards for numbers may have no minus sign.
 pub const opening = Kind<Opening?> {
   read: read_opening,
+  write: write_opening,
   takes: "whole kilograms, from −100,000,000 to 100,000,000",
+  keyboard: none,
 }
 
-pub const price = Kind<Price> { read: read_price, takes: "whole krónur, from 0 to 100,000" }
-
-pub const factor = Kind<Factor> {
-  read: read_decimal<Factor>,
-  takes: "a number from 0.25 to 4, with up to 3 decimals",
+pub const price = Kind<Price> {
+  read: read_price,
+  write: in_full<Price>,
+  takes: "whole krónur, from 0 to 100,000",
+  keyboard: :numeric,
 }
 
-pub const rate = Kind<Rate> {
-  read: read_decimal<Rate>,
-  takes: "a number from 0.01 to 20, with up to 2 decimals",
+pub const factor = decimal<Factor>("a number from 0.25 to 4, with up to 3 decimals")
+pub const rate = decimal<Rate>("a number from 0.01 to 20, with up to 2 decimals")
+pub const percent = decimal<Percent>("a number from 0 to 100, with up to 1 decimal")
+
+fn decimal<T: Json + Shown + Owned>(takes: Str) -> Kind<T> {
+  Kind<T> { read: read_decimal<T>, write: in_full<T>, takes, keyboard: :decimal }
 }
 
-pub const percent = Kind<Percent> {
-  read: read_decimal<Percent>,
-  takes: "a number from 0 to 100, with up to 1 decimal",
+fn in_full<T: Shown>(figure: T) -> Text { "{figure}" }
+
+fn blank_for_zero(kilograms: Int) -> Text {
+  if kilograms == 0 { "" } else { "{kilograms}" }
 }
+
+fn write_opening(typed: Opening?) -> Text { typed.map(it => "{it}") else "" }
 
 fn read_weight(text: Str) -> Kg? {
   if text.is_empty() { 0 } else { Kg.of(try whole_number(text)) }

@@ -56,12 +56,9 @@ view LeaseLot() {
   <label class="lease-lot">
     "Lease lot (kg)"
     <FigureField
-      inputmode="numeric"
-      placeholder="No lot"
       label="Lease lot (kg)"
-      kind={figures.lot}
-      shown={if logbook.terms.lot == 0 { "" } else { "{logbook.terms.lot}" }}
-      on.set={logbook.change_year(year => year.lot = value)}
+      figure={figures.lot.written(logbook.terms.lot)}
+      save={typed => logbook.change_year(year => year.lot = figures.lot.figure_in(typed))}
     />
     <small>
       "If you can lease only in lots, the forecast advises whole lots of each species. What you've already leased isn't rounded."

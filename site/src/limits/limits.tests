@@ -245,6 +245,28 @@ test "no field for a figure is left out of these tests" {
     == 4 * Entry.all.size + all_fields().count(field => field is not :of_cod(_))
 }
 
+test "each field asks for the keyboard that its figure needs, and says what a blank means" {
+  tab = open_book("/limits")
+  for (label, keyboard, blank) in [
+    ("Cod: Quota (kg)", "numeric", "0"),
+    ("Cod: From last year (kg)", "", "500"),
+    ("Cod: Leased in (kg)", "numeric", "0"),
+    ("Cod: Leased out (kg)", "numeric", "0"),
+    ("Cod: Lease price (kr/kg)", "numeric", ""),
+    ("Cod: Gutting factor", "decimal", ""),
+    ("Cod: Cod equivalent", "decimal", ""),
+    ("Cod: Swap out (%)", "decimal", ""),
+    ("Cod: Carry over (%)", "decimal", ""),
+    ("Cod: Borrow (%)", "decimal", ""),
+    ("All swaps together (%)", "decimal", ""),
+    ("Into any one species (%)", "decimal", ""),
+    ("Lease lot (kg)", "numeric", "No lot"),
+  ] {
+    expect (tab.attribute(label, "inputmode") else "") == keyboard
+    expect (tab.attribute(label, "placeholder") else "") == blank
+  }
+}
+
 test "every field keeps a figure as it was written, or turns it down and says what it takes" {
   set_time_limit(120s)
   index = each(0..all_fields().size)

@@ -13,8 +13,8 @@ pub view NewSpeciesDialog(species: Species, on.close) {
 
   fn add() {
     match (figures.factor.parse(@factor_text), figures.rate.parse(@rate_text)) {
-      (none, _) => @problem = figures.factor.explain("Gutting factor")
-      (_, none) => @problem = figures.rate.explain("Cod equivalent")
+      (none, _) => @problem = figures.explain("Gutting factor", figures.factor.takes)
+      (_, none) => @problem = figures.explain("Cod equivalent", figures.rate.takes)
       (some(factor), some(rate)) => {
         added = species
         logbook.change(book => book.add_species(added, factor, rate))
@@ -29,12 +29,20 @@ pub view NewSpeciesDialog(species: Species, on.close) {
       <p>"These go into every year of the book, and can then be changed for each."</p>
       <label>
         "Gutting factor"
-        <input inputmode="decimal" aria-label="Gutting factor" value={edit @factor_text}/>
+        <input
+          inputmode={figures.factor.keyboard}
+          aria-label="Gutting factor"
+          value={edit @factor_text}
+        />
         <small>"A gutted weight is divided by one below 1, and multiplied by any other."</small>
       </label>
       <label>
         "Cod equivalent"
-        <input inputmode="decimal" aria-label="Cod equivalent" value={edit @rate_text}/>
+        <input
+          inputmode={figures.rate.keyboard}
+          aria-label="Cod equivalent"
+          value={edit @rate_text}
+        />
         <small>"How many kilograms of cod a kilogram is worth in a swap."</small>
       </label>
       if @problem is some(message) { <p class="alert danger" role="alert">{message}</p> }

@@ -59,11 +59,9 @@ view Cap(label: Str, cap: Percent, on.set: Percent) {
   <label>
     {label}
     <FigureField
-      inputmode="decimal"
       label={label}
-      kind={figures.percent}
-      shown="{cap}"
-      on.set={on.set(value)}
+      figure={figures.percent.written(cap)}
+      save={typed => on.set(figures.percent.figure_in(typed))}
     />
     <small>"At most {kg(share(logbook.terms.quota_value(), cap) / 100)} of cod."</small>
   </label>

@@ -2,11 +2,13 @@
 import ../logbook
 import ../parts { SpeciesTable, WorkedOut, drawn_column }
 import ../rules/species { Species }
-import ../rules/weights { Kg }
+import ../rules/terms { Terms }
 import ../wording { figure }
 import ./figure_field { FigureField }
-import ./figures
+import ./figures { Written }
 
+// These are the fields of `Terms`. So `opening` is just the From last year that's typed, and not an
+// account's `carried_in`, which is the figure that applies.
 pub table Entry | label: Str {
   quota         | "Quota (kg)"
   opening       | "From last year (kg)"
@@ -29,99 +31,56 @@ pub view TermsTable(label: Str, entries: [Entry]) {
     key={logbook.year}
   >
     view content(species, field) {
-      if Entry.from_name(field) is some(entry) { <Field species={species} entry={entry}/> }
+      match Entry.from_name(field) {
+        some(:opening) => <div>
+          <Field species={species} entry={:opening}/>
+          <WorkedOut species={species}/>
+        </div>
+        some(entry) => <Field species={species} entry={entry}/>
+        none => {}
+      }
     }
   </SpeciesTable>
 }
 
 view Field(species: Species, entry: Entry) {
-  live terms = logbook.terms.of(species)
-  live label = "{species.label}: {entry.label}"
-
-  match entry {
-    :quota => <Amount
-      label={@label}
-      amount={@terms.quota}
-      on.set={logbook.change_terms(species, it => it.quota = value)}
-    />
-    :opening => <CarriedIn species={species} label={@label}/>
-    :leased_in => <Amount
-      label={@label}
-      amount={@terms.leased_in}
-      on.set={logbook.change_terms(species, it => it.leased_in = value)}
-    />
-    :leased_out => <Amount
-      label={@label}
-      amount={@terms.leased_out}
-      on.set={logbook.change_terms(species, it => it.leased_out = value)}
-    />
-    :price => <FigureField
-      inputmode="numeric"
-      label={@label}
-      kind={figures.price}
-      shown="{@terms.price}"
-      on.set={logbook.change_terms(species, it => it.price = value)}
-    />
-    :factor => <FigureField
-      inputmode="decimal"
-      label={@label}
-      kind={figures.factor}
-      shown="{@terms.factor}"
-      on.set={logbook.change_terms(species, it => it.factor = value)}
-    />
-    :rate => <FigureField
-      inputmode="decimal"
-      label={@label}
-      kind={figures.rate}
-      shown="{@terms.rate}"
-      on.set={logbook.change_terms(species, it => it.rate = value)}
-    />
-    :swap_out_cap => <FigureField
-      inputmode="decimal"
-      label={@label}
-      kind={figures.percent}
-      shown="{@terms.swap_out_cap}"
-      on.set={logbook.change_terms(species, it => it.swap_out_cap = value)}
-    />
-    :carry_cap => <FigureField
-      inputmode="decimal"
-      label={@label}
-      kind={figures.percent}
-      shown="{@terms.carry_cap}"
-      on.set={logbook.change_terms(species, it => it.carry_cap = value)}
-    />
-    :borrow_cap => <FigureField
-      inputmode="decimal"
-      label={@label}
-      kind={figures.percent}
-      shown="{@terms.borrow_cap}"
-      on.set={logbook.change_terms(species, it => it.borrow_cap = value)}
-    />
-  }
-}
-
-// A field for kilograms, in which a blank is zero.
-view Amount(label: Str, amount: Kg, on.set: Kg) {
   <FigureField
-    inputmode="numeric"
-    placeholder="0"
-    label={label}
-    kind={figures.weight}
-    shown={if amount == 0 { "" } else { "{amount}" }}
-    on.set={on.set(value)}
+    label="{species.label}: {entry.label}"
+    figure={entry.written_for(species)}
+    save={typed => logbook.change_terms(species, terms => entry.set(edit terms, typed))}
   />
 }
 
-// A blank field leaves the figure that's worked out.
-view CarriedIn(species: Species, label: Str) {
-  <div>
-    <FigureField
-      placeholder={figure(logbook.worked_out.of(species))}
-      label={label}
-      kind={figures.opening}
-      shown={logbook.terms.of(species).opening.map(it => "{it}") else ""}
-      on.set={logbook.change_terms(species, it => it.opening = value)}
-    />
-    <WorkedOut species={species}/>
-  </div>
+fn Entry.written_for(self, species: Species) -> Written {
+  terms = logbook.terms.of(species)
+  match self {
+    :quota => figures.weight.written(terms.quota)
+    :opening => Written {
+      ..figures.opening.written(terms.opening),
+      blank: figure(logbook.worked_out.of(species)),
+    }
+    :leased_in => figures.weight.written(terms.leased_in)
+    :leased_out => figures.weight.written(terms.leased_out)
+    :price => figures.price.written(terms.price)
+    :factor => figures.factor.written(terms.factor)
+    :rate => figures.rate.written(terms.rate)
+    :swap_out_cap => figures.percent.written(terms.swap_out_cap)
+    :carry_cap => figures.percent.written(terms.carry_cap)
+    :borrow_cap => figures.percent.written(terms.borrow_cap)
+  }
+}
+
+fn Entry.set(self, edit terms: Terms, typed: Str) {
+  match self {
+    :quota => terms.quota = figures.weight.figure_in(typed)
+    :opening => terms.opening = figures.opening.figure_in(typed)
+    :leased_in => terms.leased_in = figures.weight.figure_in(typed)
+    :leased_out => terms.leased_out = figures.weight.figure_in(typed)
+    :price => terms.price = figures.price.figure_in(typed)
+    :factor => terms.factor = figures.factor.figure_in(typed)
+    :rate => terms.rate = figures.rate.figure_in(typed)
+    :swap_out_cap => terms.swap_out_cap = figures.percent.figure_in(typed)
+    :carry_cap => terms.carry_cap = figures.percent.figure_in(typed)
+    :borrow_cap => terms.borrow_cap = figures.percent.figure_in(typed)
+  }
 }
