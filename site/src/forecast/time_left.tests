@@ -184,7 +184,7 @@ test "the lease for the trips that fit covers each of them, and not just the las
 const march_1 = 181
 const august_31 = 364
 
-// The ticket's rule, a trip at a time. Each takes the average gap between landings. It's none
+// Counts the trips that fit, one at a time. Each takes the average gap between landings. It's none
 // while there's no telling.
 fn model_fitting(landings: [Int], today: Int, trips: Int) -> Int? {
   if today > august_31 { return 0 }

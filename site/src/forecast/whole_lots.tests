@@ -47,7 +47,7 @@ fn book_over_on_tusk() -> Book {
   book
 }
 
-test "case 1: the panel, the ground's row and the table advise whole lots" {
+test "the panel, the ground's row and the table advise whole lots" {
   tab = open_book("/", book_with_lot())
   for screen in ["Landings", "Forecast"] {
     tab.click(screen)
@@ -64,7 +64,7 @@ test "case 1: the panel, the ground's row and the table advise whole lots" {
   expect tab.is_visible("How the year would settle, in kilograms.")
 }
 
-test "case 2: with no lot the advice is to the kilogram, and the balances are the same" {
+test "with no lot the advice is to the kilogram, and the balances are the same" {
   tab = open_book("/", book_with_lot())
   with_lot = balances(tab)
   set_limit(tab, "Lease lot (kg)", each("", "0"))
@@ -78,7 +78,7 @@ test "case 2: with no lot the advice is to the kilogram, and the balances are th
   expect balances(tab) == with_lot and not with_lot.is_empty()
 }
 
-test "case 3: the lots are recorded as they're shown, on top of what's already leased" {
+test "the lots are recorded as they're shown, on top of what's already leased" {
   (typed, asked, total) = each(
     ("", "500 kg of ling and 1,500 kg of tusk (250,000 kr)", "1500"),
     ("120", "500 kg of ling and 1,500 kg of tusk (250,000 kr)", "1620"),
@@ -91,7 +91,7 @@ test "case 3: the lots are recorded as they're shown, on top of what's already l
   expect record(tab, asked) == ["500", total]
 }
 
-test "case 4: a plan is advised in lots, and one that needs no lease has none" {
+test "a plan is advised in lots, and one that needs no lease has none" {
   tab = open_book("/forecast", book_with_lot())
   plan_trips(tab, "Deep", 2)
   expect advice(tab) == "There's nothing to lease." and to_lease(tab) == ["0", "0", "0"]
@@ -101,7 +101,7 @@ test "case 4: a plan is advised in lots, and one that needs no lease has none" {
   expect record(tab, "500 kg of tusk (50,000 kr)") == ["", "500"]
 }
 
-test "case 5: what's been landed is advised in lots, but the badge and Balances are exact" {
+test "what's been landed is advised in lots, but the badge and Balances are exact" {
   tab = open_book("/", book_over_on_tusk())
   expect advice(tab)
     == "To cover what's been landed, lease 500 kg of tusk (50,000 kr). To fish out the cod in 8 more trips, lease 500 kg of ling and 5,000 kg of tusk (600,000 kr) in all. {in_lots}"
@@ -109,7 +109,7 @@ test "case 5: what's been landed is advised in lots, but the badge and Balances 
   expect balances(tab).last() == "To lease 0 0 130"
 }
 
-test "case 6: the advice follows the lot that's typed" {
+test "the advice follows the lot that's typed" {
   tab = open_book("/forecast", book_with_lot())
   set_limit(tab, "Lease lot (kg)", "1.000")
   tab.click("Forecast")

@@ -11,7 +11,7 @@ import ./source_form { row_per_species, row_per_trip }
 
 with test_tabs
 
-test "case 1: a sheet is previewed, canceled, imported and undone" {
+test "a sheet is previewed, canceled, imported and undone" {
   tab = open_book(book: first_book())
   choose_file(tab, first_sheet.bytes)
   expect tab.texts(css(".kinds > div")) == ["To check 0", "New 2", "Already there 1"]
@@ -29,7 +29,7 @@ test "case 1: a sheet is previewed, canceled, imported and undone" {
   expect saved_book(tab).trips == first_book().trips and tab.is_disabled("Undo")
 }
 
-test "case 1: Latin-1 and pasted tabs give the same book" {
+test "a sheet gives the same book in Latin-1, or pasted with tabs" {
   set_time_limit(120s)
   tab = after_first_import()
   expected = saved_book(tab)
@@ -48,14 +48,14 @@ test "case 1: Latin-1 and pasted tabs give the same book" {
   expect saved_book(pasted) == expected
 }
 
-test "case 1: a typed From last year stays" {
+test "an import leaves a typed From last year as it is" {
   var book = first_book(), year = copy first_book().terms(2026)
   year.set(:tusk, Terms { ..year.of(:tusk), opening: 0 })
   book.set_terms(2026, year)
   expect after_first_import(book).texts(css(".gauge .used"))[1] == "400 used of 1,000 kg"
 }
 
-test "case 2: a second import adds only what's new, and otherwise no step of Undo" {
+test "a second import adds only what's new, and otherwise no step of Undo" {
   tab = after_first_import()
   once = saved_book(tab)
   choose_file(tab, first_sheet.bytes)
@@ -73,7 +73,7 @@ test "case 2: a second import adds only what's new, and otherwise no step of Und
   expect used(tab) == (3000, 400)
 }
 
-test "case 6: the export is all already there, and fills an empty book" {
+test "the export is all already there, and fills an empty book" {
   set_time_limit(120s)
   tab = after_first_import()
   log_trip(tab, [("Landed on", "2027-01-31"), ("Ground", "Deep"), ("Cod, whole", "500")])
@@ -111,7 +111,7 @@ test "case 6: the export is all already there, and fills an empty book" {
   expect used(other, 2025) == (21_000, 950)
 }
 
-test "case 7: faults are listed by line, and then nothing can be imported" {
+test "faults are listed by line, and then nothing can be imported" {
   set_time_limit(120s)
   tab = open_book(book: first_book())
   paste_rows(tab, faulty_sheet)
@@ -131,7 +131,7 @@ test "case 7: faults are listed by line, and then nothing can be imported" {
   expect used(tab) == (1700, 200) and saved_book(tab).species() == [Species.cod, Species.tusk]
 }
 
-test "case 8: another tab's change starts the preview afresh" {
+test "another tab's change starts the preview afresh" {
   (tab, other) = (open_book(book: first_book()), open_tab("/"))
   choose_file(tab, first_sheet.bytes)
   expect tab.count(css("dialog .alert")) == 0

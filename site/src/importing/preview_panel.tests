@@ -18,7 +18,7 @@ fn grounds_in_2026(tab: BrowserTab) -> List<Text> {
   saved_book(tab).trips_in(2026).map(it => it.ground)
 }
 
-test "case 1: the preview lists each trip with its conversions, and the change in each year" {
+test "the preview lists each trip with its conversions, and the change in each year" {
   tab = open_book(book: first_book())
   choose_file(tab, first_sheet.bytes)
   expect listed_as(tab, :new) == [
@@ -33,7 +33,7 @@ test "case 1: the preview lists each trip with its conversions, and the change i
 const corrected =
   "Landed,Ground,Cod gutted,Cod whole,Tusk gutted,Tusk whole\n31.1.2027,,840,500,90,130"
 
-test "case 3: a changed weight is to check, and changes nothing if it's left alone" {
+test "a changed weight is to check, and changes nothing if it's left alone" {
   tab = after_first_import()
   before = saved_book(tab)
   paste_rows(tab, corrected)
@@ -46,7 +46,7 @@ test "case 3: a changed weight is to check, and changes nothing if it's left alo
   expect saved_book(tab) == before
 }
 
-test "case 3: Replace corrects the trip and Add logs another, and then it's already there" {
+test "Replace corrects the trip and Add logs another, and then it's already there" {
   (choice, change, grounds, total) = each(
     ("Replace the trip of 31 Jan 2027 with line 2", "Cod 0 0|Tusk 0 +30", "Deep|Deep", (2500, 430)),
     ("Add line 2", "Cod 0 +1,500|Tusk 0 +230", "Deep|Deep|", (4000, 630)),
@@ -62,7 +62,7 @@ test "case 3: Replace corrects the trip and Add logs another, and then it's alre
   expect counts(tab) == "0 0 1"
 }
 
-test "case 4: a trip whose date was changed is to check, and one that was deleted is new" {
+test "a trip whose date was changed is to check, and one that was deleted is new" {
   tab = after_first_import()
   correct_cell(tab, 1, landed, "30.1.2027")
   choose_file(tab, first_sheet.bytes)
@@ -77,7 +77,7 @@ test "case 4: a trip whose date was changed is to check, and one that was delete
   expect counts(tab) == "0 1 2"
 }
 
-test "case 5: a repeated line is to check, with nothing to replace" {
+test "a repeated line is to check, with nothing to replace" {
   rows = "Landed,Cod whole\n5.2.2027,700\n5.2.2027,300\n5.2.2027,700"
   (choice, cod, again) = each(("Skip line 4", 2000, "1 0 2"), ("Add line 4", 2700, "0 0 3"))
   tab = open_book(book: first_book())
