@@ -1,7 +1,7 @@
 // Works out from a sheet's first row which layout it has, and what each column holds.
-import ../landings/rows { Condition }
 import ../rules/grounds
 import ../rules/species { Species }
+import ../rules/weights { Condition }
 
 // `weight` is in the layout with a row per trip, and `species`, `kilograms` and `trip` in the
 // other.

@@ -2,11 +2,10 @@
 import csv
 import time { Date }
 import unicode
-import ../landings/rows { Condition }
 import ../rules/book { Book }
 import ../rules/species { Species }
 import ../rules/trips { Trip }
-import ../rules/weights { Kg }
+import ../rules/weights { Condition, Kg }
 import ../typed_weight { TypedWeight }
 import ../wording { explain }
 import ./headings { Column, Headings, key_of }

@@ -4,7 +4,7 @@ import time { Date }
 import ../rules/book { Book }
 import ../rules/species { Species }
 import ../rules/trips { Trip, fishing_year }
-import ../rules/weights { Landed }
+import ../rules/weights { Condition, Landed }
 import ../typed_weight { TypedWeight, typed, weight_of }
 
 // A blank cell is none.
@@ -161,8 +161,6 @@ pub fn correct(edit book: Book, before: TripRow, after: TripRow, today: Date) {
 
   book.amend(after.id, before.trip(), after.trip(), today)
 }
-
-pub type Condition = gutted | whole
 
 pub fn field_for(species: Species, condition: Condition) -> Text {
   "{species.name}.{condition.name}"

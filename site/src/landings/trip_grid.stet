@@ -7,12 +7,12 @@ import ../leaving { AskBeforeLeaving }
 import ../logbook
 import ../rules/ledger { charges }
 import ../rules/species { Species }
-import ../rules/weights { whole_weight }
+import ../rules/weights { Condition, whole_weight }
 import ../wording { conversion, figure }
 import ./picks { picks }
 import ./presses { presses }
 import ./refusals { refusals }
-import ./rows { Condition, TripRow }
+import ./rows { TripRow }
 import ./saves { saves }
 
 // `on.open` is given a trip's number.

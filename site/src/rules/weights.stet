@@ -8,6 +8,9 @@ pub type Kg = Int where 0 <= it <= 100_000_000, "must be whole kilograms, from 0
 // multiply by, such as 1.19. A fish never gains weight by being gutted, so either can be entered.
 pub type Factor = Decimal(3) where 0.25 <= it <= 4, "must be from 0.25 to 4"
 
+// How fish come ashore.
+pub type Condition = gutted | whole
+
 // What one trip landed of one species.
 pub data Landed { gutted: Kg = 0, whole: Kg = 0 }
 pub Landed is Json
