@@ -19,7 +19,7 @@ pub fn book_of(trips: [Trip]) -> Book {
   book
 }
 
-// The ticket's three rules, word for word.
+// README.md's rules for Already there, To check and New, word for word.
 fn model(saved: [Sketch], sheet: [Sketch]) -> List<Kind> {
   var taken = List<Int>(), found = List<Int>()
   for line, it in sheet {
