@@ -2,10 +2,10 @@
 import json { Json }
 import test_tabs { BrowserTab, open_blank_tab }
 import ./rules/book { Book }
-import ./rules/helpers { trip }
+import ./rules/helpers { days_into, trip }
 import ./rules/species { Species }
 import ./rules/terms { Lot, Terms, YearTerms }
-import ./rules/trips { Trip, first_day }
+import ./rules/trips { Trip }
 import ./rules/weights { Kg, Landed }
 
 // Its figures can be worked out by hand. The quota is worth 12,600 kg of cod, so 126 kg of that may
@@ -118,7 +118,7 @@ pub fn large_book() -> Book {
   var book = Book("Dagur", 2022, year)
   for _ in 0..4 { book.start_next_year() }
   for number in 0..850 {
-    date = first_day(2022 + number / 200).plus_days(number % 200) else panic("that's a date")
+    date = days_into(2022 + number / 200, number % 200)
     var made = Trip { date, ground: "Ground {number % 15}" }
     for i, species in Species.all[..8] {
       gutted = if i == 0 { 2800 + number % 15 * 20 } else { (number % 15 * (i + 3) * 37) % 260 }

@@ -4,7 +4,7 @@ import random
 import test_tabs { BrowserTab, css, open_tab }
 import ../fixture { deep_book, early_book, open_book }
 import ../rules/book { Book }
-import ../rules/helpers { day, trip }
+import ../rules/helpers { days_into, trip }
 import ../rules/terms { Direction, Terms, YearTerms }
 import ../rules/weights { Kg }
 import ../steps { let_days_pass, plan_trips, set_limit }
@@ -262,7 +262,7 @@ test "on each side of the year's end, every place says what's known of the time 
 }
 
 fn expect_the_model(landings: [Int], today: Int, trips: Int, planned: Int, tusk: Kg) {
-  dates = landings.map(it => "{day("2026-09-01").plus_days(it) else panic("that's a date")}")
+  dates = landings.map(it => "{days_into(2026, it)}")
   cod = Kg(1000 * (landings.size + trips))
   book = deep_book(dates, cod, tusk)
   room = Room { cod: 1000 * trips + cod * 5 / 100, tusk: Int(tusk) - 200 * landings.size }

@@ -2,10 +2,9 @@
 import test_tabs { css }
 import ../fixture { large_book, open_book, saved_book }
 import ../rules/book { Book }
-import ../rules/helpers { trip }
+import ../rules/helpers { days_into, trip }
 import ../rules/species { Species }
 import ../rules/terms { YearTerms }
-import ../rules/trips { first_day }
 import ./import_steps { choose_file, counts }
 
 with test_tabs
@@ -16,7 +15,7 @@ fn large_sheet() -> Text {
   var text = "Landed;Ground"
   for species in Species.all[..8] { text.add(";{species.label} gutted;{species.label} whole") }
   for number in 0..1000 {
-    date = first_day(2022).plus_days(number) else panic("that's a date")
+    date = days_into(2022, number)
     text.add("\n{date.day}.{date.month}.{date.year};Ground {number % 15}")
     for column in 0..16 { text.add(";{1 + number + column}") }
   }
@@ -51,7 +50,7 @@ test "a line with 1,000 trips beside it shows the nearest few, and the rest when
   var book = Book("Jöfn", 2020, YearTerms {}), text = "Landed,Cod whole"
   for _ in 0..6 { book.start_next_year() }
   for number in 0..2000 {
-    date = first_day(2020).plus_days(number) else panic("that's a date")
+    date = days_into(2020, number)
     if number < 1000 { book.log(trip("{date}", cod: 700)) } else { text.add("\n{date},700") }
   }
 

@@ -29,6 +29,11 @@ pub fn small_year() -> YearTerms {
 
 pub fn day(text: Str) -> Date { Date.parse(text) else panic("that isn't a date") }
 
+// The date that's so many days after a fishing year's first.
+pub fn days_into(year: Int, days: Int) -> Date {
+  day("{year}-09-01").plus_days(days) else panic("that isn't a date")
+}
+
 // A trip whose fish were all landed whole.
 pub fn trip(
   date: Str,

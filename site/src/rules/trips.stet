@@ -93,12 +93,6 @@ pub fn fishing_year(date: Date) -> Int {
   if date.month >= 9 { date.year } else { Int(date.year) - 1 }
 }
 
-pub fn first_day(year: Int) -> Date {
-  claim every date: Date { (date >= result) == (fishing_year(date) >= year) }
-
-  Date.of(year, 9, 1) else panic("no book has such a year")
-}
-
 pub fn last_day(year: Int) -> Date {
   claim every date: Date { (date <= result) == (fishing_year(date) <= year) }
 
