@@ -90,8 +90,8 @@ main.flow .import-dialog section:not(.faults) { margin-top: 1.5rem }
   background: inherit;
 }
 
-/* A toast would cover that footer's buttons. */
-:root:has(.import-dialog) .toasts { --toasts-inset: 1rem 1rem auto auto }
+/* A toast would cover that footer's buttons. The toasts move into whichever dialog is open. */
+.import-dialog .toasts { --toasts-inset: 1rem 1rem auto auto }
 
 .sheet-trips td { vertical-align: top }
 @media (width < 40rem) { .sheet-trips td { flex-basis: 100% } }
