@@ -40,8 +40,6 @@ pub Book is Json {
   fn upgrade(take old: BookV1) -> Book {
     var years = copy old.years
     for species, opening in old.openings {
-      invariant years.size == old.years.size
-
       years[0].set(species, Terms { ..years[0].of(species), opening })
     }
 

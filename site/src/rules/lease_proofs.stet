@@ -77,8 +77,10 @@ proof fn shortfall_covers_what_is_landed(
 
   if trips > 0 or not is_shortfall(lease, last) { return }
 
-  // Neither settlement has any more catch, so they differ only by the lease.
+  // The settlement without the lease has no more catch than has been landed.
   prove every it: Species { last.of(it).used == season.now.of(it).used }
+
+  // Nor has the one with it, so they differ only by the lease.
   prove every it: Species { step.of(it).used == season.now.of(it).used }
   only_the_uncovered_changes(last, season.terms, step, season.terms)
 }

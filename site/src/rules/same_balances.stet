@@ -73,10 +73,4 @@ proof fn same_use(a: Book, b: Book, species: Species, index: Int) {
   require a.years[index].of(species).factor == b.years[index].of(species).factor
   claim a.trips.values().sum(trip => cost_in_year(a, trip, species, index))
     == b.trips.values().sum(trip => cost_in_year(b, trip, species, index))
-
-  sum_same(
-    a.trips.values(),
-    trip => cost_in_year(a, trip, species, index),
-    trip => cost_in_year(b, trip, species, index),
-  )
 }

@@ -82,10 +82,8 @@ proof fn agree_from(
   }
 
   swap = first[count]
-  prove is_next(earlier, year, balances, swap)
   is_still_next(earlier, year, balances, leased_year, eased, swap)
   less_fits_too(earlier, leased_year, eased, swap.from, swap.to, 1, swap.received)
-  prove count < second.size by { prove count < second.size or earlier == second }
   only_one_is_next(earlier, leased_year, eased, swap, second[count])
   prove swap == second[count]
   agree_from(count + 1, first, year, balances, second, leased_year, eased)
@@ -162,7 +160,6 @@ proof fn only_one_is_next(earlier: [Swap], year: YearTerms, balances: Tally, a: 
 
   less_fits_too(earlier, year, balances, a.from, a.to, 1, a.received)
   less_fits_too(earlier, year, balances, b.from, b.to, 1, b.received)
-  prove a.to == b.to
   if a.received < b.received {
     less_fits_too(earlier, year, balances, a.from, a.to, a.received + 1, b.received)
   } else if b.received < a.received {
