@@ -11,7 +11,8 @@ pub type Piece = rows(Str) | runaway(kind: csv.ErrorKind, lines_above: Int)
 pub fn split(sheet: Str, separator: u8) -> List<Piece> {
   var pieces = List<Piece>(), stretch_start = 0, row_start = 0
   var in_headings: Int? = none
-  while row_start < sheet.size {
+  last_quote = sheet.bytes.find_last('"') else return [:rows(sheet)]
+  while row_start <= last_quote {
     // The first row that has any separators says how many a whole row has.
     separators = in_headings else scan.row_at(sheet.bytes, row_start, separator).separators
     if separators > 0 { in_headings = separators }
@@ -19,7 +20,10 @@ pub fn split(sheet: Str, separator: u8) -> List<Piece> {
     match check_row(sheet.bytes, row_start, separator, separators) {
       :sound(end) => row_start = scan.next_line(sheet.bytes, end)
       :runaway(kind, quote) => {
-        pieces.push(:rows(lines_between(sheet, stretch_start, row_start)))
+        if stretch_start < row_start {
+          pieces.push(:rows(lines_between(sheet, stretch_start, row_start)))
+        }
+
         pieces.push(:runaway(kind, sheet.bytes[row_start..quote].count(byte => byte == '\n')))
         row_start = scan.next_line(sheet.bytes, quote)
         stretch_start = row_start
